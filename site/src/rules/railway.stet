@@ -1,0 +1,175 @@
+// The train on its track. Nothing outside this file can move a wagon, so the rules here hold
+// whatever the player or the surveyor does.
+import ./point { Point, are_close, collide, distance_squared, is_step }
+import ./track { Track, is_in_the_way }
+
+// The train may run on the first `opened` places. Any track beyond those is a draft, which is
+// forecast like the rest. `engine` is the engine's place, and goes on counting in the far tunnel.
+pub type Railway {
+  pub readonly track: Track,
+  pub readonly exit: Point,
+  pub readonly opened: Size = 1,
+  pub readonly engine: Size = 0,
+}
+  claim 0 < @opened <= @track.size()
+  claim if @is_through() { @opened == @track.size() } else { @engine < @opened }
+  // The engine has never gone where a wagon was in its way.
+  claim every place in 0..@opened { place > @engine or @track.forecasts[place] is none }
+
+// The engine would reach `place` just as `wagon` was passing.
+pub data Meeting { place: Size, wagon: Size }
+
+pub fn Railway.new(entrance: Point, exit: Point, wagons: Size) -> Railway {
+  Railway { track: Track(entrance, wagons), exit }
+}
+
+pub fn Railway.wagons(self) -> Size { @track.wagons }
+
+// The end of the opened track.
+pub fn Railway.railhead(self) -> Point { @track.at(@opened - 1) }
+
+pub fn is_at_tunnel(point: Point, tunnel: Point) -> Bool {
+  are_close(point, tunnel) and point.z == tunnel.z
+}
+
+pub fn Railway.is_through(self) -> Bool { is_at_tunnel(@railhead(), @exit) }
+
+// Where a vehicle is, or none if it's in one of the tunnels.
+pub fn Railway.position_of(self, vehicle: Size) -> Point? {
+  place = @engine - vehicle
+  if vehicle <= @wagons() and 0 <= place < @opened { @track.at(place) } else { none }
+}
+
+// ## Building
+
+// Adds a point to the draft. Returns false if the track refuses it, or if the line is finished.
+pub fn Railway.draft(edit self, point: Point) -> Bool { not @is_through() and @track.lay(point) }
+
+// Erases all but the first `keep` points of the draft.
+pub fn Railway.erase_draft(edit self, keep: Size = 0) { @track.take_up(@opened + keep) }
+
+// Lets the train onto the draft.
+pub fn Railway.open_draft(edit self) { @opened = @track.size() }
+
+// Takes up all but the first `size` places, and backs the train off them.
+pub fn Railway.take_up(edit self, size: Size) {
+  require 0 < size <= @opened
+
+  @track.take_up(size)
+  @opened = size
+  @engine = min(@engine, size - 1)
+}
+
+pub fn Railway.back_into_tunnel(edit self) { @engine = 0 }
+
+// ## Running
+
+// The first place on the track or the draft where the engine would meet one of its own wagons.
+pub fn Railway.next_meeting(self) -> Meeting? {
+  spec points = @track.atlas.points
+  claim if result is some(meeting) {
+    meeting.place > @engine
+      and is_in_the_way(points, @wagons(), meeting.place, meeting.wagon)
+      and every wagon in 2..=meeting.place {
+        if is_in_the_way(points, @wagons(), meeting.place, wagon) {
+          distance_squared(points[meeting.place - meeting.wagon], points[meeting.place])
+            <= distance_squared(points[meeting.place - wagon], points[meeting.place])
+        }
+      }
+  }
+
+  claim every place in 0..(result?.place else points.size) {
+    every wagon in 2..=place { not is_in_the_way(points, @wagons(), place, wagon) }
+  }
+
+  for place in min(@engine + 1, @opened)..@track.size() {
+    if @track.forecasts[place] is some(wagon) { return Meeting { place, wagon } }
+  }
+
+  none
+}
+
+pub fn Railway.has_left(self) -> Bool { @engine - @wagons() >= @opened }
+
+pub fn Railway.can_advance(self) -> Bool {
+  next = @engine + 1
+  if next < @opened { @track.forecasts[next] is none } else { @is_through() and not @has_left() }
+}
+
+// Moves the whole train on by `steps` places, or as far as it can go.
+pub fn Railway.advance(edit self, steps: Size) {
+  claim identical(self, Railway { ..old self, engine: @engine })
+  claim old @engine <= @engine <= old @engine + steps
+  claim @engine == old @engine + steps or not @can_advance()
+
+  for _ in 0..steps {
+    if not @can_advance() { return }
+    @engine += 1
+  }
+}
+
+// How many wagons are still in the first tunnel, how many are in the valley, and how many have
+// left.
+pub data Census { waiting: Int, in_view: Int, gone: Int }
+
+pub fn Railway.census(self) -> Census {
+  claim result.waiting + result.in_view + result.gone == @wagons()
+  claim result.waiting >= 0 and result.in_view >= 0 and result.gone >= 0
+  claim every wagon in 1..=@wagons() {
+    (@position_of(wagon) is not none) == (result.gone < wagon <= result.gone + result.in_view)
+  }
+
+  emerged = min(@engine, @wagons())
+  gone = (@engine - @opened).clamp(0, @wagons())
+  Census { waiting: @wagons() - emerged, in_view: emerged - gone, gone }
+}
+
+// ## What's true of every railway
+
+// Two vehicles that aren't coupled to each other are six meters apart on the map, or five in
+// height.
+pub proof fn no_two_vehicles_collide(railway: Railway, ahead: Size, behind: Size) {
+  claim if ahead + 2 <= behind
+      and railway.position_of(ahead) is some(a)
+      and railway.position_of(behind) is some(b) {
+    not collide(b, a)
+  }
+}
+
+// Each wagon is four meters from the vehicle ahead of it, and the slope between them is at most 1
+// in
+// 25.
+pub proof fn wagons_keep_their_spacing(railway: Railway, ahead: Size, behind: Size) {
+  claim if ahead + 1 == behind
+      and railway.position_of(ahead) is some(a)
+      and railway.position_of(behind) is some(b) {
+    400 * 400 <= distance_squared(b, a) <= 403 * 403
+      and 25 * (a.z - b.z) * 25 * (a.z - b.z) <= distance_squared(b, a)
+  }
+
+  if railway.position_of(ahead) is some(a) and railway.position_of(behind) is some(b) {
+    step_is_gentle(b, a)
+  }
+}
+
+proof fn step_is_gentle(from: Point, to: Point) {
+  spec rise = to.z - from.z
+  claim if is_step(from, to) { 25 * rise * 25 * rise <= distance_squared(from, to) }
+}
+
+// At each step, a wagon moves to just where the vehicle ahead of it was.
+pub proof fn wagons_keep_their_order(before: Railway, after: Railway, ahead: Size, behind: Size) {
+  require identical(after.track, before.track) and after.opened == before.opened
+  require after.engine == before.engine + 1
+  require ahead + 1 == behind <= before.wagons()
+  claim after.position_of(behind) == before.position_of(ahead)
+}
+
+// The engine never stops short for nothing.
+pub proof fn only_a_wagon_stops_the_engine(railway: Railway) {
+  spec next = railway.engine + 1
+  claim if next < railway.opened and not railway.can_advance() {
+    railway.track.forecasts[next] is some(wagon)
+      and is_in_the_way(railway.track.atlas.points, railway.wagons(), next, wagon)
+  }
+}
