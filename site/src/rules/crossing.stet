@@ -1,0 +1,82 @@
+// Places where the track crosses itself, and how long the train occupies them. The train moves one
+// place in each second of the valley's time, so a count of places is also a count of seconds.
+import ./point { Point, are_level }
+import ./track { Track }
+
+// The track passes here twice, on the steps that end at places `first` and `second`. `gap` is the
+// difference in height, in centimeters.
+pub data Crossing { first: Size, second: Size, gap: Size, is_flat: Bool }
+
+// The crossings whose second road is at place `from` or later.
+pub fn crossings_from(track: Track, from: Size) -> List<Crossing> {
+  var found = List<Crossing>()
+  for second in max(from, 1)..track.size() {
+    for first in earlier_steps_near(track, second) {
+      (a, b) = (track.at(first), track.at(second))
+      if steps_cross(track.at(first - 1), a, track.at(second - 1), b) {
+        found.push(Crossing { first, second, gap: (a.z - b.z).abs(), is_flat: are_level(a, b) })
+      }
+    }
+  }
+
+  found
+}
+
+// If two steps cross, one end of the first is close to the middle of the second.
+fn earlier_steps_near(track: Track, step: Size) -> List<Size> {
+  (from, to) = (track.at(step - 1), track.at(step))
+  middle = Point { x: (from.x + to.x) / 2, y: (from.y + to.y) / 2, z: to.z }
+  var steps = List<Size>()
+  for place in track.atlas.places_close_to(middle) {
+    for other in place..=place + 1 {
+      if 1 <= other < step - 1 and not steps.has(other) { steps.push(other) }
+    }
+  }
+
+  steps
+}
+
+// A point that's exactly on a line counts as being on its left, so that a crossing at a joint is
+// found just once.
+fn steps_cross(a: Point, b: Point, c: Point, d: Point) -> Bool {
+  is_on_right(a, b, c) != is_on_right(a, b, d) and is_on_right(c, d, a) != is_on_right(c, d, b)
+}
+
+fn is_on_right(from: Point, to: Point, point: Point) -> Bool {
+  (to.x - from.x) * (point.y - from.y) > (to.y - from.y) * (point.x - from.x)
+}
+
+// Whether some vehicle is on either road when the engine is at this place.
+spec fn Crossing.is_occupied(self, wagons: Int, engine: Int) -> Bool {
+  0 <= engine - @first <= wagons or 0 <= engine - @second <= wagons
+}
+
+// `due` is free for now, and will be occupied after `wait` seconds.
+pub type Occupancy = due(wait: Int, seconds: Int) | occupied(seconds: Int) | cleared
+
+// When the crossing is next occupied and for how long, if the train keeps moving.
+pub fn Crossing.occupancy(self, wagons: Size, engine: Size) -> Occupancy {
+  require @first < @second
+  claim match result {
+    :due(wait, seconds) => wait > 0
+      and (every time in 0..wait { not @is_occupied(wagons, engine + time) })
+      and @stays_occupied(wagons, engine + wait, seconds)
+    :occupied(seconds) => @stays_occupied(wagons, engine, seconds)
+    :cleared => every time: Size { not @is_occupied(wagons, engine + time) }
+  }
+
+  // If the engine comes round before the tail has passed, the two spells run together.
+  train = wagons + 1
+  is_one_spell = @second <= @first + train
+  is_first_spell = is_one_spell or engine < @first + train
+  start = if is_first_spell { @first } else { @second }
+  end = (if is_one_spell { @second } else { start }) + train
+  if engine < start { return :due(start - engine, end - start) }
+  if engine < end { :occupied(end - engine) } else { :cleared }
+}
+
+spec fn Crossing.stays_occupied(self, wagons: Int, engine: Int, seconds: Int) -> Bool {
+  seconds > 0
+    and (every time in 0..seconds { @is_occupied(wagons, engine + time) })
+    and not @is_occupied(wagons, engine + seconds)
+}
