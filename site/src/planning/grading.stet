@@ -1,0 +1,86 @@
+// Chooses a height for each spot of a route. This only proposes heights: the track itself refuses
+// any step that's too steep.
+import ../rules/point { Point, headroom, steepest_rise }
+import ../rules/railway { Railway }
+
+// No pier is built higher than this, in centimeters.
+pub const cloud_line = 30_000
+
+// When rock is in the way, the track stops this many steps short, to leave room to turn.
+const turning_room = 10
+
+// `start` is the railhead's height. If there's an `end`, nothing is raised so high that it couldn't
+// come down to that.
+pub type Profile { pub readonly points: List<Point>, start: Int, end: Int? }
+
+// Keeps as near to the `wished` height of each step as the ground allows, and leaves out whatever
+// comes after ground that's too high to climb to.
+pub fn Profile.new(spots: [Point], lowest: [Int], start: Int, end: Int?, wished: fn(Int) -> Int) -> Profile {
+  size = steps_before_rock(lowest, start)
+  var points = List<Point>(), height = start
+  for step, spot in spots[..size] {
+    height += (min(wished(step + 1), cloud_line) - height).clamp(-steepest_rise, steepest_rise)
+    points.push(Point { ..spot, z: height })
+  }
+
+  var profile = Profile { points, start, end }
+  for step in 0..size { _ = profile.raise(step, lowest[step]) }
+  profile
+}
+
+fn steps_before_rock(lowest: [Int], start: Int) -> Size {
+  for step, height in lowest {
+    if height > highest_after(start, step + 1) { return max(step - turning_room, 0) }
+  }
+
+  lowest.size
+}
+
+fn highest_after(start: Int, steps: Int) -> Int { min(start + steps * steepest_rise, cloud_line) }
+
+pub fn Profile.highest_at(self, step: Int) -> Int {
+  steps_left = @points.size - 1 - step
+  min(highest_after(@start, step + 1), highest_after(@end else cloud_line, steps_left))
+}
+
+// Lifts one step to at least this height, with a ramp on each side. Returns where the ramp begins.
+pub fn Profile.raise(edit self, step: Size, height: Int) -> Size {
+  var ahead = step, behind = step
+  while ahead < @points.size and @lift(ahead, height - (ahead - step) * steepest_rise) { ahead += 1 }
+  while behind > 0 and @lift(behind - 1, height - (step - behind + 1) * steepest_rise) { behind -= 1 }
+  behind
+}
+
+fn Profile.lift(edit self, step: Size, height: Int) -> Bool {
+  if @points[step].z >= height { return false }
+  @points[step].z = height
+  true
+}
+
+// Drafts the profile. With `bridges`, wherever the engine would meet a wagon, it goes back and ramps
+// up over it if there's room to.
+pub fn Profile.draft_on(edit self, edit railway: Railway, bridges: Bool) {
+  // One ramp can get in the way of another, so there's a limit on how often to go back.
+  var step = 0, retries = if bridges { 3 * @points.size + 100 } else { 0 }
+  railway.erase_draft()
+  while step < @points.size {
+    if not railway.draft(@points[step]) { panic("The track refused a step that was planned.") }
+    if retries > 0 and height_to_clear(railway) is some(height) and height <= @highest_at(step) {
+      step = @raise(step, height)
+      railway.erase_draft(keep: step)
+      retries -= 1
+    } else {
+      step += 1
+    }
+  }
+}
+
+// How high the last point of the draft would have to be to pass over the wagon that's in its way.
+fn height_to_clear(railway: Railway) -> Int? {
+  place = railway.track.size() - 1
+  wagon = try railway.track.forecasts[place]
+
+  // On so short a loop, the ramp would lift the wagon too.
+  if wagon * steepest_rise < headroom { return none }
+  railway.track.at(place - wagon).z + headroom
+}

@@ -1,0 +1,94 @@
+// A piece of track as the player asks for it, and the draft that comes of it.
+import math { pi }
+import shading { Vec2 }
+import ../rules/point { Point, headroom, steepest_rise }
+import ../rules/railway { Railway, is_at_tunnel }
+import ../valley { Valley, on_map }
+import ./grading { Profile }
+import ./route { Route, angle_of }
+
+// There are rails for three times the length of the train.
+pub const most_places = 60_000
+
+pub type Grade = descend | level | climb
+
+pub type Shape =
+  | line(through: List<Vec2>)
+  | coil(center: Vec2, radius: F32)
+  | to_tunnel(through: List<Vec2>)
+
+// Without `bridges`, the piece crosses other track wherever its grade happens to take it.
+pub data Piece { shape: Shape, grade: Grade = :level, bridges: Bool = true }
+
+// A piece that misses the tunnel arrives this many centimeters too high, or too low if it's
+// negative.
+pub type Fit = fits | hits_rock | misses_tunnel(by: Int) | out_of_rails
+
+// Replaces the railway's draft with this piece, or with as much of it as fits.
+pub fn Piece.draft_on(self, edit railway: Railway, valley: Valley) -> Fit {
+  railway.erase_draft()
+  route = @route_from(railway, valley)
+  if railway.is_through() or railway.opened + route.spots.size > most_places {
+    return :out_of_rails
+  }
+
+  start = railway.railhead().z
+  end = if @shape is :to_tunnel(_) { some(Int(railway.exit.z)) } else { none }
+  lowest = route.spots.map(spot => valley.land.lowest_track(on_map(spot)))
+  var profile = Profile(route.spots, lowest, start, end, steps => {
+    if end is some(height) { return start + (height - start) * steps / route.spots.size }
+    start + @rise_per_step() * steps
+  })
+
+  is_whole = profile.points.size == route.spots.size
+  if @shape is :coil(_, _) and is_whole { ramp_out_of_coil(edit profile) }
+  profile.draft_on(edit railway, @bridges)
+
+  last = railway.track.at(railway.track.size() - 1)
+  if end is some(height) and not is_at_tunnel(last, railway.exit) {
+    reachable = start + route.spots.size * steepest_rise
+    if is_whole or reachable < height {
+      return :misses_tunnel((if is_whole { Int(last.z) } else { reachable }) - height)
+    }
+  }
+
+  if is_whole { :fits } else { :hits_rock }
+}
+
+fn Piece.route_from(self, railway: Railway, valley: Valley) -> Route {
+  var route = Route(railway.railhead(), heading_at_railhead(railway, valley))
+  match @shape {
+    :line(through) => {
+      for target in through { route.pass(target) }
+      if through.last() is some(target) { route.reach(target) }
+    }
+    :coil(center, radius) => route.coil(center, radius)
+    :to_tunnel(through) => {
+      for target in through { route.pass(target) }
+      route.enter(valley.exit.at, valley.exit.inward)
+    }
+  }
+
+  route
+}
+
+pub fn heading_at_railhead(railway: Railway, valley: Valley) -> F32 {
+  if railway.opened == 1 { return valley.entrance.inward + pi }
+  angle_of(on_map(railway.railhead()) - on_map(railway.track.at(railway.opened - 2)))
+}
+
+// A coil is so long that it would be in the clouds if it climbed as steeply as it could.
+fn Piece.rise_per_step(self) -> Int {
+  match @grade {
+    :descend => -steepest_rise
+    :level => 0
+    :climb => if @shape is :coil(_, _) { 1 } else { steepest_rise }
+  }
+}
+
+// The last turn climbs clear of the inner rings, so that the next piece can leave over them.
+fn ramp_out_of_coil(edit profile: Profile) {
+  last = profile.points.size - 1
+  summit = profile.points[last / 2..].map(point => Int(point.z)).max() else return
+  _ = profile.raise(last, min(summit + headroom + 100, profile.highest_at(last)))
+}

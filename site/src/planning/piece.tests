@@ -1,0 +1,93 @@
+import shading { vec2 }
+import ../rules/crossing { crossings_from }
+
+const meadow = Valley.numbered(0)
+
+fn empty_railway() -> Railway {
+  Railway(meadow.entrance.point(), meadow.exit.point(), 20_000)
+}
+
+fn lay(edit railway: Railway, piece: Piece) {
+  expect piece.draft_on(edit railway, meadow) == :fits
+  railway.open_draft()
+}
+
+const loop_shape =
+  Shape.line([vec2(-200, -100), vec2(-200, 100), vec2(-450, 100), vec2(-450, -250)])
+
+test "a loop meets its own tail on the flat, and clears it by a bridge" {
+  var flat = empty_railway(), bridged = empty_railway()
+  lay(edit flat, Piece { shape: loop_shape, bridges: false })
+  lay(edit bridged, Piece { shape: loop_shape })
+  expect flat.next_meeting() is not none and bridged.next_meeting() is none
+  expect crossings_from(flat.track, 0).map(crossing => crossing.is_flat) == [true]
+  expect crossings_from(bridged.track, 0).map(crossing => crossing.gap) == [500]
+}
+
+test "a bridge can't be had without room for its ramp" {
+  var railway = empty_railway()
+  lay(edit railway, Piece {
+    shape: :line([vec2(-200, -100), vec2(-200, 100), vec2(-450, 100), vec2(-450, -90)]),
+  })
+
+  lay(edit railway, Piece { shape: :line([vec2(-450, -250)]) })
+  expect railway.next_meeting() is not none
+}
+
+test "a line climbs at the slope limit, and descends no further than the ground" {
+  var railway = empty_railway()
+  lay(edit railway, Piece { shape: :line([vec2(-300, -100)]), grade: :climb })
+  expect railway.railhead().z == 2400 + 16 * (railway.opened - 1)
+  lay(edit railway, Piece { shape: :line([vec2(600, 0), vec2(0, 0)]), grade: :descend })
+  expect railway.railhead().z - meadow.land.lowest_track(vec2(0, 0)) < 100
+}
+
+test "a line can leave a coil in any direction" {
+  var railway = empty_railway()
+  lay(edit railway, Piece {
+    shape: :coil(vec2(-100, 0), 110),
+    grade: each(Grade.level, Grade.climb),
+  })
+
+  lay(edit railway, Piece {
+    shape: :line([vec2(-100, 0) + shading.direction(F32(each(0..6))) * 200]),
+  })
+
+  expect railway.next_meeting() is none and crossings_from(railway.track, 0).size >= 10
+}
+
+test "track stops short of a mountain" {
+  var railway = empty_railway()
+  expect Piece { shape: :line([vec2(-400, 1000)]) }.draft_on(edit railway, meadow) == :hits_rock
+  expect 100 < railway.track.size() < 220
+}
+
+test "the far tunnel is too high for a straight run, but not after a coil" {
+  var railway = empty_railway()
+  home = Piece { shape: :to_tunnel([]) }
+  expect home.draft_on(edit railway, meadow) is :misses_tunnel(by) and -3000 < by < -1000
+
+  lay(edit railway, Piece { shape: :coil(vec2(-400, 0), 190), grade: :climb })
+  lay(edit railway, home)
+  expect railway.is_through() and railway.next_meeting() is none
+}
+
+type Meters = Int where -1200 <= it <= 1200
+
+test "no piece goes under the ground or above the clouds" (
+  orders: [(Meters, Meters, Grade, Bool); 3],
+) {
+  var railway = empty_railway()
+  for (x, y, grade, is_coil) in orders {
+    at = vec2(F32(x), F32(y) / 2)
+    _ = Piece { shape: if is_coil { :coil(at, 60) } else { :line([at]) }, grade }.draft_on(
+      edit railway,
+      meadow,
+    )
+    railway.open_draft()
+  }
+
+  for point in railway.track.atlas.points {
+    expect meadow.land.lowest_track(on_map(point)) <= point.z <= grading.cloud_line
+  }
+}
