@@ -1,0 +1,114 @@
+// One game: a valley, the railway that's been built in it so far, and the valley's clock.
+import shading { Vec2, vec2 }
+import ./planning/piece { Fit, Piece }
+import ./rules/crossing { Crossing, crossings_from }
+import ./rules/railway { Meeting, Railway }
+import ./valley { Valley, on_map }
+
+pub const train_length = 20_000
+const starting_hour = 9.0
+
+// `joints` has the place where each piece begins. `crossings`, `meeting` and `fit` include the
+// draft. `progress` is how far the train has gone toward its next place, from 0 to 1. `layings` and
+// `drafts` count the changes to the track, so that the picture can tell when it's out of date.
+pub type Game {
+  pub readonly valley: Valley,
+  pub readonly railway: Railway,
+  pub readonly joints: List<Size> = [],
+  pub readonly crossings: List<Crossing> = [],
+  pub readonly meeting: Meeting? = none,
+  pub readonly fit: Fit = :fits,
+  pub readonly progress: F64 = 0.0,
+  pub readonly seconds: F64 = 0.0,
+  pub readonly most_in_view: Int = 0,
+  pub readonly layings: Int = 0,
+  pub readonly drafts: Int = 0,
+}
+
+pub fn Game.new(take valley: Valley) -> Game {
+  railway = Railway(valley.entrance.point(), valley.exit.point(), train_length)
+  Game { valley, railway }
+}
+
+// ## Building
+
+// Shows what a piece would do, without letting the train onto it.
+pub fn Game.draft(edit self, piece: Piece) {
+  @fit = piece.draft_on(edit @railway, @valley)
+  @forecast()
+}
+
+pub fn Game.erase_draft(edit self) {
+  @railway.erase_draft()
+  @fit = :fits
+  @forecast()
+}
+
+pub fn Game.draft_size(self) -> Int { @railway.track.size() - @railway.opened }
+
+// Returns false if there's nothing worth laying. A piece that leads to a meeting may be laid, since
+// the engine will stop short of it.
+pub fn Game.lay_draft(edit self) -> ignorable Bool {
+  if @draft_size() == 0 or @fit is :misses_tunnel(_) { return false }
+  @joints.push(@railway.opened)
+  @railway.open_draft()
+  @fit = :fits
+  @layings += 1
+  @drafts += 1
+  true
+}
+
+// Takes up the last piece.
+pub fn Game.undo(edit self) {
+  @railway.take_up(@joints.pop() else return)
+  @progress = 0.0
+  @most_in_view = @railway.census().in_view
+  @layings += 1
+  @erase_draft()
+}
+
+fn Game.forecast(edit self) {
+  opened = @railway.opened
+  @crossings.retain(crossing => crossing.second < opened)
+  @crossings.append(crossings_from(@railway.track, opened))
+  @meeting = @railway.next_meeting()
+  @drafts += 1
+}
+
+// ## Running
+
+// Lets some of the valley's time pass. The train moves one place each second, when it can.
+pub fn Game.run(edit self, seconds: F64) {
+  @seconds += seconds
+  @progress += seconds
+  for _ in 0..@progress.to_int_clamped() {
+    @railway.advance(1)
+    @most_in_view = max(@most_in_view, @railway.census().in_view)
+  }
+
+  @progress = if @railway.can_advance() { @progress - @progress.floor() } else { 0.0 }
+}
+
+// Sends the train over the same track again.
+pub fn Game.run_again(edit self) {
+  @railway.back_into_tunnel()
+  (@progress, @most_in_view) = (0.0, 0)
+}
+
+pub fn Game.hour(self) -> F64 { (starting_hour + @seconds / 3600.0) % 24.0 }
+
+// Where a vehicle is on the map, unless it's in a tunnel.
+pub fn Game.spot_of(self, vehicle: Size) -> Vec2? {
+  here = try @railway.position_of(vehicle)
+  next = @railway.track.at(min(@railway.engine - vehicle + 1, @railway.opened - 1))
+  on_map(here).mix(on_map(next), F32(@progress))
+}
+
+// The game that the page opens with: one coil, which the train is already pouring into.
+pub fn Game.opening() -> Game {
+  var game = Game(Valley.numbered(0))
+  game.draft(Piece { shape: :coil(vec2(-470, -30), 190), grade: :climb })
+  game.lay_draft()
+  game.run(2400.0)
+  game
+}

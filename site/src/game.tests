@@ -1,0 +1,46 @@
+const flat_loop = Piece {
+  shape: :line([vec2(-200, -100), vec2(-200, 100), vec2(-450, 100), vec2(-450, -250)]),
+  bridges: false,
+}
+
+test "the train moves one place a second, however the time is cut up" {
+  var game = Game.opening()
+  for _ in 0..400 { game.run(0.25) }
+  expect game.railway.engine == 2500 and game.most_in_view == 2500
+}
+
+test "a train that has waited doesn't leap ahead when there's more track" {
+  var game = Game(Valley.numbered(0))
+  game.run(5000.0)
+  game.draft(flat_loop)
+  expect game.lay_draft()
+  game.run(10.0)
+  expect game.railway.engine == 10
+}
+
+test "a draft's crossings and meeting come and go with it" {
+  var game = Game(Valley.numbered(0))
+  game.draft(flat_loop)
+  expect game.crossings.size == 1 and game.meeting is not none
+  game.erase_draft()
+  expect game.crossings.is_empty() and game.meeting is none and not game.lay_draft()
+}
+
+test "undo frees an engine that has met its own wagons" {
+  var game = Game(Valley.numbered(0))
+  game.draft(flat_loop)
+  game.lay_draft()
+  game.run(1000.5)
+  expect game.meeting?.place == game.railway.engine + 1 and game.progress == 0.0
+
+  game.undo()
+  expect game.meeting is none and game.crossings.is_empty() and game.railway.opened == 1
+  game.undo()
+  expect game.railway.opened == 1
+}
+
+test "a piece that misses the far tunnel isn't laid" {
+  var game = Game(Valley.numbered(0))
+  game.draft(Piece { shape: :to_tunnel([]) })
+  expect not game.lay_draft() and game.railway.opened == 1
+}
