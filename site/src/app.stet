@@ -6,10 +6,11 @@ import shading { vec2 }
 import extra/gestures
 import ./camera { Camera }
 import ./picture/scene { Scene }
-import ./valley { Valley }
+import ./game { Game }
 
 var screen: HTMLCanvasElement? = none
 var has_gpu: Bool? = none
+var current = Game.opening()
 var lens = Camera {}
 
 // A browser may take its GPU away, as after a long sleep, and then have none for a while.
@@ -28,12 +29,16 @@ task find_gpu {
 task play {
   run while @has_gpu == true and @screen is some(canvas)
 
-  scenery = Scene(Valley.numbered(0))
+  var scenery = Scene(@current)
+  var last_frame = await Window.next_frame()
   loop {
     now = await Window.next_frame()
     graphics.resize_to_display(canvas)
     @lens.window = vec2(F32(max(canvas.client_width, 1)), F32(max(canvas.client_height, 1)))
-    scenery.draw(canvas, @lens, 10, F32(now / 1000.0))
+    @current.run(min(now - last_frame, 250.0) / 10.0)
+    last_frame = now
+    scenery.update(@current)
+    scenery.draw(canvas, @current, @lens, F32(now / 1000.0))
   }
 }
 

@@ -1,4 +1,5 @@
 import test_tabs { BrowserTab, TestColor, css, open_blank_tab, open_tab, wait }
+import ./valley
 
 with test_tabs
 
@@ -22,7 +23,7 @@ fn color_on_map(tab: BrowserTab, at: shading.Vec2) -> TestColor {
 test "the valley has a blue lake, green meadows and snow" {
   set_time_limit(2m)
   tab = open_world()
-  lake = color_on_map(tab, Valley.numbered(0).land.lake.at)
+  lake = color_on_map(tab, Game.opening().valley.land.lake.at)
   meadow = color_on_map(tab, vec2(560, 120))
   snow = color_on_map(tab, vec2(-860, 520))
   expect lake.b > lake.g > lake.r + 30
@@ -32,4 +33,19 @@ test "the valley has a blue lake, green meadows and snow" {
 
 test "a browser with no GPU is told so" {
   expect open_tab("/").is_visible("This page needs WebGPU.")
+}
+
+test "the train is drawn in its colors as far as the engine, and then the track is bare" {
+  set_time_limit(2m)
+  tab = open_world()
+  game = Game.opening()
+  (red, yellow) = (color_at_wagon(tab, game, 60), color_at_wagon(tab, game, 1300))
+  bare = color_on_map(tab, valley.on_map(game.railway.track.at(3500)))
+  expect red.r > 170 and red.g < 130 and red.b < 100
+  expect yellow.r > 170 and yellow.g > 150 and yellow.b < 120
+  expect 0 < bare.r - bare.b < 40 and bare.r >= bare.g
+}
+
+fn color_at_wagon(tab: BrowserTab, game: Game, wagon: Size) -> TestColor {
+  color_on_map(tab, game.spot_of(wagon) else panic("That wagon isn't in view."))
 }

@@ -37,9 +37,11 @@ fn survey(land: Land, at: Vec2) -> Rgba {
 
 fn Ground.relief_at(self, at: Vec2) -> Rgba { @relief.sample((at - extent.top_left) / extent.size) }
 
+pub fn Ground.height_at(self, at: Vec2) -> F32 { max(@relief_at(at).r, 0) }
+
 // How much of the sun the mountains and the clouds hide from a place, from 0 to 1.
 pub fn Ground.shade_at(self, at: Vec2, light: Light) -> F32 {
-  height = @relief_at(at).r
+  height = @height_at(at)
   var shade: F32 = 0
   for step in 1..=7 {
     distance = F32(step * step) * 7 + 6

@@ -3,19 +3,38 @@ import browser
 import graphics as g
 import shading { black, transparent }
 import ../camera { Camera }
-import ../valley { Valley }
+import ../game { Game }
 import ./ground { Ground }
 import ./light { Light }
+import ./line { Line }
+import ./rails { spans_of }
+import ./wagons { Train }
 
-// What the GPU keeps from one frame to the next.
-pub type Scene { ground: Ground }
+// What the GPU keeps from one frame to the next. `layings` is the game's count when it was sent.
+pub type Scene { ground: Ground, line: Line, layings: Int }
 
-pub fn Scene.new(valley: Valley) -> Scene { Scene { ground: Ground(valley.land) } }
+pub fn Scene.new(game: Game) -> Scene {
+  Scene { ground: Ground(game.valley.land), line: line_of(game), layings: game.layings }
+}
 
-pub fn Scene.draw(self, canvas: HTMLCanvasElement, camera: Camera, hour: F32, time: F32) {
+fn line_of(game: Game) -> Line {
+  Line(spans_of(game.railway.track, 0, game.railway.opened - 1))
+}
+
+// Sends the GPU whatever track has changed.
+pub fn Scene.update(edit self, game: Game) {
+  if @layings != game.layings { (@line, @layings) = (line_of(game), game.layings) }
+}
+
+pub fn Scene.draw(self, canvas: HTMLCanvasElement, game: Game, camera: Camera, time: F32) {
   var frame = g.Frame.new(canvas)
   view = camera.view()
-  light = Light(hour, view.size.y / F32(frame.height), time)
+  light = Light(F32(game.hour()), view.size.y / F32(frame.height), time)
+  train = Train {
+    engine: F32(game.railway.engine),
+    progress: F32(game.progress),
+    wagons: F32(game.railway.wagons()),
+  }
 
   // Shadows and lamplight are soft, so half as many pixels each way are enough.
   (width, height) = (frame.width.ceil_div(2), frame.height.ceil_div(2))
@@ -25,10 +44,13 @@ pub fn Scene.draw(self, canvas: HTMLCanvasElement, camera: Camera, hour: F32, ti
       :replace,
       pixel => black.with_alpha(@ground.shade_at(pixel.position_2d(), light)),
     )
+    @line.cast_shadows(edit pass, @ground, light)
+    if light.night > 0 { @line.cast_lamplight(edit pass, train, light) }
   })
 
   frame.render_to_screen(black, (edit pass) => {
     pass.camera = view
     pass.fill(pixel => @ground.color_at(pixel.position_2d(), cast.sample(pixel.uv), light))
+    @line.draw(edit pass, @ground, train, light)
   })
 }

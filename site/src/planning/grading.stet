@@ -15,7 +15,13 @@ pub type Profile { pub readonly points: List<Point>, start: Int, end: Int? }
 
 // Keeps as near to the `wished` height of each step as the ground allows, and leaves out whatever
 // comes after ground that's too high to climb to.
-pub fn Profile.new(spots: [Point], lowest: [Int], start: Int, end: Int?, wished: fn(Int) -> Int) -> Profile {
+pub fn Profile.new(
+  spots: [Point],
+  lowest: [Int],
+  start: Int,
+  end: Int?,
+  wished: fn(Int) -> Int,
+) -> Profile {
   size = steps_before_rock(lowest, start)
   var points = List<Point>(), height = start
   for step, spot in spots[..size] {
@@ -46,8 +52,14 @@ pub fn Profile.highest_at(self, step: Int) -> Int {
 // Lifts one step to at least this height, with a ramp on each side. Returns where the ramp begins.
 pub fn Profile.raise(edit self, step: Size, height: Int) -> Size {
   var ahead = step, behind = step
-  while ahead < @points.size and @lift(ahead, height - (ahead - step) * steepest_rise) { ahead += 1 }
-  while behind > 0 and @lift(behind - 1, height - (step - behind + 1) * steepest_rise) { behind -= 1 }
+  while ahead < @points.size and @lift(ahead, height - (ahead - step) * steepest_rise) {
+    ahead += 1
+  }
+
+  while behind > 0 and @lift(behind - 1, height - (step - behind + 1) * steepest_rise) {
+    behind -= 1
+  }
+
   behind
 }
 
@@ -57,8 +69,8 @@ fn Profile.lift(edit self, step: Size, height: Int) -> Bool {
   true
 }
 
-// Drafts the profile. With `bridges`, wherever the engine would meet a wagon, it goes back and ramps
-// up over it if there's room to.
+// Drafts the profile. With `bridges`, wherever the engine would meet a wagon, it goes back and
+// ramps up over it if there's room to.
 pub fn Profile.draft_on(edit self, edit railway: Railway, bridges: Bool) {
   // One ramp can get in the way of another, so there's a limit on how often to go back.
   var step = 0, retries = if bridges { 3 * @points.size + 100 } else { 0 }
