@@ -4,14 +4,12 @@ import gpu
 import graphics
 import shading { vec2 }
 import extra/gestures
-import ./camera { Camera }
 import ./picture/scene { Scene }
-import ./game { Game }
+import ./pointer
+import ./session
 
 var screen: HTMLCanvasElement? = none
 var has_gpu: Bool? = none
-var current = Game.opening()
-var lens = Camera {}
 
 // A browser may take its GPU away, as after a long sleep, and then have none for a while.
 task find_gpu {
@@ -29,16 +27,17 @@ task find_gpu {
 task play {
   run while @has_gpu == true and @screen is some(canvas)
 
-  var scenery = Scene(@current)
-  var last_frame = await Window.next_frame()
+  var scenery = Scene(session.game), last_frame = await Window.next_frame()
   loop {
     now = await Window.next_frame()
     graphics.resize_to_display(canvas)
-    @lens.window = vec2(F32(max(canvas.client_width, 1)), F32(max(canvas.client_height, 1)))
-    @current.run(min(now - last_frame, 250.0) / 10.0)
+    size = vec2(F32(max(canvas.client_width, 1)), F32(max(canvas.client_height, 1)))
+
+    // A hidden tab gets no frames, so the gap is limited.
+    session.tick(min(now - last_frame, 250.0) / 1000.0, size)
     last_frame = now
-    scenery.update(@current)
-    scenery.draw(canvas, @current, @lens, F32(now / 1000.0))
+    scenery.update(session.game)
+    scenery.draw(canvas, session.game, session.camera, F32(now / 1000.0))
   }
 }
 
@@ -46,9 +45,15 @@ view Page() {
   <main>
     <canvas
       role="img"
-      aria-label="A mountain valley, seen from above."
+      aria-label="A mountain valley, seen from above, with a very long train coiling into it."
       on.mount={@screen = element}
-      on.wheel.prevent={@lens.follow(gestures.wheel(event, always_zooms: true))}
+      on.pointerdown={pointer.press(event)}
+      on.pointermove={pointer.move(event)}
+      on.pointerup={pointer.lift(event)}
+      on.pointercancel={pointer.cancel(event)}
+      on.pointerleave={pointer.leave(event)}
+      on.contextmenu={event.prevent_default()}
+      on.wheel.prevent={session.move_camera(gestures.wheel(event, always_zooms: true))}
     ></canvas>
     if @has_gpu == false { <p>"This page needs WebGPU."</p> }
   </main>

@@ -1,51 +1,53 @@
-import test_tabs { BrowserTab, TestColor, css, open_blank_tab, open_tab, wait }
-import ./valley
+import shading { Vec2 }
+import test_tabs { BrowserTab, TestColor, open_tab }
+import ./game { Game }
+import ./playing { color_on_map, draw, look, open_world, point_to }
+import ./valley { on_map }
 
 with test_tabs
 
-const window = vec2(760, 480)
-
-fn open_world() -> BrowserTab {
-  tab = open_blank_tab()
-  tab.add_gpu()
-  tab.resize(760, 480)
-  tab.visit("/")
-  wait(50ms)
-  tab
+fn color_at_wagon(tab: BrowserTab, game: Game, wagon: Size) -> TestColor {
+  color_on_map(tab, game.spot_of(wagon) else panic("That wagon isn't in view."))
 }
 
-// The color at a place on the map, while the whole valley is in view.
-fn color_on_map(tab: BrowserTab, at: shading.Vec2) -> TestColor {
-  pixel = Camera { window }.to_window(at)
-  tab.color_at(css("canvas"), F64(pixel.x), F64(pixel.y))
+fn is_green(color: TestColor) -> Bool { color.g > color.r + 10 and color.g > color.b + 25 }
+fn is_stone(color: TestColor) -> Bool { color.r >= color.g and 0 <= color.r - color.b < 40 }
+fn darkest(color: TestColor) -> Int { min(color.r, min(color.g, color.b)) }
+
+// The colors at each pixel of a short line, which is sure to cross any track that's in the way.
+fn colors_along(tab: BrowserTab, from: Vec2, way: Vec2) -> List<TestColor> {
+  List.filled_by(6, step => color_on_map(tab, from + way * F32(2 * step)))
 }
 
-test "the valley has a blue lake, green meadows and snow" {
-  set_time_limit(2m)
-  tab = open_world()
-  lake = color_on_map(tab, Game.opening().valley.land.lake.at)
-  meadow = color_on_map(tab, vec2(560, 120))
-  snow = color_on_map(tab, vec2(-860, 520))
+test "the first picture has a lake, meadows, snow, and a train that's partway round a coil" {
+  set_time_limit(3m)
+  (tab, game) = (open_world(), Game.opening())
+  lake = color_on_map(tab, game.valley.land.lake.at)
   expect lake.b > lake.g > lake.r + 30
-  expect meadow.g > meadow.r > meadow.b
-  expect min(snow.r, min(snow.g, snow.b)) > 150
+  expect is_green(color_on_map(tab, vec2(560, 120)))
+  expect darkest(color_on_map(tab, vec2(-860, 520))) > 150
+
+  (red, yellow) = (color_at_wagon(tab, game, 60), color_at_wagon(tab, game, 1300))
+  expect red.r > 170 and red.g < 130 and red.b < 100
+  expect yellow.r > 170 and yellow.g > 150 and yellow.b < 120
+  expect is_stone(color_on_map(tab, on_map(game.railway.track.at(3500))))
+}
+
+test "pointing shows a draft, and a click lays it" {
+  set_time_limit(3m)
+  (tab, center) = (open_world(), vec2(-130, 0))
+  rings = center + vec2(80, 0)
+  expect colors_along(tab, rings, vec2(1, 0)).all(is_green)
+
+  point_to(tab, center)
+  look(tab)
+  expect colors_along(tab, rings, vec2(1, 0)).any(color => darkest(color) > 170)
+
+  draw(tab, [center])
+  look(tab)
+  expect colors_along(tab, rings, vec2(1, 0)).count(is_stone) >= 3
 }
 
 test "a browser with no GPU is told so" {
   expect open_tab("/").is_visible("This page needs WebGPU.")
-}
-
-test "the train is drawn in its colors as far as the engine, and then the track is bare" {
-  set_time_limit(2m)
-  tab = open_world()
-  game = Game.opening()
-  (red, yellow) = (color_at_wagon(tab, game, 60), color_at_wagon(tab, game, 1300))
-  bare = color_on_map(tab, valley.on_map(game.railway.track.at(3500)))
-  expect red.r > 170 and red.g < 130 and red.b < 100
-  expect yellow.r > 170 and yellow.g > 150 and yellow.b < 120
-  expect 0 < bare.r - bare.b < 40 and bare.r >= bare.g
-}
-
-fn color_at_wagon(tab: BrowserTab, game: Game, wagon: Size) -> TestColor {
-  color_on_map(tab, game.spot_of(wagon) else panic("That wagon isn't in view."))
 }

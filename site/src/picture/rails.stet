@@ -57,7 +57,7 @@ pub fn Span.quad(self, light: Light) -> Quad {
 
 // How far along the span a place is, from 0 to 1, and how many meters it is to one side. It's none
 // past either end, where the next span takes over.
-fn Span.locate(self, at: Vec2) -> Vec2? {
+pub fn Span.locate(self, at: Vec2) -> Vec2? {
   (past, before) = ((at - @from).dot(@from_way), (@to - at).dot(@to_way))
   if past < -0.002 or before < -0.002 { return none }
   along = past / (past + before)

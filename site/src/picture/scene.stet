@@ -4,17 +4,24 @@ import graphics as g
 import shading { black, transparent }
 import ../camera { Camera }
 import ../game { Game }
+import ./draft { Draft }
 import ./ground { Ground }
 import ./light { Light }
 import ./line { Line }
 import ./rails { spans_of }
 import ./wagons { Train }
 
-// What the GPU keeps from one frame to the next. `layings` is the game's count when it was sent.
-pub type Scene { ground: Ground, line: Line, layings: Int }
+// What the GPU keeps from one frame to the next, and the game's counts when it was sent.
+pub type Scene { ground: Ground, line: Line, draft: Draft, layings: Int, drafts: Int }
 
 pub fn Scene.new(game: Game) -> Scene {
-  Scene { ground: Ground(game.valley.land), line: line_of(game), layings: game.layings }
+  Scene {
+    ground: Ground(game.valley.land),
+    line: line_of(game),
+    draft: Draft(game),
+    layings: game.layings,
+    drafts: game.drafts,
+  }
 }
 
 fn line_of(game: Game) -> Line {
@@ -24,6 +31,7 @@ fn line_of(game: Game) -> Line {
 // Sends the GPU whatever track has changed.
 pub fn Scene.update(edit self, game: Game) {
   if @layings != game.layings { (@line, @layings) = (line_of(game), game.layings) }
+  if @drafts != game.drafts { (@draft, @drafts) = (Draft(game), game.drafts) }
 }
 
 pub fn Scene.draw(self, canvas: HTMLCanvasElement, game: Game, camera: Camera, time: F32) {
@@ -45,6 +53,7 @@ pub fn Scene.draw(self, canvas: HTMLCanvasElement, game: Game, camera: Camera, t
       pixel => black.with_alpha(@ground.shade_at(pixel.position_2d(), light)),
     )
     @line.cast_shadows(edit pass, @ground, light)
+    @draft.cast_shadows(edit pass, @ground, light)
     if light.night > 0 { @line.cast_lamplight(edit pass, train, light) }
   })
 
@@ -52,5 +61,6 @@ pub fn Scene.draw(self, canvas: HTMLCanvasElement, game: Game, camera: Camera, t
     pass.camera = view
     pass.fill(pixel => @ground.color_at(pixel.position_2d(), cast.sample(pixel.uv), light))
     @line.draw(edit pass, @ground, train, light)
+    @draft.draw(edit pass, light)
   })
 }

@@ -1,0 +1,50 @@
+// Steps that the page's tests share.
+import shading { Vec2, vec2 }
+import test_tabs { BrowserTab, TestColor, css, open_blank_tab, wait }
+import ./camera { Camera }
+
+const width = 950
+const height = 600
+
+// A GPU that's drawn in software is slow. So after the first frame, the tab only draws on `look`.
+pub fn open_world() -> BrowserTab {
+  tab = open_blank_tab()
+  tab.add_gpu()
+  tab.resize(width, height)
+  tab.visit("/")
+  wait(34ms)
+  tab.set_gpu_drawing(false)
+  tab
+}
+
+pub fn look(tab: BrowserTab) {
+  tab.set_gpu_drawing(true)
+  wait(17ms)
+  tab.set_gpu_drawing(false)
+}
+
+// The rest take places on the map, and expect the whole valley to be in view.
+pub fn pixel_of(at: Vec2) -> (F64, F64) {
+  pixel = Camera { window: vec2(F32(width), F32(height)) }.to_window(at)
+  (F64(pixel.x), F64(pixel.y))
+}
+
+pub fn color_on_map(tab: BrowserTab, at: Vec2) -> TestColor {
+  (x, y) = pixel_of(at)
+  tab.color_at(css("canvas"), x, y)
+}
+
+pub fn point_to(tab: BrowserTab, at: Vec2) {
+  (x, y) = pixel_of(at)
+  tab.point_at(css("canvas"), x, y)
+  wait(34ms)
+}
+
+// Presses at the first place, and lets go at the last.
+pub fn draw(tab: BrowserTab, stroke: [Vec2]) {
+  point_to(tab, stroke[0])
+  tab.pointer_down()
+  for at in stroke[1..] { point_to(tab, at) }
+  tab.pointer_up()
+  wait(34ms)
+}

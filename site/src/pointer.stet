@@ -1,0 +1,58 @@
+// The mouse and fingers. The main button or one finger draws, and the others move the camera.
+import shading { Vec2, vec2 }
+import extra/gestures
+import ./session
+
+// After a press, the pointer is `resting` until it has moved away, so that the next draft doesn't
+// cover the piece that was just laid.
+type Hand = hovering | drawing | panning | resting(at: Vec2)
+
+const resting_pixels: F32 = 40
+
+var pointers = gestures.Pointers.new()
+var hand = Hand.hovering
+
+fn pixel_of(event: PointerEvent) -> Vec2 { vec2(F32(event.x), F32(event.y)) }
+fn spot_of(event: PointerEvent) -> Vec2 { session.camera.to_map(pixel_of(event)) }
+
+pub fn press(event: PointerEvent) {
+  @pointers.press(event)
+  is_drawing = event.button == 0 and @pointers.count() == 1 and session.tool != :look
+  @hand = if is_drawing { :drawing } else { :panning }
+  session.aim(if is_drawing or session.tool == :look { spot_of(event) } else { none })
+}
+
+pub fn move(event: PointerEvent) {
+  motion = @pointers.move(event)
+  match @hand {
+    :hovering => session.aim(spot_of(event))
+    :drawing => if motion is not none { session.extend_stroke(spot_of(event)) }
+    :panning => if motion is some(drag) { session.move_camera(drag) }
+    :resting(at) => if (pixel_of(event) - at).length() > resting_pixels { @hand = :hovering }
+  }
+}
+
+pub fn lift(event: PointerEvent) {
+  @pointers.lift(event)
+  if @hand == :drawing {
+    session.lay_stroke()
+    @hand = :resting(pixel_of(event))
+  } else if @pointers.count() == 0 {
+    @hand = :hovering
+  }
+}
+
+pub fn cancel(event: PointerEvent) {
+  @pointers.cancel(event)
+  drop_stroke()
+}
+
+// A finger leaves whenever it's lifted, and what it pointed at should still be shown.
+pub fn leave(event: PointerEvent) {
+  if not event.touch and @pointers.count() == 0 { drop_stroke() }
+}
+
+pub fn drop_stroke() {
+  @hand = :hovering
+  session.aim(none)
+}
