@@ -4,6 +4,9 @@ import gpu
 import graphics
 import shading { vec2 }
 import extra/gestures
+import widgets/tooltips
+import ./panels/tally { Advice, Tally }
+import ./panels/toolbar { Toolbar }
 import ./picture/scene { Scene }
 import ./pointer
 import ./session
@@ -42,7 +45,7 @@ task play {
 }
 
 view Page() {
-  <main>
+  <main class="dark">
     <canvas
       role="img"
       aria-label="A mountain valley, seen from above, with a very long train coiling into it."
@@ -55,6 +58,12 @@ view Page() {
       on.contextmenu={event.prevent_default()}
       on.wheel.prevent={session.move_camera(gestures.wheel(event, always_zooms: true))}
     ></canvas>
-    if @has_gpu == false { <p>"This page needs WebGPU."</p> }
+    if @has_gpu == false {
+      <p class="panel no-gpu">"This page needs WebGPU."</p>
+    } else {
+      <Tally/>
+      <footer><Advice/><Toolbar/></footer>
+    }
+    <tooltips.Tooltips/>
   </main>
 }

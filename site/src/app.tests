@@ -1,7 +1,7 @@
 import shading { Vec2 }
-import test_tabs { BrowserTab, TestColor, open_tab }
+import test_tabs { BrowserTab, TestColor, css, open_tab, wait }
 import ./game { Game }
-import ./playing { color_on_map, draw, look, open_world, point_to }
+import ./playing { color_on_map, draw, look, open_world, point_to, wagons_in_view }
 import ./valley { on_map }
 
 with test_tabs
@@ -46,6 +46,25 @@ test "pointing shows a draft, and a click lays it" {
   draw(tab, [center])
   look(tab)
   expect colors_along(tab, rings, vec2(1, 0)).count(is_stone) >= 3
+}
+
+test "the figures follow the train, the track and the pace" {
+  set_time_limit(3m)
+  tab = open_world()
+  tab.click("Pause")
+  expect tab.texts(css(".tally dd")) == ["17.6 km / 80.0 km", "74 m / 110 m"]
+  expect tab.texts(css(".advice")) == ["Click open ground to lay track for 15,598 more wagons."]
+
+  before = wagons_in_view(tab)
+  wait(500ms)
+  expect wagons_in_view(tab) == before and 2400 <= before < 2410
+  tab.click("700×")
+  wait(1s)
+  expect 685 < wagons_in_view(tab) - before < 715
+
+  tab.click("Undo")
+  expect tab.texts(css(".tally dd")) == ["0 m / 80.0 km", "24 m / 110 m"]
+  expect wagons_in_view(tab) == 0 and tab.is_disabled("Undo")
 }
 
 test "a browser with no GPU is told so" {

@@ -2,7 +2,7 @@
 import shading { Vec2, vec2 }
 import ./planning/piece { Fit, Piece }
 import ./rules/crossing { Crossing, crossings_from }
-import ./rules/railway { Meeting, Railway }
+import ./rules/railway { Meeting, Railway, is_at_tunnel }
 import ./valley { Valley, on_map }
 
 pub const train_length = 20_000
@@ -45,6 +45,10 @@ pub fn Game.erase_draft(edit self) {
 }
 
 pub fn Game.draft_size(self) -> Int { @railway.track.size() - @railway.opened }
+
+pub fn Game.is_draft_through(self) -> Bool {
+  is_at_tunnel(@railway.track.at(@railway.track.size() - 1), @railway.exit)
+}
 
 // Returns false if there's nothing worth laying. A piece that leads to a meeting may be laid, since
 // the engine will stop short of it.

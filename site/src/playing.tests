@@ -48,3 +48,7 @@ pub fn draw(tab: BrowserTab, stroke: [Vec2]) {
   tab.pointer_up()
   wait(34ms)
 }
+
+pub fn wagons_in_view(tab: BrowserTab) -> Int {
+  tab.texts(css(".count strong"))[0].replace(",", "").to_int() else panic("That isn't a count.")
+}

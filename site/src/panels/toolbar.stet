@@ -1,0 +1,113 @@
+// The buttons along the bottom.
+import icons { Icon }
+import ../session { Pace }
+
+pub view Toolbar() {
+  <div class="toolbar">
+    <Tools/>
+    <Grades/>
+    <Paces/>
+  </div>
+}
+
+view Tools() {
+  <div class="panel" role="group" aria-label="Tool">
+    <Choice
+      label="Coil"
+      tip="Click for a spiral, or drag to size it"
+      is_on={session.tool == :coil}
+      on.click={session.choose_tool(:coil)}
+    >
+      <Icon name={icons.shell}/>
+    </Choice>
+    <Choice
+      label="Bridge"
+      tip="Draw track that ramps over what it crosses"
+      is_on={session.tool == :bridge}
+      on.click={session.choose_tool(:bridge)}
+    >
+      <Icon name={icons.rainbow}/>
+    </Choice>
+    <Choice
+      label="Flat"
+      tip="Draw track that crosses on the flat"
+      is_on={session.tool == :flat}
+      on.click={session.choose_tool(:flat)}
+    >
+      <Icon name={icons.train_track}/>
+    </Choice>
+    <Choice
+      label="Look"
+      tip="Drag the map, and point at crossings"
+      is_on={session.tool == :look}
+      on.click={session.choose_tool(:look)}
+    >
+      <Icon name={icons.hand}/>
+    </Choice>
+    <button
+      class="ghost"
+      disabled={session.game.joints.is_empty()}
+      data-tip="Take up the last piece"
+      on.click={session.undo()}
+    >
+      <Icon name={icons.undo_2}/><span>"Undo"</span>
+    </button>
+  </div>
+}
+
+view Grades() {
+  <div class="panel" role="group" aria-label="Grade">
+    <Choice
+      label="Descend"
+      tip="Lose height, down to the ground"
+      is_on={session.grade == :descend}
+      on.click={session.choose_grade(:descend)}
+    >
+      <Icon name={icons.move_down_right}/>
+    </Choice>
+    <Choice
+      label="Level"
+      tip="Hold this height"
+      is_on={session.grade == :level}
+      on.click={session.choose_grade(:level)}
+    >
+      <Icon name={icons.move_right}/>
+    </Choice>
+    <Choice
+      label="Climb"
+      tip="Gain height, at 1 in 25 or gently in a coil"
+      is_on={session.grade == :climb}
+      on.click={session.choose_grade(:climb)}
+    >
+      <Icon name={icons.move_up_right}/>
+    </Choice>
+  </div>
+}
+
+view Paces() {
+  <div class="panel" role="group" aria-label="Pace">
+    for pace in Pace.all {
+      <Choice
+        label={pace.label}
+        tip="How fast the valley's clock runs"
+        is_on={session.pace == pace}
+        on.click={session.choose_pace(pace)}
+      >
+        match pace {
+          :paused => <Icon name={icons.pause}/>
+          :slow => <Icon name={icons.snail}/>
+          :brisk => <Icon name={icons.play}/>
+          :headlong => <Icon name={icons.fast_forward}/>
+        }
+      </Choice>
+    }
+  </div>
+}
+
+// A button that's on or off. Its child is its icon.
+pub view Choice(label: Str, tip: Str, is_on: Bool, on.click, children: view()) {
+  <button class="ghost" aria-pressed={is_on} data-tip={tip} on.click={on.click()}>
+    children()
+    <span>{label}</span>
+  </button>
+}

@@ -1,0 +1,106 @@
+// What the page says about a game.
+import ./game { Game, train_length }
+import ./rules/point { wagon_length }
+import ./rules/railway { Meeting }
+
+pub fn duration(seconds: Int) -> Text {
+  (hours, minutes) = (seconds / 3600, seconds / 60 % 60)
+  if hours > 0 { return "{hours} h {minutes} min" }
+  if minutes > 0 { "{minutes} min {seconds % 60} s" } else { "{seconds} s" }
+}
+
+pub fn height(centimeters: Int) -> Text { "{(centimeters + 50) / 100} m" }
+
+// This rounds down, so that the track never seems long enough before it is.
+pub fn length(steps: Int) -> Text {
+  meters = steps * wagon_length / 100
+  if meters < 1000 { "{meters} m" } else { "{meters / 1000}.{meters / 100 % 10} km" }
+}
+
+pub fn time_of_day(hour: F64) -> Text {
+  minutes = (hour * 60.0).to_int_clamped()
+  "{(minutes / 60).zero_pad(2)}:{(minutes % 60).zero_pad(2)}"
+}
+
+pub type Tone = plain | good | warning | danger
+pub data Advice { text: Text, tone: Tone = :plain }
+
+// The one thing that the player most needs to know.
+pub fn advice(game: Game) -> Advice {
+  if game.meeting is some(meeting) {
+    return Advice { text: about_meeting(game, meeting), tone: :danger }
+  }
+
+  if trouble_with_draft(game) is some(text) { return Advice { text, tone: :warning } }
+  if game.draft_size() > 0 { return about_draft(game) }
+  if game.railway.is_through() { return about_finished_line(game) }
+
+  missing = train_length + 1 - game.railway.opened
+  if missing <= 0 {
+    return Advice {
+      text: "There's room for the whole train. Now click the far tunnel.",
+      tone: :good,
+    }
+  }
+
+  Advice {
+    text: "Click open ground to lay track for {missing.with_noun("more wagon", "more wagons")}.",
+  }
+}
+
+fn about_meeting(game: Game, meeting: Meeting) -> Text {
+  (wagon, wait) = (meeting.wagon.with_commas(), meeting.place - game.railway.engine)
+  if meeting.place >= game.railway.opened {
+    "The engine would meet wagon {wagon}. A bridge needs 125 m of run-up to clear it."
+  } else if wait > 1 {
+    "The engine will meet wagon {wagon} in {duration(wait)}. Undo, and cross at another height."
+  } else {
+    "The engine is waiting for its own wagon {wagon}, which is waiting for the engine. Undo to free them."
+  }
+}
+
+fn trouble_with_draft(game: Game) -> Text? {
+  match game.fit {
+    :fits => none
+    :hits_rock => "The ground rises faster than 1 in 25, so the track stops short."
+    :misses_tunnel(by) if by < 0 =>
+      "That arrives {height(max(-by, 100))} below the tunnel. Climb for longer first."
+    :misses_tunnel(by) =>
+      "That arrives {height(max(by, 100))} above the tunnel. Descend for longer first."
+    :out_of_rails => "There aren't enough rails left for that."
+  }
+}
+
+fn about_draft(game: Game) -> Advice {
+  track = game.railway.track
+  end = track.at(track.size() - 1)
+  if not game.is_draft_through() {
+    return Advice {
+      text: "Room for {game.draft_size().with_noun("more wagon", "more wagons")}, ending {height(end.z)} up.",
+    }
+  }
+
+  if track.size() > train_length {
+    return Advice { text: "This finishes the line.", tone: :good }
+  }
+
+  Advice {
+    text: "This finishes the line, with room for only {(track.size() - 1).with_commas()} wagons.",
+    tone: :warning,
+  }
+}
+
+fn about_finished_line(game: Game) -> Advice {
+  if game.railway.opened <= train_length {
+    return Advice {
+      text: "The line is through, but it's shorter than the train. Undo to lay more.",
+      tone: :warning,
+    }
+  }
+
+  if game.most_in_view < train_length {
+    return Advice { text: "The line is through. Here it all comes.", tone: :good }
+  }
+
+  Advice { text: "The whole train has been in view. Now see it out.", tone: :good }
+}
