@@ -60,3 +60,10 @@ main > footer { position: fixed; inset: auto 8px 10px; display: grid; justify-it
 [role=group].panel > button { flex-direction: column; gap: 2px; min-width: 50px; height: 46px; padding: 0 6px; border-radius: 8px; font-size: 11px; color: inherit; }
 [role=group].panel > button svg { width: 18px; height: 18px; }
 [role=group].panel > button[aria-pressed=true] { color: #261a00; background: var(--gold); }
+
+/* Labels on the map */
+
+.labels { position: fixed; inset: 0; overflow: hidden; pointer-events: none; }
+.pin { position: absolute; display: grid; padding: 2px 8px; border-radius: 7px; font-size: 12px; text-align: center; white-space: nowrap; translate: -50% calc(-100% - 18px); }
+.pin.meeting { font-weight: 600; background: var(--alarm); }
+.pin.crossing { translate: -50% 16px; }

@@ -5,6 +5,7 @@ import graphics
 import shading { vec2 }
 import extra/gestures
 import widgets/tooltips
+import ./panels/labels { Labels }
 import ./panels/tally { Advice, Tally }
 import ./panels/toolbar { Toolbar }
 import ./picture/scene { Scene }
@@ -61,6 +62,7 @@ view Page() {
     if @has_gpu == false {
       <p class="panel no-gpu">"This page needs WebGPU."</p>
     } else {
+      <Labels/>
       <Tally/>
       <footer><Advice/><Toolbar/></footer>
     }

@@ -31,6 +31,14 @@ test "the first picture has a lake, meadows, snow, and a train that's partway ro
   expect red.r > 170 and red.g < 130 and red.b < 100
   expect yellow.r > 170 and yellow.g > 150 and yellow.b < 120
   expect is_stone(color_on_map(tab, on_map(game.railway.track.at(3500))))
+
+  // The first tunnel has a pale headwall, and the far tunnel and the railhead have beacons.
+  (entrance, exit) = (game.valley.entrance.at, game.valley.exit.at)
+  expect colors_along(tab, entrance + vec2(0, 6), vec2(1, 0)).any(color => darkest(color) > 150)
+  expect colors_along(tab, exit + vec2(12, 0), vec2(1, 0))
+    .any(color => color.g > 220 and color.r < 130)
+  expect colors_along(tab, on_map(game.railway.railhead()) + vec2(12, 0), vec2(1, 0))
+    .any(color => color.r > 240 and color.b < 110)
 }
 
 test "pointing shows a draft, and a click lays it" {
@@ -65,6 +73,45 @@ test "the figures follow the train, the track and the pace" {
   tab.click("Undo")
   expect tab.texts(css(".tally dd")) == ["0 m / 80.0 km", "24 m / 110 m"]
   expect wagons_in_view(tab) == 0 and tab.is_disabled("Undo")
+}
+
+fn is_red(color: TestColor) -> Bool { color.r > 230 and color.g < 90 and color.b < 90 }
+
+// This crosses itself at (100, -150). With its corners rounded, the loop is 291 wagons long.
+const loop_stroke = [
+  vec2(-100, -150), vec2(400, -150), vec2(400, 150), vec2(100, 150), vec2(100, -250),
+]
+
+test "a flat loop is warned of, and the engine stops at the wagon that was named" {
+  set_time_limit(3m)
+  tab = open_world()
+  for button in ["Flat", "Level", "700×"] { tab.click(button) }
+  draw(tab, loop_stroke)
+  expect tab.texts(css(".pin.meeting")) == ["Meets wagon 291"]
+  expect tab.texts(css(".advice"))[0].starts_with("The engine will meet wagon 291 in ")
+
+  wait(5s)
+  expect tab.texts(css(".advice"))[0].starts_with("The engine is waiting for its own wagon 291,")
+  tab.click("Look")
+  point_to(tab, vec2(103, -150))
+  expect tab.texts(css(".pin.crossing")) == ["Flat crossing Occupied for good"]
+
+  look(tab)
+  expect colors_along(tab, vec2(103, -142), vec2(0, 1)).any(is_red)
+  expect colors_along(tab, vec2(400, 0), vec2(1, 0)).any(color => color.r > color.b + 100)
+  expect colors_along(tab, vec2(96, -200), vec2(1, 0)).any(is_stone)
+}
+
+test "the same loop with a bridge lets the train through" {
+  set_time_limit(3m)
+  tab = open_world()
+  for button in ["Bridge", "Level", "700×"] { tab.click(button) }
+  draw(tab, loop_stroke)
+  wait(5s)
+  expect tab.count(css(".pin.meeting")) == 0
+  tab.click("Look")
+  point_to(tab, vec2(103, -150))
+  expect tab.texts(css(".pin.crossing")) == ["Bridge, 5 m over Occupied for 5 h 32 min more"]
 }
 
 test "a browser with no GPU is told so" {

@@ -1,7 +1,7 @@
 // One game: a valley, the railway that's been built in it so far, and the valley's clock.
 import shading { Vec2, vec2 }
 import ./planning/piece { Fit, Piece }
-import ./rules/crossing { Crossing, crossings_from }
+import ./rules/crossing { Crossing, Occupancy, crossings_from }
 import ./rules/railway { Meeting, Railway, is_at_tunnel }
 import ./valley { Valley, on_map }
 
@@ -106,6 +106,20 @@ pub fn Game.spot_of(self, vehicle: Size) -> Vec2? {
   here = try @railway.position_of(vehicle)
   next = @railway.track.at(min(@railway.engine - vehicle + 1, @railway.opened - 1))
   on_map(here).mix(on_map(next), F32(@progress))
+}
+
+pub fn Game.occupancy_of(self, crossing: Crossing) -> Occupancy {
+  crossing.occupancy(@railway.wagons(), @railway.engine)
+}
+
+pub fn Game.spot_of_crossing(self, crossing: Crossing) -> Vec2 {
+  on_map(@railway.track.at(crossing.second - 1))
+    .mix(on_map(@railway.track.at(crossing.second)), 0.5)
+}
+
+pub fn Game.crossing_near(self, at: Vec2, reach: F32) -> Crossing? {
+  nearest = try @crossings.min_by(crossing => (@spot_of_crossing(crossing) - at).length())
+  if (@spot_of_crossing(nearest) - at).length() <= reach { nearest } else { none }
 }
 
 // The game that the page opens with: one coil, which the train is already pouring into.

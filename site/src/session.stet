@@ -24,6 +24,13 @@ pub var pace = Pace.brisk
 var stroke: List<Vec2> = []
 var is_draft_stale = false
 
+// The crossing that's under the pointer.
+pub live inspected = if @stroke.last() is some(at) {
+  @game.crossing_near(at, 14 * @camera.meters_per_pixel())
+} else {
+  none
+}
+
 // Called for each frame, with the seconds since the last one and the window's size.
 pub fn tick(seconds: F64, window: Vec2) {
   if @camera.window != window { @camera.window = window }

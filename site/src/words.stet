@@ -1,5 +1,6 @@
 // What the page says about a game.
 import ./game { Game, train_length }
+import ./rules/crossing { Crossing }
 import ./rules/point { wagon_length }
 import ./rules/railway { Meeting }
 
@@ -20,6 +21,24 @@ pub fn length(steps: Int) -> Text {
 pub fn time_of_day(hour: F64) -> Text {
   minutes = (hour * 60.0).to_int_clamped()
   "{(minutes / 60).zero_pad(2)}:{(minutes % 60).zero_pad(2)}"
+}
+
+pub fn kind_of(crossing: Crossing) -> Text {
+  if crossing.is_flat { "Flat crossing" } else { "Bridge, {height(crossing.gap)} over" }
+}
+
+// The times are those of a train that keeps moving, unless a meeting would stop it first.
+pub fn occupancy(game: Game, crossing: Crossing) -> Text {
+  runs_for = (game.meeting?.place else Int.max_value()) - 1 - game.railway.engine
+  match game.occupancy_of(crossing) {
+    :occupied(seconds) if seconds > runs_for => "Occupied for good"
+    :occupied(seconds) => "Occupied for {duration(seconds)} more"
+    :due(wait, _) if wait > runs_for => "Free, as the engine won't get here"
+    :due(wait, seconds) if wait + seconds > runs_for =>
+      "Free for {duration(wait)}, then occupied for good"
+    :due(wait, seconds) => "Free for {duration(wait)}, then occupied for {duration(seconds)}"
+    :cleared => "The tail has passed"
+  }
 }
 
 pub type Tone = plain | good | warning | danger

@@ -32,3 +32,19 @@ test "a line that's too low or too short for the far tunnel says so" {
   game.lay_draft()
   expect advice(game).tone == :warning
 }
+
+test "a crossing says how long it's occupied, unless a meeting holds the train on it" {
+  var game = Game(Valley.numbered(0))
+  through = [vec2(-200, -100), vec2(-200, 100), vec2(-450, 100), vec2(-450, -250)]
+  game.draft(Piece { shape: :line(through), bridges: false })
+  crossing = game.crossings[0]
+  expect kind_of(crossing) == "Flat crossing"
+  expect occupancy(game, crossing) == "Free for {duration(crossing.first)}, then occupied for good"
+
+  game.draft(Piece { shape: :line(through) })
+  game.lay_draft()
+  expect kind_of(game.crossings[0]) == "Bridge, 5 m over"
+  expect occupancy(game, game.crossings[0]).ends_with("then occupied for 5 h 37 min")
+  game.run(F64(crossing.second))
+  expect occupancy(game, game.crossings[0]) == "Occupied for 5 h 33 min more"
+}

@@ -69,11 +69,11 @@ pub fn Span.locate(self, at: Vec2) -> Vec2? {
 pub fn Span.color_at(self, at: Vec2, lift: F32, light: Light) -> Rgba? {
   local = try @locate(at)
   (along, aside) = (local.x, local.y.abs())
-  stone = rgb(0.2, 0.17, 0.14).mix(rgb(0.46, 0.42, 0.37), saturate(@height / 170))
+  stone = rgb(0.15, 0.125, 0.105).mix(rgb(0.36, 0.32, 0.28), saturate(@height / 220))
   parapet = light.coverage(half_width - 0.35 - aside) * smoothstep(2, 4, lift)
   sleeper = light.coverage(max((fract(along * 4) - 0.5).abs() - 0.2, aside - 1.3))
   rail = light.coverage((aside - 0.8).abs() - 0.08)
-  bed = stone.mix(stone * 1.5, parapet)
+  bed = (stone * 0.75).mix(stone * 1.4, parapet)
   close_up = bed.mix(rgb(0.09, 0.055, 0.035), sleeper).mix(rgb(0.62, 0.64, 0.68), rail)
   deck = stone.mix(close_up, light.detail(0.9)) * @lighting(light)
 

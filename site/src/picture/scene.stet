@@ -1,5 +1,6 @@
 // Draws a frame, from the ground up.
 import browser
+import gpu
 import graphics as g
 import shading { black, transparent }
 import ../camera { Camera }
@@ -8,7 +9,9 @@ import ./draft { Draft }
 import ./ground { Ground }
 import ./light { Light }
 import ./line { Line }
+import ./marks { marks_of }
 import ./rails { spans_of }
+import ./tunnels { tunnel_color, tunnel_quad }
 import ./wagons { Train }
 
 // What the GPU keeps from one frame to the next, and the game's counts when it was sent.
@@ -61,6 +64,29 @@ pub fn Scene.draw(self, canvas: HTMLCanvasElement, game: Game, camera: Camera, t
     pass.camera = view
     pass.fill(pixel => @ground.color_at(pixel.position_2d(), cast.sample(pixel.uv), light))
     @line.draw(edit pass, @ground, train, light)
+    draw_tunnels(edit pass, game, light)
     @draft.draw(edit pass, light)
+    draw_marks(edit pass, game, camera, time)
   })
+}
+
+fn draw_tunnels(edit pass: g.RenderPass, game: Game, light: Light) {
+  portals = gpu.Buffer.of([game.valley.entrance, game.valley.exit])
+  pass.draw_quads(
+    portals,
+    :alpha,
+    portal => tunnel_quad(portal),
+    (pixel, portal) => tunnel_color(portal, pixel.uv, light),
+  )
+}
+
+fn draw_marks(edit pass: g.RenderPass, game: Game, camera: Camera, time: F32) {
+  scale = camera.meters_per_pixel()
+  marks = gpu.Buffer.of(marks_of(game, is_close_up: scale < 0.4))
+  pass.draw_quads(
+    marks,
+    :alpha,
+    mark => mark.quad(scale),
+    (pixel, mark) => mark.color_at(pixel.uv, time),
+  )
 }

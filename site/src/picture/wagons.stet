@@ -77,7 +77,7 @@ pub fn Train.color_on(self, span: Span, uv: Vec2, light: Light) -> Rgba? {
   }
 
   camber = 1 + at.y * span.from_way.cross(sun) * 0.3 * light.detail(1)
-  color = paint.mix(roof, light.detail(1)) * camber * (span.lighting(light) + light.night * 0.2)
+  color = paint.mix(roof, light.detail(0.55)) * camber * (span.lighting(light) + light.night * 0.2)
   lamp = lamp_at(at, number, paint, light)
   ((color + lamp) * (solid / max(alpha, 0.001))).with_alpha(alpha)
 }
