@@ -67,3 +67,4 @@ main > footer { position: fixed; inset: auto 8px 10px; display: grid; justify-it
 .pin { position: absolute; display: grid; padding: 2px 8px; border-radius: 7px; font-size: 12px; text-align: center; white-space: nowrap; translate: -50% calc(-100% - 18px); }
 .pin.meeting { font-weight: 600; background: var(--alarm); }
 .pin.crossing { translate: -50% 16px; }
+.menu { position: fixed; top: 12px; right: 12px; }

@@ -4,8 +4,10 @@ import gpu
 import graphics
 import shading { vec2 }
 import extra/gestures
+import widgets/toasts
 import widgets/tooltips
 import ./panels/labels { Labels }
+import ./panels/menu { Menu }
 import ./panels/tally { Advice, Tally }
 import ./panels/toolbar { Toolbar }
 import ./picture/scene { Scene }
@@ -64,8 +66,10 @@ view Page() {
     } else {
       <Labels/>
       <Tally/>
+      <Menu/>
       <footer><Advice/><Toolbar/></footer>
     }
+    <toasts.ToastList/>
     <tooltips.Tooltips/>
   </main>
 }

@@ -1,5 +1,5 @@
 import shading { Vec2 }
-import test_tabs { BrowserTab, TestColor, css, open_tab, wait }
+import test_tabs { BrowserTab, TestColor, becomes_true, css, open_tab, wait }
 import ./game { Game }
 import ./playing { color_on_map, draw, look, open_world, point_to, wagons_in_view }
 import ./valley { on_map }
@@ -112,6 +112,16 @@ test "the same loop with a bridge lets the train through" {
   tab.click("Look")
   point_to(tab, vec2(103, -150))
   expect tab.texts(css(".pin.crossing")) == ["Bridge, 5 m over Occupied for 5 h 32 min more"]
+}
+
+test "the surveyor keeps ahead of the train until the line is through" {
+  set_time_limit(3m)
+  tab = open_world()
+  tab.set_frame_rate(5)
+  for button in ["Surveyor", "700×"] { tab.click(button) }
+  expect becomes_true(40s, () => wagons_in_view(tab) == 20_000)
+  wait(2s)
+  expect tab.is_visible("The whole train has been in view. Now see it out.")
 }
 
 test "a browser with no GPU is told so" {

@@ -93,6 +93,11 @@ pub fn Game.run(edit self, seconds: F64) {
   @progress = if @railway.can_advance() { @progress - @progress.floor() } else { 0.0 }
 }
 
+// How many places lie between the engine and the railhead or a meeting.
+pub fn Game.clear_track_ahead(self) -> Int {
+  min(@meeting?.place else @railway.opened, @railway.opened) - 1 - @railway.engine
+}
+
 // Sends the train over the same track again.
 pub fn Game.run_again(edit self) {
   @railway.back_into_tunnel()

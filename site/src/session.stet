@@ -1,9 +1,11 @@
 // The page's state: the game, the view of it, and what the player has chosen.
 import shading { Vec2 }
 import extra/gestures { Motion }
+import widgets/toasts
 import ./camera { Camera }
 import ./game { Game }
 import ./planning/piece { Grade }
+import ./surveyor
 import ./tools { Tool }
 
 // How many of the valley's seconds pass in each of ours.
@@ -19,6 +21,7 @@ pub var camera = Camera {}
 pub var tool = Tool.coil
 pub var grade = Grade.climb
 pub var pace = Pace.brisk
+pub var is_surveying = false
 
 // The pointer's path on the map. The draft follows it at most once a frame.
 var stroke: List<Vec2> = []
@@ -34,6 +37,7 @@ pub live inspected = if @stroke.last() is some(at) {
 // Called for each frame, with the seconds since the last one and the window's size.
 pub fn tick(seconds: F64, window: Vec2) {
   if @camera.window != window { @camera.window = window }
+  if @is_surveying and @game.clear_track_ahead() < surveyors_lead { survey() }
   refresh_draft()
   @game.run(seconds * @pace.speed)
 }
@@ -69,9 +73,32 @@ pub fn lay_stroke() {
   if @game.lay_draft() { @stroke = [] }
 }
 
+// The surveyor would only lay the track again, so this sends it home.
 pub fn undo() {
+  @is_surveying = false
   @game.undo()
   aim(none)
+}
+
+// The surveyor lays a piece at once, and then another whenever the engine is this many places from
+// having to stop.
+const surveyors_lead = 600
+
+pub fn toggle_surveyor() {
+  @is_surveying = not @is_surveying
+  if @is_surveying { survey() }
+}
+
+fn survey() {
+  if @game.railway.is_through() and @game.meeting is none { return }
+  @is_draft_stale = true
+  if not surveyor.lay_next_piece(edit @game, Random.below(1_000_000)) {
+    @is_surveying = false
+    toasts.show(
+      "The surveyor can't find a way on from here. Undo a piece, and ask again.",
+      kind: :warning,
+    )
+  }
 }
 
 // ## Watching

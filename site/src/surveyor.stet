@@ -1,0 +1,99 @@
+// A surveyor who can carry on from wherever the player has got to. It has no special powers: it
+// tries pieces that the player could have asked for, and lays the first that's forecast to be
+// clear.
+import math { tau }
+import random
+import shading { Vec2, direction, vec2 }
+import ./game { Game, train_length }
+import ./planning/piece { Grade, Piece }
+import ./planning/route { angle_of, coil_capacity }
+import ./planning/siting { room_among_rocks, room_among_track, smallest_coil }
+import ./valley { on_map }
+
+// Takes up any track that leads to a meeting, and lays one piece. Returns false if it finds none.
+pub fn lay_next_piece(edit game: Game, seed: Int) -> Bool {
+  game.erase_draft()
+  while game.meeting is not none { game.undo() }
+
+  missing = train_length + 1 - game.railway.opened
+  for piece in if missing > 0 { coils(game, missing, seed) } else { ways_out(game) } {
+    game.draft(piece)
+    if game.fit == :fits and game.meeting is none { return game.lay_draft() }
+  }
+
+  game.erase_draft()
+  false
+}
+
+// `floor` is the radius that the mountains leave, and `free` is how much of it has no track.
+data Site { center: Vec2, floor: F32, free: F32 }
+
+fn Site.at(center: Vec2, game: Game) -> Site {
+  floor = min(room_among_rocks(center, game.railway, game.valley.land), room_by_exit(center, game))
+  Site { center, floor, free: min(floor, room_among_track(center, game.railway)) }
+}
+
+// The last stretch has to be at the tunnel's height and can't bridge anything, so it's kept clear.
+fn room_by_exit(center: Vec2, game: Game) -> F32 {
+  exit = game.valley.exit
+  (center - exit.at + direction(exit.inward) * 190).length() - 190
+}
+
+// Open ground is best. When there's little left, a coil is stacked over the others.
+fn Site.radius(self) -> F32 {
+  if @free >= 100 { @free } else { @floor }
+}
+
+fn Site.merit(self) -> F32 { @free + @floor / 20 }
+
+fn coils(game: Game, missing: Int, seed: Int) -> List<Piece> {
+  var dice = random.new(seed), sites = List<Site>()
+  for _ in 0..90 {
+    center = (vec2(F32(dice.float()), F32(dice.float())) * 2 - 1) * game.valley.land.reach * 0.8
+    sites.push(Site.at(center, game))
+  }
+
+  // The biggest coil isn't always the prettiest, so each is held to a size of its own.
+  widest = 175 + F32(dice.float()) * 85
+  sites.retain(site => site.floor >= smallest_coil)
+  sites.sort_by(site => -site.merit())
+  sites[..min(sites.size, 20)].flat_map(
+    site => coils_at(site.center, min(site.radius(), widest), game, missing)
+  )
+}
+
+fn coils_at(center: Vec2, widest: F32, game: Game, missing: Int) -> List<Piece> {
+  var radius = widest
+  while radius > smallest_coil and coil_capacity(radius - 10) > F32(missing) { radius -= 10 }
+
+  // A climbing coil gains a centimeter for each wagon. It shouldn't end far above the way out.
+  summit = F32(game.railway.railhead().z) + coil_capacity(radius)
+  grades: List<Grade> = if summit < F32(max(game.railway.exit.z + 3000, 9000)) {
+    [:climb, :level]
+  } else {
+    [:level, :climb]
+  }
+
+  grades.map(grade => Piece { shape: :coil(center, radius), grade })
+}
+
+const waypoints_per_lap = 48
+
+// The straight way comes first, and then longer and longer sweeps around the valley, which give
+// room to gain or lose height.
+fn ways_out(game: Game) -> List<Piece> {
+  oval = game.valley.land.reach * 0.62
+  start = angle_of(on_map(game.railway.railhead()) / oval)
+  var pieces = List<Piece>()
+  for waypoints in 0..=3 * waypoints_per_lap by 8 {
+    for turn in [tau, -tau] {
+      through = List.filled_by(
+        waypoints,
+        k => direction(start + F32(turn) * F32(k + 4) / waypoints_per_lap) * oval,
+      )
+      pieces.push(Piece { shape: :to_tunnel(through) })
+    }
+  }
+
+  pieces
+}
