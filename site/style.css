@@ -68,3 +68,15 @@ main > footer { position: fixed; inset: auto 8px 10px; display: grid; justify-it
 .pin.meeting { font-weight: 600; background: var(--alarm); }
 .pin.crossing { translate: -50% 16px; }
 .menu { position: fixed; top: 12px; right: 12px; }
+.valley { display: grid; max-width: 260px; text-align: start; white-space: normal; }
+.valley small { color: var(--muted-foreground); }
+
+/* The ending */
+
+.ending { position: fixed; top: 45%; left: 50%; translate: -50% -50%; display: grid; gap: 12px; width: min(420px, 100vw - 24px); padding: 20px 24px; }
+.ending h2 { margin: 0; font-size: 24px; color: var(--gold); }
+.ending p { margin: 0; }
+.ending ul { margin: 0; padding: 0; list-style: none; color: #aab2c2; }
+.ending li span { margin-right: 8px; }
+.ending .done { color: #f3f1ea; }
+.ending .done span { color: var(--gold); }

@@ -6,6 +6,7 @@ import shading { vec2 }
 import extra/gestures
 import widgets/toasts
 import widgets/tooltips
+import ./panels/ending { Ending }
 import ./panels/labels { Labels }
 import ./panels/menu { Menu }
 import ./panels/tally { Advice, Tally }
@@ -32,6 +33,7 @@ task find_gpu {
 
 task play {
   run while @has_gpu == true and @screen is some(canvas)
+  restart on session.games_started
 
   var scenery = Scene(session.game), last_frame = await Window.next_frame()
   loop {
@@ -67,6 +69,7 @@ view Page() {
       <Labels/>
       <Tally/>
       <Menu/>
+      <Ending/>
       <footer><Advice/><Toolbar/></footer>
     }
     <toasts.ToastList/>

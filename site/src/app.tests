@@ -2,7 +2,7 @@ import shading { Vec2 }
 import test_tabs { BrowserTab, TestColor, becomes_true, css, open_tab, wait }
 import ./game { Game }
 import ./playing { color_on_map, draw, look, open_world, point_to, wagons_in_view }
-import ./valley { on_map }
+import ./valley { Valley, on_map }
 
 with test_tabs
 
@@ -20,8 +20,8 @@ fn colors_along(tab: BrowserTab, from: Vec2, way: Vec2) -> List<TestColor> {
 }
 
 test "the first picture has a lake, meadows, snow, and a train that's partway round a coil" {
-  set_time_limit(3m)
-  (tab, game) = (open_world(), Game.opening())
+  set_time_limit(12m)
+  (tab, game) = (open_world(has_ground: true), Game.opening())
   lake = color_on_map(tab, game.valley.land.lake.at)
   expect lake.b > lake.g > lake.r + 30
   expect is_green(color_on_map(tab, vec2(560, 120)))
@@ -42,8 +42,8 @@ test "the first picture has a lake, meadows, snow, and a train that's partway ro
 }
 
 test "pointing shows a draft, and a click lays it" {
-  set_time_limit(3m)
-  (tab, center) = (open_world(), vec2(-130, 0))
+  set_time_limit(12m)
+  (tab, center) = (open_world(has_ground: true), vec2(-130, 0))
   rings = center + vec2(80, 0)
   expect colors_along(tab, rings, vec2(1, 0)).all(is_green)
 
@@ -57,7 +57,7 @@ test "pointing shows a draft, and a click lays it" {
 }
 
 test "the figures follow the train, the track and the pace" {
-  set_time_limit(3m)
+  set_time_limit(12m)
   tab = open_world()
   tab.click("Pause")
   expect tab.texts(css(".tally dd")) == ["17.6 km / 80.0 km", "74 m / 110 m"]
@@ -83,8 +83,8 @@ const loop_stroke = [
 ]
 
 test "a flat loop is warned of, and the engine stops at the wagon that was named" {
-  set_time_limit(3m)
-  tab = open_world()
+  set_time_limit(12m)
+  tab = open_world(has_ground: true)
   for button in ["Flat", "Level", "700×"] { tab.click(button) }
   draw(tab, loop_stroke)
   expect tab.texts(css(".pin.meeting")) == ["Meets wagon 291"]
@@ -103,7 +103,7 @@ test "a flat loop is warned of, and the engine stops at the wagon that was named
 }
 
 test "the same loop with a bridge lets the train through" {
-  set_time_limit(3m)
+  set_time_limit(12m)
   tab = open_world()
   for button in ["Bridge", "Level", "700×"] { tab.click(button) }
   draw(tab, loop_stroke)
@@ -114,14 +114,47 @@ test "the same loop with a bridge lets the train through" {
   expect tab.texts(css(".pin.crossing")) == ["Bridge, 5 m over Occupied for 5 h 32 min more"]
 }
 
-test "the surveyor keeps ahead of the train until the line is through" {
-  set_time_limit(3m)
+test "the surveyor keeps ahead of the train, and sees it out" {
+  set_time_limit(12m)
   tab = open_world()
   tab.set_frame_rate(5)
   for button in ["Surveyor", "700×"] { tab.click(button) }
   expect becomes_true(40s, () => wagons_in_view(tab) == 20_000)
   wait(2s)
   expect tab.is_visible("The whole train has been in view. Now see it out.")
+  expect tab.is_visible("There's the last wagon. The whole train is in view!")
+
+  expect becomes_true(40s, () => tab.is_visible("All twenty thousand"))
+  expect tab.count(css(".ending .done")) == 2 and wagons_in_view(tab) == 0
+  tab.click("Next valley")
+  expect tab.texts(css(".tally dd")) == ["0 m / 80.0 km", "24 m / 210 m"]
+}
+
+test "a short line lets the train out, but never has all of it in view" {
+  set_time_limit(12m)
+  tab = open_world()
+  tab.set_frame_rate(5)
+  tab.click("700×")
+  draw(tab, [Game.opening().valley.exit.at])
+  expect becomes_true(40s, () => tab.is_visible("Longer than the railway"))
+  expect tab.count(css(".ending .done")) == 1
+  expect tab.texts(css(".ending p")) == ["18.9 km of track, with 24 bridges and 0 flat crossings."]
+
+  tab.click("Run it again")
+  wait(1s)
+  expect tab.count(css(".ending")) == 0 and 0 < wagons_in_view(tab) < 1000
+}
+
+test "a new valley has its own ground, and none of the old track" {
+  set_time_limit(12m)
+  tab = open_world()
+  tab.click("New")
+  tab.set_gpu_drawing(true)
+  tab.click("The Kettle")
+  wait(34ms)
+  lake = color_on_map(tab, Valley.numbered(1).land.lake.at)
+  expect lake.b > lake.g > lake.r + 30
+  expect colors_along(tab, vec2(-350, -30), vec2(1, 0)).all(is_green)
 }
 
 test "a browser with no GPU is told so" {

@@ -7,10 +7,12 @@ const width = 950
 const height = 600
 
 // A GPU that's drawn in software is slow. So after the first frame, the tab only draws on `look`.
-pub fn open_world() -> BrowserTab {
+// The ground is made on that first frame, which a test can skip if it doesn't look at the ground.
+pub fn open_world(has_ground: Bool = false) -> BrowserTab {
   tab = open_blank_tab()
   tab.add_gpu()
   tab.resize(width, height)
+  tab.set_gpu_drawing(has_ground)
   tab.visit("/")
   wait(34ms)
   tab.set_gpu_drawing(false)

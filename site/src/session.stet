@@ -3,10 +3,11 @@ import shading { Vec2 }
 import extra/gestures { Motion }
 import widgets/toasts
 import ./camera { Camera }
-import ./game { Game }
+import ./game { Game, train_length }
 import ./planning/piece { Grade }
 import ./surveyor
 import ./tools { Tool }
+import ./valley { Valley }
 
 // How many of the valley's seconds pass in each of ours.
 pub table Pace | label: Str | speed: F64 {
@@ -17,6 +18,8 @@ pub table Pace | label: Str | speed: F64 {
 }
 
 pub var game = Game.opening()
+pub var valley_number = 0
+pub var games_started = 0
 pub var camera = Camera {}
 pub var tool = Tool.coil
 pub var grade = Grade.climb
@@ -39,8 +42,23 @@ pub fn tick(seconds: F64, window: Vec2) {
   if @camera.window != window { @camera.window = window }
   if @is_surveying and @game.clear_track_ahead() < surveyors_lead { survey() }
   refresh_draft()
+
+  was_whole = @game.most_in_view == train_length
   @game.run(seconds * @pace.speed)
+  if @game.most_in_view == train_length and not was_whole {
+    toasts.show("There's the last wagon. The whole train is in view!", kind: :success)
+  }
 }
+
+pub fn start(number: Int) {
+  (@game, @valley_number) = (Game(Valley.numbered(number)), number)
+  @games_started += 1
+  @is_surveying = false
+  @camera = Camera { window: @camera.window }
+  aim(none)
+}
+
+pub fn run_again() { @game.run_again() }
 
 // ## Building
 

@@ -110,6 +110,7 @@ fn about_draft(game: Game) -> Advice {
 }
 
 fn about_finished_line(game: Game) -> Advice {
+  if game.railway.has_left() { return Advice { text: "The valley is quiet again." } }
   if game.railway.opened <= train_length {
     return Advice {
       text: "The line is through, but it's shorter than the train. Undo to lay more.",

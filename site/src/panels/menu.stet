@@ -1,6 +1,8 @@
 // The buttons in the top corner.
 import icons { Icon }
+import widgets/menus
 import ../session
+import ../valley { Valley, valley_count }
 import ./toolbar { Choice }
 
 pub view Menu() {
@@ -13,5 +15,22 @@ pub view Menu() {
     >
       <Icon name={icons.drafting_compass}/>
     </Choice>
+    <Valleys/>
   </div>
+}
+
+view Valleys() {
+  live valleys = List.filled_by(valley_count, number => Valley.numbered(number))
+
+  <menus.Menu class="ghost" popup_label="Start afresh in a valley">
+    view label() {
+      <Icon name={icons.mountain_snow}/>
+      <span>"New"</span>
+    }
+    for number, valley in @valleys key number {
+      <menus.MenuItem aria-label={valley.name} on.click={session.start(number)}>
+        <span class="valley">{valley.name} <small>{valley.blurb}</small></span>
+      </menus.MenuItem>
+    }
+  </menus.Menu>
 }
