@@ -68,7 +68,8 @@ main > footer { position: fixed; inset: auto 8px 10px; display: grid; justify-it
 .pin.meeting { font-weight: 600; background: var(--alarm); }
 .pin.crossing { translate: -50% 16px; }
 .menu { position: fixed; top: 12px; right: 12px; }
-.valley { display: grid; max-width: 260px; text-align: start; white-space: normal; }
+.toasts { --toasts-inset: 76px 12px auto auto; }
+.valley { display: grid; padding: 5px 0; max-width: 260px; text-align: start; white-space: normal; }
 .valley small { color: var(--muted-foreground); }
 
 /* The ending */

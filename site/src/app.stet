@@ -44,7 +44,7 @@ task play {
     // A hidden tab gets no frames, so the gap is limited.
     session.tick(min(now - last_frame, 250.0) / 1000.0, size)
     last_frame = now
-    scenery.update(session.game)
+    scenery.update(session.game, F32(now / 1000.0))
     scenery.draw(canvas, session.game, session.camera, F32(now / 1000.0))
   }
 }

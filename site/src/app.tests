@@ -1,6 +1,7 @@
 import shading { Vec2 }
 import test_tabs { BrowserTab, TestColor, becomes_true, css, open_tab, wait }
 import ./game { Game }
+import ./picture/props { props_of }
 import ./playing { color_on_map, draw, look, open_world, point_to, wagons_in_view }
 import ./valley { Valley, on_map }
 
@@ -31,6 +32,14 @@ test "the first picture has a lake, meadows, snow, and a train that's partway ro
   expect red.r > 170 and red.g < 130 and red.b < 100
   expect yellow.r > 170 and yellow.g > 150 and yellow.b < 120
   expect is_stone(color_on_map(tab, on_map(game.railway.track.at(3500))))
+
+  props = props_of(game.valley.land)
+  roofs = props.filter(prop => prop.is_house).map(house => color_on_map(tab, house.at))
+  lone_trees = props
+    .filter(prop => (prop.at - vec2(400, 50)).length() < 200)
+    .map(tree => color_on_map(tab, tree.at))
+  expect roofs.count(color => color.r > color.g + 40) > 15
+  expect lone_trees.count(color => color.r < 65) > lone_trees.size / 2 > 5
 
   // The first tunnel has a pale headwall, and the far tunnel and the railhead have beacons.
   (entrance, exit) = (game.valley.entrance.at, game.valley.exit.at)

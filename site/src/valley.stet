@@ -65,7 +65,7 @@ fn kettle() -> Valley {
 
   Valley {
     name: "The Kettle",
-    blurb: "The floor is too small for the train, so one coil has to stand over another.",
+    blurb: "The floor is cramped, and the way out is up by the snow line.",
     land,
     entrance: land.portal(vec2(-400, -150), west, 24),
     exit: land.portal(vec2(400, -130), east, 210),

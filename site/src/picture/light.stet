@@ -16,8 +16,8 @@ pub fn Light.new(hour: F32, pixel: F32, time: F32) -> Light {
   bearing = direction(-1.75 - turn.sin() * 1.1)
   Light {
     to_sun: Vec3.of(bearing, 0.55 + altitude.abs() * 0.55).normalize_or_zero(),
-    sun: rgb(1.15, 0.55, 0.25).mix(rgb(1.0, 0.92, 0.76), day).mix(rgb(0.05, 0.08, 0.16), night),
-    sky: rgb(0.25, 0.24, 0.4).mix(rgb(0.3, 0.38, 0.5), day).mix(rgb(0.025, 0.04, 0.11), night),
+    sun: rgb(1.15, 0.55, 0.25).mix(rgb(1.0, 0.92, 0.76), day).mix(rgb(0.08, 0.13, 0.26), night),
+    sky: rgb(0.25, 0.24, 0.4).mix(rgb(0.3, 0.38, 0.5), day).mix(rgb(0.04, 0.06, 0.17), night),
     night,
     pixel,
     time,

@@ -1,8 +1,9 @@
 // Signs that float over the map, and stay the same size on the screen.
-import shading { Quad, Rgb, Rgba, Vec2, black, fract, mix, rgb, saturate, vec2, white }
+import shading { Quad, Rgb, Rgba, Vec2, fract, mix, rgb, saturate, vec2, white }
 import ../game { Game }
 import ../rules/crossing { Crossing }
 import ../valley { on_map }
+import ./shapes { box, with_opacity }
 
 type Sign = ring | beacon | stop | diamond | lamp
 
@@ -72,11 +73,7 @@ pub fn Mark.color_at(self, uv: Vec2, time: F32) -> Rgba {
     :stop | :lamp => distance - @radius
   }
 
-  bar = if @sign == :stop {
-    saturate(0.5 - (at.abs() - vec2(5.5, 1.6)).max(Vec2.zero()).length() * 2) * 2
-  } else {
-    0
-  }
+  bar = if @sign == :stop { saturate(0.5 - box(at, vec2(5.5, 1.6))) } else { 0 }
 
   wave = if @sign == :beacon {
     saturate(1.5 - (distance - mix(9, @radius, ripple)).abs()) * (1 - ripple)
@@ -86,5 +83,5 @@ pub fn Mark.color_at(self, uv: Vec2, time: F32) -> Rgba {
 
   fill = max(saturate(0.5 - outside), wave)
   alpha = max(fill, saturate(0.5 + outline - outside) * 0.8)
-  black.mix(@color.mix(white, bar), fill / max(alpha, 0.001)).with_alpha(alpha)
+  with_opacity(@color.mix(white, bar) * fill, alpha)
 }

@@ -7,6 +7,7 @@ import ../rules/track { Track }
 import ../valley { meters, on_map }
 import ./ground { Ground }
 import ./light { Light }
+import ./shapes { with_opacity }
 
 // The step of track that begins at `place`. Each end has the direction of the track there, so that
 // neighboring spans join smoothly.
@@ -38,16 +39,25 @@ fn way_at(track: Track, place: Size, last: Size) -> Vec2 {
 
 pub fn Span.lift_above(self, ground: Ground) -> F32 { max(@height - ground.height_at(@from), 0) }
 
+// From -1 on a curve to the left, to 1 on a curve to the right.
+fn Span.bend(self) -> F32 { clamp(@from_way.cross(@to_way) * 60, -1, 1) }
+
 // Curves are banked, so the far side of a coil is in shade and it looks like the hill that it is.
 pub fn Span.lighting(self, light: Light) -> Rgb {
-  light.on(@from_way.perpendicular() * (clamp(@from_way.cross(@to_way) * 60, -1, 1) * 0.45))
+  light.on(@from_way.perpendicular() * (@bend() * 0.45))
 }
 
 const half_width: F32 = 2.2
 
+// The width of the dark fringe that sets a bridge apart from whatever it crosses. On a curve it's
+// narrow, so as not to smother the next ring.
+fn Span.fringe(self, light: Light) -> F32 {
+  1.8 + light.pixel * 2.2 * smoothstep(0.7, 0.3, @bend().abs())
+}
+
 pub fn Span.quad(self, light: Light) -> Quad {
   half = (@to - @from) / 2
-  reach = half_width + 1.8 + light.pixel
+  reach = half_width + @fringe(light) + light.pixel
   Quad {
     center: @from + half,
     across: half * (1.05 + reach * 0.06),
@@ -77,12 +87,10 @@ pub fn Span.color_at(self, at: Vec2, lift: F32, light: Light) -> Rgba? {
   close_up = bed.mix(rgb(0.09, 0.055, 0.035), sleeper).mix(rgb(0.62, 0.64, 0.68), rail)
   deck = stone.mix(close_up, light.detail(0.9)) * @lighting(light)
 
-  // A dark fringe sets a bridge apart from whatever it crosses.
   solid = light.coverage(aside - half_width)
-  fringe =
-    smoothstep(half_width + 1.8, half_width - 0.5, aside) * mix(0.25, 0.75, smoothstep(2, 6, lift))
-  alpha = mix(fringe, 1, solid)
-  (deck * (solid / max(alpha, 0.001))).with_alpha(alpha)
+  fringe = smoothstep(half_width + @fringe(light), half_width - 0.5, aside)
+    * mix(0.25, 0.8, smoothstep(2, 6, lift))
+  with_opacity(deck * solid, mix(fringe, 1, solid))
 }
 
 // ## Shadows

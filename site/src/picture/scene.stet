@@ -10,16 +10,27 @@ import ./ground { Ground }
 import ./light { Light }
 import ./line { Line }
 import ./marks { marks_of }
+import ./props { Prop, props_of }
 import ./rails { spans_of }
+import ./smoke { Puff, puff }
 import ./tunnels { tunnel_color, tunnel_quad }
 import ./wagons { Train }
 
 // What the GPU keeps from one frame to the next, and the game's counts when it was sent.
-pub type Scene { ground: Ground, line: Line, draft: Draft, layings: Int, drafts: Int }
+pub type Scene {
+  ground: Ground,
+  props: gpu.Buffer<Prop>,
+  line: Line,
+  draft: Draft,
+  layings: Int,
+  drafts: Int,
+  puffs: List<Puff> = [],
+}
 
 pub fn Scene.new(game: Game) -> Scene {
   Scene {
     ground: Ground(game.valley.land),
+    props: gpu.Buffer.of(props_of(game.valley.land)),
     line: line_of(game),
     draft: Draft(game),
     layings: game.layings,
@@ -31,8 +42,9 @@ fn line_of(game: Game) -> Line {
   Line(spans_of(game.railway.track, 0, game.railway.opened - 1))
 }
 
-// Sends the GPU whatever track has changed.
-pub fn Scene.update(edit self, game: Game) {
+// Sends the GPU whatever track has changed, and lets the engine smoke.
+pub fn Scene.update(edit self, game: Game, time: F32) {
+  puff(edit @puffs, game.spot_of(0), time)
   if @layings != game.layings { (@line, @layings) = (line_of(game), game.layings) }
   if @drafts != game.drafts { (@draft, @drafts) = (Draft(game), game.drafts) }
 }
@@ -63,8 +75,24 @@ pub fn Scene.draw(self, canvas: HTMLCanvasElement, game: Game, camera: Camera, t
   frame.render_to_screen(black, (edit pass) => {
     pass.camera = view
     pass.fill(pixel => @ground.color_at(pixel.position_2d(), cast.sample(pixel.uv), light))
+    pass.draw_quads(
+      @props,
+      :alpha,
+      prop => prop.quad(),
+      (pixel, prop) => {
+        at = pixel.position_2d()
+        prop.color_at(at, cast.sample((at - view.top_left) / view.size), light)
+      },
+    )
+
     @line.draw(edit pass, @ground, train, light)
     draw_tunnels(edit pass, game, light)
+    pass.draw_quads(
+      gpu.Buffer.of(@puffs),
+      :alpha,
+      one => one.quad(light),
+      (pixel, one) => one.color_at(pixel.uv, light),
+    )
     @draft.draw(edit pass, light)
     draw_marks(edit pass, game, camera, time)
   })

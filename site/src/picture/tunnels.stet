@@ -1,9 +1,9 @@
 // The two tunnels. Each is a stone gallery that juts out of the mountain, over the end of the
 // track.
-import shading { Quad, Rgba, Vec2, black, direction, floor, fract, noise, rgb, smoothstep, vec2 }
+import shading { Quad, Rgba, Vec2, direction, floor, fract, noise, rgb, smoothstep, vec2 }
 import ../valley { Portal }
 import ./light { Light }
-import ./wagons { box }
+import ./shapes { box, with_opacity }
 
 const half_quad = vec2(44, 24)
 
@@ -30,8 +30,7 @@ pub fn tunnel_color(portal: Portal, uv: Vec2, light: Light) -> Rgba {
   // The train is swallowed by the dark just before the arch.
   gloom = smoothstep(-19, -7, at.x) * smoothstep(0, -5, at.x) * smoothstep(9, 4, at.y.abs())
   solid = max(vault, front)
-  alpha = max(solid, gloom * 0.95)
-  black.mix(walls + lantern, solid / max(alpha, 0.001)).with_alpha(alpha)
+  with_opacity((walls + lantern) * solid, max(solid, gloom * 0.95))
 }
 
 fn masonry(at: Vec2, light: Light) -> F32 {

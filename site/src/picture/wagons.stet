@@ -6,6 +6,7 @@ import shading {
 }
 import ./light { Light }
 import ./rails { Span }
+import ./shapes { box, with_opacity }
 
 // `engine` is the engine's place, and `progress` is how far it is toward the next one.
 pub data Train { engine: F32, progress: F32, wagons: F32 }
@@ -79,13 +80,7 @@ pub fn Train.color_on(self, span: Span, uv: Vec2, light: Light) -> Rgba? {
   camber = 1 + at.y * span.from_way.cross(sun) * 0.3 * light.detail(1)
   color = paint.mix(roof, light.detail(0.55)) * camber * (span.lighting(light) + light.night * 0.2)
   lamp = lamp_at(at, number, paint, light)
-  ((color + lamp) * (solid / max(alpha, 0.001))).with_alpha(alpha)
-}
-
-// The distance from the edge of a box that's centered on the origin, which is negative inside it.
-pub fn box(at: Vec2, half: Vec2) -> F32 {
-  beyond = at.abs() - half
-  beyond.max(Vec2.zero()).length() + min(max(beyond.x, beyond.y), 0)
+  with_opacity((color + lamp) * solid, alpha)
 }
 
 fn wagon_at(at: Vec2, rake: Int, paint: Rgb, light: Light) -> Rgb {
