@@ -2,7 +2,7 @@ import shading { Vec2 }
 import test_tabs { BrowserTab, TestColor, becomes_true, css, open_tab, wait }
 import ./game { Game }
 import ./picture/props { props_of }
-import ./playing { color_on_map, draw, look, open_world, point_to, wagons_in_view }
+import ./playing { color_on_map, draw, look, open_world, pixels_round, point_to, wagons_in_view }
 import ./valley { Valley, on_map }
 
 with test_tabs
@@ -70,7 +70,8 @@ test "the figures follow the train, the track and the pace" {
   tab = open_world()
   tab.click("Pause")
   expect tab.texts(css(".tally dd")) == ["17.6 km / 80.0 km", "74 m / 110 m"]
-  expect tab.texts(css(".advice")) == ["Click open ground to lay track for 15,598 more wagons."]
+  expect tab.texts(css(".advice"))
+    == ["Lay track for 15,598 more wagons. Click open ground for a coil."]
 
   before = wagons_in_view(tab)
   wait(500ms)
@@ -164,6 +165,44 @@ test "a new valley has its own ground, and none of the old track" {
   lake = color_on_map(tab, Valley.numbered(1).land.lake.at)
   expect lake.b > lake.g > lake.r + 30
   expect colors_along(tab, vec2(-350, -30), vec2(1, 0)).all(is_green)
+}
+
+test "a ride keeps the engine in the middle, with its smoke and its red wagons behind it" {
+  set_time_limit(12m)
+  tab = open_world()
+  for button in ["Ride", "100×"] { tab.click(button) }
+  wait(3s)
+  tab.click("5×")
+  wait(2s)
+  tab.click("Pause")
+  look(tab)
+
+  // The boiler is green with brass on it, and no wagon near the engine is either.
+  middle = pixels_round(tab, 0.0) + pixels_round(tab, 4.0) + pixels_round(tab, 6.0)
+  expect middle.any(color => color.g > color.r + 20)
+  further_out = pixels_round(tab, 36.0)
+  expect further_out.any(color => color.r > color.g + 100) and further_out.any(is_stone)
+  expect (pixels_round(tab, 60.0) + pixels_round(tab, 90.0)).any(color => darkest(color) > 165)
+
+  tab.click("Valley")
+  wait(3s)
+  expect tab.is_disabled("Valley") and tab.attribute("Ride", "aria-pressed") == "false"
+}
+
+test "at night the meadows are dark and the wagons glow" {
+  set_time_limit(12m)
+  (tab, game) = (open_world(has_ground: true), Game.opening())
+  tab.set_frame_rate(5)
+  tab.click("700×")
+  wait(75s)
+  tab.set_frame_rate(60)
+  wait(200ms)
+  look(tab)
+
+  // The engine is at the railhead by now, so wagon 1,400 is among the yellow ones.
+  wagon = color_on_map(tab, on_map(game.railway.track.at(game.railway.opened - 1 - 1400)))
+  expect tab.texts(css("time"))[0].starts_with("00:")
+  expect color_on_map(tab, vec2(560, 120)).g < 70 and wagon.r > 120 and wagon.r > wagon.b + 30
 }
 
 test "a browser with no GPU is told so" {

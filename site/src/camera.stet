@@ -1,10 +1,10 @@
 // Which part of the map the window shows. Places in the window are in CSS pixels.
-import shading { Camera2d, Vec2, clamp, vec2 }
+import shading { Camera2d, Vec2, clamp, exp, mix, vec2 }
 import extra/gestures { Motion }
 
 // At a zoom of 1, this many meters just fit in the window.
 const overview = vec2(1900, 1200)
-const closest_zoom: F32 = 24
+const closest_zoom: F32 = 40
 
 pub data Camera { center: Vec2 = Vec2.zero(), zoom: F32 = 1, window: Vec2 = vec2(1280, 800) }
 
@@ -32,3 +32,14 @@ pub fn Camera.follow(edit self, motion: Motion) {
   slack = overview * (0.55 - 0.45 / @zoom)
   @center = (@center + held - @to_map(pixel)).max(slack * -1).min(slack)
 }
+
+// Eases toward a view. It's the width of the view that's eased, so a zoom looks like a straight
+// dive.
+pub fn Camera.glide(edit self, center: Vec2, zoom: F32, seconds: F32) {
+  share = 1 - exp(seconds * -4)
+  @center = @center.mix(center, share)
+  @zoom = 1 / mix(1 / @zoom, 1 / zoom, share)
+}
+
+// The zoom at which a wagon is large enough to see what it carries.
+pub fn Camera.close_up(self) -> F32 { min(@meters_per_pixel() * @zoom / 0.11, closest_zoom) }

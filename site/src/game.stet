@@ -113,6 +113,12 @@ pub fn Game.spot_of(self, vehicle: Size) -> Vec2? {
   on_map(here).mix(on_map(next), F32(@progress))
 }
 
+// The engine, or the last wagon once the engine has gone. With neither in view, it's the far
+// tunnel.
+pub fn Game.spot_to_ride(self) -> Vec2 {
+  @spot_of(0) else @spot_of(train_length) else @valley.exit.at
+}
+
 pub fn Game.occupancy_of(self, crossing: Crossing) -> Occupancy {
   crossing.occupancy(@railway.wagons(), @railway.engine)
 }

@@ -54,3 +54,15 @@ pub fn draw(tab: BrowserTab, stroke: [Vec2]) {
 pub fn wagons_in_view(tab: BrowserTab) -> Int {
   tab.texts(css(".count strong"))[0].replace(",", "").to_int() else panic("That isn't a count.")
 }
+
+// The colors on a circle of this many pixels around the middle of the window.
+pub fn pixels_round(tab: BrowserTab, radius: F64) -> List<TestColor> {
+  List.filled_by(20, k => {
+    angle = F64(k) * 0.314
+    tab.color_at(
+      css("canvas"),
+      F64(width / 2) + angle.cos() * radius,
+      F64(height / 2) + angle.sin() * radius,
+    )
+  })
+}

@@ -17,9 +17,9 @@ fn spot_of(event: PointerEvent) -> Vec2 { session.camera.to_map(pixel_of(event))
 
 pub fn press(event: PointerEvent) {
   @pointers.press(event)
-  is_drawing = event.button == 0 and @pointers.count() == 1 and session.tool != :look
+  is_drawing = event.button == 0 and @pointers.count() == 1 and session.tool_in_hand != :look
   @hand = if is_drawing { :drawing } else { :panning }
-  session.aim(if is_drawing or session.tool == :look { spot_of(event) } else { none })
+  session.aim(if is_drawing or session.tool_in_hand == :look { spot_of(event) } else { none })
 }
 
 pub fn move(event: PointerEvent) {

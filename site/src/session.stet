@@ -17,6 +17,9 @@ pub table Pace | label: Str | speed: F64 {
   headlong     | "700×"     | 700.0
 }
 
+// The camera stays where the player put it, rides with the train, or glides to a place.
+type Gaze = free | riding | gliding(center: Vec2, zoom: F32)
+
 pub var game = Game.opening()
 pub var valley_number = 0
 pub var games_started = 0
@@ -25,6 +28,12 @@ pub var tool = Tool.coil
 pub var grade = Grade.climb
 pub var pace = Pace.brisk
 pub var is_surveying = false
+var gaze = Gaze.free
+
+pub live is_riding = @gaze == :riding
+
+// A passenger can't lay track.
+pub live tool_in_hand = if @is_riding { Tool.look } else { @tool }
 
 // The pointer's path on the map. The draft follows it at most once a frame.
 var stroke: List<Vec2> = []
@@ -43,8 +52,16 @@ pub fn tick(seconds: F64, window: Vec2) {
   if @is_surveying and @game.clear_track_ahead() < surveyors_lead { survey() }
   refresh_draft()
 
-  was_whole = @game.most_in_view == train_length
-  @game.run(seconds * @pace.speed)
+  run_train(seconds * @pace.speed)
+  steer_camera(F32(seconds))
+}
+
+fn run_train(seconds: F64) {
+  (was_whole, seat) = (@game.most_in_view == train_length, @game.spot_to_ride())
+  @game.run(seconds)
+
+  // A glide alone would fall behind a fast train.
+  if @is_riding { @camera.center += @game.spot_to_ride() - seat }
   if @game.most_in_view == train_length and not was_whole {
     toasts.show("There's the last wagon. The whole train is in view!", kind: :success)
   }
@@ -54,7 +71,7 @@ pub fn start(number: Int) {
   (@game, @valley_number) = (Game(Valley.numbered(number)), number)
   @games_started += 1
   @is_surveying = false
-  @camera = Camera { window: @camera.window }
+  see_whole_valley()
   aim(none)
 }
 
@@ -62,7 +79,11 @@ pub fn run_again() { @game.run_again() }
 
 // ## Building
 
-pub fn choose_tool(chosen: Tool) { (@tool, @is_draft_stale) = (chosen, true) }
+pub fn choose_tool(chosen: Tool) {
+  (@tool, @is_draft_stale) = (chosen, true)
+  if @is_riding { see_whole_valley() }
+}
+
 pub fn choose_grade(chosen: Grade) { (@grade, @is_draft_stale) = (chosen, true) }
 
 // Starts a new stroke here, or has none.
@@ -78,7 +99,7 @@ pub fn extend_stroke(to: Vec2) {
 
 fn refresh_draft() {
   if not replace(edit @is_draft_stale, false) { return }
-  if @tool.piece_for(@stroke, @grade, @game) is some(piece) {
+  if @tool_in_hand.piece_for(@stroke, @grade, @game) is some(piece) {
     @game.draft(piece)
   } else {
     @game.erase_draft()
@@ -122,4 +143,27 @@ fn survey() {
 // ## Watching
 
 pub fn choose_pace(chosen: Pace) { @pace = chosen }
-pub fn move_camera(motion: Motion) { @camera.follow(motion) }
+
+pub fn move_camera(motion: Motion) {
+  @gaze = :free
+  @camera.follow(motion)
+}
+
+pub fn see_whole_valley() {
+  if @is_riding and @pace == :slow { @pace = :brisk }
+  @gaze = :gliding(Vec2.zero(), 1)
+}
+
+pub fn toggle_ride() {
+  if @is_riding { return see_whole_valley() }
+  (@gaze, @pace) = (:riding, :slow)
+  aim(none)
+}
+
+fn steer_camera(seconds: F32) {
+  match @gaze {
+    :free => {}
+    :gliding(center, zoom) => @camera.glide(center, zoom, seconds)
+    :riding => @camera.glide(@game.spot_to_ride(), @camera.close_up(), seconds)
+  }
+}

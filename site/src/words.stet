@@ -3,6 +3,7 @@ import ./game { Game, train_length }
 import ./rules/crossing { Crossing }
 import ./rules/point { wagon_length }
 import ./rules/railway { Meeting }
+import ./tools { Tool }
 
 pub fn duration(seconds: Int) -> Text {
   (hours, minutes) = (seconds / 3600, seconds / 60 % 60)
@@ -45,7 +46,7 @@ pub type Tone = plain | good | warning | danger
 pub data Advice { text: Text, tone: Tone = :plain }
 
 // The one thing that the player most needs to know.
-pub fn advice(game: Game) -> Advice {
+pub fn advice(game: Game, tool: Tool = :coil) -> Advice {
   if game.meeting is some(meeting) {
     return Advice { text: about_meeting(game, meeting), tone: :danger }
   }
@@ -63,8 +64,14 @@ pub fn advice(game: Game) -> Advice {
   }
 
   Advice {
-    text: "Click open ground to lay track for {missing.with_noun("more wagon", "more wagons")}.",
+    text: "Lay track for {missing.with_noun("more wagon", "more wagons")}. {hint_for(tool)}",
   }
+}
+
+table hint_for(tool: Tool) -> Str {
+  :coil            => "Click open ground for a coil."
+  :bridge or :flat => "Drag to draw a line."
+  :look            => "Choose Coil, Bridge or Flat."
 }
 
 fn about_meeting(game: Game, meeting: Meeting) -> Text {

@@ -15,6 +15,22 @@ pub view Menu() {
     >
       <Icon name={icons.drafting_compass}/>
     </Choice>
+    <Choice
+      label="Ride"
+      tip="Ride with the train"
+      is_on={session.is_riding}
+      on.click={session.toggle_ride()}
+    >
+      <Icon name={icons.train_front}/>
+    </Choice>
+    <button
+      class="ghost"
+      data-tip="See the whole valley"
+      disabled={session.camera.zoom < 1.02}
+      on.click={session.see_whole_valley()}
+    >
+      <Icon name={icons.maximize}/><span>"Valley"</span>
+    </button>
     <Valleys/>
   </div>
 }

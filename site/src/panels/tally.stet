@@ -31,7 +31,7 @@ pub view Tally() {
 fn percent(wagons: Int) -> F64 { F64(wagons) * 100.0 / F64(train_length) }
 
 pub view Advice() {
-  live advice = words.advice(session.game)
+  live advice = words.advice(session.game, session.tool_in_hand)
 
   <p class="panel advice" data-tone={@advice.tone.name}>{@advice.text}</p>
 }

@@ -15,7 +15,7 @@ view Tools() {
     <Choice
       label="Coil"
       tip="Click for a spiral, or drag to size it"
-      is_on={session.tool == :coil}
+      is_on={session.tool_in_hand == :coil}
       on.click={session.choose_tool(:coil)}
     >
       <Icon name={icons.shell}/>
@@ -23,7 +23,7 @@ view Tools() {
     <Choice
       label="Bridge"
       tip="Draw track that ramps over what it crosses"
-      is_on={session.tool == :bridge}
+      is_on={session.tool_in_hand == :bridge}
       on.click={session.choose_tool(:bridge)}
     >
       <Icon name={icons.rainbow}/>
@@ -31,7 +31,7 @@ view Tools() {
     <Choice
       label="Flat"
       tip="Draw track that crosses on the flat"
-      is_on={session.tool == :flat}
+      is_on={session.tool_in_hand == :flat}
       on.click={session.choose_tool(:flat)}
     >
       <Icon name={icons.train_track}/>
@@ -39,7 +39,7 @@ view Tools() {
     <Choice
       label="Look"
       tip="Drag the map, and point at crossings"
-      is_on={session.tool == :look}
+      is_on={session.tool_in_hand == :look}
       on.click={session.choose_tool(:look)}
     >
       <Icon name={icons.hand}/>
