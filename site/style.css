@@ -81,3 +81,8 @@ main > footer { position: fixed; inset: auto 8px 10px; display: grid; justify-it
 .ending li span { margin-right: 8px; }
 .ending .done { color: #f3f1ea; }
 .ending .done span { color: var(--gold); }
+
+/* Dialogs */
+
+dialog.timetable { width: min(620px, 100vw); max-width: none; font-variant-numeric: tabular-nums; }
+dialog.timetable h2 { margin: 0; }

@@ -205,6 +205,25 @@ test "at night the meadows are dark and the wagons glow" {
   expect color_on_map(tab, vec2(560, 120)).g < 70 and wagon.r > 120 and wagon.r > wagon.b + 30
 }
 
+test "the timetable lists each crossing, and goes to the one that's chosen" {
+  set_time_limit(12m)
+  tab = open_world()
+  tab.click("Crossings")
+  expect tab.is_visible("The track doesn't cross itself yet.")
+  for button in ["Close", "Bridge", "Level", "700×"] { tab.click(button) }
+  draw(tab, loop_stroke)
+  wait(5s)
+
+  // The line leaves the coil over all 24 of its rings, and then bridges itself.
+  tab.click("Crossings")
+  rows = tab.texts(css("tbody tr"))
+  expect rows.size == 25 and rows[24] == "25 Bridge, 5 m over Occupied for 5 h 32 min more"
+  tab.click("Show crossing 25")
+  wait(3s)
+  label = tab.bounding_box(css(".pin.crossing"))
+  expect (label.x + label.width / 2.0 - 475.0).abs() < 3.0 and 300.0 < label.y < 330.0
+}
+
 test "a browser with no GPU is told so" {
   expect open_tab("/").is_visible("This page needs WebGPU.")
 }

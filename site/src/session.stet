@@ -5,6 +5,7 @@ import widgets/toasts
 import ./camera { Camera }
 import ./game { Game, train_length }
 import ./planning/piece { Grade }
+import ./rules/crossing { Crossing }
 import ./surveyor
 import ./tools { Tool }
 import ./valley { Valley }
@@ -152,6 +153,12 @@ pub fn move_camera(motion: Motion) {
 pub fn see_whole_valley() {
   if @is_riding and @pace == :slow { @pace = :brisk }
   @gaze = :gliding(Vec2.zero(), 1)
+}
+
+pub fn show_crossing(crossing: Crossing) {
+  spot = @game.spot_of_crossing(crossing)
+  (@gaze, @tool) = (:gliding(spot, @camera.close_up()), :look)
+  aim(spot)
 }
 
 pub fn toggle_ride() {

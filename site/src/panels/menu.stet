@@ -3,7 +3,10 @@ import icons { Icon }
 import widgets/menus
 import ../session
 import ../valley { Valley, valley_count }
+import ./timetable { Timetable }
 import ./toolbar { Choice }
+
+var shows_timetable = false
 
 pub view Menu() {
   <div class="panel menu" role="group" aria-label="Menu">
@@ -31,8 +34,16 @@ pub view Menu() {
     >
       <Icon name={icons.maximize}/><span>"Valley"</span>
     </button>
+    <button
+      class="ghost"
+      data-tip="How long each crossing stays occupied"
+      on.click={@shows_timetable = true}
+    >
+      <Icon name={icons.clock}/><span>"Crossings"</span>
+    </button>
     <Valleys/>
   </div>
+  if @shows_timetable { <Timetable on.close={@shows_timetable = false}/> }
 }
 
 view Valleys() {
