@@ -86,3 +86,14 @@ main > footer { position: fixed; inset: auto 8px 10px; display: grid; justify-it
 
 dialog.timetable { width: min(620px, 100vw); max-width: none; font-variant-numeric: tabular-nums; }
 dialog.timetable h2 { margin: 0; }
+dialog.help { width: min(600px, 100vw - 24px); max-width: none; }
+dialog.help h2 { margin: 0; }
+dialog.help dl.shortcuts { display: grid; grid-template-columns: repeat(auto-fill, minmax(150px, 1fr)); gap: 0 24px; font-size: 13px; }
+
+/* On a narrow screen, the menu goes below the figures. */
+@media (max-width: 680px) {
+  .tally { right: 12px; width: auto; }
+  .menu { top: 116px; }
+  .toasts { --toasts-inset: 178px 12px auto auto; }
+  [role=group].panel > button { min-width: 44px; padding: 0 4px; }
+}

@@ -6,6 +6,7 @@ import shading { vec2 }
 import extra/gestures
 import widgets/toasts
 import widgets/tooltips
+import ./keys
 import ./panels/ending { Ending }
 import ./panels/labels { Labels }
 import ./panels/menu { Menu }
@@ -50,7 +51,7 @@ task play {
 }
 
 view Page() {
-  <main class="dark">
+  <main class="dark" on.keydown={keys.press(event)}>
     <canvas
       role="img"
       aria-label="A mountain valley, seen from above, with a very long train coiling into it."

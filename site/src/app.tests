@@ -224,6 +224,56 @@ test "the timetable lists each crossing, and goes to the one that's chosen" {
   expect (label.x + label.width / 2.0 - 475.0).abs() < 3.0 and 300.0 < label.y < 330.0
 }
 
+test "keys choose tools, drop a stroke and undo" {
+  set_time_limit(12m)
+  tab = open_world()
+  for key in ["3", "l", "p"] { tab.press(key) }
+  expect tab.texts(css("[aria-pressed=true]")) == ["Flat", "Level", "Pause"]
+
+  point_to(tab, vec2(0, 0))
+  tab.pointer_down()
+  point_to(tab, vec2(300, 0))
+  tab.press("escape")
+  tab.pointer_up()
+  expect tab.texts(css(".tally dd"))[0] == "17.6 km / 80.0 km"
+  tab.press("ctrl+z")
+  expect tab.texts(css(".tally dd"))[0] == "0 m / 80.0 km"
+}
+
+test "on a phone, two fingers zoom without laying track, and one lays it" {
+  set_time_limit(12m)
+  (tab, canvas) = (open_world(), css("canvas"))
+  tab.resize(390, 800)
+  wait(34ms)
+  label = tab.bounding_box(css(".pin.exit"))
+  expect label.x + label.width <= 390.0
+
+  tab.finger_down(canvas, 180.0, 400.0)
+  tab.finger_down(canvas, 220.0, 400.0, finger: 2)
+  tab.finger_move(canvas, 280.0, 400.0, finger: 2)
+  for finger in [2, 1] { tab.finger_up(finger: finger) }
+  wait(34ms)
+  expect tab.is_enabled("Valley") and tab.texts(css(".tally dd"))[0] == "17.6 km / 80.0 km"
+
+  tab.finger_down(canvas, 280.0, 400.0)
+  tab.finger_up()
+  expect tab.texts(css(".tally dd"))[0] != "17.6 km / 80.0 km"
+  for box in tab.bounding_boxes(css("button")) {
+    expect box.x >= 0.0 and box.x + box.width <= 390.0
+  }
+}
+
+test "the game outlasts the loss of its GPU" {
+  set_time_limit(12m)
+  tab = open_world()
+  tab.click("Undo")
+  tab.lose_gpu(missing_for: 1s)
+  wait(5s)
+  draw(tab, [vec2(0, 0)])
+  wait(1s)
+  expect 90 < wagons_in_view(tab) < 120
+}
+
 test "a browser with no GPU is told so" {
   expect open_tab("/").is_visible("This page needs WebGPU.")
 }

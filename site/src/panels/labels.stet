@@ -1,5 +1,5 @@
 // Words that are pinned to places on the map.
-import shading { Vec2 }
+import shading { Vec2, smoothstep }
 import ../session
 import ../valley { on_map }
 import ../words
@@ -29,5 +29,16 @@ pub view Labels() {
 view Label(at: Vec2, kind: Literal, children: view()) {
   live pixel = session.camera.to_window(at)
 
-  <p class="panel pin {kind}" style.left="{@pixel.x}px" style.top="{@pixel.y}px">children()</p>
+  // Near the side of the window, a label leans inward so that it isn't cut off.
+  live lean =
+    50 * (smoothstep(0, 80, @pixel.x) + smoothstep(-80, 0, @pixel.x - session.camera.window.x))
+
+  <p
+    class="panel pin {kind}"
+    style.transform="translateX({50 - @lean}%)"
+    style.left="{@pixel.x}px"
+    style.top="{@pixel.y}px"
+  >
+    children()
+  </p>
 }

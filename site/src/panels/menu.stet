@@ -3,10 +3,12 @@ import icons { Icon }
 import widgets/menus
 import ../session
 import ../valley { Valley, valley_count }
+import ./help { Help }
 import ./timetable { Timetable }
 import ./toolbar { Choice }
 
 var shows_timetable = false
+var shows_help = false
 
 pub view Menu() {
   <div class="panel menu" role="group" aria-label="Menu">
@@ -42,7 +44,11 @@ pub view Menu() {
       <Icon name={icons.clock}/><span>"Crossings"</span>
     </button>
     <Valleys/>
+    <button class="ghost" on.click={@shows_help = true}>
+      <Icon name={icons.info}/><span>"Help"</span>
+    </button>
   </div>
+  if @shows_help { <Help on.close={@shows_help = false}/> }
   if @shows_timetable { <Timetable on.close={@shows_timetable = false}/> }
 }
 

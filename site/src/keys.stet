@@ -1,0 +1,48 @@
+// The keyboard's shortcuts.
+import extra/gestures
+import widgets/shortcuts { Command }
+import ./planning/piece { Grade }
+import ./pointer
+import ./session { Pace }
+import ./tools { Tool }
+
+pub type Action = tool(Tool) | grade(Grade) | undo | drop | pause | survey | ride | overview
+
+pub const commands: List<Command<Action>> = [
+  Command { id: :tool(:coil), label: "Coil", keys: "1" },
+  Command { id: :tool(:bridge), label: "Bridge", keys: "2" },
+  Command { id: :tool(:flat), label: "Flat", keys: "3" },
+  Command { id: :tool(:look), label: "Look", keys: "4" },
+  Command { id: :grade(:descend), label: "Descend", keys: "d" },
+  Command { id: :grade(:level), label: "Level", keys: "l" },
+  Command { id: :grade(:climb), label: "Climb", keys: "c" },
+  Command { id: :undo, label: "Undo", keys: "mod+z" },
+  Command { id: :drop, label: "Drop the stroke", keys: "escape" },
+  Command { id: :pause, label: "Pause", keys: "p" },
+  Command { id: :survey, label: "Surveyor", keys: "s" },
+  Command { id: :ride, label: "Ride", keys: "r" },
+  Command { id: :overview, label: "Whole valley", keys: "v" },
+]
+
+var listener = shortcuts.Listener()
+
+pub fn press(event: KeyEvent) {
+  if @listener.press(event, commands) is some(action) { return perform(action) }
+  window = session.camera.window
+  if gestures.key(event, F64(window.x), F64(window.y)) is some(motion) {
+    session.move_camera(motion)
+  }
+}
+
+fn perform(action: Action) {
+  match action {
+    :tool(tool) => session.choose_tool(tool)
+    :grade(grade) => session.choose_grade(grade)
+    :undo => session.undo()
+    :drop => pointer.drop_stroke()
+    :pause => session.choose_pace(if session.pace == :paused { Pace.brisk } else { :paused })
+    :survey => session.toggle_surveyor()
+    :ride => session.toggle_ride()
+    :overview => session.see_whole_valley()
+  }
+}

@@ -1,0 +1,32 @@
+// How to play.
+import widgets/dialog
+import widgets/shortcuts
+import ../keys
+
+pub view Help(on.close) {
+  <dialog.Dialog class="help" aria-label="How to play" on.close={on.close()}>
+    <header class="row">
+      <h2>"How to play"</h2>
+      <button class="end" on.click={on.close()}>"Close"</button>
+    </header>
+    <p>
+      "The train is 80 km long, and the valley is less than two. Lay enough track to bring all "
+      "20,000 wagons into view, and then lead it into the far tunnel at just the tunnel's height."
+    </p>
+    <ul>
+      <li>
+        "Track always goes on from the gold ring. Point to see a draft, and click or drag to lay it."
+      </li>
+      <li>
+        "It can rise or fall by only 1 in 25, and a bridge needs 5 m of headroom. Plan ahead."
+      </li>
+      <li>
+        "A flat crossing is safe only if the loop before it is longer than the train. Otherwise the " "engine meets its own wagons, and you're told which one."
+      </li>
+      <li>
+        "Scroll or pinch to zoom. Drag with the right button, two fingers or Look to move about."
+      </li>
+    </ul>
+    <shortcuts.Sheet commands={keys.commands}/>
+  </dialog.Dialog>
+}
