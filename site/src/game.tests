@@ -44,3 +44,27 @@ test "a piece that misses the far tunnel isn't laid" {
   game.draft(Piece { shape: :to_tunnel([]) })
   expect not game.lay_draft() and game.railway.opened == 1
 }
+
+test "a flat crossing is safe once the tail has cleared it" {
+  var game = Game(Valley.numbered(0))
+  stacked = Piece { shape: :coil(vec2(330, -20), 260) }
+  back_across = [vec2(0, 200), vec2(-600, 100), vec2(-250, 0), vec2(-250, -250)]
+  for piece in [
+    Piece { shape: :line([vec2(-100, -170)]), grade: :descend },
+    stacked,
+    stacked,
+    stacked,
+    Piece { shape: :line([vec2(0, 200)]) },
+    Piece { shape: :line(back_across), grade: :descend, bridges: false },
+  ] {
+    game.draft(piece)
+    expect game.lay_draft() and game.meeting is none
+  }
+
+  [flat] =
+    game.crossings.filter(crossing => crossing.is_flat)[..] else panic("There should be one.")
+  game.run(F64(flat.first + train_length))
+  expect game.occupancy_of(flat) == :occupied(1)
+  game.run(10_000.0)
+  expect game.railway.engine == game.railway.opened - 1 and game.occupancy_of(flat) is :occupied(_)
+}

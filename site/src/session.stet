@@ -36,9 +36,13 @@ pub live is_riding = @gaze == :riding
 // A passenger can't lay track.
 pub live tool_in_hand = if @is_riding { Tool.look } else { @tool }
 
-// The pointer's path on the map. The draft follows it at most once a frame.
+// The pointer's path on the map. The draft follows it on a later frame.
 var stroke: List<Vec2> = []
 var is_draft_stale = false
+
+// Drafting a great coil takes a few frames' time, so the train is given a while to run in between.
+const rest_per_place = 0.00002
+var seconds_until_draft = 0.0
 
 // The crossing that's under the pointer.
 pub live inspected = if @stroke.last() is some(at) {
@@ -51,7 +55,8 @@ pub live inspected = if @stroke.last() is some(at) {
 pub fn tick(seconds: F64, window: Vec2) {
   if @camera.window != window { @camera.window = window }
   if @is_surveying and @game.clear_track_ahead() < surveyors_lead { survey() }
-  refresh_draft()
+  @seconds_until_draft -= seconds
+  if @seconds_until_draft <= 0.0 { refresh_draft() }
 
   run_train(seconds * @pace.speed)
   steer_camera(F32(seconds))
@@ -102,6 +107,7 @@ fn refresh_draft() {
   if not replace(edit @is_draft_stale, false) { return }
   if @tool_in_hand.piece_for(@stroke, @grade, @game) is some(piece) {
     @game.draft(piece)
+    @seconds_until_draft = F64(@game.draft_size()) * rest_per_place
   } else {
     @game.erase_draft()
   }

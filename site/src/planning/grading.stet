@@ -69,18 +69,18 @@ fn Profile.lift(edit self, step: Size, height: Int) -> Bool {
   true
 }
 
-// Drafts the profile. With `bridges`, wherever the engine would meet a wagon, it goes back and
+// Drafts the profile from one step on. With `bridges`, wherever the engine would meet a wagon, it goes back and
 // ramps up over it if there's room to.
-pub fn Profile.draft_on(edit self, edit railway: Railway, bridges: Bool) {
-  // One ramp can get in the way of another, so there's a limit on how often to go back.
-  var step = 0, retries = if bridges { 3 * @points.size + 100 } else { 0 }
-  railway.erase_draft()
+pub fn Profile.draft_on(edit self, edit railway: Railway, bridges: Bool, from: Size = 0) {
+  // One ramp can get in the way of another, so there's a limit on how many steps are laid again.
+  var step = from, patience = if bridges { 3 * @points.size + 5000 } else { 0 }
+  railway.erase_draft(keep: from)
   while step < @points.size {
     if not railway.draft(@points[step]) { panic("The track refused a step that was planned.") }
-    if retries > 0 and height_to_clear(railway) is some(height) and height <= @highest_at(step) {
-      step = @raise(step, height)
-      railway.erase_draft(keep: step)
-      retries -= 1
+    if patience > 0 and height_to_clear(railway) is some(height) and height <= @highest_at(step) {
+      foot = @raise(step, height)
+      railway.erase_draft(keep: foot)
+      (step, patience) = (foot, patience - (step - foot + 1))
     } else {
       step += 1
     }

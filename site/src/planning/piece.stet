@@ -41,8 +41,11 @@ pub fn Piece.draft_on(self, edit railway: Railway, valley: Valley) -> Fit {
   })
 
   is_whole = profile.points.size == route.spots.size
-  if @shape is :coil(_, _) and is_whole { ramp_out_of_coil(edit profile) }
   profile.draft_on(edit railway, @bridges)
+  if @shape is :coil(_, _) and is_whole {
+    foot = ramp_out_of_coil(edit profile)
+    profile.draft_on(edit railway, @bridges, from: foot)
+  }
 
   last = railway.track.at(railway.track.size() - 1)
   if end is some(height) and not is_at_tunnel(last, railway.exit) {
@@ -86,9 +89,10 @@ fn Piece.rise_per_step(self) -> Int {
   }
 }
 
-// The last turn climbs clear of the inner rings, so that the next piece can leave over them.
-fn ramp_out_of_coil(edit profile: Profile) {
+// The last turn climbs clear of the inner rings, so that the next piece can leave over them. This
+// comes after any bridges, which may have lifted those rings. Returns where the ramp begins.
+fn ramp_out_of_coil(edit profile: Profile) -> Size {
   last = profile.points.size - 1
-  summit = profile.points[last / 2..].map(point => Int(point.z)).max() else return
-  _ = profile.raise(last, min(summit + headroom + 100, profile.highest_at(last)))
+  summit = profile.points[last / 2..].map(point => Int(point.z)).max() else return 0
+  profile.raise(last, min(summit + headroom + 100, profile.highest_at(last)))
 }
