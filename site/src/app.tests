@@ -227,8 +227,10 @@ test "the timetable lists each crossing, and goes to the one that's chosen" {
 test "keys choose tools, drop a stroke and undo" {
   set_time_limit(12m)
   tab = open_world()
-  for key in ["3", "l", "p"] { tab.press(key) }
+  for key in ["d", "3", "p"] { tab.press(key) }
   expect tab.texts(css("[aria-pressed=true]")) == ["Flat", "Level", "Pause"]
+  tab.press("1")
+  expect tab.texts(css("[aria-pressed=true]")) == ["Coil", "Descend", "Pause"]
 
   point_to(tab, vec2(0, 0))
   tab.pointer_down()

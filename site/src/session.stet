@@ -25,11 +25,15 @@ pub var game = Game.opening()
 pub var valley_number = 0
 pub var games_started = 0
 pub var camera = Camera {}
-pub var tool = Tool.coil
-pub var grade = Grade.climb
 pub var pace = Pace.brisk
 pub var is_surveying = false
 var gaze = Gaze.free
+var tool = Tool.coil
+
+// Coils and lines each keep their own grade, since a line that climbs does it so much faster.
+var coil_grade = Grade.climb
+var line_grade = Grade.level
+pub live grade = if @tool == :coil { @coil_grade } else { @line_grade }
 
 pub live is_riding = @gaze == :riding
 
@@ -90,7 +94,10 @@ pub fn choose_tool(chosen: Tool) {
   if @is_riding { see_whole_valley() }
 }
 
-pub fn choose_grade(chosen: Grade) { (@grade, @is_draft_stale) = (chosen, true) }
+pub fn choose_grade(chosen: Grade) {
+  if @tool == :coil { @coil_grade = chosen } else { @line_grade = chosen }
+  @is_draft_stale = true
+}
 
 // Starts a new stroke here, or has none.
 pub fn aim(at: Vec2?) {

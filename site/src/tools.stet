@@ -1,5 +1,5 @@
 // What the pointer's path means to each tool.
-import shading { Vec2, clamp }
+import shading { Vec2, clamp, vec2 }
 import ./game { Game }
 import ./planning/piece { Grade, Piece, Shape }
 import ./planning/siting { largest_coil, roomiest_radius, smallest_coil }
@@ -9,9 +9,13 @@ pub type Tool = coil | bridge | flat | look
 // A stroke that ends this many meters from the far tunnel goes into it.
 const tunnel_reach: F32 = 55
 
+// A drag can leave the window and go anywhere, but there's only mountain beyond this.
+const bounds = vec2(1400, 1050)
+
 // The piece that a stroke asks for. A pointer that only hovers or clicks is a stroke of one point.
-pub fn Tool.piece_for(self, stroke: [Vec2], grade: Grade, game: Game) -> Piece? {
+pub fn Tool.piece_for(self, path: [Vec2], grade: Grade, game: Game) -> Piece? {
   if self == :look or game.railway.is_through() { return none }
+  stroke = path.map(at => at.max(bounds * -1).min(bounds))
   (first, last) = (try stroke.first(), try stroke.last())
   exit = game.valley.exit.at
   shape: Shape = if self == :coil and (first - exit).length() < tunnel_reach {

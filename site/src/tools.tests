@@ -1,5 +1,3 @@
-import shading { vec2 }
-
 fn shape_for(tool: Tool, stroke: [Vec2]) -> Shape? {
   tool.piece_for(stroke, :level, Game.opening())?.shape
 }
@@ -21,4 +19,11 @@ test "any tool that lays track goes into the far tunnel" {
 test "only the flat tool goes without bridges" {
   tool = each(Tool.coil, Tool.bridge, Tool.flat)
   expect tool.piece_for([vec2(0, 0)], :level, Game.opening())?.bridges == (tool != :flat)
+}
+
+test "a drag far beyond the map only runs into the mountains" {
+  var game = Game.opening()
+  far = [vec2(0, 9000), vec2(0, 19_000), vec2(0, 29_000)]
+  game.draft(each(Tool.flat, Tool.coil).piece_for(far, :level, game) else panic("It's a piece."))
+  expect game.fit == :hits_rock
 }

@@ -47,7 +47,8 @@ pub data Advice { text: Text, tone: Tone = :plain }
 
 // The one thing that the player most needs to know.
 pub fn advice(game: Game, tool: Tool = :coil) -> Advice {
-  if game.meeting is some(meeting) {
+  // A draft that misses the tunnel can't be laid, so its meetings don't matter.
+  if game.meeting is some(meeting) and game.fit is not :misses_tunnel(_) {
     return Advice { text: about_meeting(game, meeting), tone: :danger }
   }
 
