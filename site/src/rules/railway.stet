@@ -41,15 +41,30 @@ pub fn Railway.position_of(self, vehicle: Size) -> Point? {
 }
 
 // ## Building
+//
+// Adding track never moves a vehicle. Taking it up can only back the whole train along it.
 
 // Adds a point to the draft. Returns false if the track refuses it, or if the line is finished.
-pub fn Railway.draft(edit self, point: Point) -> Bool { not @is_through() and @track.lay(point) }
+pub fn Railway.draft(edit self, point: Point) -> Bool {
+  claim result == old (not @is_through() and is_step(@track.at(@track.size() - 1), point))
+  claim every vehicle: Size { @position_of(vehicle) == (old self).position_of(vehicle) }
+
+  not @is_through() and @track.lay(point)
+}
 
 // Erases all but the first `keep` points of the draft.
-pub fn Railway.erase_draft(edit self, keep: Size = 0) { @track.take_up(@opened + keep) }
+pub fn Railway.erase_draft(edit self, keep: Size = 0) {
+  claim every vehicle: Size { @position_of(vehicle) == (old self).position_of(vehicle) }
+
+  @track.take_up(@opened + keep)
+}
 
 // Lets the train onto the draft.
-pub fn Railway.open_draft(edit self) { @opened = @track.size() }
+pub fn Railway.open_draft(edit self) {
+  claim every vehicle: Size { @position_of(vehicle) == (old self).position_of(vehicle) }
+
+  @opened = @track.size()
+}
 
 // Takes up all but the first `size` places, and backs the train off them.
 pub fn Railway.take_up(edit self, size: Size) {
