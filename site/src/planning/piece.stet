@@ -32,14 +32,7 @@ pub fn Piece.draft_on(self, edit railway: Railway, valley: Valley) -> Fit {
     return :out_of_rails
   }
 
-  start = railway.railhead().z
-  end = if @shape is :to_tunnel(_) { some(Int(railway.exit.z)) } else { none }
-  lowest = route.spots.map(spot => valley.land.lowest_track(on_map(spot)))
-  var profile = Profile(route.spots, lowest, start, end, steps => {
-    if end is some(height) { return start + (height - start) * steps / route.spots.size }
-    start + @rise_per_step() * steps
-  })
-
+  var profile = @profile_of(route, railway, valley)
   is_whole = profile.points.size == route.spots.size
   profile.draft_on(edit railway, @bridges)
   if @shape is :coil(_, _) and is_whole {
@@ -47,15 +40,29 @@ pub fn Piece.draft_on(self, edit railway: Railway, valley: Valley) -> Fit {
     profile.draft_on(edit railway, @bridges, from: foot)
   }
 
-  last = railway.track.at(railway.track.size() - 1)
-  if end is some(height) and not is_at_tunnel(last, railway.exit) {
-    reachable = start + route.spots.size * steepest_rise
-    if is_whole or reachable < height {
-      return :misses_tunnel((if is_whole { Int(last.z) } else { reachable }) - height)
-    }
-  }
-
+  if @shape is :to_tunnel(_) { return fit_at_tunnel(railway, route, is_whole) }
   if is_whole { :fits } else { :hits_rock }
+}
+
+// A piece that's bound for the tunnel ignores its grade, and makes for the tunnel's height.
+fn Piece.profile_of(self, route: Route, railway: Railway, valley: Valley) -> Profile {
+  start = railway.railhead().z
+  end = if @shape is :to_tunnel(_) { some(Int(railway.exit.z)) } else { none }
+  lowest = route.spots.map(spot => valley.land.lowest_track(on_map(spot)))
+  Profile(route.spots, lowest, start, end, steps => {
+    if end is some(height) { return start + (height - start) * steps / route.spots.size }
+    start + @rise_per_step() * steps
+  })
+}
+
+fn fit_at_tunnel(railway: Railway, route: Route, is_whole: Bool) -> Fit {
+  last = railway.track.at(railway.track.size() - 1)
+  if is_at_tunnel(last, railway.exit) { return :fits }
+  if is_whole { return :misses_tunnel(last.z - railway.exit.z) }
+
+  // A piece that's too low runs into the wall below the tunnel, and its height is the thing to say.
+  shortfall = railway.exit.z - railway.railhead().z - route.spots.size * steepest_rise
+  if shortfall > 0 { :misses_tunnel(-shortfall) } else { :hits_rock }
 }
 
 fn Piece.route_from(self, railway: Railway, valley: Valley) -> Route {
