@@ -56,6 +56,10 @@ test "pointing shows a draft, and a click lays it" {
   rings = center + vec2(80, 0)
   expect colors_along(tab, rings, vec2(1, 0)).all(is_green)
 
+  // The morning sun throws the new coil's shadow to the southwest.
+  beside = center + vec2(-95, 140)
+  sunlit = color_on_map(tab, beside).g
+
   point_to(tab, center)
   look(tab)
   expect colors_along(tab, rings, vec2(1, 0)).any(color => darkest(color) > 170)
@@ -63,6 +67,7 @@ test "pointing shows a draft, and a click lays it" {
   draw(tab, [center])
   look(tab)
   expect colors_along(tab, rings, vec2(1, 0)).count(is_stone) >= 3
+  expect color_on_map(tab, beside).g < sunlit - 20
 }
 
 test "the figures follow the train, the track and the pace" {
@@ -222,6 +227,21 @@ test "the timetable lists each crossing, and goes to the one that's chosen" {
   wait(3s)
   label = tab.bounding_box(css(".pin.crossing"))
   expect (label.x + label.width / 2.0 - 475.0).abs() < 3.0 and 300.0 < label.y < 330.0
+}
+
+test "wagons pass out of sight under a bridge" {
+  set_time_limit(12m)
+  tab = open_world()
+  for button in ["Pause", "Bridge"] { tab.click(button) }
+  draw(tab, [vec2(0, 0)])
+  for button in ["Crossings", "Show crossing 24"] { tab.click(button) }
+  wait(3s)
+  look(tab)
+
+  // This is the coil's outer ring, whose wagons are blue. The bridge over it is still bare.
+  expect pixels_round(tab, 12.0).all(color => color.b < color.r + 30)
+  expect pixels_round(tab, 45.0).any(color => color.b > color.r + 80)
+  expect pixels_round(tab, 0.0).all(color => color.r > 240 and color.b < 110)
 }
 
 test "keys choose tools, drop a stroke and undo" {
