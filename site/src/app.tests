@@ -207,7 +207,7 @@ test "at night the meadows are dark and the wagons glow" {
   // The engine is at the railhead by now, so wagon 1,400 is among the yellow ones.
   wagon = color_on_map(tab, on_map(game.railway.track.at(game.railway.opened - 1 - 1400)))
   expect tab.texts(css("time"))[0].starts_with("00:")
-  expect color_on_map(tab, vec2(560, 120)).g < 70 and wagon.r > 120 and wagon.r > wagon.b + 30
+  expect color_on_map(tab, vec2(560, 120)).g < 70 and wagon.r > 160 and wagon.r > wagon.b + 30
 }
 
 test "the timetable lists each crossing, and goes to the one that's chosen" {
