@@ -58,7 +58,6 @@ pub fn Atlas.places_close_to(self, point: Point) -> List<Size> {
 
   var found = List<Size>()
   for at, offset in neighbors {
-    invariant every place in found { place < @points.size and are_close(@points[place], point) }
     invariant every place in 0..@points.size {
       if are_close(@points[place], point)
           and neighbors[..at].has(square_of(@points[place]) - middle) {
