@@ -22,9 +22,9 @@ tunnel's height. It's written in Stet, and needs a browser that has WebGPU.
 The track is a list of points in whole centimeters, one for each wagon's length. These are proved of
 any track and any length of train, in site/src/rules:
 
-- **Wagons keep their order and spacing.** Each is 4.00 to 4.03 m from the one ahead, and at each
-  step moves to where that one was. Adding track moves none of them, and every wagon is counted as
-  waiting, in view or gone.
+- **Wagons keep their order and spacing.** On the map, each is 4.00 to 4.03 m from the one ahead,
+  and at each step it moves to where that one was. Adding track moves none of them, and every wagon
+  is counted as waiting, in view or gone.
 - **No two occupy a crossing at the same height.** Any two vehicles in the valley that aren't coupled
   to each other are at least 6 m apart on the map or 5 m apart in height, at a crossing or anywhere
   else. And nothing but a wagon in its way stops the engine before the end of the track.
