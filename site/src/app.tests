@@ -160,6 +160,72 @@ test "a short line lets the train out, but never has all of it in view" {
   expect tab.count(css(".ending")) == 0 and 0 < wagons_in_view(tab) < 1000
 }
 
+// Lays the last piece, and waits for the train to leave.
+fn see_train_out(tab: BrowserTab) {
+  draw(tab, [Game.opening().valley.exit.at])
+  expect tab.count(css(".pin.meeting")) == 0
+  tab.set_frame_rate(5)
+  tab.click("700×")
+  expect becomes_true(90s, () => tab.count(css(".ending")) == 1)
+}
+
+// The timetable's rows for these crossings, which have to be given in order.
+fn rows_for(tab: BrowserTab, numbers: [Int]) -> List<Text> {
+  tab.click("Crossings")
+  var rows = List<Text>()
+  for number in numbers {
+    while not tab.is_visible("Show crossing {number}") { tab.click("Next page") }
+    rows += tab.texts(css("tbody tr")).filter(row => row.starts_with("{number} "))
+  }
+
+  rows
+}
+
+test "a ramp that crosses another with just enough headroom is a bridge, and earns no star" {
+  set_time_limit(12m)
+  tab = open_world()
+  tab.click("Level")
+  draw(tab, [vec2(-300, 0)])
+  see_train_out(tab)
+  expect tab.texts(css(".ending p"))
+    == ["51.1 km of track, with 1,481 bridges and 0 flat crossings."]
+  expect tab.texts(css(".ending .done")) == ["★Out the other side"]
+  expect rows_for(tab, [543]) == ["543 Bridge, 5 m over The tail has passed"]
+}
+
+test "a level coil over the first has nothing but bridges" {
+  set_time_limit(12m)
+  tab = open_world()
+  tab.click("Level")
+  draw(tab, [vec2(-400, 0)])
+  see_train_out(tab)
+  expect tab.texts(css(".ending p"))
+    == ["51.3 km of track, with 1,145 bridges and 0 flat crossings."]
+  expect rows_for(tab, [737, 823])
+    == ["737 Bridge, 5 m over The tail has passed", "823 Bridge, 5 m over The tail has passed"]
+}
+
+test "flat crossings that are taken after the tail has cleared them earn the third star" {
+  set_time_limit(12m)
+  tab = open_world()
+  for button in ["New", "Long Meadow", "Bridge", "Descend"] { tab.click(button) }
+  draw(tab, [vec2(-100, -170)])
+  for button in ["Coil", "Level"] { tab.click(button) }
+  for _ in 0..3 { draw(tab, [vec2(330, -20), vec2(600, -20)]) }
+  for button in ["Bridge", "Level"] { tab.click(button) }
+  draw(tab, [vec2(0, 200)])
+  for button in ["Flat", "Descend"] { tab.click(button) }
+  draw(tab, [vec2(0, 200), vec2(-600, 100), vec2(-350, 0), vec2(-350, -190)])
+  for button in ["Coil", "Climb"] { tab.click(button) }
+  draw(tab, [vec2(-450, 50), vec2(-250, 50)])
+  see_train_out(tab)
+  expect tab.texts(css(".ending p"))
+    == ["120.9 km of track, with 584 bridges and 2 flat crossings."]
+  expect tab.count(css(".ending .done")) == 3
+  expect rows_for(tab, [316, 317])
+    == ["316 Flat crossing The tail has passed", "317 Flat crossing The tail has passed"]
+}
+
 test "a new valley has its own ground, and none of the old track" {
   set_time_limit(12m)
   tab = open_world()

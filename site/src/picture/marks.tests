@@ -1,4 +1,5 @@
 import ../planning/piece { Piece }
+import ../tools { Tool }
 import ../valley { Valley }
 
 test "the meeting, its wagon and its flat crossing are each marked" {
@@ -17,4 +18,14 @@ test "the meeting, its wagon and its flat crossing are each marked" {
   expect marks.any(
     mark => mark.sign == :diamond and mark.color == gold and (mark.at - stop.at).length() < 8
   )
+}
+
+test "a bridge with just enough headroom has no diamond" {
+  var game = Game.opening()
+  for click in [vec2(each(-300, -400), 0), game.valley.exit.at] {
+    game.draft(Tool.coil.piece_for([click], :level, game) else panic("A click asks for a piece."))
+    expect game.lay_draft()
+  }
+
+  expect marks_of(game, is_close_up: true).count(mark => mark.sign == :diamond) == 0
 }

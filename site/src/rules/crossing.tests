@@ -12,6 +12,29 @@ test "a loop has one crossing, which is a bridge if there's headroom" {
     == [Crossing { first: 9, second: 98, gap: 534, is_flat: false }]
 }
 
+// A level road from (-2, 0) to (2, 0) at 10 m, and a square loop that climbs round to a second road
+// from (0, -1) to (0, 3), which has these heights at its ends.
+fn crossing_by_road(from: Int, to: Int) -> Crossing {
+  var track = Track(Point { x: -200, y: 0, z: 1000 }, 50), end = Point { x: 200, y: 0, z: 1000 }
+  expect track.lay(end)
+  for (dx, dy) in [(400, 0), (0, -401), (-402, 0), (0, 400)] {
+    for _ in 0..100 {
+      end = Point { x: end.x + dx, y: end.y + dy, z: min(end.z + 16, from) }
+      expect track.lay(end)
+    }
+  }
+
+  expect end == Point { x: 0, y: -100, z: from } and track.lay(Point { x: 0, y: 300, z: to })
+  [crossing] = crossings_from(track, 0)[..] else panic("There should be one.")
+  crossing
+}
+
+test "a crossing's height is taken at the spot where its roads cross" {
+  expect crossing_by_road(1504, 1488)
+    == Crossing { first: 1, second: 402, gap: 500, is_flat: false }
+  expect crossing_by_road(1492, 1508) == Crossing { first: 1, second: 402, gap: 496, is_flat: true }
+}
+
 test "only the crossings of the later track are listed" {
   expect crossings_of(square_loop(0), from: 98).size == 1
   expect crossings_of(square_loop(0), from: 99).is_empty()
