@@ -1,6 +1,7 @@
 // Places where the track crosses itself, and how long the train occupies them. The train moves one
 // place in each second of the valley's time, so a count of places is also a count of seconds.
 import ./point { Point, are_level }
+import ./railway { Railway }
 import ./track { Track }
 
 // The track passes here twice, on the steps that end at places `first` and `second`. `gap` is the
@@ -9,6 +10,8 @@ pub data Crossing { first: Size, second: Size, gap: Size, is_flat: Bool }
 
 // The crossings whose second road is at place `from` or later.
 pub fn crossings_from(track: Track, from: Size) -> List<Crossing> {
+  claim every crossing in result { crossing.is_true_of(track) }
+
   var found = List<Crossing>()
   for second in max(from, 1)..track.size() {
     for first in earlier_steps_near(track, second) {
@@ -20,6 +23,50 @@ pub fn crossings_from(track: Track, from: Size) -> List<Crossing> {
   }
 
   found
+}
+
+spec fn Crossing.is_true_of(self, track: Track) -> Bool {
+  points = track.atlas.points
+  1 <= @first < @second - 1
+    and @second < points.size
+    and is_gap(@gap, points[@first - 1], points[@first], points[@second - 1], points[@second])
+    and @is_flat == (@gap < 500)
+}
+
+// Whether the step from `a` to `b` and the one from `c` to `d` pass through the same spot on the
+// map, and their heights there differ by `gap` and less than a centimeter more.
+spec fn is_gap(gap: Int, a: Point, b: Point, c: Point, d: Point) -> Bool {
+  any spot: Spot {
+    spot.is_on_both(a, b, c, d)
+      and gap * spot.parts <= spot.difference(a.z, b.z, c.z, d.z).abs() < (gap + 1) * spot.parts
+  }
+}
+
+// With two steps each cut into equal `parts`, this is so many parts along the first and the second.
+spec data Spot { parts: Int, first: Int, second: Int }
+
+spec fn Spot.is_on_both(self, a: Point, b: Point, c: Point, d: Point) -> Bool {
+  @parts > 0
+    and 0 <= @first <= @parts
+    and 0 <= @second <= @parts
+    and @difference(a.x, b.x, c.x, d.x) == 0
+    and @difference(a.y, b.y, c.y, d.y) == 0
+}
+
+// `parts` times the difference here between a number that goes evenly from `a` to `b` along the
+// first step, and one that goes evenly from `c` to `d` along the second.
+spec fn Spot.difference(self, a: Int, b: Int, c: Int, d: Int) -> Int {
+  (a * (@parts - @first) + b * @first) - (c * (@parts - @second) + d * @second)
+}
+
+// If the engine has got onto a flat crossing's second road, the last wagon was past the first by
+// then. So the train is never on both, and a train that has left took each one in that way.
+pub proof fn a_flat_crossing_is_taken_only_after_the_tail(railway: Railway, from: Size) {
+  claim every crossing in crossings_from(railway.track, from) {
+    if crossing.is_flat and (railway.engine >= crossing.second or railway.has_left()) {
+      railway.engine >= crossing.second and crossing.second - railway.wagons() > crossing.first
+    }
+  }
 }
 
 // If two steps cross, one end of the first is close to the middle of the second.

@@ -1,3 +1,5 @@
+import math
+import vectors { Vec3, vec3 }
 import ./shapes { legs, origin, square_loop }
 
 fn crossings_of(points: [Point], from: Size = 0) -> List<Crossing> {
@@ -33,6 +35,92 @@ test "a crossing's height is taken at the spot where its roads cross" {
   expect crossing_by_road(1504, 1488)
     == Crossing { first: 1, second: 402, gap: 500, is_flat: false }
   expect crossing_by_road(1492, 1508) == Crossing { first: 1, second: 402, gap: 496, is_flat: true }
+}
+
+type Degrees = Int where 200 <= it <= 340
+type Slope = Int where -16 <= it <= 16
+type Leeway = Int where -2 <= it <= 2
+
+// A line that turns through `degrees` and crosses itself. A few steps of `straight` halfway round
+// shift the spot where it does. The steps that cross have these slopes, and their ends are `apart`.
+data Teardrop { degrees: Degrees, straight: u8, slopes: (Slope, Slope), apart: Int }
+
+fn Teardrop.level_points(self) -> List<Point> {
+  var points: List<Point> = [origin], heading = 0.0
+  turn = F64(@degrees) * math.pi / 180.0 / 60.0
+  bends = [(110, 0.0), (20, turn), (Int(@straight) % 5, 0.0), (40, turn), (130, 0.0)]
+  for (steps, bend) in bends {
+    for _ in 0..steps {
+      heading += bend
+      last = points[points.size - 1]
+      points.push(Point {
+        x: last.x + (heading.cos() * 401.5).round().to_int_clamped(-403, 403),
+        y: last.y + (heading.sin() * 401.5).round().to_int_clamped(-403, 403),
+        z: 0,
+      })
+    }
+  }
+
+  points
+}
+
+// The train is `leeway` wagons longer than the loop.
+fn Teardrop.railway(self, leeway: Leeway) -> Railway {
+  var points = @level_points()
+  [Crossing { first, second, .. }] =
+    crossings_of(points[1..])[..] else panic("There should be one.")
+  for place in 0..points.size {
+    points[place].z = if place <= first {
+      (place - first) * @slopes.0
+    } else if place >= second - 1 {
+      @apart + (place - second) * @slopes.1
+    } else {
+      (@apart - @slopes.1) * (place - first) / (second - 1 - first)
+    }
+  }
+
+  var railway = Railway(points[0], points[points.size - 1], second - first + leeway)
+  for point in points[1..] { expect railway.draft(point) }
+  railway.open_draft()
+  railway
+}
+
+// This slides along the first road until it's on the second's line, and measures there.
+fn measured_gap(track: Track, crossing: Crossing) -> F64 {
+  (a, b) = (track.at(crossing.first - 1), track.at(crossing.first))
+  (c, d) = (track.at(crossing.second - 1), track.at(crossing.second))
+  (start, way) = (exact(c).xy(), (exact(d) - exact(c)).xy())
+  var near = exact(a), far = exact(b)
+  for _ in 0..50 {
+    middle = near.mix(far, 0.5)
+    is_short = way.cross(near.xy() - start) * way.cross(middle.xy() - start) > 0.0
+    if is_short { near = middle } else { far = middle }
+  }
+
+  (exact(c).mix(exact(d), (near.xy() - start).length() / way.length()).z - near.z).abs()
+}
+
+fn exact(point: Point) -> Vec3<F64> { vec3(F64(point.x), F64(point.y), F64(point.z)) }
+
+type Apart = Int where 465 <= it <= 535
+
+test "at any angle and slope, the gap is what's measured, and a flat crossing is never shared" (
+  degrees: Degrees,
+  straight: u8,
+  slopes: (Slope, Slope),
+  apart: Apart,
+  is_under: Bool,
+  leeway: Leeway,
+) {
+  teardrop = Teardrop { degrees, straight, slopes, apart: if is_under { -apart } else { apart } }
+  var railway = teardrop.railway(leeway)
+  [crossing] = crossings_from(railway.track, 0)[..] else panic("There should be one.")
+  expect -0.000001 < measured_gap(railway.track, crossing) - F64(crossing.gap) < 0.999999
+
+  railway.advance(crossing.second)
+  is_shared = railway.engine == crossing.second
+    and railway.position_of(crossing.second - crossing.first) is not none
+  expect not (is_shared and crossing.is_flat)
 }
 
 test "only the crossings of the later track are listed" {
