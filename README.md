@@ -19,8 +19,14 @@ tunnel's height. It's written in Stet, and needs a browser that has WebGPU.
   watch. There are three valleys. A game isn't saved, so a reload starts again.
 
 ## The rules, and what's proved
-The track is a list of points in whole centimeters, one for each wagon's length. These are proved of
-any track and any length of train, in site/src/rules:
+The track is a list of points in whole centimeters, one for each wagon's length.
+
+A crossing's **height** is the difference between its two roads at the very spot where their center
+lines cross, with each road rising evenly from one of its points to the next. Under 5 m, it's a flat
+crossing. At 5 m or more it's a bridge, whose height is shown to the nearest meter. The label, the
+Crossings list, the mark on the map, the result's counts and the star all go by this.
+
+These are proved of any track and any length of train, in site/src/rules:
 
 - **Wagons keep their order and spacing.** On the map, each is 4.00 to 4.03 m from the one ahead,
   and at each step it moves to where that one was. Adding track moves none of them, and every wagon

@@ -1,11 +1,11 @@
 // Places where the track crosses itself, and how long the train occupies them. The train moves one
 // place in each second of the valley's time, so a count of places is also a count of seconds.
-import ./point { Point, are_level }
+import ./point { Point, headroom }
 import ./railway { Railway }
 import ./track { Track }
 
 // The track passes here twice, on the steps that end at places `first` and `second`. `gap` is the
-// difference in height, in centimeters.
+// difference in height at the very spot where they cross, rounded down to whole centimeters.
 pub data Crossing { first: Size, second: Size, gap: Size, is_flat: Bool }
 
 // The crossings whose second road is at place `from` or later.
@@ -15,9 +15,11 @@ pub fn crossings_from(track: Track, from: Size) -> List<Crossing> {
   var found = List<Crossing>()
   for second in max(from, 1)..track.size() {
     for first in earlier_steps_near(track, second) {
-      (a, b) = (track.at(first), track.at(second))
-      if steps_cross(track.at(first - 1), a, track.at(second - 1), b) {
-        found.push(Crossing { first, second, gap: (a.z - b.z).abs(), is_flat: are_level(a, b) })
+      (a, b) = (track.at(first - 1), track.at(first))
+      (c, d) = (track.at(second - 1), track.at(second))
+      if steps_cross(a, b, c, d) {
+        gap = gap_between(a, b, c, d)
+        found.push(Crossing { first, second, gap, is_flat: gap < headroom })
       }
     }
   }
@@ -71,6 +73,8 @@ pub proof fn a_flat_crossing_is_taken_only_after_the_tail(railway: Railway, from
 
 // If two steps cross, one end of the first is close to the middle of the second.
 fn earlier_steps_near(track: Track, step: Size) -> List<Size> {
+  claim every other in result { 1 <= other < step - 1 }
+
   (from, to) = (track.at(step - 1), track.at(step))
   middle = Point { x: (from.x + to.x) / 2, y: (from.y + to.y) / 2, z: to.z }
   var steps = List<Size>()
@@ -89,8 +93,23 @@ fn steps_cross(a: Point, b: Point, c: Point, d: Point) -> Bool {
   is_on_right(a, b, c) != is_on_right(a, b, d) and is_on_right(c, d, a) != is_on_right(c, d, b)
 }
 
-fn is_on_right(from: Point, to: Point, point: Point) -> Bool {
-  (to.x - from.x) * (point.y - from.y) > (to.y - from.y) * (point.x - from.x)
+fn is_on_right(from: Point, to: Point, point: Point) -> Bool { offset(from, to, point) > 0 }
+
+// How far a point is to the right of a step's line, times the step's length.
+fn offset(from: Point, to: Point, point: Point) -> Int {
+  (to.x - from.x) * (point.y - from.y) - (to.y - from.y) * (point.x - from.x)
+}
+
+// Each step is cut in the ratio of its ends' offsets from the other. Nothing is rounded until the
+// last, so a gap of just 5 m isn't taken for less.
+fn gap_between(a: Point, b: Point, c: Point, d: Point) -> Size {
+  proved require steps_cross(a, b, c, d)
+  claim is_gap(result, a, b, c, d)
+
+  (first, second) = (offset(c, d, a).abs(), offset(a, b, c).abs())
+  parts = first + offset(c, d, b).abs()
+  prove Spot { parts, first, second }.is_on_both(a, b, c, d)
+  ((a.z - c.z) * parts + (b.z - a.z) * first - (d.z - c.z) * second).abs() / parts
 }
 
 // Whether some vehicle is on either road when the engine is at this place.

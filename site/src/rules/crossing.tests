@@ -10,8 +10,10 @@ fn crossings_of(points: [Point], from: Size = 0) -> List<Crossing> {
 
 test "a loop has one crossing, which is a bridge if there's headroom" {
   expect crossings_of(square_loop(0)) == [Crossing { first: 9, second: 98, gap: 0, is_flat: true }]
+
+  // The roads cross 8.6 and 97.4 steps along, so they're 88.8 rises apart.
   expect crossings_of(square_loop(6))
-    == [Crossing { first: 9, second: 98, gap: 534, is_flat: false }]
+    == [Crossing { first: 9, second: 98, gap: 532, is_flat: false }]
 }
 
 // A level road from (-2, 0) to (2, 0) at 10 m, and a square loop that climbs round to a second road
