@@ -125,6 +125,25 @@ test "at any angle and slope, the gap is what's measured, and a flat crossing is
   expect not (is_shared and crossing.is_flat)
 }
 
+test "the engine doesn't pass the last wagon on a crossing that's called flat" {
+  teardrop = Teardrop { degrees: 256, straight: 0, slopes: (1, 1), apart: -500 }
+  var railway = teardrop.railway(leeway: 0)
+  [crossing] = crossings_from(railway.track, 0)[..] else panic("There should be one.")
+  railway.advance(crossing.second)
+
+  // They're 5 m apart in height, so there's no meeting, though the roads cross at a little less.
+  expect railway.position_of(0) == railway.track.at(crossing.second)
+  expect railway.position_of(railway.wagons()) == railway.track.at(crossing.first)
+  expect crossing.gap == 499 and not crossing.is_flat
+
+  // With one wagon fewer the tail has cleared it, and with one more there's a meeting.
+  for leeway in [-1, 1] {
+    other = teardrop.railway(Leeway(leeway))
+    expect crossings_from(other.track, 0).map(one => one.is_flat) == [true]
+    expect (other.next_meeting() is none) == (leeway < 0)
+  }
+}
+
 test "only the crossings of the later track are listed" {
   expect crossings_of(square_loop(0), from: 98).size == 1
   expect crossings_of(square_loop(0), from: 99).is_empty()
