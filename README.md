@@ -26,6 +26,10 @@ lines cross, with each road rising evenly from one of its points to the next. Un
 crossing. At 5 m or more it's a bridge, whose height is shown to the nearest meter. The label, the
 Crossings list, the mark on the map, the result's counts and the star all go by this.
 
+There's one exception, because the train must never be on both roads of a flat crossing. If a loop is
+exactly as long as the train, the engine can pass the last wagon with 5 m between them, and so with no
+meeting, on slopes that cross at a few centimeters less. That's called a bridge, and earns no star.
+
 These are proved of any track and any length of train, in site/src/rules:
 
 - **Wagons keep their order and spacing.** On the map, each is 4.00 to 4.03 m from the one ahead,
@@ -37,14 +41,19 @@ These are proved of any track and any length of train, in site/src/rules:
 - **Track never exceeds the slope limit** of 1 in 25.
 - **A predicted meeting names exactly the wagon that would be in the way.** It's at the first place
   where any would be, and if several would, it names the nearest. If none is predicted, there's none.
+- **A crossing's height and kind are as above,** for each crossing that's found.
+- **The train is never on both roads of a flat crossing.** If the engine has got onto the second road,
+  the last wagon had already left the first. So a train that has left the valley took every flat
+  crossing after its tail had cleared it, which is what the star is for.
 - **A crossing's times are exact,** given the two places where the track passes it: it's free for just
   as long as is said, and then occupied for just as long, if the train keeps moving.
 
 The proofs are about whole steps. The picture slides the wagons from one to the next.
 
 These are only tested:
-- Finding the crossings, the words that report times and meetings, and that the page refreshes its
-  forecast when the track changes.
+- That no crossing is missed, and that the page refreshes its crossings and its forecast when the
+  track changes.
+- The words that report heights, times and meetings, and the result's counts and stars.
 - That routes are smooth, stay above the ground, and bridge what they can.
 - That the surveyor finishes each valley. It can be stumped by a player's track, and then says so.
 - The controls, and the picture: the ground, trees, houses, tunnels, track, drafts, shadows, wagons,

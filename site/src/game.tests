@@ -1,3 +1,5 @@
+import ./planning/piece { Grade }
+
 const flat_loop = Piece {
   shape: :line([vec2(-200, -100), vec2(-200, 100), vec2(-450, 100), vec2(-450, -250)]),
   bridges: false,
@@ -24,6 +26,24 @@ test "a draft's crossings and meeting come and go with it" {
   expect game.crossings.size == 1 and game.meeting is not none
   game.erase_draft()
   expect game.crossings.is_empty() and game.meeting is none and not game.lay_draft()
+}
+
+type Change = draft_line(east: u8, south: u8, grade: Grade) | lay | erase | undo
+
+test "the crossings are always those of the track as it stands" (changes: [Change; 8]) {
+  var game = Game(Valley.numbered(0))
+  game.draft(flat_loop)
+  for change in changes {
+    match change {
+      :draft_line(east, south, grade) =>
+        game.draft(Piece { shape: :line([vec2(F32(east) - 450, F32(south) - 150)]), grade })
+      :lay => game.lay_draft()
+      :erase => game.erase_draft()
+      :undo => game.undo()
+    }
+
+    expect game.crossings == crossings_from(game.railway.track, 0)
+  }
 }
 
 test "undo frees an engine that has met its own wagons" {

@@ -1,8 +1,10 @@
 // Places where the track crosses itself, and how long the train occupies them. The train moves one
 // place in each second of the valley's time, so a count of places is also a count of seconds.
-import ./point { Point, headroom }
+import ./point { Point, collide, distance_squared, headroom, is_step }
 import ./railway { Railway }
-import ./track { Track }
+import ./track { Track, is_in_the_way }
+
+part proofs/crossing
 
 // The track passes here twice, on the steps that end at places `first` and `second`. `gap` is the
 // difference in height at the very spot where they cross, rounded down to whole centimeters.
@@ -19,7 +21,8 @@ pub fn crossings_from(track: Track, from: Size) -> List<Crossing> {
       (c, d) = (track.at(second - 1), track.at(second))
       if steps_cross(a, b, c, d) {
         gap = gap_between(a, b, c, d)
-        found.push(Crossing { first, second, gap, is_flat: gap < headroom })
+        is_flat = gap < headroom and not passes_last_wagon(track, first, second)
+        found.push(Crossing { first, second, gap, is_flat })
       }
     }
   }
@@ -27,12 +30,24 @@ pub fn crossings_from(track: Track, from: Size) -> List<Crossing> {
   found
 }
 
+// Whether the engine gets onto the second road while just the last wagon is still on the first. On
+// a slope, those two can have their headroom though the roads cross at a little less. The train is
+// then on both roads at once, so the crossing can't be called flat.
+fn passes_last_wagon(track: Track, first: Size, second: Size) -> Bool {
+  second - first == track.wagons and not has_meeting_on(track, second)
+}
+
+fn has_meeting_on(track: Track, step: Size) -> Bool {
+  track.forecasts[step - 1] is not none or track.forecasts[step] is not none
+}
+
 spec fn Crossing.is_true_of(self, track: Track) -> Bool {
   points = track.atlas.points
   1 <= @first < @second - 1
     and @second < points.size
     and is_gap(@gap, points[@first - 1], points[@first], points[@second - 1], points[@second])
-    and @is_flat == (@gap < 500)
+    and @is_flat
+      == (@gap < 500 and (@second - @first != track.wagons or has_meeting_on(track, @second)))
 }
 
 // Whether the step from `a` to `b` and the one from `c` to `d` pass through the same spot on the
@@ -68,6 +83,14 @@ pub proof fn a_flat_crossing_is_taken_only_after_the_tail(railway: Railway, from
     if crossing.is_flat and (railway.engine >= crossing.second or railway.has_left()) {
       railway.engine >= crossing.second and crossing.second - railway.wagons() > crossing.first
     }
+  }
+
+  prove every crossing in crossings_from(railway.track, from) {
+    if crossing.is_flat and crossing.second - crossing.first < railway.wagons() {
+      has_meeting_on(railway.track, crossing.second)
+    }
+  } by {
+    short_flat_loop_has_a_meeting(railway.track, crossing)
   }
 }
 
