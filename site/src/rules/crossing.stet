@@ -2,7 +2,7 @@
 // place in each second of the valley's time, so a count of places is also a count of seconds.
 import ./point { Point, collide, distance_squared, headroom, is_step }
 import ./railway { Railway }
-import ./track { Track, is_in_the_way }
+import ./track { Track }
 
 part proofs/crossing
 

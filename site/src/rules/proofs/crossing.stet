@@ -10,33 +10,13 @@ proof fn short_flat_loop_has_a_meeting(track: Track, crossing: Crossing) {
   (first, second) = (crossing.first, crossing.second)
   (a, b) = (track.at(first - 1), track.at(first))
   (c, d) = (track.at(second - 1), track.at(second))
-  prove is_step(a, b) and is_step(c, d)
-  prove if second - first == 2 { is_step(b, c) }
   prove every spot: Spot {
     if spot.is_on_both(a, b, c, d)
         and spot.difference(a.z, b.z, c.z, d.z).abs() < (crossing.gap + 1) * spot.parts {
       ends_collide(a, b, c, d)
     }
   } by {
-    mul_monotonic(crossing.gap + 1, 500, spot.parts)
     low_crossing_has_ends_that_collide(spot, a, b, c, d)
-  }
-
-  prove ends_collide(a, b, c, d)
-  prove if collide(a, c) {
-    is_in_the_way(track.atlas.points, track.wagons, second - 1, second - first)
-  }
-
-  prove if collide(b, d) {
-    is_in_the_way(track.atlas.points, track.wagons, second, second - first)
-  }
-
-  prove if collide(a, d) {
-    is_in_the_way(track.atlas.points, track.wagons, second, second - first + 1)
-  }
-
-  prove if collide(b, c) and second - first > 2 {
-    is_in_the_way(track.atlas.points, track.wagons, second - 1, second - first - 1)
   }
 }
 
@@ -93,7 +73,7 @@ proof fn starts_are_close(n: Int, p: Int, q: Int, a: Point, b: Point, c: Point, 
   }
 }
 
-// This is the law of cosines, for a triangle with the sides `u * p / n`, `v * q / n` and `w`.
+// The triangle's sides are `u * p / n`, `v * q / n` and `w`.
 proof fn third_side_is_short(
   n: Int,
   p: Int,
@@ -112,9 +92,12 @@ proof fn third_side_is_short(
   claim wx * wx + wy * wy < 600 * 600
 
   (uu, vv, uv, ww) = (ux * ux + uy * uy, vx * vx + vy * vy, ux * vx + uy * vy, wx * wx + wy * wy)
+
+  // The law of cosines.
   prove n * n * ww == p * p * uu + q * q * vv - 2 * p * q * uv
-  prove (ux + vx) * (ux + vx) + (uy + vy) * (uy + vy) >= 0
-  prove uv >= -403 * 403
+
+  // The cosine is at least -1.
+  prove uv >= -403 * 403 by { prove (ux + vx) * (ux + vx) + (uy + vy) * (uy + vy) >= 0 }
   square_is_small(n, p, q, uu, vv, uv, ww)
 }
 
