@@ -3,6 +3,8 @@ import test_tabs { BrowserTab, TestColor, becomes_true, css, open_tab, wait }
 import ./game { Game }
 import ./picture/props { props_of }
 import ./playing { color_on_map, draw, look, open_world, pixels_round, point_to, wagons_in_view }
+import ./sights { Area, covered_by, riding_camera, stop_sign }
+import ./tools { Tool }
 import ./valley { Valley, on_map }
 
 with test_tabs
@@ -115,6 +117,48 @@ test "a flat loop is warned of, and the engine stops at the wagon that was named
   expect colors_along(tab, vec2(103, -142), vec2(0, 1)).any(is_red)
   expect colors_along(tab, vec2(400, 0), vec2(1, 0)).any(color => color.r > color.b + 100)
   expect colors_along(tab, vec2(96, -200), vec2(1, 0)).any(is_stone)
+}
+
+fn area_of(tab: BrowserTab, selector: Literal) -> Area {
+  box = tab.bounding_box(css(selector))
+  Area { at: vec2(F32(box.x), F32(box.y)), size: vec2(F32(box.width), F32(box.height)) }
+}
+
+// Lays a flat loop, lets the engine stop, and looks at the label from Ride, in two windows.
+fn ride_to_meeting(stroke: [Vec2]) -> BrowserTab {
+  var game = Game.opening()
+  game.draft(Tool.flat.piece_for(stroke, :level, game) else panic("A stroke asks for a piece."))
+  game.lay_draft()
+  game.run(5000.0)
+
+  tab = open_world()
+  for button in ["Flat", "Level", "700×"] { tab.click(button) }
+  draw(tab, stroke)
+  tab.set_frame_rate(10)
+  wait(5s)
+  tab.click("Ride")
+  for (width, height) in [(950, 600), (390, 800)] {
+    tab.resize(width, height)
+    wait(4s)
+    camera = riding_camera(game, vec2(F32(width), F32(height)))
+    label = area_of(tab, ".pin.meeting")
+    expect covered_by(label, game, camera) == []
+    expect label.is_inside(camera.window) and label.distance_to(stop_sign(game, camera)) < 80
+
+    // Nor is it hidden by the panels.
+    menu = area_of(tab, ".menu")
+    expect menu.at.y + menu.size.y < label.at.y
+    expect label.at.y + label.size.y < area_of(tab, "main > footer").at.y
+  }
+
+  tab
+}
+
+test "from Ride, the meeting's label leaves the wagon, the crossing and the engine in sight" {
+  set_time_limit(12m)
+  tab = ride_to_meeting(loop_stroke)
+  expect tab.texts(css(".pin.meeting")) == ["Meets wagon 291"]
+  expect rows_for(tab, [25]) == ["25 Flat crossing Occupied for good"]
 }
 
 test "the same loop with a bridge lets the train through" {
