@@ -65,7 +65,7 @@ main > footer { position: fixed; inset: auto 8px 10px; display: grid; justify-it
 
 .labels { position: fixed; inset: 0; overflow: hidden; pointer-events: none; }
 .pin { position: absolute; display: grid; padding: 2px 8px; border-radius: 7px; font-size: 12px; text-align: center; white-space: nowrap; translate: -50% calc(-100% - 18px); }
-.pin.meeting { font-weight: 600; background: var(--alarm); }
+.pin.meeting { font-weight: 600; background: var(--alarm); translate: -50% -50%; }
 .pin.crossing { translate: -50% 16px; }
 .menu { position: fixed; top: 12px; right: 12px; }
 .toasts { --toasts-inset: 76px 12px auto auto; }

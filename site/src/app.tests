@@ -161,6 +161,17 @@ test "from Ride, the meeting's label leaves the wagon, the crossing and the engi
   expect rows_for(tab, [25]) == ["25 Flat crossing Occupied for good"]
 }
 
+test "it does so when the engine is heading east, south or west too" {
+  set_time_limit(12m)
+  stroke: List<Vec2> = match each(0..3) {
+    0 => [vec2(100, -200), vec2(100, 150), vec2(-100, 150), vec2(-100, 0), vec2(300, 0)]
+    1 => [vec2(-100, 50), vec2(400, 50), vec2(400, -200), vec2(100, -200), vec2(100, 200)]
+    else => [vec2(100, -200), vec2(100, 150), vec2(400, 150), vec2(400, 0), vec2(0, 0)]
+  }
+
+  expect ride_to_meeting(stroke).texts(css(".advice"))[0].starts_with("The engine is waiting")
+}
+
 test "the same loop with a bridge lets the train through" {
   set_time_limit(12m)
   tab = open_world()

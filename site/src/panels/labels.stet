@@ -1,7 +1,9 @@
 // Words that are pinned to places on the map.
-import shading { Vec2, smoothstep }
+import browser
+import shading { Vec2, smoothstep, vec2 }
+import ../labeling { place_label }
+import ../rules/railway { Meeting }
 import ../session
-import ../valley { on_map }
 import ../words
 
 pub view Labels() {
@@ -12,11 +14,7 @@ pub view Labels() {
     if not session.game.railway.is_through() {
       <Label at={@exit} kind="exit">"Far tunnel, {@exit_height}"</Label>
     }
-    if session.game.meeting is some(meeting) {
-      <Label at={on_map(session.game.railway.track.at(meeting.place))} kind="meeting">
-        "Meets wagon {meeting.wagon.with_commas()}"
-      </Label>
-    }
+    if session.game.meeting is some(meeting) { <MeetingLabel meeting={meeting}/> }
     if session.inspected is some(crossing) {
       <Label at={session.game.spot_of_crossing(crossing)} kind="crossing">
         <strong>{words.kind_of(crossing)}</strong>
@@ -24,6 +22,25 @@ pub view Labels() {
       </Label>
     }
   </div>
+}
+
+view MeetingLabel(meeting: Meeting) {
+  var size = Vec2.zero()
+  live middle = place_label(@size, meeting, session.game, session.camera)
+
+  // The size depends on the wagon's number and on the browser's font.
+  fn measure(label: HTMLElement) {
+    ResizeObserver(_ => @size = vec2(F32(label.offset_width), F32(label.offset_height))).observe(label)
+  }
+
+  <p
+    class="panel pin meeting"
+    style.left="{@middle.x}px"
+    style.top="{@middle.y}px"
+    on.mount={measure(element)}
+  >
+    "Meets wagon {meeting.wagon.with_commas()}"
+  </p>
 }
 
 view Label(at: Vec2, kind: Literal, children: view()) {
