@@ -12,7 +12,9 @@ tunnel's height. It's written in Stet, and needs a browser that has WebGPU.
   *Bridge* draws a line that ramps over what it crosses if it has the run-up, and *Flat* draws one
   that doesn't. Each can descend, stay level or climb.
 - If the engine would **meet its own wagons**, the page marks the place and names the wagon. You can
-  lay the piece anyway. The engine then stops short and waits, until you undo it.
+  lay the piece anyway. The engine then stops short and waits, until you undo it. The label goes
+  above the stop sign, or wherever nearby it leaves the sign, the crossing, the engine and the ringed
+  wagon in sight. It stays inside the window for as long as the sign does.
 - Point at a crossing, or open **Crossings**, to see how long it will stay occupied. The train moves
   one wagon's length in each second of the valley's clock, so it takes 5 h 33 min to pass.
 - **Ride** with the engine, stay until the lanterns are lit, or let the **Surveyor** build while you
@@ -56,6 +58,7 @@ These are only tested:
 - The words that report heights, times and meetings, and the result's counts and stars.
 - That routes are smooth, stay above the ground, and bridge what they can.
 - That the surveyor finishes each valley. It can be stumped by a player's track, and then says so.
+- Where the meeting's label goes.
 - The controls, and the picture: the ground, trees, houses, tunnels, track, drafts, shadows, wagons,
   engine, smoke, marks and night. It has only been seen on Chromium's software GPU.
 

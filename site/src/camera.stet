@@ -12,6 +12,8 @@ pub fn Camera.meters_per_pixel(self) -> F32 {
   max(overview.x / @window.x, overview.y / @window.y) / @zoom
 }
 
+pub fn Camera.is_close_up(self) -> Bool { @meters_per_pixel() < 0.4 }
+
 pub fn Camera.to_map(self, pixel: Vec2) -> Vec2 {
   @center + (pixel - @window / 2) * @meters_per_pixel()
 }

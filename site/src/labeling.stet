@@ -1,13 +1,84 @@
-// Where the meeting's label goes. Places and sizes here are in the window's pixels.
-import shading { Vec2, smoothstep, vec2 }
+// Where the meeting's label goes.
+import math { pi }
+import shading { Vec2, clamp, direction }
 import ./camera { Camera }
 import ./game { Game }
+import ./picture/shapes { box }
 import ./rules/railway { Meeting }
 import ./valley { on_map }
 
-// The middle of a label of this size.
+// The label keeps this far from the middle of each thing that it mustn't hide. The meters clear a
+// vehicle or a deck from close up, and the pixels clear the wagon's ring from far away.
+const room_in_meters: F32 = 3
+const room_in_pixels: F32 = 18
+
+// From close up, track that's more places than this from the meeting is out of the label's reach.
+const reach = 8
+
+// The middle of a label of this size, in the window's pixels.
 pub fn place_label(size: Vec2, meeting: Meeting, game: Game, camera: Camera) -> Vec2 {
-  sign = camera.to_window(on_map(game.railway.track.at(meeting.place)))
-  lean = (1 - smoothstep(0, 80, sign.x) - smoothstep(-80, 0, sign.x - camera.window.x)) / 2
-  sign + vec2(lean * size.x, -18 - size.y / 2)
+  label = Label { size, sign: camera.to_window(spot_at(game, meeting.place)), camera }
+  var sights = sights_at(meeting, game)
+  if camera.is_close_up() {
+    sights += [0, meeting.wagon].filter_map(vehicle => game.spot_of(vehicle))
+
+    // If there's room off both roads, it needn't dodge the engine and the wagon as they come up.
+    roads = road_around(game, meeting.place) + road_around(game, meeting.place - meeting.wagon)
+    if label.nearest_place(sights + roads, strides: 16) is some(middle) { return middle }
+  }
+
+  // Only a tiny window has no clear place at all.
+  label.nearest_place(sights, strides: 40) else label.kept_in_window(label.sign)
+}
+
+// The stop sign, the places where the engine and the wagon will wait, and the crossing.
+fn sights_at(meeting: Meeting, game: Game) -> List<Vec2> {
+  (engine, wagon) = (meeting.place, meeting.place - meeting.wagon)
+  crossings = game.crossings.filter(
+    crossing => (crossing.second - engine).abs() <= reach
+      and (crossing.first - wagon).abs() <= reach
+  )
+  places = [engine, engine - 1, max(wagon - 1, 0)]
+    + crossings.flat_map(crossing => [crossing.second - 1, crossing.second])
+  places.map(place => spot_at(game, place))
+}
+
+fn road_around(game: Game, place: Int) -> List<Vec2> {
+  (first, end) = (max(place - reach, 0), min(place + reach + 1, game.railway.track.size()))
+  List.filled_by(end - first, step => spot_at(game, first + step))
+}
+
+fn spot_at(game: Game, place: Int) -> Vec2 { on_map(game.railway.track.at(place)) }
+
+// Its `size` and its stop `sign` are in the window's pixels.
+data Label { size: Vec2, sign: Vec2, camera: Camera }
+
+const turns_to_below = 8
+
+// Above is best, so the label goes this many strides straight up before it starts to turn.
+const head_start = 4
+
+// Looks outward from the sign for a place that's clear of these spots on the map. Each turn away
+// from straight up counts as a stride.
+fn Label.nearest_place(self, sights: [Vec2], strides: Int) -> Vec2? {
+  pixels = sights.map(at => @camera.to_window(at))
+  room = max(room_in_meters / @camera.meters_per_pixel(), room_in_pixels)
+  for cost in 0..strides {
+    for turns in 0..=(cost - head_start).clamp(0, turns_to_below) {
+      stride = if turns == 0 { cost } else { cost - head_start - turns }
+      for side in [1, -1] {
+        way = direction((F32(side * turns) / turns_to_below - 0.5) * pi)
+        near_edge = @sign + way * (room + 1 + F32(stride) * room / 8)
+        middle = @kept_in_window(near_edge + way.map(part => clamp(part * 1.5, -1, 1)) * @size / 2)
+        if pixels.all(pixel => box(pixel - middle, @size / 2) >= room) { return middle }
+      }
+    }
+  }
+
+  none
+}
+
+// A label leaves the window only as its sign does.
+fn Label.kept_in_window(self, middle: Vec2) -> Vec2 {
+  middle.max(@sign.min(Vec2.zero()) + @size / 2).min(@sign.max(@camera.window) - @size / 2)
 }

@@ -1,5 +1,4 @@
-import math { pi }
-import shading { direction }
+import shading { vec2 }
 import ./planning/piece { Piece }
 import ./sights { Area, covered_by, riding_camera, stop_sign }
 import ./valley { Valley }
@@ -37,24 +36,63 @@ fn label_in(game: Game, camera: Camera) -> Area {
   Area { at: place_label(size, meeting, game, camera) - size / 2, size }
 }
 
-test "from Ride, the label hides nothing and stays near, as the engine comes up and stops" (
-  heading: Heading,
-  angle: Angle,
-  is_from_left: Bool,
-  screen: Screen,
-) {
-  var game = game_with_meeting(heading, if is_from_left { angle } else { -angle })
+// Rides the last 15 places to the meeting.
+fn watch_from_ride(take game: Game, screen: Screen) {
   game.run(F64(game.clear_track_ahead() - 15))
   for _ in 0..40 {
     game.run(0.4)
     camera = riding_camera(game, vec2(screen.width, screen.height))
     (label, sign) = (label_in(game, camera), stop_sign(game, camera))
     expect covered_by(label, game, camera) == []
-    expect label.distance_to(sign) < 80
+
+    // In a tight spot, the label goes a little further to let the engine by.
+    expect label.distance_to(sign) < if game.railway.can_advance() { 120 } else { 80 }
     if Area { at: sign, size: Vec2.zero() }.is_inside(camera.window) {
       expect label.is_inside(camera.window)
     }
   }
 
   expect not game.railway.can_advance()
+}
+
+test "from Ride, the label hides nothing and stays near, as the engine comes up and stops" (
+  heading: Heading,
+  angle: Angle,
+  is_from_left: Bool,
+  screen: Screen,
+) {
+  watch_from_ride(game_with_meeting(heading, if is_from_left { angle } else { -angle }), screen)
+}
+
+// In the last two, the engine's road also bridges other track close by.
+test "in a narrow window, the label finds room though a road runs down the middle" {
+  (heading, angle) = each((0, 11), (14, 10), (84, 90), (93, 95), (276, -83))
+  watch_from_ride(game_with_meeting(heading, angle), :narrow)
+}
+
+type Zoom = Int where 1 <= it <= 40
+type Percent = Int where 0 <= it <= 100
+
+test "at any zoom, and with the sign anywhere in the window, the label is in it and hides nothing" (
+  heading: Heading,
+  zoom: Zoom,
+  across: Percent,
+  down: Percent,
+  screen: Screen,
+) {
+  var game = game_with_meeting(heading, 90)
+  game.run(5000.0)
+  var camera = Camera { zoom: F32(zoom), window: vec2(screen.width, screen.height) }
+  wanted = (camera.window - 2) * vec2(F32(across), F32(down)) / 100 + 1
+  camera.center = camera.to_map(stop_sign(game, camera)) - camera.to_map(wanted)
+  label = label_in(game, camera)
+  expect label.is_inside(camera.window) and covered_by(label, game, camera) == []
+}
+
+test "with the whole valley in view, the label is just above the sign" {
+  var game = game_with_meeting(each(0, 90, 180, 270), 90)
+  game.run(5000.0)
+  camera = Camera { window: vec2(950, 600) }
+  (label, sign) = (label_in(game, camera), stop_sign(game, camera))
+  expect 18 <= sign.y - (label.at.y + size.y) < 30 and label.at.x < sign.x < label.at.x + size.x
 }

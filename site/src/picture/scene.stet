@@ -110,7 +110,7 @@ fn draw_tunnels(edit pass: g.RenderPass, game: Game, light: Light) {
 
 fn draw_marks(edit pass: g.RenderPass, game: Game, camera: Camera, time: F32) {
   scale = camera.meters_per_pixel()
-  marks = gpu.Buffer.of(marks_of(game, is_close_up: scale < 0.4))
+  marks = gpu.Buffer.of(marks_of(game, camera.is_close_up()))
   pass.draw_quads(
     marks,
     :alpha,
