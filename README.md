@@ -14,7 +14,7 @@ tunnel's height. It's written in Stet, and needs a browser that has WebGPU.
 - If the engine would **meet its own wagons**, the page marks the place and names the wagon. You can
   lay the piece anyway. The engine then stops short and waits, until you undo it. The label goes
   above the stop sign, or wherever nearby it leaves the sign, the crossing, the engine and the ringed
-  wagon in sight. It stays inside the window for as long as the sign does.
+  wagon in sight, and makes way for a crossing's label. It stays in the window while the sign does.
 - Point at a crossing, or open **Crossings**, to see how long it will stay occupied. The train moves
   one wagon's length in each second of the valley's clock, so it takes 5 h 33 min to pass.
 - **Ride** with the engine, stay until the lanterns are lit, or let the **Surveyor** build while you

@@ -159,6 +159,13 @@ test "from Ride, the meeting's label leaves the wagon, the crossing and the engi
   tab = ride_to_meeting(loop_stroke)
   expect tab.texts(css(".pin.meeting")) == ["Meets wagon 291"]
   expect rows_for(tab, [25]) == ["25 Flat crossing Occupied for good"]
+
+  // It makes way for the crossing's own label, and goes when the meeting does.
+  tab.click("Show crossing 25")
+  wait(3s)
+  expect not tab.bounding_box(css(".pin.meeting")).overlaps(tab.bounding_box(css(".pin.crossing")))
+  tab.click("Undo")
+  expect tab.texts(css(".pin")) == ["Far tunnel, 110 m"]
 }
 
 test "it does so when the engine is heading east, south or west too" {

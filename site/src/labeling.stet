@@ -1,9 +1,10 @@
 // Where the meeting's label goes.
 import math { pi }
-import shading { Vec2, clamp, direction }
+import shading { Vec2, clamp, direction, vec2 }
 import ./camera { Camera }
 import ./game { Game }
 import ./picture/shapes { box }
+import ./rules/crossing { Crossing }
 import ./rules/railway { Meeting }
 import ./valley { on_map }
 
@@ -15,9 +16,25 @@ const room_in_pixels: F32 = 18
 // From close up, track that's more places than this from the meeting is out of the label's reach.
 const reach = 8
 
-// The middle of a label of this size, in the window's pixels.
-pub fn place_label(size: Vec2, meeting: Meeting, game: Game, camera: Camera) -> Vec2 {
-  label = Label { size, sign: camera.to_window(spot_at(game, meeting.place)), camera }
+// A crossing's own label fits in a box of this many pixels, which hangs from the crossing.
+const crossing_label = vec2(300, 58)
+
+// The middle of a label of this size, in the window's pixels. It also keeps off the label of the
+// crossing that's being `inspected`.
+pub fn place_label(
+  size: Vec2,
+  meeting: Meeting,
+  game: Game,
+  camera: Camera,
+  inspected: Crossing? = none,
+) -> Vec2 {
+  label = Label {
+    size,
+    sign: camera.to_window(spot_at(game, meeting.place)),
+    crossing: inspected.map(crossing => camera.to_window(game.spot_of_crossing(crossing))),
+    camera,
+  }
+
   var sights = sights_at(meeting, game)
   if camera.is_close_up() {
     sights += [0, meeting.wagon].filter_map(vehicle => game.spot_of(vehicle))
@@ -50,8 +67,8 @@ fn road_around(game: Game, place: Int) -> List<Vec2> {
 
 fn spot_at(game: Game, place: Int) -> Vec2 { on_map(game.railway.track.at(place)) }
 
-// Its `size` and its stop `sign` are in the window's pixels.
-data Label { size: Vec2, sign: Vec2, camera: Camera }
+// Its `size`, its stop `sign` and the inspected `crossing` are in the window's pixels.
+data Label { size: Vec2, sign: Vec2, crossing: Vec2?, camera: Camera }
 
 const turns_to_below = 8
 
@@ -70,12 +87,18 @@ fn Label.nearest_place(self, sights: [Vec2], strides: Int) -> Vec2? {
         way = direction((F32(side * turns) / turns_to_below - 0.5) * pi)
         near_edge = @sign + way * (room + 1 + F32(stride) * room / 8)
         middle = @kept_in_window(near_edge + way.map(part => clamp(part * 1.5, -1, 1)) * @size / 2)
-        if pixels.all(pixel => box(pixel - middle, @size / 2) >= room) { return middle }
+        is_clear = pixels.all(pixel => box(pixel - middle, @size / 2) >= room)
+        if is_clear and not @overlaps_crossing_label(middle) { return middle }
       }
     }
   }
 
   none
+}
+
+fn Label.overlaps_crossing_label(self, middle: Vec2) -> Bool {
+  crossing = @crossing else return false
+  box(crossing + vec2(0, crossing_label.y / 2) - middle, (crossing_label + @size) / 2) < 0
 }
 
 // A label leaves the window only as its sign does.

@@ -1,4 +1,3 @@
-import shading { vec2 }
 import ./planning/piece { Piece }
 import ./sights { Area, covered_by, riding_camera, stop_sign }
 import ./valley { Valley }
@@ -31,9 +30,9 @@ fn game_with_meeting(heading: Int, angle: Int) -> Game {
 // As wide as "Meets wagon 20,000" is in a broad font.
 const size = vec2(145, 22)
 
-fn label_in(game: Game, camera: Camera) -> Area {
+fn label_in(game: Game, camera: Camera, inspected: Crossing? = none) -> Area {
   meeting = game.meeting else panic("There should be a meeting.")
-  Area { at: place_label(size, meeting, game, camera) - size / 2, size }
+  Area { at: place_label(size, meeting, game, camera, inspected) - size / 2, size }
 }
 
 // Rides the last 15 places to the meeting.
@@ -53,6 +52,12 @@ fn watch_from_ride(take game: Game, screen: Screen) {
   }
 
   expect not game.railway.can_advance()
+
+  // Making way for a crossing's label doesn't put it over anything else.
+  close_up = riding_camera(game, vec2(screen.width, screen.height))
+  for crossing in game.crossings {
+    expect covered_by(label_in(game, close_up, crossing), game, close_up) == []
+  }
 }
 
 test "from Ride, the label hides nothing and stays near, as the engine comes up and stops" (

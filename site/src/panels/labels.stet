@@ -26,7 +26,7 @@ pub view Labels() {
 
 view MeetingLabel(meeting: Meeting) {
   var size = Vec2.zero()
-  live middle = place_label(@size, meeting, session.game, session.camera)
+  live middle = place_label(@size, meeting, session.game, session.camera, session.inspected)
 
   // The size depends on the wagon's number and on the browser's font.
   fn measure(label: HTMLElement) {
