@@ -30,7 +30,7 @@ Crossings list, the mark on the map, the result's counts and the star all go by 
 
 There's one exception, because the train must never be on both roads of a flat crossing. If a loop is
 exactly as long as the train, the engine can pass the last wagon with 5 m between them, and so with no
-meeting, on slopes that cross at a few centimeters less. That's called a bridge, and earns no star.
+meeting, on slopes that cross at a little less. That's called a bridge, and earns no star.
 
 These are proved of any track and any length of train, in site/src/rules:
 

@@ -30,7 +30,8 @@ view MeetingLabel(meeting: Meeting) {
 
   // The size depends on the wagon's number and on the browser's font.
   fn measure(label: HTMLElement) {
-    ResizeObserver(_ => @size = vec2(F32(label.offset_width), F32(label.offset_height))).observe(label)
+    ResizeObserver(_ => @size = vec2(F32(label.offset_width), F32(label.offset_height)))
+      .observe(label)
   }
 
   <p
