@@ -28,6 +28,11 @@ lines cross, with each road rising evenly from one of its points to the next. Un
 crossing. At 5 m or more it's a bridge, whose height is shown to the nearest meter. The label, the
 Crossings list, the mark on the map, the result's counts and the star all go by this.
 
+Where center lines meet at a joint or share a stretch, the later road is taken to be a hair further
+east, and far less than that further south. So roads that change sides there always cross an odd
+number of times, which is once unless they're bending through due east or west. Roads that only touch
+cross twice or not at all.
+
 There's one exception, because the train must never be on both roads of a flat crossing. If a loop is
 exactly as long as the train, the engine can pass the last wagon with 5 m between them, and so with no
 meeting, on slopes that cross at a little less. That's called a bridge, and earns no star.

@@ -1,4 +1,5 @@
 import ./planning/piece { Grade }
+import ./rules/searching { slow_search }
 
 const flat_loop = Piece {
   shape: :line([vec2(-200, -100), vec2(-200, 100), vec2(-450, 100), vec2(-450, -250)]),
@@ -44,6 +45,24 @@ test "the crossings are always those of the track as it stands" (changes: [Chang
 
     expect game.crossings == crossings_from(game.railway.track, 0)
   }
+}
+
+fn places_of(crossings: [Crossing]) -> List<(Int, Int)> {
+  crossings.map(crossing => (Int(crossing.first), Int(crossing.second))).sorted()
+}
+
+// The second coil runs right over the first, and weaves across it thousands of times. Near place
+// 1,022 they share a center line for 3 m.
+test "two stacked coils have just the crossings of a slow search of the whole track" {
+  set_time_limit(2m)
+  var game = Game(Valley.numbered(0))
+  for _ in 0..2 {
+    game.draft(Piece { shape: :coil(vec2(50, -50), 260), grade: :climb })
+    expect game.lay_draft()
+  }
+
+  expect game.crossings.size > 1000
+  expect places_of(game.crossings) == slow_search(game.railway.track.atlas.points).sorted()
 }
 
 test "undo frees an engine that has met its own wagons" {

@@ -110,13 +110,24 @@ fn earlier_steps_near(track: Track, step: Size) -> List<Size> {
   steps
 }
 
-// A point that's exactly on a line counts as being on its left, so that a crossing at a joint is
-// found just once.
+// A joint may be exactly on the other road, and two roads may share a stretch. To settle those, the
+// later road is taken to be a hair further east than it is, and far less than that further south.
+// It's moved the same way at every step, so a change of sides is never missed or counted as two.
 fn steps_cross(a: Point, b: Point, c: Point, d: Point) -> Bool {
-  is_on_right(a, b, c) != is_on_right(a, b, d) and is_on_right(c, d, a) != is_on_right(c, d, b)
+  straddles(a, b, c, d, hair_is_to_the_right(a, b))
+    and straddles(c, d, a, b, not hair_is_to_the_right(c, d))
 }
 
-fn is_on_right(from: Point, to: Point, point: Point) -> Bool { offset(from, to, point) > 0 }
+fn hair_is_to_the_right(from: Point, to: Point) -> Bool {
+  if to.y == from.y { to.x > from.x } else { to.y < from.y }
+}
+
+// Whether two points are on opposite sides of a step's line. One that's on the line counts as being
+// on the right if `ties_go_right`.
+fn straddles(from: Point, to: Point, one: Point, other: Point, ties_go_right: Bool) -> Bool {
+  least = if ties_go_right { 0 } else { 1 }
+  (offset(from, to, one) >= least) != (offset(from, to, other) >= least)
+}
 
 // How far a point is to the right of a step's line, times the step's length.
 fn offset(from: Point, to: Point, point: Point) -> Int {

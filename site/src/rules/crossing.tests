@@ -1,5 +1,6 @@
 import math
 import vectors { Vec3, vec3 }
+import ./searching { slow_search }
 import ./shapes { legs, origin, square_loop }
 
 fn crossings_of(points: [Point], from: Size = 0) -> List<Crossing> {
@@ -165,6 +166,69 @@ test "a line across a zigzag crosses each of its three runs" {
     (:north, 30),
   ])
   expect crossings_of(zigzag).map(crossing => crossing.first) == [63, 36, 11]
+}
+
+// Steps of these kinds often meet at a joint, or run along each other.
+const strides = [(400, 0), (320, 240), (240, 320), (0, 400), (-240, 320), (-320, 240)]
+
+test "on a tangle, the crossings are just those of a slow search" (moves: [(u8, Bool); 40]) {
+  var points: List<Point> = [origin]
+  for (kind, is_back) in moves {
+    ((dx, dy), way) = (strides[Int(kind) % strides.size], if is_back { -1 } else { 1 })
+    last = points[points.size - 1]
+    points.push(Point { x: last.x + dx * way, y: last.y + dy * way, z: 0 })
+  }
+
+  found = crossings_of(points[1..]).map(crossing => (Int(crossing.first), Int(crossing.second)))
+  expect found.sorted() == slow_search(points).sorted()
+}
+
+type Drift = Int where -2 <= it <= 2
+
+// Counts the crossings of two roads that run east together. `first` and `second` have the y of each
+// of their joints. If `is_staggered`, the second's joints are 80 cm further east than the first's.
+fn crossings_between(first: [Int], second: [Int], is_staggered: Bool) -> Int {
+  var spots = List<(Int, Int)>()
+  for step, y in [0, 0] + first + [0, 0] { spots.push((400 + 400 * step, y)) }
+  first_end = spots.size
+
+  // The track doubles back, to start the second road beside the first.
+  for step in reverse 1..first_end { spots.push((400 * step, 0)) }
+  if is_staggered { spots += [(640, 320), (880, 0)] } else { spots.push((800, 0)) }
+  (x_before, second_start) = (spots[spots.size - 1].0, spots.size + 1)
+  for step, y in second { spots.push((x_before + 400 + 400 * step, y)) }
+
+  crossings_of(spots.map(((x, y)) => Point { x, y, z: 0 }))
+    .count(crossing => crossing.first <= first_end and crossing.second > second_start)
+}
+
+test "a road that ends up on the other side of another has crossed it an odd number of times" (
+  first: [Drift; 4],
+  second: [Drift; 4],
+  starts_north: Bool,
+  ends_north: Bool,
+  is_staggered: Bool,
+) {
+  (start, end) = (if starts_north { -9 } else { 9 }, if ends_north { -9 } else { 9 })
+  count = crossings_between(
+    [0] + first.map(y => Int(y)) + [0],
+    [start] + second.map(y => Int(y)) + [end],
+    is_staggered,
+  )
+  expect (count % 2 == 1) == (starts_north != ends_north)
+}
+
+test "two bends that cross at a joint of each aren't missed" {
+  side = each(1, -1)
+  expect crossings_between([-6 * side, 0, 12 * side], [-8 * side, 0, 14 * side], false) == 1
+
+  // If both turn through due east there, the hair runs along them, and they cross back and forth.
+  expect crossings_between([4 * side, 0, 2 * side], [2 * side, 0, 4 * side], false) == 3
+}
+
+test "roads that share a stretch, and part on the other side, make one crossing" {
+  side = each(1, -1)
+  expect crossings_between([0, 0, 0, 9 * side], [9 * side, 0, 0, 0], true) == 1
 }
 
 test "a short loop keeps its crossing occupied for one long spell" {
