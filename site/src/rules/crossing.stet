@@ -1,10 +1,11 @@
 // Places where the track crosses itself, and how long the train occupies them. The train moves one
 // place in each second of the valley's time, so a count of places is also a count of seconds.
-import ./point { Point, collide, distance_squared, headroom, is_step }
+import ./point { Point, are_close, collide, distance_squared, headroom, is_step }
 import ./railway { Railway }
 import ./track { Track }
 
 part proofs/crossing
+part proofs/finding
 
 // The track passes here twice, on the steps that end at places `first` and `second`. `gap` is the
 // difference in height at the very spot where they cross, rounded down to whole centimeters.
@@ -12,22 +13,101 @@ pub data Crossing { first: Size, second: Size, gap: Size, is_flat: Bool }
 
 // The crossings whose second road is at place `from` or later.
 pub fn crossings_from(track: Track, from: Size) -> List<Crossing> {
-  claim every crossing in result { crossing.is_true_of(track) }
+  claim are_the_crossings(result, track, from, track.size())
 
   var found = List<Crossing>()
   for second in max(from, 1)..track.size() {
-    for first in earlier_steps_near(track, second) {
-      (a, b) = (track.at(first - 1), track.at(first))
-      (c, d) = (track.at(second - 1), track.at(second))
-      if steps_cross(a, b, c, d) {
-        gap = gap_between(a, b, c, d)
-        is_flat = gap < headroom and not passes_last_wagon(track, first, second)
-        found.push(Crossing { first, second, gap, is_flat })
-      }
-    }
+    invariant are_the_crossings(found, track, from, second)
+
+    found.append(crossings_on(track, second))
   }
 
   found
+}
+
+// The crossings whose second road is the step that ends at place `second`.
+fn crossings_on(track: Track, second: Size) -> List<Crossing> {
+  proved require 1 <= second < track.size()
+  claim are_the_crossings(result, track, second, second + 1)
+
+  var found = List<Crossing>()
+  near = earlier_steps_near(track, second)
+  for at, first in near {
+    invariant every crossing in found {
+      crossing.second == second and crossing.is_true_of(track) and near[..at].has(crossing.first)
+    }
+
+    invariant every other in near[..at] {
+      if crosses_itself(track.atlas.points, other, second) {
+        any crossing in found { crossing.first == other }
+      }
+    }
+
+    invariant found.all_distinct(crossing => crossing.first)
+
+    if crossing_of(track, first, second) is some(crossing) { found.push(crossing) }
+  }
+
+  found
+}
+
+fn crossing_of(track: Track, first: Size, second: Size) -> Crossing? {
+  proved require 1 <= first < second - 1 and second < track.size()
+  claim (result is not none) == crosses_itself(track.atlas.points, first, second)
+  claim if result is some(crossing) {
+    crossing.first == first and crossing.second == second and crossing.is_true_of(track)
+  }
+
+  (a, b) = (track.at(first - 1), track.at(first))
+  (c, d) = (track.at(second - 1), track.at(second))
+  proof steps_cross_just_when_roads_do(a, b, c, d)
+  if not steps_cross(a, b, c, d) { return none }
+  gap = gap_between(a, b, c, d)
+  is_flat = gap < headroom and not passes_last_wagon(track, first, second)
+  Crossing { first, second, gap, is_flat }
+}
+
+// Whether the list has every crossing whose second road is in `from..end`, and nothing else. Each
+// is there once, in the order that they were built.
+pub spec fn are_the_crossings(crossings: [Crossing], track: Track, from: Int, end: Int) -> Bool {
+  (every crossing in crossings { from <= crossing.second < end and crossing.is_true_of(track) })
+    and (every second in from..end {
+      every first in 1..second - 1 {
+        if crosses_itself(track.atlas.points, first, second) {
+          any crossing in crossings { crossing.first == first and crossing.second == second }
+        }
+      }
+    })
+    and every later in 0..crossings.size {
+      every earlier in 0..later { crossings[earlier].may_precede(crossings[later]) }
+    }
+}
+
+spec fn Crossing.may_precede(self, other: Crossing) -> Bool {
+  @second < other.second or (@second == other.second and @first != other.first)
+}
+
+// Whether the steps that end at these two places cross.
+spec fn crosses_itself(points: [Point], first: Int, second: Int) -> Bool {
+  1 <= first < second - 1
+    and second < points.size
+    and roads_cross(points[first - 1], points[first], points[second - 1], points[second])
+}
+
+// Whether two steps share a spot on the map, once the later one has been moved by a hair.
+spec fn roads_cross(a: Point, b: Point, c: Point, d: Point) -> Bool {
+  opaque
+
+  any spot: Spot { spot.is_on_both_once_moved(a, b, c, d) }
+}
+
+// The hair is a thousandth of a centimeter to the east, and a millionth to the south.
+spec fn Spot.is_on_both_once_moved(self, a: Point, b: Point, c: Point, d: Point) -> Bool {
+  @parts > 0
+    and 0 <= @first <= @parts
+    and 0 <= @second <= @parts
+    and @difference(a.x, b.x, c.x, d.x) * 1000 == @parts
+    and @difference(a.y, b.y, c.y, d.y) * 1_000_000 == @parts
 }
 
 // Whether the engine gets onto the second road while just the last wagon is still on the first. On
@@ -43,8 +123,7 @@ fn has_meeting_on(track: Track, step: Size) -> Bool {
 
 spec fn Crossing.is_true_of(self, track: Track) -> Bool {
   points = track.atlas.points
-  1 <= @first < @second - 1
-    and @second < points.size
+  crosses_itself(points, @first, @second)
     and is_gap(@gap, points[@first - 1], points[@first], points[@second - 1], points[@second])
     and @is_flat
       == (@gap < 500 and (@second - @first != track.wagons or has_meeting_on(track, @second)))
@@ -76,6 +155,26 @@ spec fn Spot.difference(self, a: Int, b: Int, c: Int, d: Int) -> Int {
   (a * (@parts - @first) + b * @first) - (c * (@parts - @second) + d * @second)
 }
 
+// Whatever the hair does, two steps that plainly cut across each other are always listed.
+pub proof fn no_plain_crossing_is_missed(track: Track, first: Size, second: Size, spot: Spot) {
+  require 1 <= first < second - 1 and second < track.size()
+
+  spec (a, b) = (track.at(first - 1), track.at(first))
+  spec (c, d) = (track.at(second - 1), track.at(second))
+
+  require spot.is_on_both(a, b, c, d)
+    and 0 < spot.first < spot.parts
+    and 0 < spot.second < spot.parts
+  require (b.x - a.x) * (d.y - c.y) != (b.y - a.y) * (d.x - c.x)
+
+  claim if crossings_from(track, 0) returns found {
+    any crossing in found { crossing.first == first and crossing.second == second }
+  }
+
+  plain_crossing_is_seen(spot, a, b, c, d)
+  steps_cross_just_when_roads_do(a, b, c, d)
+}
+
 // If the engine has got onto a flat crossing's second road, the last wagon was past the first by
 // then. So the train is never on both, and a train that has left took each one in that way.
 pub proof fn a_flat_crossing_is_taken_only_after_the_tail(railway: Railway, from: Size) {
@@ -96,15 +195,30 @@ pub proof fn a_flat_crossing_is_taken_only_after_the_tail(railway: Railway, from
 
 // If two steps cross, one end of the first is close to the middle of the second.
 fn earlier_steps_near(track: Track, step: Size) -> List<Size> {
+  proved require 1 <= step < track.size()
   claim every other in result { 1 <= other < step - 1 }
+  claim result.all_distinct(other => other)
+  claim every other in 1..step - 1 {
+    if crosses_itself(track.atlas.points, other, step) { result.has(other) }
+  }
 
   (from, to) = (track.at(step - 1), track.at(step))
   middle = Point { x: (from.x + to.x) / 2, y: (from.y + to.y) / 2, z: to.z }
+  close = track.atlas.places_close_to(middle)
+  prove every other in 1..step - 1 {
+    if crosses_itself(track.atlas.points, other, step) { close.has(other - 1) or close.has(other) }
+  } by {
+    an_end_is_near_the_middle(track.at(other - 1), track.at(other), from, to, middle)
+  }
+
   var steps = List<Size>()
-  for place in track.atlas.places_close_to(middle) {
-    for other in place..=place + 1 {
-      if 1 <= other < step - 1 and not steps.has(other) { steps.push(other) }
+  for at, place in close {
+    invariant every other in 1..step - 1 {
+      if close[..at].has(other - 1) or close[..at].has(other) { steps.has(other) }
     }
+
+    if 1 <= place < step - 1 and not steps.has(place) { steps.push(place) }
+    if place + 1 < step - 1 and not steps.has(place + 1) { steps.push(place + 1) }
   }
 
   steps
