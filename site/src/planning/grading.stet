@@ -72,6 +72,8 @@ fn Profile.lift(edit self, step: Size, height: Int) -> Bool {
 // Drafts the profile from one step on. With `bridges`, wherever the engine would meet a wagon, it
 // goes back and ramps up over it if there's room to.
 pub fn Profile.draft_on(edit self, edit railway: Railway, bridges: Bool, from: Size = 0) {
+  claim railway.is_the_same_but_for_the_draft(old railway)
+
   // One ramp can get in the way of another, so there's a limit on how many steps are laid again.
   var step = from, patience = if bridges { 3 * @points.size + 5000 } else { 0 }
   railway.erase_draft(keep: from)

@@ -26,6 +26,8 @@ pub type Fit = fits | hits_rock | misses_tunnel(by: Int) | out_of_rails
 
 // Replaces the railway's draft with this piece, or with as much of it as fits.
 pub fn Piece.draft_on(self, edit railway: Railway, valley: Valley) -> Fit {
+  claim railway.is_the_same_but_for_the_draft(old railway)
+
   railway.erase_draft()
   route = @route_from(railway, valley)
   if railway.is_through() or railway.opened + route.spots.size > most_places {

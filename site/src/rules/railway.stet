@@ -13,6 +13,7 @@ pub type Railway {
 }
   claim 0 < @opened <= @track.size()
   claim if @is_through() { @opened == @track.size() } else { @engine < @opened }
+  claim @engine <= @opened + @track.wagons
   // The engine has never gone where a wagon was in its way.
   claim every place in 0..@opened { place > @engine or @track.forecasts[place] is none }
 
@@ -44,9 +45,19 @@ pub fn Railway.position_of(self, vehicle: Size) -> Point? {
 //
 // Adding track never moves a vehicle. Taking it up can only back the whole train along it.
 
+// Whether two railways have the same train and far tunnel, and the same first `size` places.
+pub spec fn Railway.starts_like(self, other: Railway, size: Int) -> Bool {
+  @exit == other.exit and @track.starts_like(other.track, size)
+}
+
+pub spec fn Railway.is_the_same_but_for_the_draft(self, other: Railway) -> Bool {
+  @opened == other.opened and @engine == other.engine and @starts_like(other, @opened)
+}
+
 // Adds a point to the draft. Returns false if the track refuses it, or if the line is finished.
 pub fn Railway.draft(edit self, point: Point) -> Bool {
   claim result == old (not @is_through() and is_step(@track.at(@track.size() - 1), point))
+  claim @is_the_same_but_for_the_draft(old self)
   claim every vehicle: Size { @position_of(vehicle) == (old self).position_of(vehicle) }
 
   not @is_through() and @track.lay(point)
@@ -54,6 +65,8 @@ pub fn Railway.draft(edit self, point: Point) -> Bool {
 
 // Erases all but the first `keep` points of the draft.
 pub fn Railway.erase_draft(edit self, keep: Size = 0) {
+  claim @is_the_same_but_for_the_draft(old self)
+  claim @track.size() == min(old @track.size(), @opened + keep)
   claim every vehicle: Size { @position_of(vehicle) == (old self).position_of(vehicle) }
 
   @track.take_up(@opened + keep)
@@ -61,6 +74,7 @@ pub fn Railway.erase_draft(edit self, keep: Size = 0) {
 
 // Lets the train onto the draft.
 pub fn Railway.open_draft(edit self) {
+  claim identical(self, Railway { ..old self, opened: old @track.size() })
   claim every vehicle: Size { @position_of(vehicle) == (old self).position_of(vehicle) }
 
   @opened = @track.size()
@@ -69,13 +83,25 @@ pub fn Railway.open_draft(edit self) {
 // Takes up all but the first `size` places, and backs the train off them.
 pub fn Railway.take_up(edit self, size: Size) {
   require 0 < size <= @opened
+  claim @opened == size == @track.size() and @starts_like(old self, size)
+
+  // The train moves only if its engine was past the new railhead, and then just back to that.
+  claim if old @engine < size {
+    every vehicle: Size { @position_of(vehicle) == (old self).position_of(vehicle) }
+  }
+
+  claim @engine == if old @engine < size { old @engine } else { size - 1 }
 
   @track.take_up(size)
   @opened = size
   @engine = min(@engine, size - 1)
 }
 
-pub fn Railway.back_into_tunnel(edit self) { @engine = 0 }
+pub fn Railway.back_into_tunnel(edit self) {
+  claim identical(self, Railway { ..old self, engine: 0 })
+
+  @engine = 0
+}
 
 // ## Running
 
@@ -104,7 +130,20 @@ pub fn Railway.next_meeting(self) -> Meeting? {
   none
 }
 
-pub fn Railway.has_left(self) -> Bool { @engine - @wagons() >= @opened }
+pub fn Railway.has_left(self) -> Bool {
+  claim result
+    == every vehicle in 0..=@wagons() { @position_of(vehicle) is none and vehicle <= @engine }
+  claim if result { @is_through() }
+
+  @engine - @wagons() >= @opened
+}
+
+// Where the engine comes to rest, unless the track changes: just short of a meeting, at the
+// railhead, or so far into the far tunnel that the last wagon is in it too.
+pub spec fn Railway.last_stop(self) -> Int {
+  if @next_meeting() is some(meeting) and meeting.place < @opened { return meeting.place - 1 }
+  if @is_through() { @opened + @wagons() } else { @opened - 1 }
+}
 
 pub fn Railway.can_advance(self) -> Bool {
   next = @engine + 1
@@ -116,6 +155,10 @@ pub fn Railway.advance(edit self, steps: Size) {
   claim identical(self, Railway { ..old self, engine: @engine })
   claim old @engine <= @engine <= old @engine + steps
   claim @engine == old @engine + steps or not @can_advance()
+  claim @engine == min(old @engine + steps, (old self).last_stop())
+
+  // Once the engine is in the far tunnel, nothing holds up the rest of the train.
+  claim if old @engine >= @opened and steps >= @wagons() { @has_left() }
 
   for _ in 0..steps {
     if not @can_advance() { return }
@@ -133,6 +176,8 @@ pub fn Railway.census(self) -> Census {
   claim every wagon in 1..=@wagons() {
     (@position_of(wagon) is not none) == (result.gone < wagon <= result.gone + result.in_view)
   }
+
+  claim every wagon in 1..=@wagons() { (wagon <= result.gone) == (@engine - wagon >= @opened) }
 
   emerged = min(@engine, @wagons())
   gone = (@engine - @opened).clamp(0, @wagons())

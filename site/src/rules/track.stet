@@ -52,6 +52,13 @@ pub fn Track.new(start: Point, wagons: Size) -> Track {
 pub fn Track.size(self) -> Size { @atlas.points.size }
 pub fn Track.at(self, place: Int) -> Point { @atlas.points[place] }
 
+// Whether two tracks are for the same train, and have the same first `size` places.
+pub spec fn Track.starts_like(self, other: Track, size: Int) -> Bool {
+  @wagons == other.wagons and size <= @size() and size <= other.size() and every place in 0..size {
+    @at(place) == other.at(place) and @forecasts[place] == other.forecasts[place]
+  }
+}
+
 // Adds a point at the end. Returns false if that would be too steep, or the wrong distance away.
 pub fn Track.lay(edit self, point: Point) -> Bool {
   claim result == is_step(old @at(@size() - 1), point)
