@@ -1,7 +1,7 @@
 // One game: a valley, the railway that's been built in it so far, and the valley's clock.
 import shading { Vec2, vec2 }
 import ./planning/piece { Fit, Piece }
-import ./rules/crossing { Crossing, Occupancy, crossings_from }
+import ./rules/crossing { Crossing, Occupancy, are_the_crossings, refresh_crossings }
 import ./rules/railway { Meeting, Railway, is_at_tunnel }
 import ./valley { Valley, on_map }
 
@@ -24,6 +24,18 @@ pub type Game {
   pub readonly layings: Int = 0,
   pub readonly drafts: Int = 0,
 }
+  claim @railway.wagons() == 20_000
+  // The crossings and the meeting are never out of date.
+  claim are_the_crossings(@crossings, @railway.track, 0, @railway.track.size())
+  claim @railway.is_next_meeting(@meeting)
+  // The laid track is cut into pieces, so Undo can take all of it up, a piece at a time.
+  claim (@joints.first() else @railway.opened) == 1
+  claim every joint in @joints { 0 < joint < @railway.opened }
+  claim every later in 0..@joints.size {
+    every earlier in 0..later { @joints[earlier] < @joints[later] }
+  }
+  // The record is for the run so far, on the track as it stands.
+  claim @most_in_view == @railway.most_in_view()
 
 pub fn Game.new(take valley: Valley) -> Game {
   railway = Railway(valley.entrance.point(), valley.exit.point(), train_length)
@@ -32,16 +44,32 @@ pub fn Game.new(take valley: Valley) -> Game {
 
 // ## Building
 
+spec fn Game.is_the_same_but_for_the_draft(self, other: Game) -> Bool {
+  @railway.is_the_same_but_for_the_draft(other.railway)
+    and identical(@valley, other.valley)
+    and @joints == other.joints
+    and identical((@progress, @seconds), (other.progress, other.seconds))
+}
+
 // Shows what a piece would do, without letting the train onto it.
 pub fn Game.draft(edit self, piece: Piece) {
+  claim @is_the_same_but_for_the_draft(old self) and @drafts > old @drafts
+
   @fit = piece.draft_on(edit @railway, @valley)
-  @forecast()
+  refresh_crossings(edit @crossings, @railway.track, @railway.opened)
+  @meeting = @railway.next_meeting()
+  @drafts += 1
 }
 
 pub fn Game.erase_draft(edit self) {
+  claim @is_the_same_but_for_the_draft(old self) and @drafts > old @drafts
+  claim @draft_size() == 0 and @fit == :fits
+
   @railway.erase_draft()
   @fit = :fits
-  @forecast()
+  refresh_crossings(edit @crossings, @railway.track, @railway.opened)
+  @meeting = @railway.next_meeting()
+  @drafts += 1
 }
 
 pub fn Game.draft_size(self) -> Int { @railway.track.size() - @railway.opened }
@@ -53,6 +81,17 @@ pub fn Game.is_draft_through(self) -> Bool {
 // Returns false if there's nothing worth laying. A piece that leads to a meeting may be laid, since
 // the engine will stop short of it.
 pub fn Game.lay_draft(edit self) -> ignorable Bool {
+  claim result == old (@draft_size() > 0 and @fit is not :misses_tunnel(_))
+  claim if not result { identical(self, old self) }
+
+  // What's laid is just what was drafted, as one piece.
+  claim identical(@railway.track, old @railway.track) and @railway.engine == old @railway.engine
+  claim if result {
+    @draft_size() == 0 and @joints == old @joints + [old @railway.opened]
+  }
+
+  claim if result { @layings > old @layings and @drafts > old @drafts }
+
   if @draft_size() == 0 or @fit is :misses_tunnel(_) { return false }
   @joints.push(@railway.opened)
   @railway.open_draft()
@@ -62,19 +101,26 @@ pub fn Game.lay_draft(edit self) -> ignorable Bool {
   true
 }
 
-// Takes up the last piece.
+// Takes up the last piece, and any draft that goes on from it.
 pub fn Game.undo(edit self) {
+  claim if (old @joints).is_empty() { identical(self, old self) }
+  claim identical(@valley, old @valley) and identical(@seconds, old @seconds)
+  claim if (old @joints).last() is some(joint) {
+    old @joints == @joints + [joint]
+      and @railway.opened == joint == @railway.track.size()
+      and @railway.starts_like(old @railway, joint)
+      and @railway.engine == min(old @railway.engine, joint - 1)
+      and @crossings == (old @crossings).filter(crossing => crossing.second < joint)
+      and @fit == :fits
+      and @layings > old @layings
+      and @drafts > old @drafts
+  }
+
   @railway.take_up(@joints.pop() else return)
-  @progress = 0.0
+  (@fit, @progress) = (:fits, 0.0)
   @most_in_view = @railway.census().in_view
   @layings += 1
-  @erase_draft()
-}
-
-fn Game.forecast(edit self) {
-  opened = @railway.opened
-  @crossings.retain(crossing => crossing.second < opened)
-  @crossings.append(crossings_from(@railway.track, opened))
+  refresh_crossings(edit @crossings, @railway.track, @railway.opened)
   @meeting = @railway.next_meeting()
   @drafts += 1
 }
@@ -83,6 +129,10 @@ fn Game.forecast(edit self) {
 
 // Lets some of the valley's time pass. The train moves one place each second, when it can.
 pub fn Game.run(edit self, seconds: F64) {
+  spec steps = (old @progress + seconds).to_int_clamped()
+  claim @railway.engine == min(old @railway.engine + max(steps, 0), (old @railway).last_stop())
+  claim identical(@railway.track, old @railway.track) and @railway.opened == old @railway.opened
+
   @seconds += seconds
   @progress += seconds
   for _ in 0..@progress.to_int_clamped() {
@@ -100,6 +150,9 @@ pub fn Game.clear_track_ahead(self) -> Int {
 
 // Sends the train over the same track again.
 pub fn Game.run_again(edit self) {
+  claim @railway.engine == 0 and @most_in_view == 0 and @joints == old @joints
+  claim identical(@railway.track, old @railway.track) and @railway.opened == old @railway.opened
+
   @railway.back_into_tunnel()
   (@progress, @most_in_view) = (0.0, 0)
 }

@@ -1,5 +1,7 @@
 import ./planning/piece { Grade }
-import ./rules/searching { slow_search }
+import ./rules/crossing { crossings_from }
+import ./rules/point { Point }
+import ./rules/searching { first_bump, slow_search }
 
 const flat_loop = Piece {
   shape: :line([vec2(-200, -100), vec2(-200, 100), vec2(-450, 100), vec2(-450, -250)]),
@@ -63,6 +65,69 @@ test "two stacked coils have just the crossings of a slow search of the whole tr
 
   expect game.crossings.size > 1000
   expect places_of(game.crossings) == slow_search(game.railway.track.atlas.points).sorted()
+}
+
+type Move = draft(east: u8, south: u8, is_flat: Bool) | lay | erase | undo | run(u8) | run_again
+
+// The track that was laid after each piece, and the place that the engine has got to.
+data Model { tracks: List<List<Point>>, engine: Int = 0 }
+
+test "a game agrees with a plain model, whatever is laid, run and undone" (moves: [Move; 12]) {
+  var game = Game(Valley.numbered(0))
+  var model = Model { tracks: [game.railway.track.atlas.points] }, clock = 0
+  game.draft(flat_loop)
+  for move in [Move.lay, :run(90)][..] + moves[..] {
+    match move {
+      :draft(east, south, is_flat) => game.draft(Piece {
+        shape: :line([vec2(F32(east) - 450, F32(south) - 150)]),
+        bridges: not is_flat,
+      })
+      :lay => {
+        drafted = game.railway.track.atlas.points
+        if game.lay_draft() { model.tracks.push(drafted) }
+      }
+      :erase => game.erase_draft()
+      :undo => {
+        game.undo()
+        if model.tracks.size > 1 { _ = model.tracks.pop() }
+        model.engine = min(model.engine, model.laid().size - 1)
+      }
+      :run(tens) => {
+        game.run(F64(tens) * 10.0)
+        clock += Int(tens) * 10
+        model.run(Int(tens) * 10)
+      }
+      :run_again => {
+        game.run_again()
+        model.engine = 0
+      }
+    }
+
+    points = game.railway.track.atlas.points
+    expect points[..game.railway.opened] == model.laid() and game.railway.engine == model.engine
+    expect game.most_in_view == model.engine and game.seconds == F64(clock)
+    expect places_of(game.crossings) == slow_search(points).sorted()
+    expect game.meeting?.place == first_bump(points, train_length)
+  }
+}
+
+fn Model.laid(self) -> [Point] { @tracks[@tracks.size - 1] }
+
+fn Model.run(edit self, seconds: Int) {
+  end = first_bump(@laid(), train_length) else @laid().size
+  @engine = min(@engine + seconds, end - 1)
+}
+
+test "undo forgets the wagons that were in view on the track that it takes up" {
+  var game = Game.opening()
+  game.draft(Piece { shape: :coil(vec2(330, -20), 260), grade: :climb })
+  expect game.lay_draft()
+  game.run(6000.0)
+  expect game.most_in_view == 8400
+
+  // The first coil has room for 4,402 wagons behind the engine.
+  game.undo()
+  expect game.most_in_view == 4402 and game.railway.census().in_view == 4402
 }
 
 test "undo frees an engine that has met its own wagons" {

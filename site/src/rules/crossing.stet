@@ -25,6 +25,22 @@ pub fn crossings_from(track: Track, from: Size) -> List<Crossing> {
   found
 }
 
+// Brings the list up to date, after the track has changed from place `from` on.
+pub fn refresh_crossings(edit crossings: List<Crossing>, track: Track, from: Size) {
+  proved require any earlier: Track {
+    are_the_crossings(crossings, earlier, 0, earlier.size()) and track.starts_like(earlier, from)
+  }
+
+  claim are_the_crossings(crossings, track, 0, track.size())
+  claim if from == track.size() {
+    crossings == (old crossings).filter(crossing => crossing.second < from)
+  }
+
+  crossings.retain(crossing => crossing.second < from)
+  prove are_the_crossings(crossings, track, 0, from)
+  crossings.append(crossings_from(track, from))
+}
+
 // The crossings whose second road is the step that ends at place `second`.
 fn crossings_on(track: Track, second: Size) -> List<Crossing> {
   proved require 1 <= second < track.size()
@@ -123,10 +139,13 @@ fn has_meeting_on(track: Track, step: Size) -> Bool {
 
 spec fn Crossing.is_true_of(self, track: Track) -> Bool {
   points = track.atlas.points
+  is_exception = @second - @first == track.wagons
+    and 1 <= @second < points.size
+    and track.forecasts[@second - 1] is none
+    and track.forecasts[@second] is none
   crosses_itself(points, @first, @second)
     and is_gap(@gap, points[@first - 1], points[@first], points[@second - 1], points[@second])
-    and @is_flat
-      == (@gap < 500 and (@second - @first != track.wagons or has_meeting_on(track, @second)))
+    and @is_flat == (@gap < 500 and not is_exception)
 }
 
 // Whether the step from `a` to `b` and the one from `c` to `d` pass through the same spot on the

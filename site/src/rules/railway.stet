@@ -108,6 +108,7 @@ pub fn Railway.back_into_tunnel(edit self) {
 // The first place on the track or the draft where the engine would meet one of its own wagons.
 pub fn Railway.next_meeting(self) -> Meeting? {
   spec points = @track.atlas.points
+  claim @is_next_meeting(result)
   claim if result is some(meeting) {
     meeting.place > @engine
       and is_in_the_way(points, @wagons(), meeting.place, meeting.wagon)
@@ -128,6 +129,16 @@ pub fn Railway.next_meeting(self) -> Meeting? {
   }
 
   none
+}
+
+// Whether this is the first of the track's forecasts, which doesn't depend on where the train is.
+pub spec fn Railway.is_next_meeting(self, meeting: Meeting?) -> Bool {
+  end = meeting?.place else @track.size()
+  (if meeting is some(named) {
+    end < @track.size() and @track.forecasts[end] == named.wagon
+  } else {
+    true
+  }) and every place in 0..end { @track.forecasts[place] is none }
 }
 
 pub fn Railway.has_left(self) -> Bool {
@@ -184,7 +195,20 @@ pub fn Railway.census(self) -> Census {
   Census { waiting: @wagons() - emerged, in_view: emerged - gone, gone }
 }
 
+// The most wagons that were in view at once, as the engine came from the first tunnel to here.
+pub spec fn Railway.most_in_view(self) -> Int { min(min(@engine, @opened), @wagons()) }
+
 // ## What's true of every railway
+
+// So many wagons really were in view at one moment of the run, and never more.
+pub proof fn the_most_in_view_were_seen(railway: Railway, earlier: Railway) {
+  require identical(earlier.track, railway.track) and earlier.opened == railway.opened
+  require earlier.engine <= railway.engine
+  claim earlier.census().in_view <= railway.most_in_view()
+  claim if earlier.engine == min(railway.engine, railway.opened) {
+    earlier.census().in_view == railway.most_in_view()
+  }
+}
 
 // Two vehicles that aren't coupled to each other are six meters apart on the map, or five in
 // height.

@@ -1,3 +1,4 @@
+import ./searching { first_bump }
 import ./shapes { Way, legs, origin, square_loop }
 
 const far_away = Point { x: 900_000, y: 0, z: 0 }
@@ -54,18 +55,6 @@ test "taking up track backs the train off it" {
   railway.advance(150)
   railway.take_up(20)
   expect railway.engine == 19 and not railway.is_through()
-}
-
-// This drives a train blindly, one place at a time, and looks at every wagon for the first bump.
-fn first_bump(points: [Point], wagons: Int) -> Int? {
-  for engine in 0..points.size {
-    for wagon in 2..=min(wagons, engine) {
-      (a, b) = (points[engine], points[engine - wagon])
-      if F64(a.x - b.x).hypot(F64(a.y - b.y)) < 600.0 and (a.z - b.z).abs() < 500 { return engine }
-    }
-  }
-
-  none
 }
 
 test "the forecast is where a blind driver would crash" (

@@ -1,6 +1,18 @@
-// A slow search for crossings, which tries every step against every earlier one. It shares nothing
-// with the real search.
+// Slow searches for meetings and crossings, which try every place against every earlier one. They
+// share nothing with the real ones.
 import ./point { Point }
+
+// This drives a train blindly, one place at a time, and looks at every wagon for the first bump.
+pub fn first_bump(points: [Point], wagons: Int) -> Int? {
+  for engine in 0..points.size {
+    for wagon in 2..=min(wagons, engine) {
+      (a, b) = (points[engine], points[engine - wagon])
+      if F64(a.x - b.x).hypot(F64(a.y - b.y)) < 600.0 and (a.z - b.z).abs() < 500 { return engine }
+    }
+  }
+
+  none
+}
 
 // The places at which each crossing's two steps end, in the order of the later one.
 pub fn slow_search(points: [Point]) -> List<(Int, Int)> {
