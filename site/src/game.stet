@@ -1,7 +1,7 @@
 // One game: a valley, the railway that's been built in it so far, and the valley's clock.
 import shading { Vec2, vec2 }
 import ./planning/piece { Fit, Piece }
-import ./rules/crossing { Crossing, Occupancy, are_the_crossings, refresh_crossings }
+import ./rules/crossing { Crossing, Occupancy, Outlook, are_the_crossings, refresh_crossings }
 import ./rules/railway { Meeting, Railway, is_at_tunnel }
 import ./valley { Valley, on_map }
 
@@ -173,8 +173,12 @@ pub fn Game.spot_to_ride(self) -> Vec2 {
 }
 
 pub fn Game.occupancy_of(self, crossing: Crossing) -> Occupancy {
+  claim result == crossing.occupancy(20_000, @railway.engine)
+
   crossing.occupancy(@railway.wagons(), @railway.engine)
 }
+
+pub fn Game.outlook_of(self, crossing: Crossing) -> Outlook { crossing.outlook(@railway, @meeting) }
 
 pub fn Game.spot_of_crossing(self, crossing: Crossing) -> Vec2 {
   on_map(@railway.track.at(crossing.second - 1))

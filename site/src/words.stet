@@ -30,13 +30,11 @@ pub fn kind_of(crossing: Crossing) -> Text {
 
 // The times are those of a train that keeps moving, unless a meeting would stop it first.
 pub fn occupancy(game: Game, crossing: Crossing) -> Text {
-  runs_for = (game.meeting?.place else Int.max_value()) - 1 - game.railway.engine
-  match game.occupancy_of(crossing) {
-    :occupied(seconds) if seconds > runs_for => "Occupied for good"
+  match game.outlook_of(crossing) {
+    :occupied_for_good => "Occupied for good"
     :occupied(seconds) => "Occupied for {duration(seconds)} more"
-    :due(wait, _) if wait > runs_for => "Free, as the engine won't get here"
-    :due(wait, seconds) if wait + seconds > runs_for =>
-      "Free for {duration(wait)}, then occupied for good"
+    :free_for_good => "Free, as the engine won't get here"
+    :due_for_good(wait) => "Free for {duration(wait)}, then occupied for good"
     :due(wait, seconds) => "Free for {duration(wait)}, then occupied for {duration(seconds)}"
     :cleared => "The tail has passed"
   }

@@ -48,3 +48,64 @@ test "a crossing says how long it's occupied, unless a meeting holds the train o
   game.run(F64(crossing.second))
   expect occupancy(game, game.crossings[0]) == "Occupied for 5 h 33 min more"
 }
+
+// A flat loop, whose meeting is far enough along for the tail to have cleared the first few places.
+fn game_with_a_late_meeting() -> Game {
+  var game = Game(Valley.numbered(0))
+  stacked = Piece { shape: :coil(vec2(330, -20), 260), grade: :climb }
+  flat_loop = [vec2(-100, 0), vec2(-500, 0), vec2(-500, 200), vec2(-300, 200), vec2(-300, -100)]
+  for piece in [stacked, stacked, stacked, Piece { shape: :line(flat_loop), bridges: false }] {
+    game.draft(piece)
+    expect game.lay_draft()
+  }
+
+  game
+}
+
+// These crossings are made up, to put each change just before and just after the engine stops.
+test "a crossing's words change at the very second when a meeting stops the train" {
+  var game = game_with_a_late_meeting()
+  stop = (game.meeting?.place else panic("The loop should cross itself.")) - 1
+  tail = stop - train_length
+  expect tail > 200
+
+  // The engine is 50 places short of where it stops, and so is the last wagon.
+  game.run(F64(stop - 50))
+  for (first, second, words) in [
+    (stop, stop + 90, "Free for 50 s, then occupied for good"),
+    (stop + 1, stop + 90, "Free, as the engine won't get here"),
+    (1, stop + 1, "Free, as the engine won't get here"),
+    (1, tail - 1, "Occupied for 50 s more"),
+    (1, tail, "Occupied for good"),
+    (1, tail - 50, "Occupied for 1 s more"),
+    (1, tail - 51, "The tail has passed"),
+  ] {
+    expect occupancy(game, Crossing { first, second, gap: 600, is_flat: false }) == words
+  }
+
+  game.run_again()
+  for (second, words) in [
+    (tail - 1, "Free for 5 s, then occupied for {duration(stop - 5)}"),
+    (tail, "Free for 5 s, then occupied for good"),
+  ] {
+    expect occupancy(game, Crossing { first: 5, second, gap: 600, is_flat: false }) == words
+  }
+}
+
+test "a real crossing beyond a meeting says that the engine won't get there, and it never does" {
+  var game = Game(Valley.numbered(0))
+  first_loop = [vec2(-200, -100), vec2(-200, 100), vec2(-450, 100), vec2(-450, -250)]
+  second_loop = [vec2(100, -200), vec2(400, -200), vec2(400, 100), vec2(200, 100), vec2(200, -280)]
+  for through in [first_loop[..], second_loop[..]] {
+    game.draft(Piece { shape: :line(through), bridges: false })
+    expect game.lay_draft()
+  }
+
+  beyond = game.crossings.last() else panic("The second loop should cross itself.")
+  for _ in 0..2 {
+    expect occupancy(game, beyond) == "Free, as the engine won't get here"
+    game.run(50_000.0)
+  }
+
+  expect game.railway.engine < beyond.first
+}

@@ -1,9 +1,9 @@
-// Places where the track crosses itself, and how long the train occupies them. The train moves one
-// place in each second of the valley's time, so a count of places is also a count of seconds.
+// Places where the track crosses itself.
 import ./point { Point, are_close, collide, distance_squared, headroom, is_step }
-import ./railway { Railway }
+import ./railway { Meeting, Railway }
 import ./track { Track }
 
+part occupancy
 part proofs/crossing
 part proofs/finding
 
@@ -277,39 +277,4 @@ fn gap_between(a: Point, b: Point, c: Point, d: Point) -> Size {
   parts = first + offset(c, d, b).abs()
   prove Spot { parts, first, second }.is_on_both(a, b, c, d)
   ((a.z - c.z) * parts + (b.z - a.z) * first - (d.z - c.z) * second).abs() / parts
-}
-
-// Whether some vehicle is on either road when the engine is at this place.
-spec fn Crossing.is_occupied(self, wagons: Int, engine: Int) -> Bool {
-  0 <= engine - @first <= wagons or 0 <= engine - @second <= wagons
-}
-
-// `due` is free for now, and will be occupied after `wait` seconds.
-pub type Occupancy = due(wait: Int, seconds: Int) | occupied(seconds: Int) | cleared
-
-// When the crossing is next occupied and for how long, if the train keeps moving.
-pub fn Crossing.occupancy(self, wagons: Size, engine: Size) -> Occupancy {
-  require @first < @second
-  claim match result {
-    :due(wait, seconds) => wait > 0
-      and (every time in 0..wait { not @is_occupied(wagons, engine + time) })
-      and @stays_occupied(wagons, engine + wait, seconds)
-    :occupied(seconds) => @stays_occupied(wagons, engine, seconds)
-    :cleared => every time: Size { not @is_occupied(wagons, engine + time) }
-  }
-
-  // If the engine comes round before the tail has passed, the two spells run together.
-  train = wagons + 1
-  is_one_spell = @second <= @first + train
-  is_first_spell = is_one_spell or engine < @first + train
-  start = if is_first_spell { @first } else { @second }
-  end = (if is_one_spell { @second } else { start }) + train
-  if engine < start { return :due(start - engine, end - start) }
-  if engine < end { :occupied(end - engine) } else { :cleared }
-}
-
-spec fn Crossing.stays_occupied(self, wagons: Int, engine: Int, seconds: Int) -> Bool {
-  seconds > 0
-    and (every time in 0..seconds { @is_occupied(wagons, engine + time) })
-    and not @is_occupied(wagons, engine + seconds)
 }
