@@ -1,6 +1,7 @@
 import shading { Vec2 }
 import test_tabs { BrowserTab, TestColor, becomes_true, css, open_tab, wait }
 import ./game { Game }
+import ./lines { strokes_for }
 import ./picture/props { props_of }
 import ./playing { color_on_map, draw, look, open_world, pixels_round, point_to, wagons_in_view }
 import ./sights { Area, covered_by, riding_camera, stop_sign }
@@ -229,6 +230,25 @@ fn see_train_out(tab: BrowserTab) {
   tab.set_frame_rate(5)
   tab.click("700×")
   expect becomes_true(90s, () => tab.count(css(".ending")) == 1)
+}
+
+test "the star for the whole train is given for 20,000 wagons in view, and not for 19,999" {
+  set_time_limit(12m)
+  (tab, places) = (open_world(), each(19_999, 20_000))
+  tab.click("Level")
+  for stroke in strokes_for(places)[..2] { draw(tab, stroke) }
+  see_train_out(tab)
+
+  is_whole = places == 20_000
+  star = if is_whole { "★" } else { "☆" }
+  expect tab.texts(css(".ending h2"))
+    == [if is_whole { "All twenty thousand" } else { "Longer than the railway" }]
+  expect tab.texts(css(".ending li")) == [
+    "★Out the other side",
+    "{star}The whole train in view at once ({places.with_commas()} were)",
+    "☆A flat crossing, taken after the tail had cleared it",
+  ]
+  expect tab.count(css(".ending .done")) == if is_whole { 2 } else { 1 }
 }
 
 // The timetable's rows for these crossings, which have to be given in order.

@@ -143,6 +143,13 @@ pub fn Game.run(edit self, seconds: F64) {
   @progress = if @railway.can_advance() { @progress - @progress.floor() } else { 0.0 }
 }
 
+// Whether every wagon has been in view at once, on this run.
+pub fn Game.has_been_whole(self) -> Bool {
+  claim result == (@railway.most_in_view() == 20_000)
+
+  @most_in_view == train_length
+}
+
 // How many places lie between the engine and the railhead or a meeting.
 pub fn Game.clear_track_ahead(self) -> Int {
   min(@meeting?.place else @railway.opened, @railway.opened) - 1 - @railway.engine

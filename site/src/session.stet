@@ -3,7 +3,7 @@ import shading { Vec2 }
 import extra/gestures { Motion }
 import widgets/toasts
 import ./camera { Camera }
-import ./game { Game, train_length }
+import ./game { Game }
 import ./planning/piece { Grade }
 import ./rules/crossing { Crossing }
 import ./surveyor
@@ -67,12 +67,12 @@ pub fn tick(seconds: F64, window: Vec2) {
 }
 
 fn run_train(seconds: F64) {
-  (was_whole, seat) = (@game.most_in_view == train_length, @game.spot_to_ride())
+  (was_whole, seat) = (@game.has_been_whole(), @game.spot_to_ride())
   @game.run(seconds)
 
   // A glide alone would fall behind a fast train.
   if @is_riding { @camera.center += @game.spot_to_ride() - seat }
-  if @game.most_in_view == train_length and not was_whole {
+  if @game.has_been_whole() and not was_whole {
     toasts.show("There's the last wagon. The whole train is in view!", kind: :success)
   }
 }

@@ -124,7 +124,7 @@ fn about_finished_line(game: Game) -> Advice {
     }
   }
 
-  if game.most_in_view < train_length {
+  if not game.has_been_whole() {
     return Advice { text: "The line is through. Here it all comes.", tone: :good }
   }
 

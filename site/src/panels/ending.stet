@@ -1,32 +1,29 @@
 // The card that's shown once the last wagon has gone.
-import ../game { Game, train_length }
+import ../outcome { Outcome, outcome_of }
 import ../session
 import ../valley { valley_count }
 import ../words
 
 pub view Ending() {
-  if session.game.railway.has_left() { <Card game={session.game}/> }
+  if outcome_of(session.game) is some(outcome) { <Card outcome={outcome}/> }
 }
 
-view Card(game: Game) {
-  live flat = game.crossings.count(crossing => crossing.is_flat)
-  live is_whole = game.most_in_view == train_length
-
+view Card(outcome: Outcome) {
   <section class="panel ending" aria-label="Result">
     <h2>
-      if @is_whole { "All twenty thousand" } else { "Longer than the railway" }
+      if outcome.is_whole { "All twenty thousand" } else { "Longer than the railway" }
     </h2>
     <p>
-      "{words.length(game.railway.opened - 1)} of track, with "
-      "{(game.crossings.size - @flat).with_noun("bridge", "bridges")} and "
-      "{@flat.with_noun("flat crossing", "flat crossings")}."
+      "{words.length(outcome.steps)} of track, with "
+      "{outcome.bridges.with_noun("bridge", "bridges")} and "
+      "{outcome.flat_crossings.with_noun("flat crossing", "flat crossings")}."
     </p>
     <ul>
       <Feat is_done={true}>"Out the other side"</Feat>
-      <Feat is_done={@is_whole}>
-        "The whole train in view at once ({game.most_in_view.with_commas()} were)"
+      <Feat is_done={outcome.is_whole}>
+        "The whole train in view at once ({outcome.most_in_view.with_commas()} were)"
       </Feat>
-      <Feat is_done={@flat > 0}>"A flat crossing, taken after the tail had cleared it"</Feat>
+      <Feat is_done={outcome.took_flat_crossing}>"A flat crossing, taken after the tail had cleared it"</Feat>
     </ul>
     <div class="row">
       <button on.click={session.run_again()}>"Run it again"</button>

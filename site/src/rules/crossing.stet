@@ -196,18 +196,13 @@ pub proof fn no_plain_crossing_is_missed(track: Track, first: Size, second: Size
 
 // If the engine has got onto a flat crossing's second road, the last wagon was past the first by
 // then. So the train is never on both, and a train that has left took each one in that way.
-pub proof fn a_flat_crossing_is_taken_only_after_the_tail(railway: Railway, from: Size) {
-  claim every crossing in crossings_from(railway.track, from) {
-    if crossing.is_flat and (railway.engine >= crossing.second or railway.has_left()) {
-      railway.engine >= crossing.second and crossing.second - railway.wagons() > crossing.first
-    }
+pub proof fn a_flat_crossing_is_taken_only_after_the_tail(railway: Railway, crossing: Crossing) {
+  require crossing.is_true_of(railway.track)
+  claim if crossing.is_flat and (railway.engine >= crossing.second or railway.has_left()) {
+    railway.engine >= crossing.second and crossing.second - railway.wagons() > crossing.first
   }
 
-  prove every crossing in crossings_from(railway.track, from) {
-    if crossing.is_flat and crossing.second - crossing.first < railway.wagons() {
-      has_meeting_on(railway.track, crossing.second)
-    }
-  } by {
+  if crossing.is_flat and crossing.second - crossing.first < railway.wagons() {
     short_flat_loop_has_a_meeting(railway.track, crossing)
   }
 }
