@@ -105,7 +105,8 @@ fn about_draft(game: Game) -> Advice {
     }
   }
 
-  if track.size() > train_length {
+  // The engine can be in the far tunnel as the last wagon comes out, so it needs no place here.
+  if track.size() >= train_length {
     return Advice { text: "This finishes the line.", tone: :good }
   }
 
@@ -117,7 +118,7 @@ fn about_draft(game: Game) -> Advice {
 
 fn about_finished_line(game: Game) -> Advice {
   if game.railway.has_left() { return Advice { text: "The valley is quiet again." } }
-  if game.railway.opened <= train_length {
+  if game.railway.opened < train_length {
     return Advice {
       text: "The line is through, but it's shorter than the train. Undo to lay more.",
       tone: :warning,

@@ -1,4 +1,5 @@
 import shading { vec2 }
+import ./lines { line_of }
 import ./planning/piece { Piece }
 import ./valley { Valley }
 
@@ -31,6 +32,27 @@ test "a line that's too low or too short for the far tunnel says so" {
   expect advice(game).text.starts_with("This finishes the line, with room for only 4,")
   game.lay_draft()
   expect advice(game).tone == :warning
+}
+
+test "a finished line is called too short just when it won't show the whole train" {
+  var game = line_of(each(19_999, 20_000, 20_001))
+  drafted = advice(game)
+  expect game.lay_draft()
+  laid = advice(game)
+  game.run(20_000.0)
+
+  if game.has_been_whole() {
+    expect drafted == Advice { text: "This finishes the line.", tone: :good }
+    expect laid == Advice { text: "The line is through. Here it all comes.", tone: :good }
+    expect advice(game).text == "The whole train has been in view. Now see it out."
+  } else {
+    expect drafted.text == "This finishes the line, with room for only 19,998 wagons."
+    expect laid.text == "The line is through, but it's shorter than the train. Undo to lay more."
+    expect advice(game) == laid and drafted.tone == :warning and laid.tone == :warning
+  }
+
+  game.run(20_000.0)
+  expect advice(game) == Advice { text: "The valley is quiet again." }
 }
 
 test "a crossing says how long it's occupied, unless a meeting holds the train on it" {
