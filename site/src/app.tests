@@ -1,8 +1,9 @@
-import shading { Vec2 }
+import shading { Vec2, direction }
 import test_tabs { BrowserTab, TestColor, becomes_true, css, open_tab, wait }
 import ./game { Game }
 import ./lines { strokes_for }
 import ./picture/props { props_of }
+import ./planning/piece { Piece }
 import ./playing { color_on_map, draw, look, open_world, pixels_round, point_to, wagons_in_view }
 import ./sights { Area, covered_by, riding_camera, stop_sign }
 import ./tools { Tool }
@@ -340,6 +341,68 @@ test "a ride keeps the engine in the middle, with its smoke and its red wagons b
   tab.click("Valley")
   wait(3s)
   expect tab.is_disabled("Valley") and tab.attribute("Ride", "aria-pressed") == "false"
+}
+
+// The color at a place on the map, from Ride.
+fn color_from_ride(tab: BrowserTab, game: Game, at: Vec2) -> TestColor {
+  pixel = riding_camera(game, vec2(950, 600)).to_window(at)
+  tab.color_at(css("canvas"), F64(pixel.x), F64(pixel.y))
+}
+
+test "the picture's train ends with the 20,000th wagon" {
+  set_time_limit(12m)
+  var game = Game.opening()
+  game.draft(Piece { shape: :to_tunnel([]) })
+  game.lay_draft()
+
+  tab = open_world()
+  draw(tab, [game.valley.exit.at])
+  tab.set_frame_rate(5)
+  tab.click("700×")
+  expect becomes_true(10s, () => wagons_in_view(tab) == game.railway.opened)
+  expect becomes_true(40s, () => wagons_in_view(tab) < 2000)
+  for button in ["Ride", "Pause"] { tab.click(button) }
+  wait(5s)
+  tab.set_frame_rate(60)
+  wait(200ms)
+  look(tab)
+
+  // The ride is on the last wagon, so its neighbors' places are whole steps from the middle.
+  tail = game.railway.opened - wagons_in_view(tab)
+  game.run(F64(tail + 20_000 - game.railway.engine))
+  colors =
+    List.filled_by(7, k => color_from_ride(tab, game, on_map(game.railway.track.at(tail + 3 - k))))
+  expect colors.map(color => color.r > color.g + 60)
+    == [true, true, true, true, false, false, false]
+}
+
+test "from Ride, the red ring is drawn round the wagon that's named" {
+  set_time_limit(12m)
+  var game = Game.opening()
+  game.draft(Tool.flat.piece_for(loop_stroke, :level, game) else panic("It asks for a piece."))
+  game.lay_draft()
+  game.run(5000.0)
+
+  tab = open_world()
+  for button in ["Flat", "Level", "700×"] { tab.click(button) }
+  draw(tab, loop_stroke)
+  tab.set_frame_rate(10)
+  wait(5s)
+  tab.click("Ride")
+  wait(5s)
+  tab.set_frame_rate(60)
+  wait(200ms)
+  look(tab)
+
+  // The ring's middle is 13 pixels out, which is 1.43 m.
+  is_ringed = [290, 291, 292].map(wagon => {
+    at = on_map(game.railway.track.at(game.railway.engine - wagon))
+    List
+      .filled_by(8, k => color_from_ride(tab, game, at + direction(F32(k) * 0.785) * 1.43))
+      .all(is_red)
+  })
+
+  expect is_ringed == [false, true, false]
 }
 
 test "at night the meadows are dark and the wagons glow" {

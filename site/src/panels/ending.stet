@@ -23,7 +23,9 @@ view Card(outcome: Outcome) {
       <Feat is_done={outcome.is_whole}>
         "The whole train in view at once ({outcome.most_in_view.with_commas()} were)"
       </Feat>
-      <Feat is_done={outcome.took_flat_crossing}>"A flat crossing, taken after the tail had cleared it"</Feat>
+      <Feat is_done={outcome.took_flat_crossing}>
+        "A flat crossing, taken after the tail had cleared it"
+      </Feat>
     </ul>
     <div class="row">
       <button on.click={session.run_again()}>"Run it again"</button>

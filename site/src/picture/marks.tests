@@ -1,3 +1,4 @@
+import ../lines { line_of }
 import ../planning/piece { Piece }
 import ../tools { Tool }
 import ../valley { Valley }
@@ -18,6 +19,53 @@ test "the meeting, its wagon and its flat crossing are each marked" {
   expect marks.any(
     mark => mark.sign == :diamond and mark.color == gold and (mark.at - stop.at).length() < 8
   )
+}
+
+fn spots_of(marks: [Mark], sign: Sign, color: Rgb) -> List<Vec2> {
+  marks.filter(mark => mark.sign == sign and mark.color == color).map(mark => mark.at)
+}
+
+test "the red ring rides on the very wagon that's named, from when it leaves the tunnel" {
+  var game = Game(Valley.numbered(0))
+  through = [vec2(-200, -100), vec2(-200, 100), vec2(-450, 100), vec2(-450, -250)]
+  game.draft(Piece { shape: :line(through), bridges: false })
+  game.lay_draft()
+  meeting = game.meeting else panic("The loop should cross itself.")
+  spots = game.railway.track.atlas.points.map(on_map)
+  is_close_up = each(true, false)
+
+  for engine in 0..meeting.place {
+    // The train is halfway to its next place, until it stops.
+    game.run(0.5)
+    share: F32 = if engine + 1 < meeting.place { 0.5 } else { 0 }
+    (marks, wagon) = (marks_of(game, is_close_up), engine - meeting.wagon)
+    expect spots_of(marks, :ring, red)
+      == if wagon < 0 { [] } else { [spots[wagon].mix(spots[wagon + 1], share)] }
+    expect spots_of(marks, :ring, white)
+      == if is_close_up { [] } else { [spots[engine].mix(spots[engine + 1], share)] }
+    expect spots_of(marks, :stop, red) == [spots[meeting.place]]
+    game.run(0.5)
+  }
+}
+
+test "a crossing's mark is gold for just as long as a vehicle is on it" {
+  var game = line_of(20_001)
+  game.lay_draft()
+  game.run_again()
+
+  crossing = game.crossings[0]
+  at = on_map(game.railway.track.at(crossing.second))
+  for (engine, color) in [
+    (crossing.first - 1, green),
+    (crossing.first, gold),
+    (crossing.second + 20_000, gold),
+    (crossing.second + 20_001, green),
+  ] {
+    game.run(F64(engine - game.railway.engine))
+    marks = marks_of(game, is_close_up: true)
+    expect marks.count(mark => mark.sign == :lamp) == game.crossings.size
+    expect spots_of(marks, :lamp, color).count(spot => (spot - at).length() < 2.1) == 1
+  }
 }
 
 test "a bridge with just enough headroom has no diamond" {

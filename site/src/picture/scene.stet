@@ -53,11 +53,7 @@ pub fn Scene.draw(self, canvas: HTMLCanvasElement, game: Game, camera: Camera, t
   var frame = g.Frame.new(canvas)
   view = camera.view()
   light = Light(F32(game.hour()), view.size.y / F32(frame.height), time)
-  train = Train {
-    engine: F32(game.railway.engine),
-    progress: F32(game.progress),
-    wagons: F32(game.railway.wagons()),
-  }
+  train = Train(game)
 
   // Shadows and lamplight are soft, so half as many pixels each way are enough.
   (width, height) = (frame.width.ceil_div(2), frame.height.ceil_div(2))

@@ -4,12 +4,21 @@ import shading {
   Quad, Rgb, Rgba, Vec2, cos, fract, mix, noise, random, rgb, saturate, smoothstep, srgb, step,
   vec2, white,
 }
+import ../game { Game }
 import ./light { Light }
 import ./rails { Span }
 import ./shapes { box, with_opacity }
 
 // `engine` is the engine's place, and `progress` is how far it is toward the next one.
 pub data Train { engine: F32, progress: F32, wagons: F32 }
+
+pub fn Train.new(game: Game) -> Train {
+  Train {
+    engine: F32(game.railway.engine),
+    progress: F32(game.progress),
+    wagons: F32(game.railway.wagons()),
+  }
+}
 
 // The vehicle's number, or none if the span is empty.
 pub fn Train.vehicle_on(self, span: Span) -> F32? {
