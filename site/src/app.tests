@@ -89,6 +89,11 @@ test "the figures follow the train, the track and the pace" {
   wait(1s)
   expect 685 < wagons_in_view(tab) - before < 715
 
+  // The bar's ends are dimmed for the wagons that are still to come, and for those that have gone.
+  [waiting, gone] = tab.bounding_boxes(css(".train span"))[..] else panic("There should be two.")
+  share = waiting.width / tab.bounding_box(css(".train")).width
+  expect (share * 20_000.0 - F64(20_000 - wagons_in_view(tab))).abs() < 20.0 and gone.width == 0.0
+
   tab.click("Undo")
   expect tab.texts(css(".tally dd")) == ["0 m / 80.0 km", "24 m / 110 m"]
   expect wagons_in_view(tab) == 0 and tab.is_disabled("Undo")

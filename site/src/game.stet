@@ -34,6 +34,8 @@ pub type Game {
   claim every later in 0..@joints.size {
     every earlier in 0..later { @joints[earlier] < @joints[later] }
   }
+  // A train that has to wait isn't drawn partway into a wagon, or off the end of the track.
+  claim @railway.can_advance() or @progress == 0.0
   // The record is for the run so far, on the track as it stands.
   claim @most_in_view == @railway.most_in_view()
 
@@ -152,6 +154,8 @@ pub fn Game.has_been_whole(self) -> Bool {
 
 // How many places lie between the engine and the railhead or a meeting.
 pub fn Game.clear_track_ahead(self) -> Int {
+  claim if not @railway.is_through() { result == @railway.last_stop() - @railway.engine }
+
   min(@meeting?.place else @railway.opened, @railway.opened) - 1 - @railway.engine
 }
 

@@ -143,6 +143,31 @@ test "undo frees an engine that has met its own wagons" {
   expect game.railway.opened == 1
 }
 
+test "undo doesn't leave the engine hanging over the new railhead" {
+  var game = Game.opening()
+  game.draft(Piece { shape: :line([vec2(0, 0)]) })
+  expect game.lay_draft()
+  game.run(2050.5)
+  expect game.railway.engine == 4450 and game.progress == 0.5
+  game.undo()
+  expect game.spot_of(0) == on_map(game.railway.railhead()) and game.progress == 0.0
+}
+
+test "the crossing that's pointed at is the nearest, if it's within reach" {
+  var game = Game.opening()
+  game.draft(Piece { shape: :line([vec2(0, 0)]) })
+  expect game.crossings.size == 24
+  for crossing in game.crossings {
+    (at, track) = (game.spot_of_crossing(crossing), game.railway.track)
+    for end in [crossing.second - 1, crossing.second] {
+      expect ((on_map(track.at(end)) - at).length() - 2).abs() < 0.02
+    }
+
+    expect game.crossing_near(at + vec2(0, 1), 30) == crossing
+    expect game.crossing_near(at + vec2(0, 1), 0.9) is none
+  }
+}
+
 test "a piece that misses the far tunnel isn't laid" {
   var game = Game(Valley.numbered(0))
   game.draft(Piece { shape: :to_tunnel([]) })

@@ -5,7 +5,7 @@ import ./valley { Valley }
 
 expect duration(20_001) == "5 h 33 min" and duration(61) == "1 min 1 s" and duration(0) == "0 s"
 expect length(19_999) == "79.9 km" and length(20_000) == "80.0 km" and length(3) == "12 m"
-expect time_of_day(9.1) == "09:06" and height(1249) == "12 m"
+expect time_of_day(9.1) == "09:06" and height(1249) == "12 m" and height(1250) == "13 m"
 
 test "a meeting is named when it's drafted, when it's laid and when it happens" {
   var game = Game(Valley.numbered(0))
@@ -17,6 +17,9 @@ test "a meeting is named when it's drafted, when it's laid and when it happens" 
   game.lay_draft()
   game.run(F64(meeting.place - 75))
   expect advice(game).text.starts_with("The engine will meet wagon {meeting.wagon} in 1 min 15 s.")
+
+  game.run(73.0)
+  expect advice(game).text.starts_with("The engine will meet wagon {meeting.wagon} in 2 s.")
 
   game.run(500.0)
   expect advice(game).text.starts_with("The engine is waiting for its own wagon {meeting.wagon},")
@@ -32,6 +35,54 @@ test "a line that's too low or too short for the far tunnel says so" {
   expect advice(game).text.starts_with("This finishes the line, with room for only 4,")
   game.lay_draft()
   expect advice(game).tone == :warning
+}
+
+test "a line that's too high for the far tunnel says by how much" {
+  var game = Game.opening()
+  for center in [vec2(-30, 30), vec2(350, -50)] {
+    game.draft(Piece { shape: :coil(center, 260), grade: :climb })
+    expect game.lay_draft()
+  }
+
+  game.draft(Piece { shape: :to_tunnel([]) })
+  excess = game.railway.track.at(game.railway.track.size() - 1).z - 11_000
+  expect excess > 5000 and advice(game).tone == :warning
+  expect advice(game).text
+    == "That arrives {height(excess)} above the tunnel. Descend for longer first."
+}
+
+test "a draft says how many wagons it holds, and how high it ends" {
+  var game = Game(Valley.numbered(0))
+  game.draft(Piece { shape: :line([game.valley.entrance.at + vec2(403, 0)]), grade: :climb })
+
+  // It starts 24 m up, and gains 16 cm at each step.
+  expect advice(game).text == "Room for 100 more wagons, ending 40 m up."
+  expect game.lay_draft()
+  expect advice(game, :flat).text == "Lay track for 19,900 more wagons. Drag to draw a line."
+}
+
+test "the far tunnel isn't suggested until there's room for the whole train" {
+  var game = line_of(20_001)
+  game.erase_draft()
+  missing = 20_001 - game.railway.opened
+  expect 0 < missing < 300
+  expect advice(game).text.starts_with("Lay track for {missing} more wagons.")
+
+  game.draft(Piece { shape: :coil(vec2(-400, 0), 120) })
+  expect game.lay_draft()
+  expect advice(game).text == "There's room for the whole train. Now click the far tunnel."
+}
+
+test "a meeting on a draft that can't be laid gives way to the reason why it can't" {
+  var game = Game(Valley.numbered(0))
+  through = [vec2(-200, -100), vec2(-200, 100), vec2(-450, 100), vec2(-450, -90)]
+  game.draft(Piece { shape: :line(through) })
+  expect game.lay_draft() and game.meeting is none
+
+  // There's too little run-up to clear the first road, and too little to reach the tunnel.
+  game.draft(Piece { shape: :to_tunnel([vec2(-450, -250)]) })
+  expect game.meeting is not none and game.fit is :misses_tunnel(_)
+  expect advice(game).text.ends_with("m below the tunnel. Climb for longer first.")
 }
 
 test "a finished line is called too short just when it won't show the whole train" {

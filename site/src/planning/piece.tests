@@ -72,6 +72,17 @@ test "the far tunnel is too high for a straight run, but not after a coil" {
   expect railway.is_through() and railway.next_meeting() is none
 }
 
+test "the rails run out at 60,000 places" {
+  var railway = empty_railway()
+  coil = Piece { shape: :coil(vec2(330, -20), 260) }
+  for _ in 0..7 { lay(edit railway, coil) }
+
+  // Each of these coils takes some 8,100.
+  expect 52_000 < railway.opened <= 60_000
+  expect coil.draft_on(edit railway, meadow) == :out_of_rails
+  expect railway.track.size() == railway.opened
+}
+
 type Meters = Int where -1200 <= it <= 1200
 
 test "no piece goes under the ground or above the clouds" (

@@ -30,6 +30,8 @@ pub fn Railway.wagons(self) -> Size { @track.wagons }
 pub fn Railway.railhead(self) -> Point { @track.at(@opened - 1) }
 
 pub fn is_at_tunnel(point: Point, tunnel: Point) -> Bool {
+  claim result == (distance_squared(point, tunnel) < 600 * 600 and point.z == tunnel.z)
+
   are_close(point, tunnel) and point.z == tunnel.z
 }
 
