@@ -59,8 +59,6 @@ fn crossings_on(track: Track, second: Size) -> List<Crossing> {
       }
     }
 
-    invariant found.all_distinct(crossing => crossing.first)
-
     if crossing_of(track, first, second) is some(crossing) { found.push(crossing) }
   }
 

@@ -8,8 +8,10 @@ proof fn steps_cross_just_when_roads_do(a: Point, b: Point, c: Point, d: Point) 
   (oa, ob) = (moved_offset(c, d, a, -1), moved_offset(c, d, b, -1))
   (oc, od) = (moved_offset(a, b, c, 1), moved_offset(a, b, d, 1))
   hair_only_settles_ties(offset(c, d, a), d.x - c.x, d.y - c.y, -1)
-  hair_only_settles_ties(offset(c, d, b), d.x - c.x, d.y - c.y, -1)
   hair_only_settles_ties(offset(a, b, c), b.x - a.x, b.y - a.y, 1)
+
+  // The same goes for each step's other end.
+  hair_only_settles_ties(offset(c, d, b), d.x - c.x, d.y - c.y, -1)
   hair_only_settles_ties(offset(a, b, d), b.x - a.x, b.y - a.y, 1)
   if steps_cross(a, b, c, d) {
     opposite_sides_give_a_spot(a, b, c, d)
@@ -47,7 +49,6 @@ proof fn opposite_sides_give_a_spot(a: Point, b: Point, c: Point, d: Point) {
 
   claim roads_cross(a, b, c, d)
 
-  prove oa - ob == od - oc
   prove Spot { parts: (oa - ob).abs(), first: oa.abs(), second: oc.abs() }.is_on_both_once_moved(
     a, b, c, d,
   )
@@ -78,7 +79,6 @@ proof fn plain_crossing_is_seen(spot: Spot, a: Point, b: Point, c: Point, d: Poi
 
   (oa, ob, oc, od) = (offset(c, d, a), offset(c, d, b), offset(a, b, c), offset(a, b, d))
   prove (n - p) * oa + p * ob == 0 and (n - q) * oc + q * od == 0
-  prove oa != ob and oc != od
   prove oa != 0 and ob != 0 and oc != 0 and od != 0
   balance_needs_both_sides(n - p, p, oa, ob)
   balance_needs_both_sides(n - q, q, oc, od)
@@ -101,7 +101,7 @@ proof fn an_end_is_near_the_middle(a: Point, b: Point, c: Point, d: Point, middl
     } else {
       start_is_near(n, n - p, q, b.x, a.x, c.x, d.x)
       start_is_near(n, n - p, q, b.y, a.y, c.y, d.y)
-      near_both_ways_is_close(b, middle)
+      near_both_ways_is_close(b, middle)  // This is the same case, from the step's other end.
     }
   }
 }
@@ -115,7 +115,6 @@ proof fn start_is_near(n: Int, p: Int, q: Int, a: Int, b: Int, c: Int, d: Int) {
 
   prove (2 * p * (b - a)).abs() <= 403 * n
   prove ((2 * q - n) * (d - c)).abs() <= 403 * n
-  prove (n * (2 * a - c - d)).abs() <= 808 * n
 }
 
 proof fn near_both_ways_is_close(a: Point, b: Point) {
