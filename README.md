@@ -29,13 +29,15 @@ crossing. At 5 m or more it's a bridge, whose height is shown to the nearest met
 Crossings list, the mark on the map, the result's counts and the star all go by this.
 
 Where center lines meet at a joint or share a stretch, the later road is taken to be a hair further
-east, and far less than that further south. So roads that change sides there always cross an odd
-number of times, which is once unless they're bending through due east or west. Roads that only touch
-cross twice or not at all.
+east, and far less than that further south. So roads that change sides there cross an odd number of
+times, nearly always once. Roads that only touch cross an even number, such as twice or not at all.
 
 There's one exception, because the train must never be on both roads of a flat crossing. If a loop is
 exactly as long as the train, the engine can pass the last wagon with 5 m between them, and so with no
 meeting, on slopes that cross at a little less. That's called a bridge, and earns no star.
+
+The star for the **whole train** goes by the wagons alone, so the engine may be in the far tunnel by
+then. Its count starts again with *Run it again*, and Undo cuts it back to the wagons still in view.
 
 These are proved of any track and any length of train, in site/src/rules:
 
@@ -44,33 +46,62 @@ These are proved of any track and any length of train, in site/src/rules:
   is counted as waiting, in view or gone.
 - **No two occupy a crossing at the same height.** Any two vehicles in the valley that aren't coupled
   to each other are at least 6 m apart on the map or 5 m apart in height, at a crossing or anywhere
-  else. And nothing but a wagon in its way stops the engine before the end of the track.
+  else.
+- **The train goes just as far as it should.** It runs until it's one place short of a meeting, or at
+  the railhead, and nothing else stops it. Once the engine is in the far tunnel, every wagon follows.
 - **Track never exceeds the slope limit** of 1 in 25.
 - **A predicted meeting names exactly the wagon that would be in the way.** It's at the first place
   where any would be, and if several would, it names the nearest. If none is predicted, there's none.
-- **A crossing's height and kind are as above,** for each crossing that's found.
+- **Every crossing is found, and just once.** Two steps of the track that aren't neighbors are listed
+  if their center lines cross, and not otherwise. The hair never hides two that plainly cut across
+  each other. Each crossing's height and kind are as above.
 - **The train is never on both roads of a flat crossing.** If the engine has got onto the second road,
   the last wagon had already left the first. So a train that has left the valley took every flat
   crossing after its tail had cleared it, which is what the star is for.
-- **A crossing's times are exact,** given the two places where the track passes it: it's free for just
-  as long as is said, and then occupied for just as long, if the train keeps moving.
+- **A crossing is called occupied just when a vehicle is on one of its roads.** A road is the 4 m step
+  that crosses, and a vehicle is on it from when it has taken that step until it takes the next.
+- **A crossing's times are exact.** It's free for just as long as is said, and then occupied for just
+  as long, or for good if a meeting stops the train first. The times suppose that the draft is laid,
+  and that the train isn't kept waiting at the railhead.
 
-The proofs are about whole steps. The picture slides the wagons from one to the next.
+These are proved of every game, whatever the player or the surveyor does, in game.stet and outcome.stet:
+
+- **The crossings and the meeting are never out of date.** They're those of the track and its draft.
+- **Drafting changes no laid track and moves no wagon,** and what's laid is just what was drafted.
+- **Undo takes up just the last piece,** and any draft. The earlier track, its crossings and the clock
+  stay as they were. The engine keeps its place unless it was past the new railhead, and then backs to
+  just there. With nothing laid, Undo changes nothing.
+- **The result comes when the last wagon has gone, and its counts and stars are right.** The most
+  wagons in view is the most that there were at once, on a run over the track as it stands. The second
+  star takes all 20,000, and the third a flat crossing that the tail had cleared.
+
+The proofs are about whole steps, and about calls that return, so they don't rule out a panic. They
+stop at the game's values, and say nothing of what's drawn or written. The picture slides the wagons
+from one step to the next, and all that's proved of that is that a waiting train has no part of a step
+left over.
 
 These are only tested:
-- That no crossing is missed, and that the page refreshes its crossings and its forecast when the
-  track changes.
-- The words that report heights, times and meetings, and the result's counts and stars.
+- That the count of crossings at a joint is odd or even as above. The tests also compare the crossings
+  and the meeting with slow searches of a whole track, and a game with a plain model.
+- The words that report heights, times, meetings and advice, and that the result's card shows the
+  stars that were earned.
+- That fractions of a second add up, so that the train keeps time with the clock.
+- That the picture has each vehicle in the valley and no others, under the decks that have headroom
+  over it, and that the red ring is on the wagon that's named.
 - That routes are smooth, stay above the ground, and bridge what they can.
 - That the surveyor finishes each valley. It can be stumped by a player's track, and then says so.
 - Where the meeting's label goes.
 - The controls, and the picture: the ground, trees, houses, tunnels, track, drafts, shadows, wagons,
   engine, smoke, marks and night. It has only been seen on Chromium's software GPU.
 
+One thing is checked as the game runs: the track refuses a planned step that's too steep or the wrong
+length, and the planner then panics. That it never plans one is only tested.
+
 ## The code
 It's all in site/src. rules/ has the proved railway, which nothing outside it can break. planning/
 turns a stroke into a route and then into heights, which the track may refuse. game.stet puts those
-together, session.stet is the page's state, picture/ has the shaders, and panels/ has the buttons.
+together, outcome.stet gives the stars, session.stet is the page's state, picture/ has the shaders,
+and panels/ has the buttons.
 
 The page uses Stet's look, icons, dialogs, menus, toasts, tooltips, shortcuts, data table and
 gestures. It leaves out extra/zoomable, which scales markup, because the GPU has to redraw the map for

@@ -222,9 +222,8 @@ pub proof fn no_two_vehicles_collide(railway: Railway, ahead: Size, behind: Size
   }
 }
 
-// Each wagon is four meters from the vehicle ahead of it, and the slope between them is at most 1
-// in
-// 25.
+// Each wagon is four meters from the vehicle ahead of it, and the slope between them is no steeper
+// than 1 in 25.
 pub proof fn wagons_keep_their_spacing(railway: Railway, ahead: Size, behind: Size) {
   claim if ahead + 1 == behind
       and railway.position_of(ahead) is some(a)
