@@ -214,6 +214,16 @@ test "the surveyor keeps ahead of the train, and sees it out" {
   expect tab.texts(css(".tally dd")) == ["0 m / 80.0 km", "24 m / 210 m"]
 }
 
+test "the surveyor says how many of the player's pieces it has taken up" {
+  set_time_limit(12m)
+  tab = open_world()
+  tab.click("Flat")
+  for stroke in [loop_stroke[..], [vec2(400, -250)][..]] { draw(tab, stroke) }
+  tab.click("Surveyor")
+  expect tab.count(css(".pin.meeting")) == 0
+  expect tab.is_visible("The surveyor took up your last 2 pieces, to get rid of a meeting.")
+}
+
 test "a short line lets the train out, but never has all of it in view" {
   set_time_limit(12m)
   tab = open_world()

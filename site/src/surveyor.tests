@@ -34,3 +34,22 @@ test "it finds a way down for a player who has done nothing but climb" {
   expect game.railway.railhead().z > 24_000
   finish(edit game, 1)
 }
+
+test "a surveyor who finds no way on leaves the player's track where it was" {
+  var game = Game(Valley.numbered(0))
+
+  // The first piece ends so near its own start that every way on from it has a meeting.
+  for piece in [
+    Piece { shape: :line([vec2(-200, -100), vec2(-200, 100), vec2(-450, 100), vec2(-450, -112)]) },
+    Piece { shape: :line([vec2(-450, -250)]) },
+    Piece { shape: :coil(vec2(300, 0), 200), grade: :climb },
+  ] {
+    game.draft(piece)
+    expect game.lay_draft()
+  }
+
+  laid = game.railway.track.atlas.points
+  expect not lay_next_piece(edit game, 1)
+  expect game.joints.size == 3
+  expect game.railway.track.atlas.points == laid
+}
