@@ -46,7 +46,7 @@ pub fn Game.new(take valley: Valley) -> Game {
 
 // ## Building
 
-spec fn Game.is_the_same_but_for_the_draft(self, other: Game) -> Bool {
+pub spec fn Game.is_the_same_but_for_the_draft(self, other: Game) -> Bool {
   @railway.is_the_same_but_for_the_draft(other.railway)
     and identical(@valley, other.valley)
     and @joints == other.joints

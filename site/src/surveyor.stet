@@ -12,6 +12,17 @@ import ./valley { on_map }
 
 // Takes up any track that leads to a meeting, and lays one piece. Returns false if it finds none.
 pub fn lay_next_piece(edit game: Game, seed: Int) -> Bool {
+  claim if not result { game.is_the_same_but_for_the_draft(old game) }
+
+  // Track that has no meeting is never taken up.
+  claim if every place in 0..old game.railway.opened {
+    (old game).railway.track.forecasts[place] is none
+  } {
+    game.railway.starts_like(old game.railway, old game.railway.opened)
+  }
+
+  claim if result { game.meeting is none }
+
   game.erase_draft()
   while game.meeting is not none { game.undo() }
 
