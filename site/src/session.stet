@@ -145,12 +145,19 @@ pub fn toggle_surveyor() {
 fn survey() {
   if @game.railway.is_through() and @game.meeting is none { return }
   @is_draft_stale = true
+  pieces = @game.joints.size
   if not surveyor.lay_next_piece(edit @game, Random.below(1_000_000)) {
     @is_surveying = false
-    toasts.show(
+    return toasts.show(
       "The surveyor can't find a way on from here. Undo a piece, and ask again.",
       kind: :warning,
     )
+  }
+
+  taken_up = pieces + 1 - @game.joints.size
+  if taken_up > 0 {
+    lost = if taken_up == 1 { "piece" } else { "{taken_up} pieces" }
+    toasts.show("The surveyor took up your last {lost}, to get rid of a meeting.", kind: :warning)
   }
 }
 

@@ -10,7 +10,8 @@ import ./planning/route { angle_of, coil_capacity }
 import ./planning/siting { room_among_rocks, room_among_track, smallest_coil }
 import ./valley { on_map }
 
-// Takes up any track that leads to a meeting, and lays one piece. Returns false if it finds none.
+// Takes up any track that leads to a meeting, and lays one piece. If it finds none, it returns
+// false and leaves the track as it was.
 pub fn lay_next_piece(edit game: Game, seed: Int) -> Bool {
   claim if not result { game.is_the_same_but_for_the_draft(old game) }
 
@@ -24,15 +25,32 @@ pub fn lay_next_piece(edit game: Game, seed: Int) -> Bool {
   claim if result { game.meeting is none }
 
   game.erase_draft()
-  while game.meeting is not none { game.undo() }
+
+  // Pieces can't be put back, so they're taken up from a copy until a way on has been found.
+  var trial = copy game
+  while trial.meeting is not none {
+    invariant if game.meeting is none { identical(trial, game) }
+
+    trial.undo()
+  }
+
+  if not lay_first_clear_piece(edit trial, seed) { return false }
+  game = trial
+  true
+}
+
+fn lay_first_clear_piece(edit game: Game, seed: Int) -> Bool {
+  claim game.railway.starts_like(old game.railway, old game.railway.opened)
+  claim if result { game.meeting is none }
 
   missing = train_length + 1 - game.railway.opened
   for piece in if missing > 0 { coils(game, missing, seed) } else { ways_out(game) } {
+    invariant game.is_the_same_but_for_the_draft(old game)
+
     game.draft(piece)
     if game.fit == :fits and game.meeting is none { return game.lay_draft() }
   }
 
-  game.erase_draft()
   false
 }
 
