@@ -455,6 +455,16 @@ test "the timetable lists each crossing, and goes to the one that's chosen" {
   expect (label.x + label.width / 2.0 - 475.0).abs() < 3.0 and 300.0 < label.y < 330.0
 }
 
+test "a crossing that's chosen gets its own label, though its step crosses two roads" {
+  set_time_limit(12m)
+  tab = open_world()
+  for button in ["Pause", "Level"] { tab.click(button) }
+  draw(tab, [vec2(-300, 0)])
+  expect rows_for(tab, [85])[0].starts_with("85 Bridge, 5 m over")
+  tab.click("Show crossing 85")
+  expect tab.texts(css(".pin.crossing strong")) == ["Bridge, 5 m over"]
+}
+
 test "wagons pass out of sight under a bridge" {
   set_time_limit(12m)
   tab = open_world()

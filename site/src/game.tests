@@ -168,6 +168,25 @@ test "the crossing that's pointed at is the nearest, if it's within reach" {
   }
 }
 
+// Two level coils, one above the other, and a line that dives out through both.
+fn dive_through_stacked_coils(center: Vec2, end: Vec2) -> Game {
+  var game = Game(Valley.numbered(0))
+  coil = Piece { shape: :coil(center, 100) }
+  for piece in [coil, coil, Piece { shape: :line([end]), grade: :descend, bridges: false }] {
+    game.draft(piece)
+    expect game.lay_draft()
+  }
+
+  game
+}
+
+test "pointing at a flat crossing finds it, though the same step also bridges a lower road" {
+  game = dive_through_stacked_coils(vec2(-300, 0), vec2(-400, -100))
+  (bridge, flat) = (game.crossings[20], game.crossings[21])
+  expect bridge.second == flat.second and flat.is_flat and not bridge.is_flat
+  expect game.crossing_near(game.spot_of_crossing(flat), 30) == flat
+}
+
 test "a piece that misses the far tunnel isn't laid" {
   var game = Game(Valley.numbered(0))
   game.draft(Piece { shape: :to_tunnel([]) })
