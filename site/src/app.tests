@@ -465,6 +465,24 @@ test "a crossing that's chosen gets its own label, though its step crosses two r
   expect tab.texts(css(".pin.crossing strong")) == ["Bridge, 5 m over"]
 }
 
+test "over stacked coils, every crossing's label says what its row in the list does" {
+  set_time_limit(12m)
+  tab = open_world()
+  for button in ["New", "Long Meadow", "Pause", "Level"] { tab.click(button) }
+  for _ in 0..2 { draw(tab, [vec2(-300, 0), vec2(-200, 0)]) }
+  for button in ["Flat", "Descend"] { tab.click(button) }
+  draw(tab, [vec2(-400, -100)])
+
+  tab.click("Crossings")
+  rows = tab.texts(css("tbody tr"))
+  expect rows.size >= 25
+  for index, row in rows {
+    tab.click("Show crossing {index + 1}")
+    expect tab.texts(css(".pin.crossing")).map(label => "{index + 1} {label}") == [row]
+    tab.click("Crossings")
+  }
+}
+
 test "wagons pass out of sight under a bridge" {
   set_time_limit(12m)
   tab = open_world()

@@ -187,6 +187,18 @@ test "pointing at a flat crossing finds it, though the same step also bridges a 
   expect game.crossing_near(game.spot_of_crossing(flat), 30) == flat
 }
 
+test "pointing at a crossing finds one that's just there, and a flat one if there is one" (
+  east: u8,
+  south: u8,
+) {
+  game = dive_through_stacked_coils(vec2(-300, 0), vec2(F32(east) - 430, F32(south) - 130))
+  for crossing in game.crossings {
+    at = game.spot_of_crossing(crossing)
+    found = game.crossing_near(at, 30) else panic("There's one right here.")
+    expect game.spot_of_crossing(found) == at and (found.is_flat or not crossing.is_flat)
+  }
+}
+
 test "a piece that misses the far tunnel isn't laid" {
   var game = Game(Valley.numbered(0))
   game.draft(Piece { shape: :to_tunnel([]) })
