@@ -196,8 +196,11 @@ pub fn Game.spot_of_crossing(self, crossing: Crossing) -> Vec2 {
     .mix(on_map(@railway.track.at(crossing.second)), 0.5)
 }
 
+// Crossings on one step share a spot. A flat one comes first, since its mark is the one that shows.
 pub fn Game.crossing_near(self, at: Vec2, reach: F32) -> Crossing? {
-  nearest = try @crossings.min_by(crossing => (@spot_of_crossing(crossing) - at).length())
+  nearest = try @crossings.min_by(
+    crossing => ((@spot_of_crossing(crossing) - at).length(), not crossing.is_flat)
+  )
   if (@spot_of_crossing(nearest) - at).length() <= reach { nearest } else { none }
 }
 

@@ -168,20 +168,20 @@ test "the crossing that's pointed at is the nearest, if it's within reach" {
   }
 }
 
-// Two level coils, one above the other, and a line that dives out through both.
-fn dive_through_stacked_coils(center: Vec2, end: Vec2) -> Game {
+// Two level coils, one above the other, and the draft of a line that dives out through both.
+fn dive_through_stacked_coils(end: Vec2) -> Game {
   var game = Game(Valley.numbered(0))
-  coil = Piece { shape: :coil(center, 100) }
-  for piece in [coil, coil, Piece { shape: :line([end]), grade: :descend, bridges: false }] {
-    game.draft(piece)
+  for _ in 0..2 {
+    game.draft(Piece { shape: :coil(vec2(-300, 0), 100) })
     expect game.lay_draft()
   }
 
+  game.draft(Piece { shape: :line([end]), grade: :descend, bridges: false })
   game
 }
 
 test "pointing at a flat crossing finds it, though the same step also bridges a lower road" {
-  game = dive_through_stacked_coils(vec2(-300, 0), vec2(-400, -100))
+  game = dive_through_stacked_coils(vec2(-400, -100))
   (bridge, flat) = (game.crossings[20], game.crossings[21])
   expect bridge.second == flat.second and flat.is_flat and not bridge.is_flat
   expect game.crossing_near(game.spot_of_crossing(flat), 30) == flat
@@ -191,7 +191,7 @@ test "pointing at a crossing finds one that's just there, and a flat one if ther
   east: u8,
   south: u8,
 ) {
-  game = dive_through_stacked_coils(vec2(-300, 0), vec2(F32(east) - 430, F32(south) - 130))
+  game = dive_through_stacked_coils(vec2(F32(east) - 430, F32(south) - 130))
   for crossing in game.crossings {
     at = game.spot_of_crossing(crossing)
     found = game.crossing_near(at, 30) else panic("There's one right here.")

@@ -48,8 +48,13 @@ var is_draft_stale = false
 const rest_per_place = 0.00002
 var seconds_until_draft = 0.0
 
-// The crossing that's under the pointer.
-pub live inspected = if @stroke.last() is some(at) {
+// The crossing that was chosen from the list, until the player points somewhere.
+var chosen_crossing: Crossing? = none
+
+// That one, unless it has been taken up, or else the one that's under the pointer.
+pub live inspected = if @chosen_crossing is some(chosen) {
+  @game.crossings.first_where(crossing => crossing == chosen)
+} else if @stroke.last() is some(at) {
   @game.crossing_near(at, 14 * @camera.meters_per_pixel())
 } else {
   none
@@ -102,7 +107,7 @@ pub fn choose_grade(chosen: Grade) {
 // Starts a new stroke here, or has none.
 pub fn aim(at: Vec2?) {
   @stroke = if at is some(start) { [start] } else { [] }
-  @is_draft_stale = true
+  (@is_draft_stale, @chosen_crossing) = (true, none)
 }
 
 pub fn extend_stroke(to: Vec2) {
@@ -176,9 +181,9 @@ pub fn see_whole_valley() {
 }
 
 pub fn show_crossing(crossing: Crossing) {
-  spot = @game.spot_of_crossing(crossing)
-  (@gaze, @tool) = (:gliding(spot, @camera.close_up()), :look)
-  aim(spot)
+  (@gaze, @tool) = (:gliding(@game.spot_of_crossing(crossing), @camera.close_up()), :look)
+  aim(none)
+  @chosen_crossing = crossing
 }
 
 pub fn toggle_ride() {
