@@ -516,6 +516,19 @@ test "keys choose tools, drop a stroke and undo" {
   expect tab.texts(css(".tally dd"))[0] == "0 m / 80.0 km"
 }
 
+test "a click lays the draft that's shown, after the map has moved under the pointer" {
+  set_time_limit(12m)
+  tab = open_world()
+  tab.press("2")
+  point_to(tab, vec2(0, 0))
+  for key in ["+", "+", "right", "right", "right"] { tab.press(key) }
+  wait(100ms)
+  room = tab.texts(css(".advice"))[0].words().list()[2].to_int() else panic("There's a draft.")
+  tab.pointer_down()
+  tab.pointer_up()
+  expect tab.texts(css(".advice"))[0].starts_with("Lay track for {(15_598 - room).with_commas()} ")
+}
+
 test "on a phone, two fingers zoom without laying track, and one lays it" {
   set_time_limit(12m)
   (tab, canvas) = (open_world(), css("canvas"))
