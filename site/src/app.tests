@@ -529,6 +529,27 @@ test "a click lays the draft that's shown, after the map has moved under the poi
   expect tab.texts(css(".advice"))[0].starts_with("Lay track for {(15_598 - room).with_commas()} ")
 }
 
+test "however the view changes, the draft is the one for the place under the pointer" {
+  set_time_limit(12m)
+  (tab, canvas) = (open_world(), css("canvas"))
+  tab.set_frame_rate(10)
+  tab.press("2")
+  tab.point_at(canvas, 600.0, 340.0)
+  for change in ["+", "right", "up", "v", "+", "-", "left", "0", "wheel", "window"] {
+    match change {
+      "wheel" => tab.scroll_by(canvas, 0.0, -200.0)
+      "window" => tab.resize(800, 600)
+      else => tab.press(change)
+    }
+
+    wait(4s)
+    shown = tab.texts(css(".advice"))
+    for x in [610.0, 600.0] { tab.point_at(canvas, x, 340.0) }
+    wait(200ms)
+    expect shown == tab.texts(css(".advice")) and shown[0].starts_with("Room for")
+  }
+}
+
 test "on a phone, two fingers zoom without laying track, and one lays it" {
   set_time_limit(12m)
   (tab, canvas) = (open_world(), css("canvas"))
