@@ -25,7 +25,7 @@ pub fn press(event: PointerEvent) {
 pub fn move(event: PointerEvent) {
   motion = @pointers.move(event)
   match @hand {
-    :hovering => session.aim(spot_of(event))
+    :hovering => session.hover(pixel_of(event))
     :drawing => if motion is not none { session.extend_stroke(spot_of(event)) }
     :panning => if motion is some(drag) { session.move_camera(drag) }
     :resting(at) => if (pixel_of(event) - at).length() > resting_pixels { @hand = :hovering }

@@ -44,6 +44,9 @@ pub live tool_in_hand = if @is_riding { Tool.look } else { @tool }
 var stroke: List<Vec2> = []
 var is_draft_stale = false
 
+// The window's pixel that the pointer is over, if it isn't pressed. The map can move under it.
+var hovered: Vec2? = none
+
 // Drafting a great coil takes a few frames' time, so the train is given a while to run in between.
 const rest_per_place = 0.00002
 var seconds_until_draft = 0.0
@@ -64,6 +67,7 @@ pub live inspected = if @chosen_crossing is some(chosen) {
 pub fn tick(seconds: F64, window: Vec2) {
   if @camera.window != window { @camera.window = window }
   if @is_surveying and @game.clear_track_ahead() < surveyors_lead { survey() }
+  keep_under_pointer()
   @seconds_until_draft -= seconds
   if @seconds_until_draft <= 0.0 { refresh_draft() }
 
@@ -107,7 +111,23 @@ pub fn choose_grade(chosen: Grade) {
 // Starts a new stroke here, or has none.
 pub fn aim(at: Vec2?) {
   @stroke = if at is some(start) { [start] } else { [] }
-  (@is_draft_stale, @chosen_crossing) = (true, none)
+  (@is_draft_stale, @hovered, @chosen_crossing) = (true, none, none)
+}
+
+pub fn hover(pixel: Vec2) {
+  aim(@camera.to_map(pixel))
+  @hovered = pixel
+}
+
+// A glide never quite ends, so a drift of less than this many pixels isn't worth a new draft.
+const least_drift: F32 = 0.05
+
+fn keep_under_pointer() {
+  if @hovered is some(pixel)
+      and @stroke.last() is some(at)
+      and (@camera.to_window(at) - pixel).length() > least_drift {
+    hover(pixel)
+  }
 }
 
 pub fn extend_stroke(to: Vec2) {
