@@ -550,6 +550,19 @@ test "however the view changes, the draft is the one for the place under the poi
   }
 }
 
+test "Undo in the middle of a drag leaves nothing to lay when the button is let go" {
+  set_time_limit(12m)
+  tab = open_world()
+  draw(tab, [vec2(300, 0)])
+  point_to(tab, vec2(0, 0))
+  tab.pointer_down()
+  point_to(tab, vec2(50, 0))
+  tab.press("ctrl+z")
+  point_to(tab, vec2(100, 0))
+  tab.pointer_up()
+  expect tab.texts(css(".tally dd"))[0] == "17.6 km / 80.0 km"
+}
+
 test "on a phone, two fingers zoom without laying track, and one lays it" {
   set_time_limit(12m)
   (tab, canvas) = (open_world(), css("canvas"))
