@@ -563,6 +563,24 @@ test "Undo in the middle of a drag leaves nothing to lay when the button is let 
   expect tab.texts(css(".tally dd"))[0] == "17.6 km / 80.0 km"
 }
 
+test "whatever drops a stroke, the rest of that drag lays nothing, and the next one does" {
+  set_time_limit(12m)
+  (tab, keys) = (open_world(), each("escape", "ctrl+z", "r r"))
+  tab.click("Undo")
+  for tool in ["Coil", "Bridge", "Flat"] {
+    tab.click(tool)
+    point_to(tab, vec2(0, 0))
+    tab.pointer_down()
+    for key in keys.words() { tab.press(key) }
+    for x in [50, 100] { point_to(tab, vec2(F32(x), 0)) }
+    tab.pointer_up()
+    expect tab.is_disabled("Undo")
+  }
+
+  draw(tab, [vec2(0, 0), vec2(100, 0)])
+  expect tab.is_enabled("Undo")
+}
+
 test "on a phone, two fingers zoom without laying track, and one lays it" {
   set_time_limit(12m)
   (tab, canvas) = (open_world(), css("canvas"))
