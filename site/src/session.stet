@@ -130,7 +130,9 @@ fn keep_under_pointer() {
   }
 }
 
+// The rest of a drag whose stroke has been dropped doesn't begin another.
 pub fn extend_stroke(to: Vec2) {
+  if @stroke.is_empty() { return }
   @stroke.push(to)
   @is_draft_stale = true
 }
