@@ -581,6 +581,17 @@ test "whatever drops a stroke, the rest of that drag lays nothing, and the next 
   expect tab.is_enabled("Undo")
 }
 
+test "the Valley button brings back a far tunnel that was dragged out of the window" {
+  set_time_limit(12m)
+  tab = open_world()
+  tab.click("Look")
+  draw(tab, [vec2(-300, 0), vec2(0, 0), vec2(300, 0)])
+  expect tab.bounding_box(css(".pin.exit")).x > 880.0 and tab.is_enabled("Valley")
+  tab.click("Valley")
+  wait(2s)
+  expect tab.bounding_box(css(".pin.exit")).x < 830.0 and tab.is_disabled("Valley")
+}
+
 test "on a phone, two fingers zoom without laying track, and one lays it" {
   set_time_limit(12m)
   (tab, canvas) = (open_world(), css("canvas"))
