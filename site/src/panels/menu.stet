@@ -31,7 +31,7 @@ pub view Menu() {
     <button
       class="ghost"
       data-tip="See the whole valley"
-      disabled={session.camera.zoom < 1.02}
+      disabled={session.camera.is_overview()}
       on.click={session.see_whole_valley()}
     >
       <Icon name={icons.maximize}/><span>"Valley"</span>
