@@ -14,7 +14,7 @@ pub fn Camera.meters_per_pixel(self) -> F32 {
 
 pub fn Camera.is_close_up(self) -> Bool { @meters_per_pixel() < 0.4 }
 
-pub fn Camera.is_overview(self) -> Bool { @zoom < 1.02 }
+pub fn Camera.is_overview(self) -> Bool { @zoom < 1.02 and @center.length() < 10 }
 
 pub fn Camera.to_map(self, pixel: Vec2) -> Vec2 {
   @center + (pixel - @window / 2) * @meters_per_pixel()
