@@ -97,7 +97,7 @@ test "a finished line is called too short just when it won't show the whole trai
     expect laid == Advice { text: "The line is through. Here it all comes.", tone: :good }
     expect advice(game).text == "The whole train has been in view. Now see it out."
   } else {
-    expect drafted.text == "This finishes the line, with room for only 19,998 wagons."
+    expect drafted.text == "This finishes the line, with room for only 19,999 wagons."
     expect laid.text == "The line is through, but it's shorter than the train. Undo to lay more."
     expect advice(game) == laid and drafted.tone == :warning and laid.tone == :warning
   }
