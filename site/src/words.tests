@@ -1,5 +1,6 @@
 import shading { vec2 }
 import ./lines { line_of }
+import ./outcome { outcome_of }
 import ./planning/piece { Piece }
 import ./valley { Valley }
 
@@ -104,6 +105,20 @@ test "a finished line is called too short just when it won't show the whole trai
 
   game.run(20_000.0)
   expect advice(game) == Advice { text: "The valley is quiet again." }
+}
+
+test "a short line has room for just as many wagons as its result counts" (wider: u8) {
+  var game = Game.opening()
+  game.draft(Piece { shape: :coil(vec2(0, 0), 60 + F32(wider) / 8), grade: :climb })
+  expect game.lay_draft()
+  game.draft(Piece { shape: :to_tunnel([]) })
+  promised = advice(game).text
+  expect game.lay_draft()
+
+  game.run(50_000.0)
+  outcome = outcome_of(game) else panic("The train should have left.")
+  expect promised
+    == "This finishes the line, with room for only {outcome.most_in_view.with_commas()} wagons."
 }
 
 test "a crossing says how long it's occupied, unless a meeting holds the train on it" {
