@@ -111,7 +111,7 @@ fn about_draft(game: Game) -> Advice {
   }
 
   Advice {
-    text: "This finishes the line, with room for only {(track.size() - 1).with_commas()} wagons.",
+    text: "This finishes the line, with room for only {track.size().with_commas()} wagons.",
     tone: :warning,
   }
 }
