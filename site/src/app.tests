@@ -592,6 +592,30 @@ test "the Valley button brings back a far tunnel that was dragged out of the win
   expect tab.bounding_box(css(".pin.exit")).x < 830.0 and tab.is_disabled("Valley")
 }
 
+fn tab_to_map(tab: BrowserTab) {
+  for _ in 0..25 {
+    tab.press("tab")
+    if tab.is_focused(css("canvas")) { return }
+  }
+
+  expect tab.is_focused(css("canvas"))
+}
+
+test "after using a button, the keyboard can get to the map, zoom it and lay track" {
+  set_time_limit(12m)
+  tab = open_world()
+  tab.press_in("Bridge", "enter")
+  tab_to_map(tab)
+  tab.press("+")
+  expect tab.is_enabled("Valley")
+
+  tab.press("shift+right")
+  wait(100ms)
+  expect tab.texts(css(".advice"))[0].starts_with("Room for")
+  tab.press("enter")
+  expect tab.texts(css(".tally dd"))[0] != "17.6 km / 80.0 km"
+}
+
 test "on a phone, two fingers zoom without laying track, and one lays it" {
   set_time_limit(12m)
   (tab, canvas) = (open_world(), css("canvas"))
