@@ -616,6 +616,46 @@ test "after using a button, the keyboard can get to the map, zoom it and lay tra
   expect tab.texts(css(".tally dd"))[0] != "17.6 km / 80.0 km"
 }
 
+// Each press moves the cross by 10 pixels, which is 20 m, and it starts in the middle.
+fn draw_by_keys(tab: BrowserTab, stroke: [Vec2]) {
+  tab_to_map(tab)
+  var at = Vec2.zero()
+  for index, to in stroke {
+    if index == 1 { tab.press("space") }
+    for (key, way) in [
+      ("right", vec2(1, 0)), ("left", vec2(-1, 0)), ("down", vec2(0, 1)), ("up", vec2(0, -1)),
+    ] {
+      for _ in 0..((to - at).dot(way) / 20).round().to_int_clamped(0, 100) {
+        tab.press("shift+{key}")
+      }
+    }
+
+    at = to
+  }
+
+  tab.press("enter")
+}
+
+test "the keyboard lays what the mouse does, with a click or a drag of each tool" {
+  set_time_limit(12m)
+  tab = open_world()
+  tab.set_frame_rate(5)
+  tab.click("Pause")
+  for tool in ["Coil", "Bridge", "Flat"] {
+    for stroke in [[vec2(100, -40)][..], [vec2(-40, 40), vec2(80, 40)][..]] {
+      tab.click(tool)
+      draw(tab, stroke)
+      by_mouse = tab.texts(css(".tally dd, .advice"))
+      expect by_mouse[0] != "17.6 km / 80.0 km"
+      tab.click("Undo")
+
+      draw_by_keys(tab, stroke)
+      expect tab.texts(css(".tally dd, .advice")) == by_mouse
+      tab.click("Undo")
+    }
+  }
+}
+
 test "on a phone, two fingers zoom without laying track, and one lays it" {
   set_time_limit(12m)
   (tab, canvas) = (open_world(), css("canvas"))
