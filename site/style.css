@@ -11,6 +11,7 @@
 
 html, body { margin: 0; height: 100%; overflow: hidden; background: #10151f; }
 canvas { position: fixed; inset: 0; width: 100%; height: 100%; max-width: none; touch-action: none; cursor: crosshair; }
+canvas:focus-visible { outline: 2px solid var(--gold); outline-offset: -2px; }
 
 .panel {
   margin: 0;
@@ -67,6 +68,8 @@ main > footer { position: fixed; inset: auto 8px 10px; display: grid; justify-it
 .pin { position: absolute; display: grid; padding: 2px 8px; border-radius: 7px; font-size: 12px; text-align: center; white-space: nowrap; translate: -50% calc(-100% - 18px); }
 .pin.meeting { font-weight: 600; background: var(--alarm); translate: -50% -50%; }
 .pin.crossing { translate: -50% 16px; }
+.cross { position: absolute; display: grid; translate: -50% -50%; color: white; filter: drop-shadow(0 0 1px black) drop-shadow(0 0 1px black); }
+.cross svg { width: 24px; height: 24px; }
 .menu { position: fixed; top: 12px; right: 12px; }
 .toasts { --toasts-inset: 76px 12px auto auto; }
 .valley { display: grid; padding: 5px 0; max-width: 260px; text-align: start; white-space: normal; }

@@ -53,9 +53,12 @@ task play {
 view Page() {
   <main class="dark" on.keydown={keys.press(event)}>
     <canvas
-      role="img"
+      role="application"
+      tabindex="0"
       aria-label="A mountain valley, seen from above, with a very long train coiling into it."
       on.mount={@screen = element}
+      on.keydown={keys.press_on_map(event)}
+      on.blur={pointer.put_away_cross()}
       on.pointerdown={pointer.press(event)}
       on.pointermove={pointer.move(event)}
       on.pointerup={pointer.lift(event)}

@@ -1,4 +1,5 @@
 // The keyboard's shortcuts.
+import shading { Vec2, vec2 }
 import extra/gestures
 import widgets/shortcuts { Command }
 import ./planning/piece { Grade }
@@ -24,10 +25,36 @@ pub const commands: List<Command<Action>> = [
   Command { id: :overview, label: "Whole valley", keys: "v" },
 ]
 
+pub type MapAction = point(Vec2) | begin_drag | lay
+
+// These work while the map has the focus, so that the buttons keep their Enter and Space.
+pub const map_commands: List<Command<MapAction>> = [
+  Command { id: :point(vec2(-1, 0)), label: "Point west", keys: "shift+left" },
+  Command { id: :point(vec2(1, 0)), label: "Point east", keys: "shift+right" },
+  Command { id: :point(vec2(0, -1)), label: "Point north", keys: "shift+up" },
+  Command { id: :point(vec2(0, 1)), label: "Point south", keys: "shift+down" },
+  Command { id: :begin_drag, label: "Begin a drag", keys: "space" },
+  Command { id: :lay, label: "Lay the draft", keys: "enter" },
+]
+
 var listener = shortcuts.Listener()
+var map_listener = shortcuts.Listener()
 
 pub fn press(event: KeyEvent) {
   if @listener.press(event, commands) is some(action) { return perform(action) }
+  move_camera(event)
+}
+
+pub fn press_on_map(event: KeyEvent) {
+  action = @map_listener.press(event, map_commands) else return move_camera(event)
+  match action {
+    :point(way) => pointer.move_cross(way)
+    :begin_drag => pointer.drag_from_cross()
+    :lay => pointer.lay_draft()
+  }
+}
+
+fn move_camera(event: KeyEvent) {
   window = session.camera.window
   if gestures.key(event, F64(window.x), F64(window.y)) is some(motion) {
     session.move_camera(motion)

@@ -1,4 +1,5 @@
-// The mouse and fingers. The main button or one finger draws, and the others move the camera.
+// The mouse, fingers and the keyboard's cross. The main button or one finger draws, and the others
+// move the camera.
 import shading { Vec2, vec2 }
 import extra/gestures
 import ./session
@@ -12,11 +13,15 @@ const resting_pixels: F32 = 40
 var pointers = gestures.Pointers.new()
 var hand = Hand.hovering
 
+// The pixel that the keyboard points at, until the mouse takes over or the map loses the focus.
+pub var cross: Vec2? = none
+
 fn pixel_of(event: PointerEvent) -> Vec2 { vec2(F32(event.x), F32(event.y)) }
 fn spot_of(event: PointerEvent) -> Vec2 { session.camera.to_map(pixel_of(event)) }
 
 pub fn press(event: PointerEvent) {
   @pointers.press(event)
+  @cross = none
   is_drawing = event.button == 0 and @pointers.count() == 1 and session.tool_in_hand != :look
   @hand = if is_drawing { :drawing } else { :panning }
   session.aim(if is_drawing or session.tool_in_hand == :look { spot_of(event) } else { none })
@@ -25,7 +30,10 @@ pub fn press(event: PointerEvent) {
 pub fn move(event: PointerEvent) {
   motion = @pointers.move(event)
   match @hand {
-    :hovering => session.hover(pixel_of(event))
+    :hovering => {
+      @cross = none
+      session.hover(pixel_of(event))
+    }
     :drawing => if motion is not none { session.extend_stroke(spot_of(event)) }
     :panning => if motion is some(drag) { session.move_camera(drag) }
     :resting(at) => if (pixel_of(event) - at).length() > resting_pixels { @hand = :hovering }
@@ -55,4 +63,36 @@ pub fn leave(event: PointerEvent) {
 pub fn drop_stroke() {
   @hand = :hovering
   session.aim(none)
+}
+
+// ## The keyboard
+
+const pixels_per_press: F32 = 10
+
+fn cross_or_middle() -> Vec2 { @cross else session.camera.window / 2 }
+
+pub fn move_cross(way: Vec2) {
+  pixel = (cross_or_middle() + way * pixels_per_press).max(Vec2.zero()).min(session.camera.window)
+  @cross = pixel
+  if @hand == :drawing {
+    session.extend_stroke(session.camera.to_map(pixel))
+  } else {
+    session.hover(pixel)
+  }
+}
+
+pub fn drag_from_cross() {
+  if session.tool_in_hand == :look { return }
+  pixel = cross_or_middle()
+  (@cross, @hand) = (pixel, :drawing)
+  session.aim(session.camera.to_map(pixel))
+}
+
+pub fn lay_draft() {
+  session.lay_stroke()
+  @hand = :hovering
+}
+
+pub fn put_away_cross() {
+  if @cross.take() is not none { drop_stroke() }
 }

@@ -28,5 +28,9 @@ pub view Help(on.close) {
       </li>
     </ul>
     <shortcuts.Sheet commands={keys.commands}/>
+    <p>
+      "To draw with the keyboard, Tab to the map. There the arrows move about, and + and − zoom."
+    </p>
+    <shortcuts.Sheet commands={keys.map_commands}/>
   </dialog.Dialog>
 }

@@ -1,7 +1,9 @@
 // Words that are pinned to places on the map.
 import browser
+import icons { Icon }
 import shading { Vec2, smoothstep, vec2 }
 import ../labeling { place_label }
+import ../pointer
 import ../rules/railway { Meeting }
 import ../session
 import ../words
@@ -20,6 +22,11 @@ pub view Labels() {
         <strong>{words.kind_of(crossing)}</strong>
         <span>{words.occupancy(session.game, crossing)}</span>
       </Label>
+    }
+    if pointer.cross is some(pixel) {
+      <span class="cross" style.left="{pixel.x}px" style.top="{pixel.y}px">
+        <Icon name={icons.crosshair}/>
+      </span>
     }
   </div>
 }
