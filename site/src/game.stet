@@ -161,7 +161,7 @@ pub fn Game.clear_track_ahead(self) -> Int {
 
 // Sends the train over the same track again.
 pub fn Game.run_again(edit self) {
-  claim @railway.engine == 0 and @most_in_view == 0 and @joints == old @joints
+  claim @railway.engine == 0 and @progress == 0.0 and @most_in_view == 0 and @joints == old @joints
   claim identical(@railway.track, old @railway.track) and @railway.opened == old @railway.opened
 
   @railway.back_into_tunnel()

@@ -2,7 +2,7 @@ import shading { vec2 }
 import ./lines { line_of }
 import ./outcome { outcome_of }
 import ./planning/piece { Piece }
-import ./valley { Valley }
+import ./valley { Valley, on_map }
 
 expect duration(20_001) == "5 h 33 min" and duration(61) == "1 min 1 s" and duration(0) == "0 s"
 expect length(19_999) == "79.9 km" and length(20_000) == "80.0 km" and length(3) == "12 m"
@@ -24,6 +24,22 @@ test "a meeting is named when it's drafted, when it's laid and when it happens" 
 
   game.run(500.0)
   expect advice(game).text.starts_with("The engine is waiting for its own wagon {meeting.wagon},")
+}
+
+test "a meeting on the very first step of a draft is only one that would happen" {
+  var game = Game(Valley.numbered(0))
+  through = [vec2(-200, -100), vec2(-200, 100), vec2(-450, 100), vec2(-450, -104)]
+  game.draft(Piece { shape: :line(through) })
+  expect game.lay_draft() and game.meeting is none
+
+  // Each of these pieces is a step long.
+  while game.meeting is none {
+    game.lay_draft()
+    game.draft(Piece { shape: :line([on_map(game.railway.railhead()) + vec2(0, -6)]) })
+    expect game.draft_size() == 1
+  }
+
+  expect advice(game).text.starts_with("The engine would meet")
 }
 
 test "a line that's too low or too short for the far tunnel says so" {

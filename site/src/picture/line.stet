@@ -18,7 +18,7 @@ fn Layer.height(self) -> F32 {
   @span.height + if @is_vehicle { meters(headroom) - 0.005 } else { 0 }
 }
 
-pub type Line { spans: gpu.Buffer<Span>, layers: gpu.Buffer<Layer> }
+pub type Line { pub readonly spans: gpu.Buffer<Span>, layers: gpu.Buffer<Layer> }
 
 pub fn Line.new(spans: [Span]) -> Line {
   var layers = spans.map(span => Layer { span, is_vehicle: false })
