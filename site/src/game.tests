@@ -199,6 +199,17 @@ test "pointing at a crossing finds one that's just there, and a flat one if ther
   }
 }
 
+test "a ride is with the engine, then at the far tunnel, and then with the very last wagon" {
+  var game = Game.opening()
+  game.draft(Piece { shape: :to_tunnel([]) })
+  expect game.lay_draft()
+  expect game.spot_to_ride() == on_map(game.railway.track.at(2400))
+  game.run(10_000.0)
+  expect game.spot_to_ride() == game.valley.exit.at
+  game.run(8000.0)
+  expect game.spot_to_ride() == on_map(game.railway.track.at(400))
+}
+
 test "a piece that misses the far tunnel isn't laid" {
   var game = Game(Valley.numbered(0))
   game.draft(Piece { shape: :to_tunnel([]) })
