@@ -18,7 +18,25 @@ tunnel's height. It's written in Stet, and needs a browser that has WebGPU.
 - Point at a crossing, or open **Crossings**, to see how long it will stay occupied. The train moves
   one wagon's length in each second of the valley's clock, so it takes 5 h 33 min to pass.
 - **Ride** with the engine, stay until the lanterns are lit, or let the **Surveyor** build while you
-  watch. There are three valleys. A game isn't saved, so a reload starts again.
+  watch. If your track has a meeting, the surveyor takes up that piece and all the later ones, and
+  says so. There are three valleys. A game isn't saved, so a reload starts again.
+- With the **keyboard**, Tab to the map. Shift and an arrow points, Space begins a drag, and Enter
+  lays the draft. The arrows move the map, and + and − zoom it. *Help* lists the other keys.
+
+## Questions for the owner
+The spec doesn't settle these. Each says what the game does today.
+
+- **Should track be harder to lose?** A reload, *New* and *Next valley* drop the game without asking.
+  Nothing brings back a piece that Undo or the surveyor took up.
+- **Should a crossing's label say that the train is waiting?** While the engine waits at the railhead,
+  the label's time stands still. Only the Crossings list says "If the train keeps moving".
+- **Should a line into a mountain stop further short?** It can end where nothing more can be laid. The
+  surveyor is then stumped too, until the player undoes it.
+- **Should roads that weave or touch count as one crossing?** Each time that their center lines cross
+  is counted, so two large coils on one spot can make 14,000 bridges.
+- **Should the stars ask for more?** The second is earned with the engine out of view, and the third by
+  a "flat" crossing whose roads are 4.99 m apart.
+- **Is "bridge" right for the exception below,** where the roads are a little under 5 m apart?
 
 ## The rules, and what's proved
 The track is a list of points in whole centimeters, one for each wagon's length.
@@ -64,13 +82,16 @@ These are proved of any track and any length of train, in site/src/rules:
   as long, or for good if a meeting stops the train first. The times suppose that the draft is laid,
   and that the train isn't kept waiting at the railhead.
 
-These are proved of every game, whatever the player or the surveyor does, in game.stet and outcome.stet:
+These are proved of every game, whatever the player or the surveyor does, in game.stet, surveyor.stet
+and outcome.stet:
 
 - **The crossings and the meeting are never out of date.** They're those of the track and its draft.
 - **Drafting changes no laid track and moves no wagon,** and what's laid is just what was drafted.
 - **Undo takes up just the last piece,** and any draft. The earlier track, its crossings and the clock
   stay as they were. The engine keeps its place unless it was past the new railhead, and then backs to
   just there. With nothing laid, Undo changes nothing.
+- **The surveyor takes up no track unless it has a meeting,** and none if it finds no way on. When it
+  lays a piece, no meeting is left.
 - **The result comes when the last wagon has gone, and its counts and stars are right.** The most
   wagons in view is the most that there were at once, on a run over the track as it stands. The second
   star takes all 20,000, and the third a flat crossing that the tail had cleared.
@@ -85,11 +106,15 @@ These are only tested:
   and the meeting with slow searches of a whole track, and a game with a plain model.
 - The words that report heights, times, meetings and advice, and that the result's card shows the
   stars that were earned.
+- That a label is about the crossing that was chosen or pointed at. Where one step crosses several
+  roads, pointing gives a flat crossing if there is one, and the Crossings list can show each of them.
+- That the draft is for the place under the pointer, even when the map moves.
 - That fractions of a second add up, so that the train keeps time with the clock.
 - That the picture has each vehicle in the valley and no others, under the decks that have headroom
   over it, and that the red ring is on the wagon that's named.
 - That routes are smooth, stay above the ground, and bridge what they can.
-- That the surveyor finishes each valley. It can be stumped by a player's track, and then says so.
+- That the surveyor finishes each valley, and takes up no more than it has to. It can be stumped by a
+  player's track, and then says so.
 - Where the meeting's label goes.
 - The controls, and the picture: the ground, trees, houses, tunnels, track, drafts, shadows, wagons,
   engine, smoke, marks and night. It has only been seen on Chromium's software GPU.
