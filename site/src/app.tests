@@ -198,6 +198,51 @@ test "the same loop with a bridge lets the train through" {
   expect tab.texts(css(".pin.crossing")) == ["Bridge, 5 m over Occupied for 5 h 32 min more"]
 }
 
+fn lay_by_bridge_in_a_new_valley(clicks: [Vec2]) -> BrowserTab {
+  tab = open_world()
+  for button in ["New", "Long Meadow", "Bridge", "Level"] { tab.click(button) }
+  for click in clicks { draw(tab, [click]) }
+  tab
+}
+
+// After a click there's no draft until the pointer has moved away, so it comes by way of the
+// middle.
+fn advice_on_pointing(tab: BrowserTab, at: Vec2) -> List<Text> {
+  for spot in [Vec2.zero(), at] { point_to(tab, spot) }
+  tab.texts(css(".advice"))
+}
+
+fn steps_laid(tab: BrowserTab) -> Int {
+  tab.press("escape")
+  wait(34ms)
+  missing = tab.texts(css(".advice"))[0].words().list()[3].replace(",", "").to_int()
+  20_000 - (missing else panic("The advice should ask for more track."))
+}
+
+test "a line that rock cuts short leaves room to turn back into the valley" {
+  set_time_limit(12m)
+  tab = lay_by_bridge_in_a_new_valley([vec2(0, 0), vec2(850, -300)])
+  expect advice_on_pointing(tab, vec2(300, 100)) == ["Room for 166 more wagons, ending 24 m up."]
+
+  both = steps_laid(tab)
+  tab.click("Undo")
+  expect both - steps_laid(tab) == 181
+}
+
+test "at a dead end, a click lays nothing, and the advice is to undo" {
+  set_time_limit(12m)
+  tab = lay_by_bridge_in_a_new_valley([vec2(0, 0), vec2(850, 100)])
+  both = steps_laid(tab)
+  stuck = "Rock is too close to lay track that way. Try another way, or undo the last piece."
+  expect advice_on_pointing(tab, vec2(300, 100)) == [stuck]
+
+  draw(tab, [vec2(300, 100)])
+  wait(1s)
+  expect tab.texts(css(".advice")) == [stuck] and steps_laid(tab) == both
+  tab.click("Undo")
+  expect both - steps_laid(tab) == 213
+}
+
 test "the surveyor keeps ahead of the train, and sees it out" {
   set_time_limit(12m)
   tab = open_world()
