@@ -1,8 +1,8 @@
 import shading { vec2 }
 import ./lines { line_of }
 import ./outcome { outcome_of }
-import ./planning/piece { Piece }
-import ./valley { Valley, on_map }
+import ./planning/piece { Grade, Piece }
+import ./valley { Valley, on_map, valley_count }
 
 expect duration(20_001) == "5 h 33 min" and duration(61) == "1 min 1 s" and duration(0) == "0 s"
 expect length(19_999) == "79.9 km" and length(20_000) == "80.0 km" and length(3) == "12 m"
@@ -76,6 +76,66 @@ test "a draft says how many wagons it holds, and how high it ends" {
   expect advice(game).text == "Room for 100 more wagons, ending 40 m up."
   expect game.lay_draft()
   expect advice(game, :flat).text == "Lay track for 19,900 more wagons. Drag to draw a line."
+}
+
+type Meters = Int where -1100 <= it <= 1100
+type ValleyNumber = Int where 0 <= it < valley_count
+
+// Each click comes after one toward each end of the valley, so that rock is often close by.
+test "when rock leaves nothing to lay, the track stays as it was, and the advice says what to do" (
+  number: ValleyNumber,
+  clicks: [(Meters, Meters, Grade); 3],
+  has_bridges: Bool,
+) {
+  var game = Game(Valley.numbered(number))
+  for (x, y, grade) in clicks {
+    for at in [vec2(-1100, F32(y)), vec2(1100, F32(y)), vec2(F32(x), F32(y) / 2)] {
+      (laid, joints) = (game.railway.opened, game.joints)
+      game.draft(Piece { shape: :line([at]), grade, bridges: has_bridges })
+      (is_cut_short, is_empty) = (game.fit == :hits_rock, game.draft_size() == 0)
+      text = advice(game).text
+      if game.meeting is not none {
+        expect text.starts_with("The engine ")
+      } else if is_cut_short and is_empty {
+        ending = if laid > 1 { ", or undo the last piece." } else { "." }
+        expect text == "Rock is too close to lay track that way. Try another way{ending}"
+      } else {
+        expect text.ends_with("so the track stops short.") == is_cut_short
+        expect not text.starts_with("Rock")
+      }
+
+      game.lay_draft()
+      if is_empty {
+        expect game.railway.opened == laid and game.joints == joints and advice(game).text == text
+      }
+    }
+  }
+}
+
+test "at the first tunnel there's no piece to undo, so the advice doesn't suggest it" {
+  var game = Game(Valley.numbered(each(0..valley_count)))
+  game.draft(Piece { shape: :line([game.valley.entrance.at - vec2(200, 0)]) })
+  expect advice(game)
+    == Advice { text: "Rock is too close to lay track that way. Try another way.", tone: :warning }
+}
+
+test "at a dead end, a meeting or the tunnel's height is still the first thing to say" {
+  var game = Game(Valley.numbered(0))
+  has_meeting = each(true, false)
+  flat_loop = [vec2(-200, -100), vec2(-200, 100), vec2(-450, 100), vec2(-450, -250)]
+  if has_meeting {
+    game.draft(Piece { shape: :line(flat_loop), bridges: false })
+    expect game.lay_draft()
+  }
+
+  for at in [vec2(0, 0), vec2(850, 100)] {
+    game.draft(Piece { shape: :line([at]) })
+    expect game.lay_draft()
+  }
+
+  game.draft(Piece { shape: if has_meeting { :line([vec2(300, 100)]) } else { :to_tunnel([]) } })
+  expect game.draft_size() == 0
+  expect advice(game).text.starts_with(if has_meeting { "The engine will" } else { "That arrives" })
 }
 
 test "the far tunnel isn't suggested until there's room for the whole train" {

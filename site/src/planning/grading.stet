@@ -22,6 +22,12 @@ pub fn Profile.new(
   end: Int?,
   wished: fn(Int) -> Int,
 ) -> Profile {
+  // A piece is whole unless it comes to rock, and then it stops just 25 steps before the first.
+  claim match range_list(0, lowest.size).first_where(step => is_rock(lowest, start, step)) {
+    some(rock) => result.points.size == max(rock - 25, 0)
+    none => result.points.size == lowest.size
+  }
+
   size = steps_before_rock(lowest, start)
   var points = List<Point>(), height = start
   for step, spot in spots[..size] {
@@ -32,6 +38,11 @@ pub fn Profile.new(
   var profile = Profile { points, start, end }
   for step in 0..size { _ = profile.raise(step, lowest[step]) }
   profile
+}
+
+// Whether the ground at this step is above the clouds, or too high to reach at 16 cm a step.
+spec fn is_rock(lowest: [Int], start: Int, step: Int) -> Bool {
+  lowest[step] > 30_000 or lowest[step] > start + 16 * (step + 1)
 }
 
 fn steps_before_rock(lowest: [Int], start: Int) -> Size {
