@@ -11,6 +11,11 @@ tunnel's height. It's written in Stet, and needs a browser that has WebGPU.
 - **Point** to see a draft of the next piece, and **click or drag** to lay it. *Coil* winds a spiral,
   *Bridge* draws a line that ramps over what it crosses if it has the run-up, and *Flat* draws one
   that doesn't. Each can descend, stay level or climb.
+- A piece that **rock** cuts short stops 25 steps (100 m) before the rock, to leave room to turn. If
+  that leaves nothing to lay, the page says to try another way, or to undo the last piece if there is
+  one. Advice about a meeting or the far tunnel's height comes first.
+- **A dead end is still possible,** and Undo is the way out of it. A piece that fits is laid whole, even
+  if it ends facing rock, and now and then 100 m is too little for one that was cut short.
 - If the engine would **meet its own wagons**, the page marks the place and names the wagon. You can
   lay the piece anyway. The engine then stops short and waits, until you undo it. The label goes
   above the stop sign, or wherever nearby it leaves the sign, the crossing, the engine and the ringed
@@ -30,8 +35,6 @@ The spec doesn't settle these. Each says what the game does today.
   Nothing brings back a piece that Undo or the surveyor took up.
 - **Should a crossing's label say that the train is waiting?** While the engine waits at the railhead,
   the label's time stands still. Only the Crossings list says "If the train keeps moving".
-- **Should a line into a mountain stop further short?** It can end where nothing more can be laid. The
-  surveyor is then stumped too, until the player undoes it.
 - **Should roads that weave or touch count as one crossing?** Each time that their center lines cross
   is counted, so two large coils on one spot can make 14,000 bridges.
 - **Should the stars ask for more?** The second is earned with the engine out of view, and the third by

@@ -87,7 +87,12 @@ fn about_meeting(game: Game, meeting: Meeting) -> Text {
 fn trouble_with_draft(game: Game) -> Text? {
   match game.fit {
     :fits => none
-    :hits_rock => "The ground rises faster than 1 in 25, so the track stops short."
+    :hits_rock if game.draft_size() > 0 =>
+      "The ground rises faster than 1 in 25, so the track stops short."
+    :hits_rock if game.joints.is_empty() =>
+      "Rock is too close to lay track that way. Try another way."
+    :hits_rock =>
+      "Rock is too close to lay track that way. Try another way, or undo the last piece."
     :misses_tunnel(by) if by < 0 =>
       "That arrives {height(max(-by, 100))} below the tunnel. Climb for longer first."
     :misses_tunnel(by) =>

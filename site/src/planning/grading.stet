@@ -7,7 +7,7 @@ import ../rules/railway { Railway }
 pub const cloud_line = 30_000
 
 // When rock is in the way, the track stops this many steps short, to leave room to turn.
-const turning_room = 10
+const turning_room = 25
 
 // `start` is the railhead's height. If there's an `end`, nothing is raised so high that it couldn't
 // come down to that.
@@ -31,6 +31,8 @@ pub fn Profile.new(
   size = steps_before_rock(lowest, start)
   var points = List<Point>(), height = start
   for step, spot in spots[..size] {
+    invariant points.size == step
+
     height += (min(wished(step + 1), cloud_line) - height).clamp(-steepest_rise, steepest_rise)
     points.push(Point { ..spot, z: height })
   }
