@@ -293,6 +293,38 @@ fn see_train_out(tab: BrowserTab) {
   expect becomes_true(90s, () => tab.count(css(".ending")) == 1)
 }
 
+// Scrolls to one of the card's buttons, and fails if anything else is over its middle.
+fn reach_for(tab: BrowserTab, button: Str) {
+  tab.focus(button)
+  box = tab.bounding_box(button)
+  tab.point_at(button, box.width / 2.0, box.height / 2.0)
+}
+
+fn is_card_over(tab: BrowserTab, selector: Literal) -> Bool {
+  card = tab.bounding_box(css(".ending"))
+  tab.bounding_boxes(css(selector)).any(box => box.overlaps(card))
+}
+
+test "on a phone, the result's card covers no other button, and its own can be pressed" {
+  set_time_limit(12m)
+  tab = open_world()
+  tab.click("Level")
+  draw(tab, [vec2(-300, 0)])
+  see_train_out(tab)
+  for (width, height) in [(360, 640), (640, 360), (390, 800), (950, 600)] {
+    tab.resize(width, height)
+    expect becomes_true(90s, () => tab.count(css(".ending")) == 1)
+    expect tab.texts(css(".ending p"))
+      == ["51.1 km of track, with 1,481 bridges and 0 flat crossings."]
+    expect not is_card_over(tab, ".menu button, .toolbar button")
+    reach_for(tab, "Next valley")
+    tab.click(if width == 950 { "Next valley" } else { "Run it again" })
+    expect tab.count(css(".ending")) == 0
+  }
+
+  expect tab.texts(css(".tally dd")) == ["0 m / 80.0 km", "24 m / 210 m"]
+}
+
 test "the star for the whole train is given for 20,000 wagons in view, and not for 19,999" {
   set_time_limit(12m)
   (tab, places) = (open_world(), each(19_999, 20_000))
