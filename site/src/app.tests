@@ -293,7 +293,7 @@ fn see_train_out(tab: BrowserTab) {
   expect becomes_true(90s, () => tab.count(css(".ending")) == 1)
 }
 
-// Scrolls to one of the card's buttons, and fails if anything else is over its middle.
+// Scrolls to a button, and fails if anything else is over its middle.
 fn reach_for(tab: BrowserTab, button: Str) {
   tab.focus(button)
   box = tab.bounding_box(button)
@@ -323,6 +323,36 @@ test "on a phone, the result's card covers no other button, and its own can be p
   }
 
   expect tab.texts(css(".tally dd")) == ["0 m / 80.0 km", "24 m / 210 m"]
+}
+
+fn is_within(inner: Area, outer: Area) -> Bool {
+  Area { at: inner.at - outer.at + 1, size: inner.size }.is_inside(outer.size + 2)
+}
+
+// The sizes include those on each side of where the layout changes.
+test "in any window, the result's card is clear of every panel, and all of it can be reached" {
+  set_time_limit(12m)
+  tab = open_world()
+  see_train_out(tab)
+  for width in [320, 360, 480, 559, 560, 640, 680, 681, 844, 1920] {
+    for height in [240, 320, 360, 480, 481, 640, 1080] {
+      tab.resize(width, height)
+      expect not is_card_over(tab, ".tally, .menu, .advice, .toolbar > *")
+      expect not tab.bounding_box(css(".tally")).overlaps(tab.bounding_box(css(".menu")))
+      expect not tab.overflows_horizontally(css(".ending"))
+
+      window = Area { at: Vec2.zero(), size: vec2(F32(width), F32(height)) }
+      for button in ["Surveyor", "Help", "700×", "Run it again", "Next valley"] {
+        reach_for(tab, button)
+      }
+
+      // Its words run down from the heading to the buttons, so it's enough to reach both ends.
+      expect is_within(area_of(tab, ".ending .primary"), window)
+      tab.scroll_by(css(".ending"), 0.0, -1000.0)
+      heading = area_of(tab, ".ending h2")
+      expect is_within(heading, area_of(tab, ".ending")) and is_within(heading, window)
+    }
+  }
 }
 
 test "the star for the whole train is given for 20,000 wagons in view, and not for 19,999" {
