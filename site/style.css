@@ -77,13 +77,47 @@ main > footer { position: fixed; inset: auto 8px 10px; display: grid; justify-it
 
 /* The ending */
 
-.ending { position: fixed; top: 45%; left: 50%; translate: -50% -50%; display: grid; gap: 12px; width: min(420px, 100vw - 24px); padding: 20px 24px; }
+/* The card gets the room that the other panels leave, and scrolls in it. If they leave too little, the page scrolls too. */
+main:has(.ending) {
+  position: fixed;
+  inset: 0;
+  display: grid;
+  grid-template: "tally menu" "ending ending" minmax(80px, 1fr) "footer footer" / minmax(0, 1fr) auto;
+  align-items: start;
+  gap: 6px;
+  padding: 12px 12px 10px;
+  overflow-y: auto;
+
+  > :is(.tally, .menu, .ending, footer) { position: relative; inset: auto; }
+  > .tally { grid-area: tally; }
+  > .menu { grid-area: menu; justify-self: end; }
+  > footer { grid-area: footer; margin-inline: -4px; }
+}
+
+.ending { grid-area: ending; place-self: center; display: grid; gap: 12px; width: min(420px, 100%); max-height: 100%; padding: 20px 24px; overflow-y: auto; }
 .ending h2 { margin: 0; font-size: 24px; color: var(--gold); }
 .ending p { margin: 0; }
 .ending ul { margin: 0; padding: 0; list-style: none; color: #aab2c2; }
 .ending li span { margin-right: 8px; }
 .ending .done { color: #f3f1ea; }
 .ending .done span { color: var(--gold); }
+
+/* On a phone, the card is smaller, and the figures shrink to make room for it. */
+@media (max-width: 559px), (max-height: 480px) {
+  main:has(.ending) :is(.train, .tally dl) { display: none; }
+  .ending { gap: 6px; padding: 10px 16px; }
+  .ending h2 { font-size: 20px; }
+}
+
+@media (max-width: 559px) {
+  main:has(.ending) { grid-template: "tally" "menu" "ending" minmax(80px, 1fr) "footer" / minmax(0, 1fr); }
+}
+
+/* On its side, a phone has the card's buttons beside its words. */
+@media (min-width: 560px) and (max-height: 480px) {
+  .ending { grid-template-columns: 1fr auto; width: min(560px, 100%); }
+  .ending .row { grid-area: 1 / 2 / 4; flex-direction: column; align-items: stretch; justify-content: center; }
+}
 
 /* Dialogs */
 

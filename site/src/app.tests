@@ -348,7 +348,9 @@ test "in any window, the result's card is clear of every panel, and all of it ca
 
       // Its words run down from the heading to the buttons, so it's enough to reach both ends.
       expect is_within(area_of(tab, ".ending .primary"), window)
-      tab.scroll_by(css(".ending"), 0.0, -1000.0)
+
+      // One turn of the wheel scrolls the card, and the next scrolls the page, if that scrolls too.
+      for _ in 0..2 { tab.scroll_by(css(".ending"), 0.0, -1000.0) }
       heading = area_of(tab, ".ending h2")
       expect is_within(heading, area_of(tab, ".ending")) and is_within(heading, window)
     }
