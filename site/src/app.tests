@@ -564,6 +564,21 @@ test "the timetable lists each crossing, and goes to the one that's chosen" {
   expect (label.x + label.width / 2.0 - 475.0).abs() < 3.0 and 300.0 < label.y < 330.0
 }
 
+test "a crossing's label says why its time stands still, once the engine is at the railhead" {
+  set_time_limit(12m)
+  tab = open_world()
+  for button in ["Pause", "Bridge", "Level"] { tab.click(button) }
+  draw(tab, loop_stroke)
+  for button in ["Crossings", "Show crossing 25"] { tab.click(button) }
+  [paused] = tab.texts(css(".pin.crossing span"))[..] else panic("There should be one line.")
+  expect paused.starts_with("Free for ")
+
+  tab.click("700×")
+  wait(5s)
+  expect tab.texts(css(".pin.crossing > *"))
+    == ["Bridge, 5 m over", "Occupied for 5 h 32 min more", "The train is waiting for more track."]
+}
+
 test "a crossing that's chosen gets its own label, though its step crosses two roads" {
   set_time_limit(12m)
   tab = open_world()
