@@ -579,6 +579,40 @@ test "a crossing's label says why its time stands still, once the engine is at t
     == ["Bridge, 5 m over", "Occupied for 5 h 32 min more", "The train is waiting for more track."]
 }
 
+// Lets some minutes pass, and sees whether the label's time stands still. Returns whether it did.
+fn check_label_against_clock(tab: BrowserTab) -> Bool {
+  before = tab.texts(css(".pin.crossing span"))
+
+  // Moving the mouse would put the label away.
+  tab.press_in("700×", "enter")
+  wait(200ms)
+  tab.press_in("Pause", "enter")
+
+  has_time = before[0].bytes.any(byte => byte.is_digit())
+  stands_still = has_time and tab.texts(css(".pin.crossing span"))[0] == before[0]
+  expect before[1..] == if stands_still { ["The train is waiting for more track."] } else { [] }
+  stands_still
+}
+
+type Line = unfinished | with_meeting | finished
+
+test "a label says that the train is waiting just when it has a time that stands still" {
+  set_time_limit(12m)
+  (tab, line) = (open_world(), each(Line.unfinished, :with_meeting, :finished))
+  tab.set_frame_rate(5)
+  for button in ["Pause", if line == :with_meeting { "Flat" } else { "Bridge" }] {
+    tab.click(button)
+  }
+
+  draw(tab, loop_stroke)
+  if line == :finished { draw(tab, [Game.opening().valley.exit.at]) }
+  for button in ["Crossings", "Show crossing {each(1, 25)}"] { tab.click(button) }
+
+  // By the end, the engine has stopped or gone into the far tunnel.
+  stood_still = List.filled_by(24, _ => check_label_against_clock(tab))
+  expect not stood_still[0] and stood_still[23] == (line == :unfinished)
+}
+
 test "a crossing that's chosen gets its own label, though its step crosses two roads" {
   set_time_limit(12m)
   tab = open_world()
