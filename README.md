@@ -20,8 +20,11 @@ tunnel's height. It's written in Stet, and needs a browser that has WebGPU.
   lay the piece anyway. The engine then stops short and waits, until you undo it. The label goes
   above the stop sign, or wherever nearby it leaves the sign, the crossing, the engine and the ringed
   wagon in sight, and makes way for a crossing's label. It stays in the window while the sign does.
+  From far away, it only keeps off the places where the engine and the wagon will wait.
 - Point at a crossing, or open **Crossings**, to see how long it will stay occupied. The train moves
-  one wagon's length in each second of the valley's clock, so it takes 5 h 33 min to pass.
+  one wagon's length in each second of the valley's clock, so it takes 5 h 33 min to pass. While the
+  engine waits at the railhead of an unfinished line, a label that gives a time adds "The train is
+  waiting for more track." Pause alone doesn't add that.
 - **Ride** with the engine, stay until the lanterns are lit, or let the **Surveyor** build while you
   watch. If your track has a meeting, the surveyor takes up that piece and all the later ones, and
   says so. There are three valleys. A game isn't saved, so a reload starts again.
@@ -35,8 +38,6 @@ The spec doesn't settle these. Each says what the game does today.
 
 - **Should track be harder to lose?** A reload, *New* and *Next valley* drop the game without asking.
   Nothing brings back a piece that Undo or the surveyor took up.
-- **Should a crossing's label say that the train is waiting?** While the engine waits at the railhead,
-  the label's time stands still. Only the Crossings list says "If the train keeps moving".
 - **Should roads that weave or touch count as one crossing?** Each time that their center lines cross
   is counted, so two large coils on one spot can make 14,000 bridges.
 - **Should the stars ask for more?** The second is earned with the engine out of view, and the third by

@@ -195,7 +195,8 @@ test "the same loop with a bridge lets the train through" {
   expect tab.count(css(".pin.meeting")) == 0
   tab.click("Look")
   point_to(tab, vec2(103, -150))
-  expect tab.texts(css(".pin.crossing")) == ["Bridge, 5 m over Occupied for 5 h 32 min more"]
+  expect tab.texts(css(".pin.crossing"))
+    == ["Bridge, 5 m over Occupied for 5 h 32 min more The train is waiting for more track."]
 }
 
 fn lay_by_bridge_in_a_new_valley(clicks: [Vec2]) -> BrowserTab {
@@ -604,13 +605,29 @@ test "a label says that the train is waiting just when it has a time that stands
     tab.click(button)
   }
 
-  draw(tab, loop_stroke)
-  if line == :finished { draw(tab, [Game.opening().valley.exit.at]) }
-  for button in ["Crossings", "Show crossing {each(1, 25)}"] { tab.click(button) }
+  draw(tab, if line == :finished { [Game.opening().valley.exit.at][..] } else { loop_stroke[..] })
+  tab.click("Crossings")
+  last = tab.count(css("tbody tr"))
+  tab.click("Show crossing {each(1, last)}")
 
   // By the end, the engine has stopped or gone into the far tunnel.
   stood_still = List.filled_by(24, _ => check_label_against_clock(tab))
   expect not stood_still[0] and stood_still[23] == (line == :unfinished)
+}
+
+test "a draft's crossing can be waiting for track too, and the meeting's label makes way for it" {
+  set_time_limit(12m)
+  tab = open_world()
+  for button in ["Flat", "700×"] { tab.click(button) }
+  wait(4s)
+  point_to(tab, loop_stroke[0])
+  tab.pointer_down()
+  for at in loop_stroke[1..4] + [vec2(96, -160)] { point_to(tab, at) }
+  expect tab.texts(css(".pin.crossing span"))[1] == "The train is waiting for more track."
+
+  // labeling.tests relies on this height.
+  label = tab.bounding_box(css(".pin.crossing"))
+  expect label.height <= 60.0 and not label.overlaps(tab.bounding_box(css(".pin.meeting")))
 }
 
 test "a crossing that's chosen gets its own label, though its step crosses two roads" {

@@ -191,6 +191,14 @@ pub fn Game.occupancy_of(self, crossing: Crossing) -> Occupancy {
 
 pub fn Game.outlook_of(self, crossing: Crossing) -> Outlook { crossing.outlook(@railway, @meeting) }
 
+// Whether a crossing's outlook gives a time, which stands still until more track is laid.
+pub fn Game.is_time_held(self, crossing: Crossing) -> Bool {
+  claim if result { @railway.is_waiting_for_track() }
+
+  @railway.is_waiting_for_track()
+    and @outlook_of(crossing) is :due(_, _) | :due_for_good(_) | :occupied(_)
+}
+
 pub fn Game.spot_of_crossing(self, crossing: Crossing) -> Vec2 {
   on_map(@railway.track.at(crossing.second - 1))
     .mix(on_map(@railway.track.at(crossing.second)), 0.5)

@@ -16,8 +16,12 @@ const room_in_pixels: F32 = 18
 // From close up, track that's more places than this from the meeting is out of the label's reach.
 const reach = 8
 
-// A crossing's own label fits in a box of this many pixels, which hangs from the crossing.
-const crossing_label = vec2(300, 58)
+// A crossing's own label fits in a box that hangs from the crossing. It has a third line while its
+// time is held.
+fn crossing_label(crossing: Crossing, game: Game, camera: Camera) -> Room {
+  size = vec2(300, if game.is_time_held(crossing) { 76 } else { 58 })
+  Room { middle: camera.to_window(game.spot_of_crossing(crossing)) + vec2(0, size.y / 2), size }
+}
 
 // The middle of a label of this size, in the window's pixels. It also keeps off the label of the
 // crossing that's being `inspected`.
@@ -31,7 +35,7 @@ pub fn place_label(
   label = Label {
     size,
     sign: camera.to_window(spot_at(game, meeting.place)),
-    crossing: inspected.map(crossing => camera.to_window(game.spot_of_crossing(crossing))),
+    crossing: inspected.map(crossing => crossing_label(crossing, game, camera)),
     camera,
   }
 
@@ -45,7 +49,7 @@ pub fn place_label(
   }
 
   // Only a tiny window has no clear place at all.
-  label.nearest_place(sights, strides: 40) else label.kept_in_window(label.sign)
+  label.nearest_place(sights, strides: 56) else label.kept_in_window(label.sign)
 }
 
 // The stop sign, the places where the engine and the wagon will wait, and the crossing.
@@ -67,8 +71,9 @@ fn road_around(game: Game, place: Int) -> List<Vec2> {
 
 fn spot_at(game: Game, place: Int) -> Vec2 { on_map(game.railway.track.at(place)) }
 
-// Its `size`, its stop `sign` and the inspected `crossing` are in the window's pixels.
-data Label { size: Vec2, sign: Vec2, crossing: Vec2?, camera: Camera }
+// Its `size`, its stop `sign` and the inspected `crossing`'s label are in the window's pixels.
+data Label { size: Vec2, sign: Vec2, crossing: Room?, camera: Camera }
+data Room { middle: Vec2, size: Vec2 }
 
 const turns_to_below = 8
 
@@ -98,7 +103,7 @@ fn Label.nearest_place(self, sights: [Vec2], strides: Int) -> Vec2? {
 
 fn Label.overlaps_crossing_label(self, middle: Vec2) -> Bool {
   crossing = @crossing else return false
-  box(crossing + vec2(0, crossing_label.y / 2) - middle, (crossing_label + @size) / 2) < 0
+  box(crossing.middle - middle, (crossing.size + @size) / 2) < 0
 }
 
 // A label leaves the window only as its sign does.

@@ -12,8 +12,9 @@ table Screen | width: F32 | height: F32 {
   desktop    | 1920       | 1080
 }
 
-// A flat loop that comes back on this heading, and crosses its own wagons at this angle.
-fn game_with_meeting(heading: Int, angle: Int) -> Game {
+// The draft of a flat loop that comes back on this heading, and crosses its own wagons at this
+// angle.
+fn draft_with_meeting(heading: Int, angle: Int) -> Game {
   middle = vec2(100, 0)
   (engine, wagons) =
     (direction(F32(heading) * pi / 180), direction(F32(heading + angle) * pi / 180))
@@ -23,6 +24,11 @@ fn game_with_meeting(heading: Int, angle: Int) -> Game {
 
   through = [wagons * -150, wagons * 200, (wagons - engine) * 170, engine * -200, engine * 100]
   game.draft(Piece { shape: :line(through.map(way => middle + way)), bridges: false })
+  game
+}
+
+fn game_with_meeting(heading: Int, angle: Int) -> Game {
+  var game = draft_with_meeting(heading, angle)
   expect game.lay_draft()
   game
 }
@@ -92,6 +98,46 @@ test "at any zoom, and with the sign anywhere in the window, the label is in it 
   camera.center = camera.to_map(stop_sign(game, camera)) - camera.to_map(wanted)
   label = label_in(game, camera)
   expect label.is_inside(camera.window) and covered_by(label, game, camera) == []
+}
+
+// The sign is `across` percent of the way along the window's top, and `down` pixels below it.
+fn make_way_for_three_lines(heading: Int, zoom: Int, across: Int, down: Int, screen: Screen) {
+  var game = draft_with_meeting(heading, 90)
+  game.run(5000.0)
+  crossing = game.crossings.first_where(one => one.is_flat) else panic("The loop has one.")
+  expect game.is_time_held(crossing)
+
+  var camera = Camera { zoom: F32(zoom), window: vec2(screen.width, screen.height) }
+  wanted = vec2((camera.window.x - 2) * F32(across) / 100, F32(down)) + 1
+  camera.center = camera.to_map(stop_sign(game, camera)) - camera.to_map(wanted)
+  label = label_in(game, camera, crossing)
+
+  // Only from close up does the label dodge vehicles that are still on their way to the meeting.
+  covered = covered_by(label, game, camera)
+    .filter(name => camera.is_close_up() or name is not "the engine" | "the wagon")
+  expect label.is_inside(camera.window) and covered == []
+
+  // The crossing's label starts 16 pixels below it.
+  theirs = Area {
+    at: camera.to_window(game.spot_of_crossing(crossing)) + vec2(-145, 16),
+    size: vec2(290, 60),
+  }
+
+  expect not label.overlaps(theirs)
+}
+
+test "with the sign near the top, the label makes way for all three lines of a crossing's" (
+  heading: Heading,
+  zoom: Zoom,
+  across: Percent,
+  down: Percent,
+  screen: Screen,
+) {
+  make_way_for_three_lines(heading, zoom, across, down, screen)
+}
+
+test "in a top corner, it goes right below those three lines" {
+  make_way_for_three_lines(22, 8, 0, 0, :narrow)
 }
 
 test "with the whole valley in view, the label is just above the sign" {

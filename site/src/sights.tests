@@ -11,6 +11,11 @@ pub fn Area.distance_to(self, pixel: Vec2) -> F32 {
   (pixel - pixel.max(@at).min(@at + @size)).length()
 }
 
+pub fn Area.overlaps(self, other: Area) -> Bool {
+  shared = (@at + @size).min(other.at + other.size) - @at.max(other.at)
+  shared.x > 0 and shared.y > 0
+}
+
 pub fn Area.is_inside(self, window: Vec2) -> Bool {
   @at.x >= 0 and @at.y >= 0 and @at.x + @size.x <= window.x and @at.y + @size.y <= window.y
 }

@@ -256,6 +256,30 @@ test "a crossing's words change at the very second when a meeting stops the trai
   }
 }
 
+// The crossings are made up, to have each kind of outlook.
+test "at the railhead, a crossing's time is held just if its words give one" {
+  var game = game_with_a_late_meeting()
+  game.undo()
+  game.run(F64(game.railway.opened - 2))
+  head = game.railway.opened - 1
+  flat_loop = [vec2(-100, 0), vec2(-500, 0), vec2(-500, 200), vec2(-300, 200), vec2(-300, -100)]
+  game.draft(Piece { shape: :line(flat_loop), bridges: each(true, false) })
+  crossings = [
+    (1, 3),
+    (1, head - 19_990),
+    (1, head),
+    (head + 5, head + 9),
+    (head + 900, head + 990),
+  ].map(((first, second)) => Crossing { first, second, gap: 600, is_flat: false })
+  expect not crossings.any(crossing => game.is_time_held(crossing))
+
+  game.run(1.0)
+  for crossing in crossings {
+    has_time = occupancy(game, crossing).bytes.any(byte => byte.is_digit())
+    expect game.is_time_held(crossing) == has_time
+  }
+}
+
 test "a real crossing beyond a meeting says that the engine won't get there, and it never does" {
   var game = Game(Valley.numbered(0))
   first_loop = [vec2(-200, -100), vec2(-200, 100), vec2(-450, 100), vec2(-450, -250)]

@@ -21,6 +21,9 @@ pub view Labels() {
       <Label at={session.game.spot_of_crossing(crossing)} kind="crossing">
         <strong>{words.kind_of(crossing)}</strong>
         <span>{words.occupancy(session.game, crossing)}</span>
+        if session.game.is_time_held(crossing) {
+          <span>"The train is waiting for more track."</span>
+        }
       </Label>
     }
     if pointer.cross is some(pixel) {

@@ -163,6 +163,16 @@ pub fn Railway.can_advance(self) -> Bool {
   if next < @opened { @track.forecasts[next] is none } else { @is_through() and not @has_left() }
 }
 
+pub fn Railway.is_waiting_for_track(self) -> Bool {
+  // The train has stopped, though it hasn't left, and the laid track has no meeting to stop it.
+  claim result
+    == (not @can_advance()
+      and not @has_left()
+      and every place in 0..@opened { @track.forecasts[place] is none })
+
+  not @is_through() and @engine == @opened - 1
+}
+
 // Moves the whole train on by `steps` places, or as far as it can go.
 pub fn Railway.advance(edit self, steps: Size) {
   claim identical(self, Railway { ..old self, engine: @engine })
