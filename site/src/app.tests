@@ -691,6 +691,23 @@ test "keys choose tools, drop a stroke and undo" {
   expect tab.texts(css(".tally dd"))[0] == "0 m / 80.0 km"
 }
 
+fn pace_of(tab: BrowserTab) -> Text { tab.texts(css("[aria-label=Pace] [aria-pressed=true]"))[0] }
+
+test "P resumes at the speed that last ran" {
+  set_time_limit(12m)
+  tab = open_world()
+  for _ in 0..2 { tab.press("p") }
+  expect pace_of(tab) == "100×"
+
+  tab.click("Ride")
+  for _ in 0..2 { tab.press("p") }
+  expect pace_of(tab) == "5×"
+
+  for button in ["700×", "Pause", "Pause"] { tab.click(button) }
+  tab.press("p")
+  expect pace_of(tab) == "700×"
+}
+
 test "a click lays the draft that's shown, after the map has moved under the pointer" {
   set_time_limit(12m)
   tab = open_world()
