@@ -1,3 +1,4 @@
+import random
 import shading { Vec2, direction }
 import test_tabs { BrowserTab, TestColor, becomes_true, css, open_tab, wait }
 import ./game { Game }
@@ -706,6 +707,25 @@ test "P resumes at the speed that last ran" {
   for button in ["700×", "Pause", "Pause"] { tab.click(button) }
   tab.press("p")
   expect pace_of(tab) == "700×"
+}
+
+// Ride sets the speed too, and so does each way of leaving it, unless the clock is paused.
+test "however the speed was set and paused, P goes back to the last that was seen to run" {
+  set_time_limit(12m)
+  tab = open_world()
+  tab.set_frame_rate(5)
+  steps = ["p", "p", "p", "Pause", "5×", "100×", "700×", "r", "r", "v", "2"]
+  var dice = random.new(1), last_running = pace_of(tab)
+  for _ in 0..200 {
+    (step, was_paused) = (steps[dice.below(steps.size)], pace_of(tab) == "Pause")
+    if step.size == 1 { tab.press(step) } else { tab.click(step) }
+    pace = pace_of(tab)
+    if step == "p" {
+      expect pace == if was_paused { last_running } else { "Pause" }
+    }
+
+    if pace != "Pause" { last_running = pace }
+  }
 }
 
 test "a click lays the draft that's shown, after the map has moved under the pointer" {
