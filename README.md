@@ -28,6 +28,7 @@ tunnel's height. It's written in Stet, and needs a browser that has WebGPU.
 - **Ride** with the engine, stay until the lanterns are lit, or let the **Surveyor** build while you
   watch. If your track has a meeting, the surveyor takes up that piece and all the later ones, and
   says so. There are three valleys. A game isn't saved, so a reload starts again.
+- **P** pauses, and resumes at the speed that last ran, whether the key or the button paused it.
 - When the last wagon has gone, a card gives the **result**. It covers no button, and scrolls if the
   window is too small for it. On a phone, the figures in the corner shrink to make room.
 - With the **keyboard**, Tab to the map. Shift and an arrow points, Space begins a drag, and Enter

@@ -4,7 +4,7 @@ import extra/gestures
 import widgets/shortcuts { Command }
 import ./planning/piece { Grade }
 import ./pointer
-import ./session { Pace }
+import ./session
 import ./tools { Tool }
 
 pub type Action = tool(Tool) | grade(Grade) | undo | drop | pause | survey | ride | overview
@@ -67,7 +67,7 @@ fn perform(action: Action) {
     :grade(grade) => session.choose_grade(grade)
     :undo => session.undo()
     :drop => pointer.drop_stroke()
-    :pause => session.choose_pace(if session.pace == :paused { Pace.brisk } else { :paused })
+    :pause => session.toggle_pause()
     :survey => session.toggle_surveyor()
     :ride => session.toggle_ride()
     :overview => session.see_whole_valley()

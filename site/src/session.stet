@@ -25,10 +25,15 @@ pub var game = Game.opening()
 pub var valley_number = 0
 pub var games_started = 0
 pub var camera = Camera {}
-pub var pace = Pace.brisk
 pub var is_surveying = false
 var gaze = Gaze.free
 var tool = Tool.coil
+
+// A pause keeps the pace that last ran, to resume at.
+type RunningPace = Pace where it != :paused
+var running_pace: RunningPace = :brisk
+var is_paused = false
+pub live pace = if @is_paused { Pace.paused } else { @running_pace }
 
 // Coils and lines each keep their own grade, since a line that climbs does it so much faster.
 var coil_grade = Grade.climb
@@ -190,7 +195,12 @@ fn survey() {
 
 // ## Watching
 
-pub fn choose_pace(chosen: Pace) { @pace = chosen }
+pub fn choose_pace(chosen: Pace) {
+  @is_paused = chosen == :paused
+  if chosen != :paused { @running_pace = chosen }
+}
+
+pub fn toggle_pause() { @is_paused = not @is_paused }
 
 pub fn move_camera(motion: Motion) {
   @gaze = :free
@@ -198,7 +208,7 @@ pub fn move_camera(motion: Motion) {
 }
 
 pub fn see_whole_valley() {
-  if @is_riding and @pace == :slow { @pace = :brisk }
+  if @is_riding and @pace == :slow { choose_pace(:brisk) }
   @gaze = :gliding(Vec2.zero(), 1)
 }
 
@@ -210,7 +220,8 @@ pub fn show_crossing(crossing: Crossing) {
 
 pub fn toggle_ride() {
   if @is_riding { return see_whole_valley() }
-  (@gaze, @pace) = (:riding, :slow)
+  @gaze = :riding
+  choose_pace(:slow)
   aim(none)
 }
 
