@@ -171,6 +171,7 @@ test "from Ride, the meeting's label leaves the wagon, the crossing and the engi
   // It makes way for the crossing's own label, and goes when the meeting does.
   tab.click("Show crossing 25")
   wait(3s)
+  expect tab.texts(css(".pin.crossing > *")) == ["Flat crossing", "Occupied for good"]
   expect not tab.bounding_box(css(".pin.meeting")).overlaps(tab.bounding_box(css(".pin.crossing")))
   tab.click("Undo")
   expect tab.texts(css(".pin")) == ["Far tunnel, 110 m"]
@@ -502,7 +503,7 @@ test "the picture's train ends with the 20,000th wagon" {
     == [true, true, true, true, false, false, false]
 }
 
-test "from Ride, the red ring is drawn round the wagon that's named" {
+test "from Ride, the red ring is drawn round the wagon that's named, and the diamond on the crossing" {
   set_time_limit(12m)
   var game = Game.opening()
   game.draft(Tool.flat.piece_for(loop_stroke, :level, game) else panic("It asks for a piece."))
@@ -529,6 +530,9 @@ test "from Ride, the red ring is drawn round the wagon that's named" {
   })
 
   expect is_ringed == [false, true, false]
+
+  diamond = color_from_ride(tab, game, vec2(94.28, -143.24))
+  expect diamond.r > 240 and 190 < diamond.g < 220 and diamond.b < 110
 }
 
 test "at night the meadows are dark and the wagons glow" {

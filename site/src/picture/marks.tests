@@ -77,3 +77,14 @@ test "a bridge with just enough headroom has no diamond" {
 
   expect marks_of(game, is_close_up: true).count(mark => mark.sign == :diamond) == 0
 }
+
+test "a flat crossing's diamond is where the two center lines cross" {
+  var game = Game.opening()
+  stroke = [vec2(-100, -150), vec2(400, -150), vec2(400, 150), vec2(100, 150), vec2(100, -250)]
+  game.draft(Tool.flat.piece_for(stroke, :level, game) else panic("A stroke asks for a piece."))
+  game.lay_draft()
+  game.run(5000.0)
+  [diamond] = spots_of(marks_of(game, is_close_up: true), :diamond, gold)[..]
+    else panic("There should be one.")
+  expect (diamond - vec2(94.28, -143.24)).length() < 0.02
+}
