@@ -1,5 +1,5 @@
 import ../lines { line_of }
-import ../planning/piece { Piece }
+import ../planning/piece { Piece, Shape }
 import ../tools { Tool }
 import ../valley { Valley }
 
@@ -87,4 +87,29 @@ test "a flat crossing's diamond is where the two center lines cross" {
   [diamond] = spots_of(marks_of(game, is_close_up: true), :diamond, gold)[..]
     else panic("There should be one.")
   expect (diamond - vec2(94.28, -143.24)).length() < 0.02
+}
+
+// How far a place is from the center line of the step that ends at `place`.
+fn distance_from_step(at: Vec2, game: Game, place: Int) -> F32 {
+  (from, to) = (on_map(game.railway.track.at(place - 1)), on_map(game.railway.track.at(place)))
+  along = saturate((at - from).dot(to - from) / (to - from).dot(to - from))
+  (at - from.mix(to, along)).length()
+}
+
+test "every diamond and lamp is on the center lines of both its roads" (east: u8, south: u8) {
+  var game = Game(Valley.numbered(0))
+  for center in [vec2(-300, 0), vec2(-290, 5)] {
+    game.draft(Piece { shape: :coil(center, 70) })
+    expect game.lay_draft()
+  }
+
+  dive = Shape.line([vec2(F32(east) - 430, F32(south) - 130)])
+  game.draft(Piece { shape: dive, grade: :descend, bridges: false })
+  marks = marks_of(game, is_close_up: true).filter(mark => mark.sign is :diamond | :lamp)
+  expect marks.size == game.crossings.size > 0
+  for index, crossing in game.crossings {
+    for place in [crossing.first, crossing.second] {
+      expect distance_from_step(marks[index].at, game, place) < 0.01
+    }
+  }
 }
