@@ -51,7 +51,8 @@ The track is a list of points in whole centimeters, one for each wagon's length.
 A crossing's **height** is the difference between its two roads at the very spot where their center
 lines cross, with each road rising evenly from one of its points to the next. Under 5 m, it's a flat
 crossing. At 5 m or more it's a bridge, whose height is shown to the nearest meter. The label, the
-Crossings list, the mark on the map, the result's counts and the star all go by this.
+Crossings list, the mark on the map, the result's counts and the star all go by this. A flat
+crossing's diamond and a bridge's lamp are centered on that spot.
 
 Where center lines meet at a joint or share a stretch, the later road is taken to be a hair further
 east, and far less than that further south. So roads that change sides there cross an odd number of
@@ -79,7 +80,7 @@ These are proved of any track and any length of train, in site/src/rules:
   where any would be, and if several would, it names the nearest. If none is predicted, there's none.
 - **Every crossing is found, and just once.** Two steps of the track that aren't neighbors are listed
   if their center lines cross, and not otherwise. The hair never hides two that plainly cut across
-  each other. Each crossing's height and kind are as above.
+  each other. Each crossing's height and kind are as above, and its spot is on both center lines.
 - **The train is never on both roads of a flat crossing.** If the engine has got onto the second road,
   the last wagon had already left the first. So a train that has left the valley took every flat
   crossing after its tail had cleared it, which is what the star is for.
@@ -115,6 +116,7 @@ These are only tested:
   stars that were earned.
 - That a label is about the crossing that was chosen or pointed at. Where one step crosses several
   roads, pointing gives a flat crossing if there is one, and the Crossings list can show each of them.
+- That a crossing's mark and label are drawn at its spot.
 - That the draft is for the place under the pointer, even when the map moves.
 - That fractions of a second add up, so that the train keeps time with the clock.
 - That the picture has each vehicle in the valley and no others, under the decks that have headroom

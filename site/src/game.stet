@@ -199,17 +199,24 @@ pub fn Game.is_time_held(self, crossing: Crossing) -> Bool {
     and @outlook_of(crossing) is :due(_, _) | :due_for_good(_) | :occupied(_)
 }
 
+// Where the two center lines cross.
 pub fn Game.spot_of_crossing(self, crossing: Crossing) -> Vec2 {
+  cut = crossing.cut(@railway.track)
   on_map(@railway.track.at(crossing.second - 1))
-    .mix(on_map(@railway.track.at(crossing.second)), 0.5)
+    .mix(on_map(@railway.track.at(crossing.second)), F32(cut.second) / F32(cut.parts))
 }
 
-// Crossings on one step share a spot. A flat one comes first, since its mark is the one that shows.
+// A flat crossing comes before any bridge on the same step, since its mark is the one that shows.
 pub fn Game.crossing_near(self, at: Vec2, reach: F32) -> Crossing? {
-  nearest = try @crossings.min_by(
-    crossing => ((@spot_of_crossing(crossing) - at).length(), not crossing.is_flat)
-  )
-  if (@spot_of_crossing(nearest) - at).length() <= reach { nearest } else { none }
+  nearest = try @crossings.min_by(crossing => (@distance_to(crossing, at), not crossing.is_flat))
+  if @distance_to(nearest, at) > reach { return none }
+  @crossings
+    .filter(crossing => crossing.second == nearest.second)
+    .min_by(crossing => (not crossing.is_flat, @distance_to(crossing, at)))
+}
+
+fn Game.distance_to(self, crossing: Crossing, at: Vec2) -> F32 {
+  (@spot_of_crossing(crossing) - at).length()
 }
 
 // The game that the page opens with: one coil, which the train is already pouring into.

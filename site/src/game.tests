@@ -158,11 +158,7 @@ test "the crossing that's pointed at is the nearest, if it's within reach" {
   game.draft(Piece { shape: :line([vec2(0, 0)]) })
   expect game.crossings.size == 24
   for crossing in game.crossings {
-    (at, track) = (game.spot_of_crossing(crossing), game.railway.track)
-    for end in [crossing.second - 1, crossing.second] {
-      expect ((on_map(track.at(end)) - at).length() - 2).abs() < 0.02
-    }
-
+    at = game.spot_of_crossing(crossing)
     expect game.crossing_near(at + vec2(0, 1), 30) == crossing
     expect game.crossing_near(at + vec2(0, 1), 0.9) is none
   }
@@ -184,10 +180,12 @@ test "pointing at a flat crossing finds it, though the same step also bridges a 
   game = dive_through_stacked_coils(vec2(-400, -100))
   (bridge, flat) = (game.crossings[20], game.crossings[21])
   expect bridge.second == flat.second and flat.is_flat and not bridge.is_flat
-  expect game.crossing_near(game.spot_of_crossing(flat), 30) == flat
+  for crossing in [flat, bridge] {
+    expect game.crossing_near(game.spot_of_crossing(crossing), each(30, 0.01)) == flat
+  }
 }
 
-test "pointing at a crossing finds one that's just there, and a flat one if there is one" (
+test "pointing at a crossing finds one that's just there, or a flat one on the same step" (
   east: u8,
   south: u8,
 ) {
@@ -195,7 +193,12 @@ test "pointing at a crossing finds one that's just there, and a flat one if ther
   for crossing in game.crossings {
     at = game.spot_of_crossing(crossing)
     found = game.crossing_near(at, 30) else panic("There's one right here.")
-    expect game.spot_of_crossing(found) == at and (found.is_flat or not crossing.is_flat)
+    if not crossing.is_flat
+        and game.crossings.any(other => other.is_flat and other.second == crossing.second) {
+      expect found.is_flat and found.second == crossing.second
+    } else {
+      expect game.spot_of_crossing(found) == at and (found.is_flat or not crossing.is_flat)
+    }
   }
 }
 

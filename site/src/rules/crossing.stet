@@ -11,6 +11,26 @@ part proofs/finding
 // difference in height at the very spot where they cross, rounded down to whole centimeters.
 pub data Crossing { first: Size, second: Size, gap: Size, is_flat: Bool }
 
+// Cut into equal `parts`, two steps cross so many parts along the first and the second.
+pub data Cut { parts: Int, first: Int, second: Int }
+
+// Where the center lines cross.
+pub fn Crossing.cut(self, track: Track) -> Cut {
+  spec points = track.atlas.points
+  claim if @is_true_of(track) {
+    result.is_on_both(points[@first - 1], points[@first], points[@second - 1], points[@second])
+  }
+
+  (a, b) = (track.at(@first - 1), track.at(@first))
+  (c, d) = (track.at(@second - 1), track.at(@second))
+  proof steps_cross_just_when_roads_do(a, b, c, d)
+  cut_between(a, b, c, d)
+}
+
+spec fn Cut.is_on_both(self, a: Point, b: Point, c: Point, d: Point) -> Bool {
+  Spot { parts: @parts, first: @first, second: @second }.is_on_both(a, b, c, d)
+}
+
 // The crossings whose second road is at place `from` or later.
 pub fn crossings_from(track: Track, from: Size) -> List<Crossing> {
   claim are_the_crossings(result, track, from, track.size())
@@ -260,14 +280,20 @@ fn offset(from: Point, to: Point, point: Point) -> Int {
   (to.x - from.x) * (point.y - from.y) - (to.y - from.y) * (point.x - from.x)
 }
 
-// Each step is cut in the ratio of its ends' offsets from the other. Nothing is rounded until the
-// last, so a gap of just 5 m isn't taken for less.
+// Each step is cut in the ratio of its ends' offsets from the other.
+fn cut_between(a: Point, b: Point, c: Point, d: Point) -> Cut {
+  claim if steps_cross(a, b, c, d) { result.is_on_both(a, b, c, d) }
+
+  (first, second) = (offset(c, d, a).abs(), offset(a, b, c).abs())
+  Cut { parts: first + offset(c, d, b).abs(), first, second }
+}
+
+// Nothing is rounded until the last, so a gap of just 5 m isn't taken for less.
 fn gap_between(a: Point, b: Point, c: Point, d: Point) -> Size {
   proved require steps_cross(a, b, c, d)
   claim is_gap(result, a, b, c, d)
 
-  (first, second) = (offset(c, d, a).abs(), offset(a, b, c).abs())
-  parts = first + offset(c, d, b).abs()
+  Cut { parts, first, second } = cut_between(a, b, c, d)
   prove Spot { parts, first, second }.is_on_both(a, b, c, d)
   ((a.z - c.z) * parts + (b.z - a.z) * first - (d.z - c.z) * second).abs() / parts
 }
