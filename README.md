@@ -26,24 +26,15 @@ tunnel's height. It's written in Stet, and needs a browser that has WebGPU.
   engine waits at the railhead of an unfinished line, a label that gives a time adds "The train is
   waiting for more track." Pause alone doesn't add that.
 - **Ride** with the engine, stay until the lanterns are lit, or let the **Surveyor** build while you
-  watch. If your track has a meeting, the surveyor takes up that piece and all the later ones, and
-  says so. There are three valleys. A game isn't saved, so a reload starts again.
+  watch. If your track has a meeting, the surveyor takes up that piece and all the later ones without
+  asking, and says so.
+- There are three valleys. A game isn't saved, and a reload, *New* and *Next valley* start afresh
+  without asking.
 - **P** pauses, and resumes at the speed that last ran, whether the key or the button paused it.
 - When the last wagon has gone, a card gives the **result**. It covers no button, and scrolls if the
   window is too small for it. On a phone, the figures in the corner shrink to make room.
 - With the **keyboard**, Tab to the map. Shift and an arrow points, Space begins a drag, and Enter
   lays the draft. The arrows move the map, and + and − zoom it. *Help* lists the other keys.
-
-## Questions for the owner
-The spec doesn't settle these. Each says what the game does today.
-
-- **Should track be harder to lose?** A reload, *New* and *Next valley* drop the game without asking.
-  Nothing brings back a piece that Undo or the surveyor took up.
-- **Should roads that weave or touch count as one crossing?** Each time that their center lines cross
-  is counted, so two large coils on one spot can make 14,000 bridges.
-- **Should the stars ask for more?** The second is earned with the engine out of view, and the third by
-  a "flat" crossing whose roads are 4.99 m apart.
-- **Is "bridge" right for the exception below,** where the roads are a little under 5 m apart?
 
 ## The rules, and what's proved
 The track is a list of points in whole centimeters, one for each wagon's length.
@@ -54,16 +45,18 @@ crossing. At 5 m or more it's a bridge, whose height is shown to the nearest met
 Crossings list, the mark on the map, the result's counts and the star all go by this. A flat
 crossing's diamond and a bridge's lamp are centered on that spot.
 
-Where center lines meet at a joint or share a stretch, the later road is taken to be a hair further
-east, and far less than that further south. So roads that change sides there cross an odd number of
-times, nearly always once. Roads that only touch cross an even number, such as twice or not at all.
+Roads that weave or touch count each time that their center lines cross. Where center lines meet at a
+joint or share a stretch, the later road is taken to be a hair further east, and far less than that
+further south. So roads that change sides there cross an odd number of times, nearly always once.
+Roads that only touch cross an even number, such as twice or not at all.
 
 There's one exception, because the train must never be on both roads of a flat crossing. If a loop is
 exactly as long as the train, the engine can pass the last wagon with 5 m between them, and so with no
-meeting, on slopes that cross at a little less. That's called a bridge, and earns no star.
+meeting, on slopes that cross at a little less. That's a bridge, and earns no star.
 
-The star for the **whole train** goes by the wagons alone, so the engine may be in the far tunnel by
-then. Its count starts again with *Run it again*, and Undo cuts it back to the wagons still in view.
+The second star, for the **whole train**, goes by the wagons alone, so the engine may be in the far
+tunnel by then. Its count starts again with *Run it again*, and Undo cuts it back to the wagons still
+in view. The third star takes any flat crossing that the tail had cleared.
 
 These are proved of any track and any length of train, in site/src/rules:
 
@@ -90,11 +83,17 @@ These are proved of any track and any length of train, in site/src/rules:
   as long, or for good if a meeting stops the train first. The times suppose that the draft is laid,
   and that the train isn't kept waiting at the railhead.
 
-These are proved of every game, whatever the player or the surveyor does, in game.stet, surveyor.stet
-and outcome.stet:
+These are proved of every game, whatever the player or the surveyor does, in game.stet, surveyor.stet,
+outcome.stet and planning/grading.stet:
 
 - **The crossings and the meeting are never out of date.** They're those of the track and its draft.
-- **Drafting changes no laid track and moves no wagon,** and what's laid is just what was drafted.
+- **Drafting changes no laid track and moves no wagon,** and what's laid is just what was drafted. A
+  stroke that leaves nothing to lay changes no laid track.
+- **A piece's plan stops just 25 steps before the first rock on its route,** and is whole if there's
+  none. Rock is ground that's too high to climb to. Measuring the ground along the route, and drafting
+  all of the plan, are only tested.
+- **The train is taken to be waiting for track only when it really is:** it has stopped, it hasn't
+  left, and the laid track has no meeting.
 - **Undo takes up just the last piece,** and any draft. The earlier track, its crossings and the clock
   stay as they were. The engine keeps its place unless it was past the new railhead, and then backs to
   just there. With nothing laid, Undo changes nothing.
@@ -114,6 +113,7 @@ These are only tested:
   and the meeting with slow searches of a whole track, and a game with a plain model.
 - The words that report heights, times, meetings and advice, and that the result's card shows the
   stars that were earned.
+- That a label adds its line about waiting just when it has a time that stands still for want of track.
 - That a label is about the crossing that was chosen or pointed at. Where one step crosses several
   roads, pointing gives a flat crossing if there is one, and the Crossings list can show each of them.
 - That a crossing's mark and label are drawn at its spot.
@@ -124,7 +124,7 @@ These are only tested:
 - That routes are smooth, stay above the ground, and bridge what they can.
 - That the surveyor finishes each valley, and takes up no more than it has to. It can be stumped by a
   player's track, and then says so.
-- Where the meeting's label goes.
+- Where the meeting's label and the result's card go, and the speed that P resumes at.
 - The controls, and the picture: the ground, trees, houses, tunnels, track, drafts, shadows, wagons,
   engine, smoke, marks and night. It has only been seen on Chromium's software GPU.
 
