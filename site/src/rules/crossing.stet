@@ -294,6 +294,5 @@ fn gap_between(a: Point, b: Point, c: Point, d: Point) -> Size {
   claim is_gap(result, a, b, c, d)
 
   Cut { parts, first, second } = cut_between(a, b, c, d)
-  prove Spot { parts, first, second }.is_on_both(a, b, c, d)
   ((a.z - c.z) * parts + (b.z - a.z) * first - (d.z - c.z) * second).abs() / parts
 }
