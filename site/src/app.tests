@@ -337,26 +337,25 @@ test "in any window, the result's card is clear of every panel, and all of it ca
   set_time_limit(12m)
   tab = open_world()
   see_train_out(tab)
-  for width in [320, 360, 480, 559, 560, 640, 680, 681, 844, 1920] {
-    for height in [240, 320, 360, 480, 481, 640, 1080] {
-      tab.resize(width, height)
-      expect not is_card_over(tab, ".tally, .menu, .advice, .toolbar > *")
-      expect not tab.bounding_box(css(".tally")).overlaps(tab.bounding_box(css(".menu")))
-      expect not tab.overflows_horizontally(css(".ending"))
+  width = each(320, 360, 480, 559, 560, 640, 680, 681, 844, 1920)
+  for height in [240, 320, 360, 480, 481, 640, 1080] {
+    tab.resize(width, height)
+    expect not is_card_over(tab, ".tally, .menu, .advice, .toolbar > *")
+    expect not tab.bounding_box(css(".tally")).overlaps(tab.bounding_box(css(".menu")))
+    expect not tab.overflows_horizontally(css(".ending"))
 
-      window = Area { at: Vec2.zero(), size: vec2(F32(width), F32(height)) }
-      for button in ["Surveyor", "Help", "700×", "Run it again", "Next valley"] {
-        reach_for(tab, button)
-      }
-
-      // Its words run down from the heading to the buttons, so it's enough to reach both ends.
-      expect is_within(area_of(tab, ".ending .primary"), window)
-
-      // One turn of the wheel scrolls the card, and the next scrolls the page, if that scrolls too.
-      for _ in 0..2 { tab.scroll_by(css(".ending"), 0.0, -1000.0) }
-      heading = area_of(tab, ".ending h2")
-      expect is_within(heading, area_of(tab, ".ending")) and is_within(heading, window)
+    window = Area { at: Vec2.zero(), size: vec2(F32(width), F32(height)) }
+    for button in ["Surveyor", "Help", "700×", "Run it again", "Next valley"] {
+      reach_for(tab, button)
     }
+
+    // Its words run down from the heading to the buttons, so it's enough to reach both ends.
+    expect is_within(area_of(tab, ".ending .primary"), window)
+
+    // One turn of the wheel scrolls the card, and the next scrolls the page, if that scrolls too.
+    for _ in 0..2 { tab.scroll_by(css(".ending"), 0.0, -1000.0) }
+    heading = area_of(tab, ".ending h2")
+    expect is_within(heading, area_of(tab, ".ending")) and is_within(heading, window)
   }
 }
 
