@@ -10,7 +10,26 @@ tunnel's height. It's written in Stet, and needs a browser that has WebGPU.
 
 - **Point** to see a draft of the next piece, and **click or drag** to lay it. *Coil* winds a spiral,
   *Bridge* draws a line that ramps over what it crosses if it has the run-up, and *Flat* draws one
-  that doesn't. Each can descend, stay level or climb.
+  that doesn't. Each can descend, stay level, climb or aim.
+- **Aim** (A) rises or falls 16 cm each step until it's at the *Aim height*, and then holds it. The
+  ground, bridges and a coil's last turn lift it, and it comes back at the same rate. The field takes
+  whole meters from 1 to 300, on Enter or on leaving it, and anything else puts the old number back.
+  Coils and lines share it, and each new game starts it at the far tunnel's height. A piece that's
+  bound for the far tunnel ignores its grade.
+- **Heights** (H) opens a side view, which plots height against distance from the first tunnel to the
+  end of any draft. It shows the ground, the laid track, the draft, the train and both roads of each
+  flat crossing, and marks the meeting, the far tunnel's height and, while Aim is chosen, the aim
+  height. However long the line, it loses no peak, dip or mark. It covers no button, advice or result.
+- **Point at the side view,** or touch it, to read the laid place that's nearest along the line: its
+  distance, its height and any vehicle that's on it. The map marks that place. With the focus there,
+  Home and End read the laid line's ends, and left and right move 25 places, from the first tunnel if
+  there's no reading yet. A reading stays until its place is taken up, by Undo, the surveyor or a new
+  game, or until Heights is closed.
+- **The advice** says how far below or above the far tunnel a draft ends, going by the two heights as
+  they're shown, in whole meters. Once there's room for the whole train, it says to click the far
+  tunnel only if that would finish the line with no meeting, using the tool in hand. Look counts as
+  Coil. If the whole way there has too few steps to make up the height, it gives the least track that
+  would. For any other reason, such as rock or a meeting, it says that there's no straight way.
 - A piece that **rock** cuts short stops 25 steps (100 m) before the rock, to leave room to turn. If
   that leaves nothing to lay, the page says to try another way, or to undo the last piece if there is
   one. Advice about a meeting or the far tunnel's height comes first.
