@@ -10,7 +10,8 @@ import ./route { Route, angle_of }
 // There are rails for three times the length of the train.
 pub const most_places = 60_000
 
-pub type Grade = descend | level | climb
+pub type AimHeight = Int where 1 <= it <= 300
+pub type Grade = descend | level | climb | aim(meters: AimHeight)
 
 pub type Shape =
   | line(through: List<Vec2>)
@@ -53,7 +54,7 @@ fn Piece.profile_of(self, route: Route, railway: Railway, valley: Valley) -> Pro
   lowest = route.spots.map(spot => valley.land.lowest_track(on_map(spot)))
   Profile(route.spots, lowest, start, end, steps => {
     if end is some(height) { return start + (height - start) * steps / route.spots.size }
-    start + @rise_per_step() * steps
+    @wished_height(start, steps)
   })
 }
 
@@ -89,12 +90,14 @@ pub fn heading_at_railhead(railway: Railway, valley: Valley) -> F32 {
   angle_of(on_map(railway.railhead()) - on_map(railway.track.at(railway.opened - 2)))
 }
 
-// A coil is so long that it would be in the clouds if it climbed as steeply as it could.
-fn Piece.rise_per_step(self) -> Int {
+// The profile makes for this height as fast as the slope limit lets it. A coil is so long that it
+// would be in the clouds if it climbed that steeply.
+fn Piece.wished_height(self, start: Int, steps: Int) -> Int {
   match @grade {
-    :descend => -steepest_rise
-    :level => 0
-    :climb => if @shape is :coil(_, _) { 1 } else { steepest_rise }
+    :descend => start - steepest_rise * steps
+    :level => start
+    :climb => start + steps * if @shape is :coil(_, _) { 1 } else { steepest_rise }
+    :aim(meters) => meters * 100
   }
 }
 

@@ -42,11 +42,59 @@ test "a line climbs at the slope limit, and descends no further than the ground"
   expect railway.railhead().z - meadow.land.lowest_track(vec2(0, 0)) < 100
 }
 
+// The rise of each step of the draft.
+fn rises(railway: Railway) -> List<Int> {
+  track = railway.track
+  List.filled_by(
+    track.size() - railway.opened,
+    step => track.at(railway.opened + step).z - track.at(railway.opened + step - 1).z,
+  )
+}
+
+test "Aim goes to its height at the slope limit, holds it, and is lifted by the village's roofs" {
+  var railway = empty_railway()
+  up = Piece { shape: :line([vec2(0, 0)]), grade: :aim(40) }
+  expect up.draft_on(edit railway, meadow) == :fits
+  expect rises(railway) == List.filled(100, 16) + List.filled(113, 0)
+  railway.open_draft()
+  expect railway.railhead().z == 4000
+
+  down = Piece { shape: :line([vec2(400, 0)]), grade: :aim(30) }
+  expect down.draft_on(edit railway, meadow) == :fits
+  expect rises(railway) == List.filled(62, -16) + [-8] + List.filled(36, 0)
+  railway.open_draft()
+
+  to_village = Piece { shape: :line([vec2(150, -320)]), grade: :aim(1), bridges: false }
+  expect to_village.draft_on(edit railway, meadow) == :fits
+  heights = railway.track.atlas.points[railway.opened..].map(point => Int(point.z))
+  expect heights.size == 124 and heights.min() == 1752 and heights.find(1752) == 77
+  expect heights.last() == 2200
+}
+
+test "after a bridge, Aim comes back to its height at the same rate" {
+  var railway = empty_railway()
+  through = [vec2(-200, -100), vec2(-200, 100), vec2(-450, 100), vec2(-450, -200), vec2(-200, -250)]
+  expect Piece { shape: :line(through), grade: :aim(24) }.draft_on(edit railway, meadow) == :fits
+  expect railway.next_meeting() is none and railway.track.at(railway.track.size() - 1).z == 2400
+
+  // The bridge is 500 cm up, which is 31 whole steps and a little.
+  expect rises(railway).filter(rise => rise < 0) == List.filled(31, -16) + [-4]
+}
+
+test "a piece that's bound for the far tunnel ignores Aim" {
+  var aimed = empty_railway()
+  lay(edit aimed, Piece { shape: :coil(vec2(-400, 0), 190), grade: :climb })
+  var level = copy aimed
+  lay(edit aimed, Piece { shape: :to_tunnel([]), grade: :aim(each(1, 300)) })
+  lay(edit level, Piece { shape: :to_tunnel([]) })
+  expect aimed.track.atlas.points == level.track.atlas.points
+}
+
 test "a line can leave a coil in any direction" {
   var railway = empty_railway()
   lay(edit railway, Piece {
     shape: :coil(vec2(-100, 0), 110),
-    grade: each(Grade.level, Grade.climb),
+    grade: each(Grade.level, Grade.climb, Grade.aim(1), Grade.aim(60)),
   })
 
   lay(edit railway, Piece {
@@ -100,5 +148,27 @@ test "no piece goes under the ground or above the clouds" (
 
   for point in railway.track.atlas.points {
     expect meadow.land.lowest_track(on_map(point)) <= point.z <= grading.cloud_line
+  }
+}
+
+// A slow model: each step is as near to the aim as it can have got, or else on the highest of the
+// ramps that lead to and from the ground.
+test "without bridges, an aimed line is lifted just as far as the ground needs" (
+  orders: [(Meters, Meters, AimHeight); 3],
+) {
+  var railway = empty_railway()
+  for (x, y, meters) in orders {
+    piece = Piece { shape: :line([vec2(F32(x), F32(y) / 2)]), grade: :aim(meters), bridges: false }
+    _ = piece.draft_on(edit railway, meadow)
+    (start, draft) = (Int(railway.railhead().z), railway.track.atlas.points[railway.opened..])
+    ground = draft.map(point => meadow.land.lowest_track(on_map(point)))
+    for step, point in draft {
+      reach = 16 * (step + 1)
+      var height = start + (meters * 100 - start).clamp(-reach, reach)
+      for other, lowest in ground { height = max(height, lowest - 16 * (step - other).abs()) }
+      expect point.z == height
+    }
+
+    railway.open_draft()
   }
 }
