@@ -24,7 +24,7 @@ pub fn press(event: PointerEvent) {
   @cross = none
   is_drawing = event.button == 0 and @pointers.count() == 1 and session.tool_in_hand != :look
   @hand = if is_drawing { :drawing } else { :panning }
-  session.aim(if is_drawing or session.tool_in_hand == :look { spot_of(event) } else { none })
+  session.point_at(if is_drawing or session.tool_in_hand == :look { spot_of(event) } else { none })
 }
 
 pub fn move(event: PointerEvent) {
@@ -62,7 +62,7 @@ pub fn leave(event: PointerEvent) {
 
 pub fn drop_stroke() {
   @hand = :hovering
-  session.aim(none)
+  session.point_at(none)
 }
 
 // ## The keyboard
@@ -85,7 +85,7 @@ pub fn drag_from_cross() {
   if session.tool_in_hand == :look { return }
   pixel = cross_or_middle()
   (@cross, @hand) = (pixel, :drawing)
-  session.aim(session.camera.to_map(pixel))
+  session.point_at(session.camera.to_map(pixel))
 }
 
 pub fn lay_draft() {

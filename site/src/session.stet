@@ -96,7 +96,7 @@ pub fn start(number: Int) {
   @games_started += 1
   @is_surveying = false
   see_whole_valley()
-  aim(none)
+  point_at(none)
 }
 
 pub fn run_again() { @game.run_again() }
@@ -114,13 +114,13 @@ pub fn choose_grade(chosen: Grade) {
 }
 
 // Starts a new stroke here, or has none.
-pub fn aim(at: Vec2?) {
+pub fn point_at(at: Vec2?) {
   @stroke = if at is some(start) { [start] } else { [] }
   (@is_draft_stale, @hovered, @chosen_crossing) = (true, none, none)
 }
 
 pub fn hover(pixel: Vec2) {
-  aim(@camera.to_map(pixel))
+  point_at(@camera.to_map(pixel))
   @hovered = pixel
 }
 
@@ -162,7 +162,7 @@ pub fn lay_stroke() {
 pub fn undo() {
   @is_surveying = false
   @game.undo()
-  aim(none)
+  point_at(none)
 }
 
 // The surveyor lays a piece at once, and then another whenever the engine is this many places from
@@ -214,7 +214,7 @@ pub fn see_whole_valley() {
 
 pub fn show_crossing(crossing: Crossing) {
   (@gaze, @tool) = (:gliding(@game.spot_of_crossing(crossing), @camera.close_up()), :look)
-  aim(none)
+  point_at(none)
   @chosen_crossing = crossing
 }
 
@@ -222,7 +222,7 @@ pub fn toggle_ride() {
   if @is_riding { return see_whole_valley() }
   @gaze = :riding
   choose_pace(:slow)
-  aim(none)
+  point_at(none)
 }
 
 fn steer_camera(seconds: F32) {
