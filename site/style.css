@@ -62,6 +62,9 @@ main > footer { position: fixed; inset: auto 8px 10px; display: grid; justify-it
 [role=group].panel > button svg { width: 18px; height: 18px; }
 [role=group].panel > button[aria-pressed=true] { color: #261a00; background: var(--gold); }
 
+.aim { gap: 1px; place-content: center; justify-items: center; padding: 0 2px; font-size: 11px; font-weight: inherit; white-space: nowrap; color: inherit; }
+.aim input { width: 48px; height: 26px; min-height: 0; padding: 0; font-size: 16px; text-align: center; }
+
 /* Labels on the map */
 
 .labels { position: fixed; inset: 0; overflow: hidden; pointer-events: none; }

@@ -7,7 +7,7 @@ import ./pointer
 import ./session
 import ./tools { Tool }
 
-pub type Action = tool(Tool) | grade(Grade) | undo | drop | pause | survey | ride | overview
+pub type Action = tool(Tool) | grade(Grade) | aim | undo | drop | pause | survey | ride | overview
 
 pub const commands: List<Command<Action>> = [
   Command { id: :tool(:coil), label: "Coil", keys: "1" },
@@ -17,6 +17,7 @@ pub const commands: List<Command<Action>> = [
   Command { id: :grade(:descend), label: "Descend", keys: "d" },
   Command { id: :grade(:level), label: "Level", keys: "l" },
   Command { id: :grade(:climb), label: "Climb", keys: "c" },
+  Command { id: :aim, label: "Aim", keys: "a" },
   Command { id: :undo, label: "Undo", keys: "mod+z" },
   Command { id: :drop, label: "Drop the stroke", keys: "escape" },
   Command { id: :pause, label: "Pause", keys: "p" },
@@ -65,6 +66,7 @@ fn perform(action: Action) {
   match action {
     :tool(tool) => session.choose_tool(tool)
     :grade(grade) => session.choose_grade(grade)
+    :aim => session.choose_aim()
     :undo => session.undo()
     :drop => pointer.drop_stroke()
     :pause => session.toggle_pause()

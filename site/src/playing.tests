@@ -51,6 +51,12 @@ pub fn draw(tab: BrowserTab, stroke: [Vec2]) {
   wait(34ms)
 }
 
+pub fn enter_aim_height(tab: BrowserTab, text: Str) {
+  tab.type("Aim height", text)
+  tab.press("enter")
+  wait(34ms)
+}
+
 pub fn wagons_in_view(tab: BrowserTab) -> Int {
   tab.texts(css(".count strong"))[0].replace(",", "").to_int() else panic("That isn't a count.")
 }

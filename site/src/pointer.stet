@@ -1,5 +1,6 @@
 // The mouse, fingers and the keyboard's cross. The main button or one finger draws, and the others
 // move the camera.
+import browser
 import shading { Vec2, vec2 }
 import extra/gestures
 import ./session
@@ -20,6 +21,9 @@ fn pixel_of(event: PointerEvent) -> Vec2 { vec2(F32(event.x), F32(event.y)) }
 fn spot_of(event: PointerEvent) -> Vec2 { session.camera.to_map(pixel_of(event)) }
 
 pub fn press(event: PointerEvent) {
+  // A finger doesn't take the focus until it's lifted, which is too late for a height that's typed.
+  if document.active_element?.as<HTMLInputElement>() is some(field) { field.blur() }
+
   @pointers.press(event)
   @cross = none
   is_drawing = event.button == 0 and @pointers.count() == 1 and session.tool_in_hand != :look

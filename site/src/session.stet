@@ -4,7 +4,7 @@ import extra/gestures { Motion }
 import widgets/toasts
 import ./camera { Camera }
 import ./game { Game }
-import ./planning/piece { Grade }
+import ./planning/piece { AimHeight, Grade }
 import ./rules/crossing { Crossing }
 import ./surveyor
 import ./tools { Tool }
@@ -39,6 +39,11 @@ pub live pace = if @is_paused { Pace.paused } else { @running_pace }
 var coil_grade = Grade.climb
 var line_grade = Grade.level
 pub live grade = if @tool == :coil { @coil_grade } else { @line_grade }
+
+// They share the height that Aim makes for, and keep it while another grade is chosen.
+pub var aim_height = height_of_far_tunnel(Valley.numbered(0))
+
+fn height_of_far_tunnel(valley: Valley) -> AimHeight { AimHeight(valley.exit.point().z / 100) }
 
 pub live is_riding = @gaze == :riding
 
@@ -95,6 +100,7 @@ pub fn start(number: Int) {
   (@game, @valley_number) = (Game(Valley.numbered(number)), number)
   @games_started += 1
   @is_surveying = false
+  set_aim_height(height_of_far_tunnel(@game.valley))
   see_whole_valley()
   point_at(none)
 }
@@ -111,6 +117,14 @@ pub fn choose_tool(chosen: Tool) {
 pub fn choose_grade(chosen: Grade) {
   if @tool == :coil { @coil_grade = chosen } else { @line_grade = chosen }
   @is_draft_stale = true
+}
+
+pub fn choose_aim() { choose_grade(:aim(@aim_height)) }
+
+pub fn set_aim_height(meters: AimHeight) {
+  (@aim_height, @is_draft_stale) = (meters, true)
+  if @coil_grade is :aim(_) { @coil_grade = :aim(meters) }
+  if @line_grade is :aim(_) { @line_grade = :aim(meters) }
 }
 
 // Starts a new stroke here, or has none.

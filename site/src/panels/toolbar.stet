@@ -1,5 +1,6 @@
 // The buttons along the bottom.
 import icons { Icon }
+import ../planning/piece { AimHeight }
 import ../session { Pace }
 
 pub view Toolbar() {
@@ -81,7 +82,34 @@ view Grades() {
     >
       <Icon name={icons.move_up_right}/>
     </Choice>
+    <Choice
+      label="Aim"
+      tip="Rise or fall at 1 in 25 to a height, and hold it"
+      is_on={session.grade is :aim(_)}
+      on.click={session.choose_aim()}
+    >
+      <Icon name={icons.arrow_up_to_line}/>
+    </Choice>
+    if session.grade is :aim(_) { <AimField/> }
   </div>
+}
+
+// The field holds text, so that its handler runs for any entry. It then shows the height again.
+view AimField() {
+  fn enter(text: Str) {
+    number = text.trim().to_int() else return
+    if AimHeight.of(number) is some(meters) { session.set_aim_height(meters) }
+  }
+
+  <label class="aim" data-tip="Whole meters, from 1 to 300">
+    <input
+      inputmode="numeric"
+      autocomplete="off"
+      value="{session.aim_height}"
+      on.change={enter(value)}
+    />
+    <span>"Aim height"</span>
+  </label>
 }
 
 view Paces() {
