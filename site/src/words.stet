@@ -11,7 +11,21 @@ pub fn duration(seconds: Int) -> Text {
   if minutes > 0 { "{minutes} min {seconds % 60} s" } else { "{seconds} s" }
 }
 
-pub fn height(centimeters: Int) -> Text { "{(centimeters + 50) / 100} m" }
+fn whole_meters(centimeters: Int) -> Int { (centimeters + 50) / 100 }
+
+pub fn height(centimeters: Int) -> Text { "{whole_meters(centimeters)} m" }
+
+// Where one height is from another. Each is rounded first, so that the figures on the page add up.
+fn difference(centimeters: Int, from: Int) -> Text {
+  meters = whole_meters(centimeters) - whole_meters(from)
+  if meters < 0 {
+    "{-meters} m below"
+  } else if meters > 0 {
+    "{meters} m above"
+  } else {
+    "level with"
+  }
+}
 
 // This rounds down, so that the track never seems long enough before it is.
 pub fn length(steps: Int) -> Text {
@@ -105,9 +119,9 @@ fn about_draft(game: Game) -> Advice {
   track = game.railway.track
   end = track.at(track.size() - 1)
   if not game.is_draft_through() {
-    return Advice {
-      text: "Room for {game.draft_size().with_noun("more wagon", "more wagons")}, ending {height(end.z)} up.",
-    }
+    wagons = game.draft_size().with_noun("more wagon", "more wagons")
+    ending = "{height(end.z)} up, {difference(end.z, game.railway.exit.z)} the far tunnel"
+    return Advice { text: "Room for {wagons}, ending {ending}." }
   }
 
   // The engine can be in the far tunnel as the last wagon comes out, so it needs no place here.

@@ -1,12 +1,14 @@
 import shading { vec2 }
 import ./lines { line_of }
 import ./outcome { outcome_of }
-import ./planning/piece { Grade, Piece }
+import ./planning/piece { AimHeight, Grade, Piece, Shape }
 import ./valley { Valley, on_map, valley_count }
 
 expect duration(20_001) == "5 h 33 min" and duration(61) == "1 min 1 s" and duration(0) == "0 s"
 expect length(19_999) == "79.9 km" and length(20_000) == "80.0 km" and length(3) == "12 m"
 expect time_of_day(9.1) == "09:06" and height(1249) == "12 m" and height(1250) == "13 m"
+expect difference(5750, 11_000) == "52 m below" and difference(11_000, 5750) == "52 m above"
+expect difference(10_950, 11_049) == "level with" and difference(11_050, 11_049) == "1 m above"
 
 test "a meeting is named when it's drafted, when it's laid and when it happens" {
   var game = Game(Valley.numbered(0))
@@ -73,9 +75,22 @@ test "a draft says how many wagons it holds, and how high it ends" {
   game.draft(Piece { shape: :line([game.valley.entrance.at + vec2(403, 0)]), grade: :climb })
 
   // It starts 24 m up, and gains 16 cm at each step.
-  expect advice(game).text == "Room for 100 more wagons, ending 40 m up."
+  expect advice(game).text == "Room for 100 more wagons, ending 40 m up, 70 m below the far tunnel."
   expect game.lay_draft()
   expect advice(game, :flat).text == "Lay track for 19,900 more wagons. Drag to draw a line."
+}
+
+test "a draft says how its end compares with the far tunnel" {
+  var game = Game(Valley.numbered(2))
+  for (meters, ending) in [
+    (23, "23 m up, 1 m below the far tunnel."),
+    (24, "24 m up, level with the far tunnel."),
+    (25, "25 m up, 1 m above the far tunnel."),
+  ] {
+    line = Shape.line([game.valley.entrance.at + vec2(403, 0)])
+    game.draft(Piece { shape: line, grade: :aim(AimHeight(meters)) })
+    expect advice(game) == Advice { text: "Room for 100 more wagons, ending {ending}" }
+  }
 }
 
 type Meters = Int where -1100 <= it <= 1100
