@@ -1,6 +1,7 @@
 // One game: a valley, the railway that's been built in it so far, and the valley's clock.
 import shading { Vec2, vec2 }
 import ./planning/piece { Fit, Piece }
+import ./planning/way_out { WaysOut, ways_out }
 import ./rules/crossing { Crossing, Occupancy, Outlook, are_the_crossings, refresh_crossings }
 import ./rules/railway { Meeting, Railway, is_at_tunnel }
 import ./valley { Valley, on_map }
@@ -11,6 +12,7 @@ const starting_hour = 9.0
 // `joints` has the place where each piece begins. `crossings`, `meeting` and `fit` include the
 // draft. `progress` is how far the train has gone toward its next place, from 0 to 1. `layings` and
 // `drafts` count the changes to the track, so that the picture can tell when it's out of date.
+// `ways_out` takes too long to work out for each frame, so it's kept with the laid track.
 pub type Game {
   pub readonly valley: Valley,
   pub readonly railway: Railway,
@@ -18,6 +20,7 @@ pub type Game {
   pub readonly crossings: List<Crossing> = [],
   pub readonly meeting: Meeting? = none,
   pub readonly fit: Fit = :fits,
+  pub readonly ways_out: WaysOut? = none,
   pub readonly progress: F64 = 0.0,
   pub readonly seconds: F64 = 0.0,
   pub readonly most_in_view: Int = 0,
@@ -80,6 +83,12 @@ pub fn Game.is_draft_through(self) -> Bool {
   is_at_tunnel(@railway.track.at(@railway.track.size() - 1), @railway.exit)
 }
 
+// There's no need for a way out until the laid track has room for the whole train.
+fn ways_out_if_due(railway: Railway, valley: Valley) -> WaysOut? {
+  if railway.opened <= train_length or railway.is_through() { return none }
+  ways_out(railway, valley)
+}
+
 // Returns false if there's nothing worth laying. A piece that leads to a meeting may be laid, since
 // the engine will stop short of it.
 pub fn Game.lay_draft(edit self) -> ignorable Bool {
@@ -98,6 +107,7 @@ pub fn Game.lay_draft(edit self) -> ignorable Bool {
   @joints.push(@railway.opened)
   @railway.open_draft()
   @fit = :fits
+  @ways_out = ways_out_if_due(@railway, @valley)
   @layings += 1
   @drafts += 1
   true
@@ -121,6 +131,7 @@ pub fn Game.undo(edit self) {
   @railway.take_up(@joints.pop() else return)
   (@fit, @progress) = (:fits, 0.0)
   @most_in_view = @railway.census().in_view
+  @ways_out = ways_out_if_due(@railway, @valley)
   @layings += 1
   refresh_crossings(edit @crossings, @railway.track, @railway.opened)
   @meeting = @railway.next_meeting()

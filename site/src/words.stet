@@ -1,5 +1,6 @@
 // What the page says about a game.
 import ./game { Game, train_length }
+import ./planning/way_out { WayOut }
 import ./rules/crossing { Crossing }
 import ./rules/point { wagon_length }
 import ./rules/railway { Meeting }
@@ -67,15 +68,11 @@ pub fn advice(game: Game, tool: Tool = :coil) -> Advice {
   if trouble_with_draft(game) is some(text) { return Advice { text, tone: :warning } }
   if game.draft_size() > 0 { return about_draft(game) }
   if game.railway.is_through() { return about_finished_line(game) }
-
-  missing = train_length + 1 - game.railway.opened
-  if missing <= 0 {
-    return Advice {
-      text: "There's room for the whole train. Now click the far tunnel.",
-      tone: :good,
-    }
+  if game.ways_out is some(ways) {
+    return about_way_out(game, if tool == :flat { ways.flat } else { ways.with_bridges })
   }
 
+  missing = train_length + 1 - game.railway.opened
   Advice {
     text: "Lay track for {missing.with_noun("more wagon", "more wagons")}. {hint_for(tool)}",
   }
@@ -133,6 +130,20 @@ fn about_draft(game: Game) -> Advice {
     text: "This finishes the line, with room for only {track.size().with_commas()} wagons.",
     tone: :warning,
   }
+}
+
+fn about_way_out(game: Game, way: WayOut) -> Advice {
+  room = "There's room for the whole train"
+  trouble = match way {
+    :clear => return Advice { text: "{room}. Now click the far tunnel.", tone: :good }
+    :too_short(needed) => {
+      gap = difference(game.railway.exit.z, game.railway.railhead().z)
+      "the far tunnel is {gap}. That takes at least {length(needed)} of track. Undo, or draw a long line with Aim."
+    }
+    :blocked => "no straight way to the far tunnel. Draw a way round, or undo."
+  }
+
+  Advice { text: "{room}, but {trouble}", tone: :warning }
 }
 
 fn about_finished_line(game: Game) -> Advice {

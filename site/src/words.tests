@@ -1,4 +1,4 @@
-import shading { vec2 }
+import shading { Vec2, vec2 }
 import ./lines { line_of }
 import ./outcome { outcome_of }
 import ./planning/piece { AimHeight, Grade, Piece, Shape }
@@ -163,6 +163,120 @@ test "the far tunnel isn't suggested until there's room for the whole train" {
   game.draft(Piece { shape: :coil(vec2(-400, 0), 120) })
   expect game.lay_draft()
   expect advice(game).text == "There's room for the whole train. Now click the far tunnel."
+}
+
+fn point_at(edit game: Game, at: Vec2, tool: Tool, grade: Grade) {
+  game.draft(tool.piece_for([at], grade, game) else panic("A click asks for a piece."))
+}
+
+// Returns the height that each coil ends at.
+fn click_coils(edit game: Game, centers: [Vec2], grade: Grade) -> List<Text> {
+  var endings = List<Text>()
+  for center in centers {
+    point_at(edit game, center, :coil, grade)
+    expect game.lay_draft()
+    endings.push(height(game.railway.railhead().z))
+  }
+
+  endings
+}
+
+const meadow_coils = [vec2(-450, 0), vec2(50, 0), vec2(-200, 0)]
+const now_click = "There's room for the whole train. Now click the far tunnel."
+const no_straight_way = "There's room for the whole train, but no straight way to the far tunnel. Draw a way round, or undo."
+
+test "the far tunnel is suggested only with a tool that would get there with no meeting" {
+  var game = Game(Valley.numbered(0))
+  point_at(edit game, meadow_coils[0], :coil, :aim(110))
+  expect advice(game).text.ends_with("116 m up, 6 m above the far tunnel.")
+  expect click_coils(edit game, meadow_coils, :aim(110)) == ["116 m", "116 m", "126 m"]
+  for tool in [Tool.coil, :bridge, :look] {
+    expect advice(game, tool) == Advice { text: now_click, tone: :good }
+  }
+
+  expect advice(game, :flat) == Advice { text: no_straight_way, tone: :warning }
+  point_at(edit game, game.valley.exit.at, :flat, :level)
+  expect game.meeting?.wagon == 623
+
+  point_at(edit game, game.valley.exit.at, :coil, :aim(110))
+  expect game.lay_draft() and game.railway.is_through() and game.meeting is none
+  expect length(game.railway.opened - 1) == "100.3 km"
+
+  for expected in [now_click, "Lay track for "] {
+    game.undo()
+    expect advice(game).text.starts_with(expected)
+  }
+}
+
+test "a line that's too high or too low for the far tunnel is told how much track that takes" {
+  var high = Game(Valley.numbered(0)), low = Game(Valley.numbered(1))
+  expect click_coils(edit high, meadow_coils, :climb)[2] == "290 m"
+  expect advice(high) == Advice {
+    text: "There's room for the whole train, but the far tunnel is 180 m below. That takes at least 4.4 km of track. Undo, or draw a long line with Aim.",
+    tone: :warning,
+  }
+
+  expect click_coils(edit low, [vec2(-250, 0), vec2(200, 0), vec2(0, 0)], :aim(30))[2] == "47 m"
+  expect advice(low).text
+    == "There's room for the whole train, but the far tunnel is 163 m above. That takes at least 4.0 km of track. Undo, or draw a long line with Aim."
+}
+
+// Follows the advice, or goes against it, and sees whether it was right.
+fn check_way_out(edit game: Game, tool: Tool, grade: Grade) {
+  game.erase_draft()
+  if game.meeting is not none { return }
+  (text, climb) = (advice(game, tool).text, (game.railway.exit.z - game.railway.railhead().z).abs())
+  steps = Piece { shape: :to_tunnel([]) }.route_from(game.railway, game.valley).spots.size
+
+  var clicked = copy game
+  point_at(edit clicked, game.valley.exit.at + vec2(-20, 20), tool, grade)
+  if clicked.lay_draft() and clicked.railway.is_through() and clicked.meeting is none {
+    expect text == now_click
+  } else if 16 * steps < climb {
+    expect text.contains("That takes at least {length((climb + 15) / 16)} of track.")
+  } else {
+    expect text == no_straight_way
+  }
+}
+
+test "the page says to click the far tunnel just when that would finish the line" (
+  detours: [(Meters, Meters, Grade); 2],
+) {
+  set_time_limit(2m)
+  var game = Game(Valley.numbered(0))
+  _ = click_coils(edit game, meadow_coils, :aim(110))
+  for (x, y, grade) in detours {
+    point_at(edit game, vec2(F32(x) * 0.7, F32(y) / 2), :bridge, grade)
+    game.lay_draft()
+    game.run(9000.0)
+    if game.railway.is_through() { game.undo() }
+    for tool in [Tool.coil, :bridge, :flat] { check_way_out(edit game, tool, grade) }
+  }
+
+  if game.joints.size > 3 { game.undo() }
+  check_way_out(edit game, :coil, :climb)
+}
+
+test "with too few rails left to get there, the far tunnel isn't suggested" {
+  var game = Game(Valley.numbered(0))
+  for shape in [Shape.coil(vec2(-100, 0), 260), :coil(vec2(-100, 0), 100)] {
+    loop {
+      game.draft(Piece { shape, grade: :aim(100) })
+      if not game.lay_draft() { break }
+    }
+  }
+
+  // The last of the rails go round the coils, and down to the tunnel's height.
+  game.draft(Piece { shape: :line([vec2(250, 0)]) })
+  expect game.lay_draft()
+  round = [vec2(300, 300), vec2(-450, 300), vec2(-450, -300), vec2(200, -300), vec2(400, -200)]
+  game.draft(Piece { shape: :line(round + [vec2(400, 200)]), grade: :aim(110) })
+  expect game.lay_draft() and game.railway.railhead().z == 11_000
+
+  point_at(edit game, game.valley.exit.at, :coil, :level)
+  expect game.fit == :out_of_rails
+  game.erase_draft()
+  expect advice(game).text == no_straight_way
 }
 
 test "a meeting on a draft that can't be laid gives way to the reason why it can't" {

@@ -68,7 +68,7 @@ fn fit_at_tunnel(railway: Railway, route: Route, is_whole: Bool) -> Fit {
   if shortfall > 0 { :misses_tunnel(-shortfall) } else { :hits_rock }
 }
 
-fn Piece.route_from(self, railway: Railway, valley: Valley) -> Route {
+pub fn Piece.route_from(self, railway: Railway, valley: Valley) -> Route {
   var route = Route(railway.railhead(), heading_at_railhead(railway, valley))
   match @shape {
     :line(through) => {
