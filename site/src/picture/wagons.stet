@@ -26,7 +26,7 @@ pub fn Train.vehicle_on(self, span: Span) -> F32? {
   if 0 <= number <= @wagons { number } else { none }
 }
 
-const wagons_per_rake = 20
+pub const wagons_per_rake = 20
 const wagons_per_color = 500
 
 // There's little green, which would be lost against the meadows.
