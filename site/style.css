@@ -10,7 +10,7 @@
 }
 
 html, body { margin: 0; height: 100%; overflow: hidden; background: #10151f; }
-canvas { position: fixed; inset: 0; width: 100%; height: 100%; max-width: none; touch-action: none; cursor: crosshair; }
+main > canvas { position: fixed; inset: 0; width: 100%; height: 100%; max-width: none; touch-action: none; cursor: crosshair; }
 canvas:focus-visible { outline: 2px solid var(--gold); outline-offset: -2px; }
 
 .panel {
@@ -64,6 +64,16 @@ main > footer { position: fixed; inset: auto 8px 10px; display: grid; justify-it
 
 .aim { gap: 1px; place-content: center; justify-items: center; padding: 0 2px; font-size: 11px; font-weight: inherit; white-space: nowrap; color: inherit; }
 .aim input { width: 48px; height: 26px; min-height: 0; padding: 0; font-size: 16px; text-align: center; }
+
+/* The side view */
+
+.heights { display: grid; grid-template-rows: auto minmax(0, 1fr); width: min(900px, 100%); height: 118px; padding: 4px 8px; font-size: 12px; line-height: 17px; pointer-events: auto; }
+.heights canvas { width: 100%; height: 100%; }
+.heights ul { display: flex; justify-content: end; gap: 10px; margin: 0; padding: 0; list-style: none; font-size: 11px; white-space: nowrap; }
+.heights li { margin: 0; }
+.heights li::before { content: ""; display: inline-block; width: 10px; margin-right: 4px; vertical-align: middle; border-top: 2px solid #59f395; }
+.heights .aimed::before { border-top: 2px dashed var(--gold); }
+.heights .meeting::before { width: 2px; border-top: 10px solid #ff2730; }
 
 /* Labels on the map */
 

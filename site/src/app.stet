@@ -8,6 +8,7 @@ import widgets/toasts
 import widgets/tooltips
 import ./keys
 import ./panels/ending { Ending }
+import ./panels/heights { Heights }
 import ./panels/labels { Labels }
 import ./panels/menu { Menu }
 import ./panels/tally { Advice, Tally }
@@ -74,7 +75,11 @@ view Page() {
       <Tally/>
       <Menu/>
       <Ending/>
-      <footer><Advice/><Toolbar/></footer>
+      <footer>
+        <Advice/>
+        if session.shows_heights { <Heights/> }
+        <Toolbar/>
+      </footer>
     }
     <toasts.ToastList/>
     <tooltips.Tooltips/>

@@ -225,7 +225,8 @@ fn steps_laid(tab: BrowserTab) -> Int {
 test "a line that rock cuts short leaves room to turn back into the valley" {
   set_time_limit(12m)
   tab = lay_by_bridge_in_a_new_valley([vec2(0, 0), vec2(850, -300)])
-  expect advice_on_pointing(tab, vec2(300, 100)) == ["Room for 166 more wagons, ending 24 m up, 86 m below the far tunnel."]
+  expect advice_on_pointing(tab, vec2(300, 100))
+    == ["Room for 166 more wagons, ending 24 m up, 86 m below the far tunnel."]
 
   both = steps_laid(tab)
   tab.click("Undo")

@@ -7,7 +7,17 @@ import ./pointer
 import ./session
 import ./tools { Tool }
 
-pub type Action = tool(Tool) | grade(Grade) | aim | undo | drop | pause | survey | ride | overview
+pub type Action =
+  | tool(Tool)
+  | grade(Grade)
+  | aim
+  | undo
+  | drop
+  | pause
+  | survey
+  | ride
+  | overview
+  | heights
 
 pub const commands: List<Command<Action>> = [
   Command { id: :tool(:coil), label: "Coil", keys: "1" },
@@ -24,6 +34,7 @@ pub const commands: List<Command<Action>> = [
   Command { id: :survey, label: "Surveyor", keys: "s" },
   Command { id: :ride, label: "Ride", keys: "r" },
   Command { id: :overview, label: "Whole valley", keys: "v" },
+  Command { id: :heights, label: "Heights", keys: "h" },
 ]
 
 pub type MapAction = point(Vec2) | begin_drag | lay
@@ -73,5 +84,6 @@ fn perform(action: Action) {
     :survey => session.toggle_surveyor()
     :ride => session.toggle_ride()
     :overview => session.see_whole_valley()
+    :heights => session.toggle_heights()
   }
 }

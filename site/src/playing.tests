@@ -6,6 +6,9 @@ import ./camera { Camera }
 const width = 950
 const height = 600
 
+// The side view has a canvas too.
+pub fn map() -> Text { css("main > canvas") }
+
 // A GPU that's drawn in software is slow. So after the first frame, the tab only draws on `look`.
 // The ground is made on that first frame, which a test can skip if it doesn't look at the ground.
 pub fn open_world(has_ground: Bool = false) -> BrowserTab {
@@ -33,12 +36,12 @@ pub fn pixel_of(at: Vec2) -> (F64, F64) {
 
 pub fn color_on_map(tab: BrowserTab, at: Vec2) -> TestColor {
   (x, y) = pixel_of(at)
-  tab.color_at(css("canvas"), x, y)
+  tab.color_at(map(), x, y)
 }
 
 pub fn point_to(tab: BrowserTab, at: Vec2) {
   (x, y) = pixel_of(at)
-  tab.point_at(css("canvas"), x, y)
+  tab.point_at(map(), x, y)
   wait(34ms)
 }
 
@@ -66,7 +69,7 @@ pub fn pixels_round(tab: BrowserTab, radius: F64) -> List<TestColor> {
   List.filled_by(20, k => {
     angle = F64(k) * 0.314
     tab.color_at(
-      css("canvas"),
+      map(),
       F64(width / 2) + angle.cos() * radius,
       F64(height / 2) + angle.sin() * radius,
     )

@@ -26,6 +26,7 @@ pub var valley_number = 0
 pub var games_started = 0
 pub var camera = Camera {}
 pub var is_surveying = false
+pub var shows_heights = false
 var gaze = Gaze.free
 var tool = Tool.coil
 
@@ -215,6 +216,8 @@ pub fn choose_pace(chosen: Pace) {
 }
 
 pub fn toggle_pause() { @is_paused = not @is_paused }
+
+pub fn toggle_heights() { @shows_heights = not @shows_heights }
 
 pub fn move_camera(motion: Motion) {
   @gaze = :free

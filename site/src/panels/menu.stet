@@ -43,6 +43,14 @@ pub view Menu() {
     >
       <Icon name={icons.clock}/><span>"Crossings"</span>
     </button>
+    <Choice
+      label="Heights"
+      tip="See the line from the side"
+      is_on={session.shows_heights}
+      on.click={session.toggle_heights()}
+    >
+      <Icon name={icons.chart_spline}/>
+    </Choice>
     <Valleys/>
     <button class="ghost" on.click={@shows_help = true}>
       <Icon name={icons.info}/><span>"Help"</span>

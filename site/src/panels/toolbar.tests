@@ -15,9 +15,11 @@ test "Aim lays a line to the height that's entered, which each new game starts a
 
   // The draft follows the field, though the pointer hasn't moved.
   point_to(tab, vec2(0, 0))
-  expect tab.texts(css(".advice")) == ["Room for 213 more wagons, ending 58 m up, 52 m below the far tunnel."]
+  expect tab.texts(css(".advice"))
+    == ["Room for 213 more wagons, ending 58 m up, 52 m below the far tunnel."]
   enter_aim_height(tab, "40")
-  expect tab.texts(css(".advice")) == ["Room for 213 more wagons, ending 40 m up, 70 m below the far tunnel."]
+  expect tab.texts(css(".advice"))
+    == ["Room for 213 more wagons, ending 40 m up, 70 m below the far tunnel."]
   draw(tab, [vec2(0, 0)])
   expect railhead_of(tab) == "40 m / 110 m"
 
@@ -28,7 +30,8 @@ test "Aim lays a line to the height that's entered, which each new game starts a
   tab.click("Flat")
   enter_aim_height(tab, "1")
   point_to(tab, vec2(150, -320))
-  expect tab.texts(css(".advice")) == ["Room for 124 more wagons, ending 22 m up, 88 m below the far tunnel."]
+  expect tab.texts(css(".advice"))
+    == ["Room for 124 more wagons, ending 22 m up, 88 m below the far tunnel."]
 
   for button in ["New", "The Kettle"] { tab.click(button) }
   expect tab.value("Aim height") == "210"
