@@ -67,8 +67,9 @@ main > footer { position: fixed; inset: auto 8px 10px; display: grid; justify-it
 
 /* The side view */
 
-.heights { display: grid; grid-template-rows: auto minmax(0, 1fr); width: min(900px, 100%); height: 118px; padding: 4px 8px; font-size: 12px; line-height: 17px; pointer-events: auto; }
-.heights canvas { width: 100%; height: 100%; }
+.heights { display: grid; grid-template: auto minmax(0, 1fr) / 1fr auto; width: min(900px, 100%); height: 118px; padding: 4px 8px; font-size: 12px; line-height: 17px; pointer-events: auto; }
+.heights canvas { grid-column: 1 / -1; width: 100%; height: 100%; border-radius: 4px; touch-action: none; cursor: col-resize; }
+.heights p { margin: 0; white-space: nowrap; }
 .heights ul { display: flex; justify-content: end; gap: 10px; margin: 0; padding: 0; list-style: none; font-size: 11px; white-space: nowrap; }
 .heights li { margin: 0; }
 .heights li::before { content: ""; display: inline-block; width: 10px; margin-right: 4px; vertical-align: middle; border-top: 2px solid #59f395; }

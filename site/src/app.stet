@@ -47,7 +47,7 @@ task play {
     session.tick(min(now - last_frame, 250.0) / 1000.0, size)
     last_frame = now
     scenery.update(session.game, F32(now / 1000.0))
-    scenery.draw(canvas, session.game, session.camera, F32(now / 1000.0))
+    scenery.draw(canvas, session.game, session.camera, session.reading?.place, F32(now / 1000.0))
   }
 }
 

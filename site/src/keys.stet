@@ -49,8 +49,19 @@ pub const map_commands: List<Command<MapAction>> = [
   Command { id: :lay, label: "Lay the draft", keys: "enter" },
 ]
 
+pub type PlotAction = first | last | move(places: Int)
+
+// These work while the side view has the focus.
+pub const plot_commands: List<Command<PlotAction>> = [
+  Command { id: :first, label: "Read the start", keys: "home" },
+  Command { id: :last, label: "Read the end", keys: "end" },
+  Command { id: :move(-25), label: "Back 100 m", keys: "left" },
+  Command { id: :move(25), label: "On 100 m", keys: "right" },
+]
+
 var listener = shortcuts.Listener()
 var map_listener = shortcuts.Listener()
+var plot_listener = shortcuts.Listener()
 
 pub fn press(event: KeyEvent) {
   if @listener.press(event, commands) is some(action) { return perform(action) }
@@ -63,6 +74,15 @@ pub fn press_on_map(event: KeyEvent) {
     :point(way) => pointer.move_cross(way)
     :begin_drag => pointer.drag_from_cross()
     :lay => pointer.lay_draft()
+  }
+}
+
+pub fn press_on_plot(event: KeyEvent) {
+  action = @plot_listener.press(event, plot_commands) else return
+  match action {
+    :first => session.take_reading(0)
+    :last => session.take_reading(session.game.railway.opened - 1)
+    :move(places) => session.move_reading(places)
   }
 }
 

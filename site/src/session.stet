@@ -26,7 +26,6 @@ pub var valley_number = 0
 pub var games_started = 0
 pub var camera = Camera {}
 pub var is_surveying = false
-pub var shows_heights = false
 var gaze = Gaze.free
 var tool = Tool.coil
 
@@ -100,7 +99,7 @@ fn run_train(seconds: F64) {
 pub fn start(number: Int) {
   (@game, @valley_number) = (Game(Valley.numbered(number)), number)
   @games_started += 1
-  @is_surveying = false
+  (@is_surveying, @place_read) = (false, none)
   set_aim_height(height_of_far_tunnel(@game.valley))
   see_whole_valley()
   point_at(none)
@@ -177,6 +176,7 @@ pub fn lay_stroke() {
 pub fn undo() {
   @is_surveying = false
   @game.undo()
+  forget_reading_from(@game.railway.opened)
   point_at(none)
 }
 
@@ -201,6 +201,8 @@ fn survey() {
     )
   }
 
+  // Any track that was taken up has just been replaced by the last piece.
+  if @game.joints.last() is some(joint) { forget_reading_from(joint) }
   taken_up = pieces + 1 - @game.joints.size
   if taken_up > 0 {
     lost = if taken_up == 1 { "piece" } else { "{taken_up} pieces" }
@@ -216,8 +218,6 @@ pub fn choose_pace(chosen: Pace) {
 }
 
 pub fn toggle_pause() { @is_paused = not @is_paused }
-
-pub fn toggle_heights() { @shows_heights = not @shows_heights }
 
 pub fn move_camera(motion: Motion) {
   @gaze = :free
@@ -248,4 +248,27 @@ fn steer_camera(seconds: F32) {
     :gliding(center, zoom) => @camera.glide(center, zoom, seconds)
     :riding => @camera.glide(@game.spot_to_ride(), @camera.close_up(), seconds)
   }
+}
+
+// ## The side view
+
+pub var shows_heights = false
+var place_read: Size? = none
+pub live reading = @place_read.map(place => @game.railway.reading_at(place))
+
+pub fn toggle_heights() { (@shows_heights, @place_read) = (not @shows_heights, none) }
+
+// Reads the laid place that's nearest to this one.
+pub fn take_reading(place: Int) { @place_read = Size(place.clamp(0, @game.railway.opened - 1)) }
+
+pub fn move_reading(places: Int) { take_reading((@place_read else 0) + places) }
+
+// The plot runs to the end of any draft. The pointer may have just left the map and dropped one.
+pub fn read_plot_at(share: F32) {
+  refresh_draft()
+  take_reading((share * F32(@game.railway.track.size() - 1)).round().to_int_clamped())
+}
+
+fn forget_reading_from(taken_up: Size) {
+  if @place_read is some(place) and place >= taken_up { @place_read = none }
 }

@@ -97,10 +97,11 @@ pub data Figure {
   meeting: Vec2?,
   far_tunnel: Vec2,
   aim: Vec2?,
+  reading: Vec2?,
 }
 
 // `aim` is in centimeters, like the other heights.
-pub fn SideView.figure(self, game: Game, size: Vec2, aim: Int?) -> Figure {
+pub fn SideView.figure(self, game: Game, size: Vec2, aim: Int?, place_read: Size?) -> Figure {
   (railway, last) = (game.railway, @track.size - 1)
   (deepest, summit) = (extremes(@ground, 0, last + 1).0, extremes(@track, 0, last + 1).1)
   highest = max(max(@track[summit], railway.exit.z), aim else 0)
@@ -116,6 +117,7 @@ pub fn SideView.figure(self, game: Game, size: Vec2, aim: Int?) -> Figure {
     meeting: game.meeting.map(meeting => @pixel_at(meeting.place, plot)),
     far_tunnel: plot.pixel_of(0, railway.exit.z),
     aim: aim.map(height => plot.pixel_of(0, height)),
+    reading: place_read.map(place => @pixel_at(place, plot)),
   }
 }
 

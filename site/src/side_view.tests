@@ -6,7 +6,7 @@ import ./valley { Valley }
 const picture_size = vec2(352, 120)
 
 fn figure_of(game: Game, aim: Int? = none) -> Figure {
-  SideView(game).figure(game, picture_size, aim)
+  SideView(game).figure(game, picture_size, aim, none)
 }
 
 fn lay(edit game: Game, piece: Piece) {
@@ -40,7 +40,7 @@ test "a flat loop shows its draft, its meeting and both roads, until it's taken 
   game.draft(Tool.flat.piece_for(stroke, :level, game) else panic("A stroke asks for a piece."))
   for is_laid in [false, true] {
     side.update(game)
-    figure = side.figure(game, picture_size, none)
+    figure = side.figure(game, picture_size, none, none)
     expect figure.meeting.map(at => place_of(at, figure) * 4 / 100) == 193
     expect figure.roads.map(at => place_of(at, figure) * 4 / 100) == [182, 193]
     expect figure.draft.first().map(at => place_of(at, figure)) == if is_laid { none } else { 4402 }
@@ -50,7 +50,7 @@ test "a flat loop shows its draft, its meeting and both roads, until it's taken 
 
   game.undo()
   side.update(game)
-  undone = side.figure(game, picture_size, none)
+  undone = side.figure(game, picture_size, none, none)
   expect undone.meeting is none and undone.roads.is_empty() and undone.plot.steps == 4402
 }
 

@@ -3,7 +3,7 @@ import ./game { Game, train_length }
 import ./planning/way_out { WayOut }
 import ./rules/crossing { Crossing }
 import ./rules/point { wagon_length }
-import ./rules/railway { Meeting }
+import ./rules/railway { Meeting, Reading }
 import ./tools { Tool }
 
 pub fn duration(seconds: Int) -> Text {
@@ -52,6 +52,15 @@ pub fn occupancy(game: Game, crossing: Crossing) -> Text {
     :due_for_good(wait) => "Free for {duration(wait)}, then occupied for good"
     :due(wait, seconds) => "Free for {duration(wait)}, then occupied for {duration(seconds)}"
     :cleared => "The tail has passed"
+  }
+}
+
+pub fn about_reading(reading: Reading) -> Text {
+  place = "{length(reading.place)} along, {height(reading.height)} up"
+  match reading.vehicle {
+    none => place
+    some(0) => "{place}, the engine"
+    some(wagon) => "{place}, wagon {wagon.with_commas()}"
   }
 }
 

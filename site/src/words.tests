@@ -326,6 +326,25 @@ test "a short line has room for just as many wagons as its result counts" (wider
     == "This finishes the line, with room for only {outcome.most_in_view.with_commas()} wagons."
 }
 
+fn reading_of(game: Game, place: Size) -> Text { about_reading(game.railway.reading_at(place)) }
+
+test "a reading names the engine and every wagon up to the last, and then nothing" {
+  var game = Game.opening()
+  game.draft(Piece { shape: :to_tunnel([]) })
+  expect game.lay_draft()
+  expect reading_of(game, 2401) == "9.6 km along, 48 m up"
+  game.run(1.0)
+  expect reading_of(game, 2401) == "9.6 km along, 48 m up, the engine"
+  game.run(1.9)
+  expect reading_of(game, 2401) == "9.6 km along, 48 m up, wagon 1"
+  game.run(19_999.0)
+  expect reading_of(game, 2401) == "9.6 km along, 48 m up, wagon 20,000"
+  game.run(1.0)
+  expect reading_of(game, 2401) == "9.6 km along, 48 m up"
+  game.run(9000.0)
+  expect reading_of(game, game.railway.opened - 1) == "18.9 km along, 110 m up"
+}
+
 test "a crossing says how long it's occupied, unless a meeting holds the train on it" {
   var game = Game(Valley.numbered(0))
   through = [vec2(-200, -100), vec2(-200, 100), vec2(-450, 100), vec2(-450, -250)]

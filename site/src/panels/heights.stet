@@ -1,14 +1,24 @@
 // The side view, which plots height against distance along the line.
 import browser
 import shading { vec2 }
+import ../keys
 import ../picture/side { draw_side_view }
 import ../session
-import ../side_view { SideView }
+import ../side_view { SideView, share_along }
 import ../words
 
 pub view Heights() {
   var screen: HTMLCanvasElement? = none
   live aim = if session.grade is :aim(meters) { some(meters * 100) } else { none }
+  live said = if session.reading is some(reading) {
+    words.about_reading(reading)
+  } else {
+    "Point at the line to read it."
+  }
+
+  fn point(event: PointerEvent) {
+    session.read_plot_at(share_along(F32(event.x), F32(event.width)))
+  }
 
   task draw {
     run while @screen is some(canvas)
@@ -19,11 +29,12 @@ pub view Heights() {
       _ = await Window.next_frame()
       size = vec2(F32(max(canvas.client_width, 1)), F32(max(canvas.client_height, 1)))
       side.update(session.game)
-      draw_side_view(canvas, side.figure(session.game, size, @aim))
+      draw_side_view(canvas, side.figure(session.game, size, @aim, session.reading?.place))
     }
   }
 
   <section class="panel heights" aria-label="Heights along the line">
+    <p class="reading" class.muted={session.reading is none}>{@said}</p>
     <ul>
       <li class="exit">"Far tunnel, {words.height(session.game.railway.exit.z)}"</li>
       if @aim is some(height) { <li class="aimed">"Aim, {words.height(height)}"</li> }
@@ -31,6 +42,18 @@ pub view Heights() {
         <li class="meeting">"Meeting, {words.length(meeting.place)}"</li>
       }
     </ul>
-    <canvas role="img" aria-label="Side view" on.mount={@screen = element}></canvas>
+    <canvas
+      role="slider"
+      tabindex="0"
+      aria-label="Side view"
+      aria-valuemin="0"
+      aria-valuemax={session.game.railway.opened - 1}
+      aria-valuenow={session.reading?.place else 0}
+      aria-valuetext={@said}
+      on.mount={@screen = element}
+      on.keydown={keys.press_on_plot(event)}
+      on.pointerdown={point(event)}
+      on.pointermove={point(event)}
+    ></canvas>
   </section>
 }

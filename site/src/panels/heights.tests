@@ -1,15 +1,21 @@
-import shading { vec2 }
+import shading { Vec2, vec2 }
 import test_tabs { BrowserTab, TestColor, css, wait }
-import ../playing { enter_aim_height, open_world, point_to }
+import ../playing { color_on_map, draw, enter_aim_height, look, map, open_world, point_to }
+import ../valley { Valley }
 
 with test_tabs
 
 fn plot() -> Text { css(".heights canvas") }
 
-// The colors down one column of the plot, which is so many of its `steps` along.
+// Where a place is on a plot of so many steps.
+fn x_of(tab: BrowserTab, place: Int, steps: Int) -> F64 {
+  42.0 + F64(place) / F64(steps) * (tab.bounding_box(plot()).width - 52.0)
+}
+
+// The colors down the plot at a place.
 fn column_at(tab: BrowserTab, place: Int, steps: Int) -> List<TestColor> {
   box = tab.bounding_box(plot())
-  x = 42.0 + F64(place) / F64(steps) * (box.width - 52.0)
+  x = x_of(tab, place, steps)
   List.filled_by(box.height.to_int_clamped(13, 200) - 13, y => tab.color_at(plot(), x, F64(y)))
 }
 
@@ -81,5 +87,107 @@ test "the side view has a flat loop's meeting and both its roads, as it's drawn 
   expect legend(tab) == ["Far tunnel, 110 m"]
   for place in [4556, 4847] {
     expect not column_at(tab, place, 4873).any(color => is_gold(color) or is_red(color))
+  }
+}
+
+const no_reading = "Point at the line to read it."
+
+fn reading_on(tab: BrowserTab) -> Text { tab.texts(css(".reading"))[0] }
+
+fn reading_after(tab: BrowserTab, key: Str) -> Text {
+  tab.press_in(plot(), key)
+  reading_on(tab)
+}
+
+// Its line is 213 steps long, and climbs from 24 m to 40 m in the first 100.
+fn open_with_a_ramp() -> BrowserTab {
+  tab = open_world()
+  for button in ["Pause", "New", "Long Meadow", "Bridge", "Aim"] { tab.click(button) }
+  enter_aim_height(tab, "40")
+  draw(tab, [vec2(0, 0)])
+  tab.click("Heights")
+  tab
+}
+
+fn is_cyan(color: TestColor) -> Bool { is_about(color, 63, 243, 255) }
+
+// The middle of the ring's line is 17 pixels out, which is 34 m.
+fn is_marked(tab: BrowserTab, at: Vec2) -> Bool {
+  look(tab)
+  [vec2(34, 0), vec2(0, 34), vec2(-34, 0), vec2(0, -34)].all(
+    way => is_cyan(color_on_map(tab, at + way))
+  )
+}
+
+test "the keys read the line, the reading follows the train, and it goes with its place" {
+  set_time_limit(12m)
+  tab = open_with_a_ramp()
+  expect reading_on(tab) == no_reading
+  expect reading_after(tab, "home") == "0 m along, 24 m up, the engine"
+  expect reading_after(tab, "left") == "0 m along, 24 m up, the engine"
+  expect reading_after(tab, "end") == "852 m along, 40 m up"
+
+  tab.click("700×")
+  wait(1s)
+  expect reading_on(tab) == "852 m along, 40 m up, the engine"
+  expect reading_after(tab, "right") == "852 m along, 40 m up, the engine"
+  expect reading_after(tab, "left") == "752 m along, 40 m up, wagon 25"
+  tab.press("home")
+  expect reading_after(tab, "right") == "100 m along, 28 m up, wagon 188"
+  wait(34ms)
+  expect tab.is_disabled("Valley") and column_at(tab, 25, 213).any(is_cyan)
+
+  spot = Valley.numbered(0).entrance.at.mix(vec2(0, 0), 25.0 / 213)
+  expect is_marked(tab, spot)
+  tab.click("Undo")
+  expect reading_on(tab) == no_reading and not is_marked(tab, spot)
+}
+
+test "a mouse or a finger reads the nearest laid place, and changes nothing" {
+  set_time_limit(12m)
+  tab = open_with_a_ramp()
+  figures = tab.texts(css(".tally"))
+
+  // The draft goes as the mouse leaves the map, and the plot widens to fill its room.
+  for at in [vec2(200, 0), vec2(400, 0)] { point_to(tab, at) }
+  tab.point_at(plot(), x_of(tab, 50, 213) + 1.0, 40.0)
+  expect reading_on(tab) == "200 m along, 32 m up"
+
+  tab.finger_down(plot(), x_of(tab, 188, 213) - 1.0, 5.0)
+  expect reading_on(tab) == "752 m along, 40 m up"
+  tab.finger_move(plot(), 3.0, 40.0)
+  tab.finger_up()
+  expect reading_on(tab) == "0 m along, 24 m up, the engine"
+
+  // The keyboard's draft stays, and takes up the right of the plot.
+  tab.press_in(map(), "shift+down")
+  for _ in 0..20 { tab.press("shift+right") }
+  wait(34ms)
+  expect tab.texts(css(".advice"))[0].starts_with("Room for")
+  tab.finger_down(plot(), x_of(tab, 9, 10), 40.0)
+  expect reading_on(tab) == "852 m along, 40 m up" and tab.texts(css(".tally")) == figures
+}
+
+test "a reading outlasts later pieces, but not the surveyor's taking it up, a new game or closing" {
+  set_time_limit(12m)
+  tab = open_world()
+  for button in ["Pause", "Heights", "Flat"] { tab.click(button) }
+  flat_loop = [vec2(-100, -150), vec2(400, -150), vec2(400, 150), vec2(100, 150), vec2(100, -250)]
+  railhead = reading_after(tab, "end")
+  expect railhead == "17.6 km along, 74 m up"
+  draw(tab, flat_loop)
+  for button in ["Surveyor", "Undo"] { tab.click(button) }
+  expect reading_on(tab) == railhead
+
+  // The surveyor's own piece is longer than the loop, so there's still track at that distance.
+  draw(tab, flat_loop)
+  expect reading_after(tab, "end") == "19.4 km along, 74 m up"
+  tab.click("Surveyor")
+  expect reading_on(tab) == no_reading
+
+  for buttons in [["New", "Long Meadow"], ["Heights", "Heights"]] {
+    expect reading_after(tab, "home") != no_reading
+    for button in buttons { tab.click(button) }
+    expect reading_on(tab) == no_reading
   }
 }

@@ -13,9 +13,10 @@ pub data Mark { at: Vec2, sign: Sign, radius: F32, color: Rgb }
 const gold = rgb(1, 0.62, 0.08)
 const red = rgb(1, 0.02, 0.03)
 const green = rgb(0.1, 0.9, 0.3)
+const cyan = rgb(0.05, 0.9, 1)
 
 // A viaduct out of a coil crosses every ring, so bridges only get their lamps from close up.
-pub fn marks_of(game: Game, is_close_up: Bool) -> List<Mark> {
+pub fn marks_of(game: Game, is_close_up: Bool, place_read: Size? = none) -> List<Mark> {
   railway = game.railway
   var marks = game.crossings
     .filter(crossing => crossing.is_flat or is_close_up)
@@ -41,6 +42,11 @@ pub fn marks_of(game: Game, is_close_up: Bool) -> List<Mark> {
       radius: 9,
       color: red,
     })
+  }
+
+  // This ring is the widest, so it hides no other mark that's on the same place.
+  if place_read is some(place) {
+    marks.push(Mark { at: on_map(railway.track.at(place)), sign: :ring, radius: 18, color: cyan })
   }
 
   marks

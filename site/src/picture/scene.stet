@@ -49,7 +49,7 @@ pub fn Scene.update(edit self, game: Game, time: F32) {
   if @drafts != game.drafts { (@draft, @drafts) = (Draft(game), game.drafts) }
 }
 
-pub fn Scene.draw(self, canvas: HTMLCanvasElement, game: Game, camera: Camera, time: F32) {
+pub fn Scene.draw(self, canvas: HTMLCanvasElement, game: Game, camera: Camera, place_read: Size?, time: F32) {
   var frame = g.Frame.new(canvas)
   view = camera.view()
   light = Light(F32(game.hour()), view.size.y / F32(frame.height), time)
@@ -90,7 +90,7 @@ pub fn Scene.draw(self, canvas: HTMLCanvasElement, game: Game, camera: Camera, t
       (pixel, one) => one.color_at(pixel.uv, light),
     )
     @draft.draw(edit pass, light)
-    draw_marks(edit pass, game, camera, time)
+    draw_marks(edit pass, game, camera, place_read, time)
   })
 }
 
@@ -104,9 +104,9 @@ fn draw_tunnels(edit pass: g.RenderPass, game: Game, light: Light) {
   )
 }
 
-fn draw_marks(edit pass: g.RenderPass, game: Game, camera: Camera, time: F32) {
+fn draw_marks(edit pass: g.RenderPass, game: Game, camera: Camera, place_read: Size?, time: F32) {
   scale = camera.meters_per_pixel()
-  marks = gpu.Buffer.of(marks_of(game, camera.is_close_up()))
+  marks = gpu.Buffer.of(marks_of(game, camera.is_close_up(), place_read))
   pass.draw_quads(
     marks,
     :alpha,

@@ -7,6 +7,7 @@ import ../side_view { Figure, Plot }
 import ../words
 
 const ink = "#10151f"
+const cyan = "#3ff3ff"
 
 pub fn draw_side_view(canvas: HTMLCanvasElement, figure: Figure) {
   graphics.resize_to_display(canvas)
@@ -28,15 +29,21 @@ pub fn draw_side_view(canvas: HTMLCanvasElement, figure: Figure) {
     pen.set_line_dash([])
   }
 
+  if figure.reading is some(at) { stroke(pen, upright_line(at, figure.plot), cyan, 1) }
   stroke(pen, figure.laid, "#a9a49a", 2)
   stroke(pen, figure.draft, "white", 1.5)
   for band in figure.train { stroke(pen, band.line, css_color(band.paint), 3.5) }
   if figure.meeting is some(at) { draw_meeting(pen, at, figure.plot) }
   if figure.engine is some(at) { draw_dot(pen, at, 4, "white") }
   for at in figure.roads { draw_diamond(pen, at) }
+  if figure.reading is some(at) { draw_dot(pen, at, 2.5, cyan) }
 }
 
 fn level_line(left: Vec2, size: Vec2) -> List<Vec2> { [left - vec2(6, 0), vec2(size.x, left.y)] }
+
+fn upright_line(through: Vec2, plot: Plot) -> List<Vec2> {
+  [vec2(through.x, 0), vec2(through.x, plot.pixel_of(0, plot.lowest).y)]
+}
 
 fn draw_scales(pen: CanvasRenderingContext2D, plot: Plot) {
   pen.font = "10px system-ui, sans-serif"
@@ -75,7 +82,7 @@ fn draw_ground(pen: CanvasRenderingContext2D, figure: Figure) {
 // A flat crossing is often just where the meeting is, so the stop sign is large enough to show
 // round a diamond.
 fn draw_meeting(pen: CanvasRenderingContext2D, at: Vec2, plot: Plot) {
-  stroke(pen, [vec2(at.x, 0), vec2(at.x, plot.pixel_of(0, plot.lowest).y)], "#ff2730", 2)
+  stroke(pen, upright_line(at, plot), "#ff2730", 2)
   draw_dot(pen, at, 7.5, "#ff2730")
 }
 

@@ -43,6 +43,22 @@ pub fn Railway.position_of(self, vehicle: Size) -> Point? {
   if vehicle <= @wagons() and 0 <= place < @opened { @track.at(place) } else { none }
 }
 
+// A laid place, with its height and the vehicle that's on it.
+pub data Reading { place: Size, height: Int, vehicle: Size? }
+
+pub fn Railway.reading_at(self, place: Size) -> Reading {
+  require place < @opened
+  claim result.place == place and result.height == @track.atlas.points[place].z
+  claim every vehicle: Size {
+    (result.vehicle == vehicle)
+      == (@engine - vehicle == place and @position_of(vehicle) == @track.at(place))
+  }
+
+  behind = @engine - place
+  vehicle = if 0 <= behind <= @wagons() { some(Size(behind)) } else { none }
+  Reading { place, height: @track.at(place).z, vehicle }
+}
+
 // ## Building
 //
 // Adding track never moves a vehicle. Taking it up can only back the whole train along it.
