@@ -31,7 +31,7 @@ canvas:focus-visible { outline: 2px solid var(--gold); outline-offset: -2px; }
 .tally time { font: 12px var(--font-sans); color: #aab2c2; }
 .tally .count { margin: 0; font-size: 13px; }
 .tally strong { font-size: 20px; }
-.tally dl { display: flex; justify-content: space-between; margin: 0; font-size: 11px; }
+.tally dl { display: flex; flex-wrap: wrap; justify-content: space-between; margin: 0; font-size: 11px; }
 .tally dl div { display: flex; gap: 5px; }
 .tally dt { color: #aab2c2; font-size: inherit; }
 .tally dd { margin: 0; white-space: nowrap; }
@@ -67,10 +67,10 @@ main > footer { position: fixed; inset: auto 8px 10px; display: grid; justify-it
 
 /* The side view */
 
-.heights { display: grid; grid-template: auto minmax(0, 1fr) / 1fr auto; width: min(900px, 100%); height: 118px; padding: 4px 8px; font-size: 12px; line-height: 17px; pointer-events: auto; }
+.heights { display: grid; grid-template: auto minmax(0, 1fr) / auto minmax(0, 1fr); column-gap: 10px; width: min(900px, 100%); height: 118px; padding: 4px 8px; font-size: 12px; line-height: 17px; pointer-events: auto; }
 .heights canvas { grid-column: 1 / -1; width: 100%; height: 100%; border-radius: 4px; touch-action: none; cursor: col-resize; }
 .heights p { margin: 0; white-space: nowrap; }
-.heights ul { display: flex; justify-content: end; gap: 10px; margin: 0; padding: 0; list-style: none; font-size: 11px; white-space: nowrap; }
+.heights ul { display: flex; flex-wrap: wrap; justify-content: end; gap: 0 10px; height: 17px; overflow: hidden; margin: 0; padding: 0; list-style: none; font-size: 11px; white-space: nowrap; }
 .heights li { margin: 0; }
 .heights li::before { content: ""; display: inline-block; width: 10px; margin-right: 4px; vertical-align: middle; border-top: 2px solid #59f395; }
 .heights .aimed::before { border-top: 2px dashed var(--gold); }
@@ -92,7 +92,7 @@ main > footer { position: fixed; inset: auto 8px 10px; display: grid; justify-it
 /* The ending */
 
 /* The card gets the room that the other panels leave, and scrolls in it. If they leave too little, the page scrolls too. */
-main:has(.ending) {
+main:has(.ending, .heights) {
   position: fixed;
   inset: 0;
   display: grid;
@@ -146,5 +146,60 @@ dialog.help dl.shortcuts { display: grid; grid-template-columns: repeat(auto-fil
   .tally { right: 12px; width: auto; }
   .menu { top: 116px; }
   .toasts { --toasts-inset: 178px 12px auto auto; }
+}
+
+/* The buttons shrink, so that the menu fits beside the figures or in the window, and the toolbar keeps to one row. */
+@media (max-width: 799px) {
   [role=group].panel > button { min-width: 44px; padding: 0 4px; }
+}
+
+@media (min-width: 560px) and (max-width: 719px) {
+  [role=group].panel > button { min-width: 37px; padding: 0 3px; }
+}
+
+@media (max-width: 379px) {
+  [role=group].menu > button { min-width: 10vw; padding: 0 3px; }
+}
+
+/* The side view has a row of the card's grid, so it covers nothing. It's below the advice, whose height changes. */
+main:has(.heights) {
+  grid-template: "tally menu" "ending ending" minmax(80px, 1fr) "advice advice" "heights heights" "toolbar toolbar" / minmax(0, 1fr) auto;
+
+  > footer { display: contents; }
+  :is(.advice, .heights, .toolbar) { position: relative; justify-self: center; }
+  .advice { grid-area: advice; }
+  .heights { grid-area: heights; }
+  .toolbar { grid-area: toolbar; margin-inline: -4px; }
+  .ending { gap: 6px; padding: 10px 16px; }
+}
+
+/* On a phone it's above the valley, and the figures shrink. While there's a result, they give way altogether. */
+@media (max-width: 559px), (max-height: 480px) {
+  main:has(.heights) {
+    grid-template: "tally menu" "heights heights" "ending ending" minmax(80px, 1fr) "advice advice" "toolbar toolbar" / minmax(0, 1fr) auto;
+
+    .tally { padding-block: 4px; }
+    .tally h1, .train, &:has(.ending) .tally { display: none; }
+  }
+}
+
+/* On its side, a phone has the far tunnel to the right of the side view. */
+@media (min-width: 560px) and (max-height: 480px) {
+  main:has(.heights) .heights { justify-self: start; width: 75%; height: 84px; }
+
+  main:has(.heights):has(.ending) {
+    grid-template: "heights menu" "ending ending" minmax(80px, 1fr) "advice advice" "toolbar toolbar" / minmax(0, 1fr) auto;
+
+    .heights { width: 100%; }
+  }
+}
+
+@media (max-width: 559px) {
+  main:has(.heights) {
+    grid-template: "tally" "menu" "heights" "ending" minmax(80px, 1fr) "advice" "toolbar" / minmax(0, 1fr);
+
+    &:has(.ending) { grid-template: "menu" "heights" "ending" minmax(80px, 1fr) "advice" "toolbar" / minmax(0, 1fr); }
+    .heights { grid-template: auto auto minmax(0, 1fr) / minmax(0, 1fr); height: 112px; }
+    .heights ul { justify-content: start; }
+  }
 }

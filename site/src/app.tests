@@ -5,7 +5,7 @@ import ./game { Game }
 import ./lines { strokes_for }
 import ./picture/props { props_of }
 import ./planning/piece { Piece }
-import ./playing { color_on_map, draw, look, open_world, pixels_round, point_to, wagons_in_view }
+import ./playing { color_on_map, draw, look, open_world, pixels_round, point_to, reach_for, see_train_out, wagons_in_view }
 import ./sights { Area, covered_by, riding_camera, stop_sign }
 import ./tools { Tool }
 import ./valley { Valley, on_map }
@@ -286,22 +286,6 @@ test "a short line lets the train out, but never has all of it in view" {
   tab.click("Run it again")
   wait(1s)
   expect tab.count(css(".ending")) == 0 and 0 < wagons_in_view(tab) < 1000
-}
-
-// Lays the last piece, and waits for the train to leave.
-fn see_train_out(tab: BrowserTab) {
-  draw(tab, [Game.opening().valley.exit.at])
-  expect tab.count(css(".pin.meeting")) == 0
-  tab.set_frame_rate(5)
-  tab.click("700×")
-  expect becomes_true(90s, () => tab.count(css(".ending")) == 1)
-}
-
-// Scrolls to a button, and fails if anything else is over its middle.
-fn reach_for(tab: BrowserTab, button: Str) {
-  tab.focus(button)
-  box = tab.bounding_box(button)
-  tab.point_at(button, box.width / 2.0, box.height / 2.0)
 }
 
 fn is_card_over(tab: BrowserTab, selector: Literal) -> Bool {

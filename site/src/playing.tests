@@ -1,7 +1,8 @@
 // Steps that the page's tests share.
 import shading { Vec2, vec2 }
-import test_tabs { BrowserTab, TestColor, css, open_blank_tab, wait }
+import test_tabs { BrowserTab, TestColor, becomes_true, css, open_blank_tab, wait }
 import ./camera { Camera }
+import ./game { Game }
 
 const width = 950
 const height = 600
@@ -74,4 +75,20 @@ pub fn pixels_round(tab: BrowserTab, radius: F64) -> List<TestColor> {
       F64(height / 2) + angle.sin() * radius,
     )
   })
+}
+
+// Lays the last piece, and waits for the train to leave.
+pub fn see_train_out(tab: BrowserTab) {
+  draw(tab, [Game.opening().valley.exit.at])
+  expect tab.count(css(".pin.meeting")) == 0
+  tab.set_frame_rate(5)
+  tab.click("700×")
+  expect becomes_true(90s, () => tab.count(css(".ending")) == 1)
+}
+
+// Scrolls to a button, and fails if anything else is over its middle.
+pub fn reach_for(tab: BrowserTab, button: Str) {
+  tab.focus(button)
+  box = tab.bounding_box(button)
+  tab.point_at(button, box.width / 2.0, box.height / 2.0)
 }

@@ -1,6 +1,9 @@
 import shading { Vec2, vec2 }
-import test_tabs { BrowserTab, TestColor, css, wait }
-import ../playing { color_on_map, draw, enter_aim_height, look, map, open_world, point_to }
+import test_tabs { BoundingBox, BrowserTab, TestColor, css, wait }
+import ../camera { Camera }
+import ../playing {
+  color_on_map, draw, enter_aim_height, look, map, open_world, point_to, reach_for, see_train_out,
+}
 import ../valley { Valley }
 
 with test_tabs
@@ -190,4 +193,95 @@ test "a reading outlasts later pieces, but not the surveyor's taking it up, a ne
     for button in buttons { tab.click(button) }
     expect reading_on(tab) == no_reading
   }
+}
+
+const windows = [(360, 640), (640, 360), (390, 800), (950, 600)]
+
+// Every panel is wholly in the window, and none is over another.
+fn check_panels(tab: BrowserTab, width: Int, height: Int) {
+  boxes = tab.bounding_boxes(css(".tally, .menu, .heights, .ending, .advice, .toolbar > *"))
+  for index, box in boxes {
+    expect 0.0 <= box.x and box.x + box.width <= F64(width)
+    expect 0.0 <= box.y and box.y + box.height <= F64(height)
+    expect not boxes[..index].any(other => other.overlaps(box))
+  }
+
+  for button in tab.texts(css(":is(.menu, .toolbar) button:enabled")) {
+    box = tab.bounding_box(button)
+    tab.point_at(button, box.width / 2.0, box.height / 2.0)
+  }
+}
+
+test "in a small window, the side view leaves room for every button, the advice and a coil" {
+  set_time_limit(12m)
+  tab = open_world()
+  tab.set_frame_rate(10)
+  for button in ["Pause", "New", "Long Meadow", "Heights"] { tab.click(button) }
+  for at in [vec2(-450, 0), vec2(50, 0), vec2(-200, 0)] { draw(tab, [at]) }
+  tab.click("Aim")
+  for (width, height) in windows {
+    tab.resize(width, height)
+    enter_aim_height(tab, "{height / 4}")
+    wait(1s)
+    expect tab.value("Aim height") == "{height / 4}"
+
+    // This is the longest advice that there is.
+    expect tab.texts(css(".advice"))[0].contains("That takes at least 4.4 km of track.")
+    check_panels(tab, width, height)
+
+    // The far tunnel is in the clear, and so is the middle of the valley.
+    camera = Camera { window: vec2(F32(width), F32(height)) }
+    for at in [Valley.numbered(0).exit.at, vec2(300, 0)] {
+      pixel = camera.to_window(at)
+      spot = BoundingBox {
+        x: F64(pixel.x) - 10.0,
+        y: F64(pixel.y) - 10.0,
+        width: 20.0,
+        height: 20.0,
+      }
+
+      expect not tab.bounding_boxes(css(".heights, .menu, .advice")).any(box => box.overlaps(spot))
+      tab.point_at(map(), F64(pixel.x), F64(pixel.y))
+    }
+
+    tab.pointer_down()
+    tab.pointer_up()
+    expect tab.texts(css(".tally dd"))[0] != "99.1 km / 80.0 km"
+    tab.click("Undo")
+    expect tab.texts(css(".tally dd"))[0] == "99.1 km / 80.0 km"
+  }
+}
+
+test "three aimed coils and the advised click finish the line, and the side view leaves its result clear" {
+  set_time_limit(12m)
+  tab = open_world()
+  for button in ["New", "Long Meadow", "Heights", "Aim"] { tab.click(button) }
+  for at in [vec2(-450, 0), vec2(50, 0), vec2(-200, 0)] { draw(tab, [at]) }
+  for (tool, advice) in [
+    ("Flat", ", but no straight way to the far tunnel. Draw a way round, or undo."),
+    ("Look", ". Now click the far tunnel."),
+    ("Coil", ". Now click the far tunnel."),
+  ] {
+    tab.click(tool)
+    expect tab.texts(css(".advice")) == ["There's room for the whole train{advice}"]
+  }
+
+  see_train_out(tab)
+  expect tab.texts(css(".ending p"))[0].starts_with("100.3 km of track")
+  for (width, height) in windows {
+    tab.resize(width, height)
+    check_panels(tab, width, height)
+
+    // All of the card shows, with no need to scroll.
+    card = tab.bounding_box(css(".ending"))
+    for part in tab.bounding_boxes(css(".ending > *")) {
+      expect card.y <= part.y and part.y + part.height <= card.y + card.height
+    }
+
+    for button in ["Run it again", "Next valley"] { reach_for(tab, button) }
+  }
+
+  tab.resize(640, 360)
+  tab.click("Next valley")
+  expect tab.texts(css(".tally dd")) == ["0 m / 80.0 km", "24 m / 210 m"]
 }

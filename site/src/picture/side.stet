@@ -33,10 +33,16 @@ pub fn draw_side_view(canvas: HTMLCanvasElement, figure: Figure) {
   stroke(pen, figure.laid, "#a9a49a", 2)
   stroke(pen, figure.draft, "white", 1.5)
   for band in figure.train { stroke(pen, band.line, css_color(band.paint), 3.5) }
-  if figure.meeting is some(at) { draw_meeting(pen, at, figure.plot) }
-  if figure.engine is some(at) { draw_dot(pen, at, 4, "white") }
-  for at in figure.roads { draw_diamond(pen, at) }
-  if figure.reading is some(at) { draw_dot(pen, at, 2.5, cyan) }
+  if figure.meeting is some(at) {
+    stroke(pen, upright_line(at, figure.plot), "#ff2730", 2)
+    draw_ring(pen, at, 7, "#ff2730")
+  }
+
+  // Diamonds may be crowded, so none has its dark edge over another.
+  for at in figure.roads { fill(pen, diamond(at, 5.5), ink) }
+  for at in figure.roads { fill(pen, diamond(at, 4), "#ffc94d") }
+  if figure.engine is some(at) { draw_ring(pen, at, 5, "white") }
+  if figure.reading is some(at) { draw_ring(pen, at, 3, cyan) }
 }
 
 fn level_line(left: Vec2, size: Vec2) -> List<Vec2> { [left - vec2(6, 0), vec2(size.x, left.y)] }
@@ -56,10 +62,11 @@ fn draw_scales(pen: CanvasRenderingContext2D, plot: Plot) {
   }
 
   pen.text_baseline = :bottom
-  for quarter in 1..=4 {
-    place = plot.steps * quarter / 4
+  parts = if plot.size.x < 400 { 2 } else { 4 }
+  for part in 1..=parts {
+    place = plot.steps * part / parts
     if place == 0 { continue }
-    pen.text_align = if quarter == 4 { :right } else { :center }
+    pen.text_align = if part == parts { :right } else { :center }
     pen.fill_text(words.length(place), F64(plot.pixel_of(place, 0).x), F64(plot.size.y))
   }
 }
@@ -79,27 +86,18 @@ fn draw_ground(pen: CanvasRenderingContext2D, figure: Figure) {
   stroke(pen, figure.ground, "#6f9a55", 1)
 }
 
-// A flat crossing is often just where the meeting is, so the stop sign is large enough to show
-// round a diamond.
-fn draw_meeting(pen: CanvasRenderingContext2D, at: Vec2, plot: Plot) {
-  stroke(pen, upright_line(at, plot), "#ff2730", 2)
-  draw_dot(pen, at, 7.5, "#ff2730")
-}
-
-fn draw_dot(pen: CanvasRenderingContext2D, at: Vec2, radius: F64, color: Str) {
+// A crossing, the meeting, the engine and the reading can all be at one place, so the last three
+// are rings of different sizes.
+fn draw_ring(pen: CanvasRenderingContext2D, at: Vec2, radius: F64, color: Str) {
   pen.begin_path()
   pen.arc(F64(at.x), F64(at.y), radius, 0, tau)
-  pen.fill_style = color
-  pen.stroke_style = ink
-  pen.line_width = 1
-  pen.fill()
+  pen.stroke_style = color
+  pen.line_width = 1.5
   pen.stroke()
 }
 
-fn draw_diamond(pen: CanvasRenderingContext2D, at: Vec2) {
-  corners = [vec2(0, -1), vec2(1, 0), vec2(0, 1), vec2(-1, 0)]
-  fill(pen, corners.map(corner => at + corner * 5.5), ink)
-  fill(pen, corners.map(corner => at + corner * 4), "#ffc94d")
+fn diamond(at: Vec2, radius: F32) -> List<Vec2> {
+  [vec2(0, -1), vec2(1, 0), vec2(0, 1), vec2(-1, 0)].map(corner => at + corner * radius)
 }
 
 fn stroke(pen: CanvasRenderingContext2D, line: [Vec2], color: Str, width: F64) {
