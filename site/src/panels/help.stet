@@ -21,6 +21,18 @@ pub view Help(on.close) {
         "It can rise or fall by only 1 in 25, and a bridge needs 5 m of headroom. Plan ahead."
       </li>
       <li>
+        "Aim rises or falls as fast as it can to the height that you enter, and then holds it. The "
+        "ground, bridges and a coil's last turn lift it. Each game starts it at the far tunnel's height."
+      </li>
+      <li>
+        "Heights shows the line from the side, with a diamond on each road of a flat crossing. Point "
+        "at it, or touch it, to read a place's height and vehicle, and to ring that place on the map."
+      </li>
+      <li>
+        "The advice says how far below or above the far tunnel a draft ends. It tells you to click the "
+        "tunnel only if that will finish the line with the tool in hand, and otherwise says why not."
+      </li>
+      <li>
         "A flat crossing is safe only if the loop before it is longer than the train. Otherwise the " "engine meets its own wagons, and you're told which one."
       </li>
       <li>
@@ -32,5 +44,7 @@ pub view Help(on.close) {
       "To draw with the keyboard, Tab to the map. There the arrows move about, and + and − zoom."
     </p>
     <shortcuts.Sheet commands={keys.map_commands}/>
+    <p>"To read the line with the keyboard, open Heights and Tab to the side view."</p>
+    <shortcuts.Sheet commands={keys.plot_commands}/>
   </dialog.Dialog>
 }
