@@ -5,7 +5,10 @@ import ./game { Game }
 import ./lines { strokes_for }
 import ./picture/props { props_of }
 import ./planning/piece { Piece }
-import ./playing { color_on_map, draw, look, open_world, pixels_round, point_to, reach_for, see_train_out, wagons_in_view }
+import ./playing {
+  color_on_map, draw, look, open_world, pixels_round, point_to, reach_for, see_train_out,
+  wagons_in_view,
+}
 import ./sights { Area, covered_by, riding_camera, stop_sign }
 import ./tools { Tool }
 import ./valley { Valley, on_map }

@@ -31,6 +31,15 @@ pub type Game {
   // The crossings and the meeting are never out of date.
   claim are_the_crossings(@crossings, @railway.track, 0, @railway.track.size())
   claim @railway.is_next_meeting(@meeting)
+  // The ways out were tried on the very track that's laid now.
+  claim (@ways_out is not none) == (@railway.opened > 20_000 and not @railway.is_through())
+  claim if @ways_out is some(ways) {
+    any tried: Railway {
+      tried.opened == @railway.opened
+        and @railway.starts_like(tried, tried.opened)
+        and ways == ways_out(tried, @valley)
+    }
+  }
   // The laid track is cut into pieces, so Undo can take all of it up, a piece at a time.
   claim (@joints.first() else @railway.opened) == 1
   claim every joint in @joints { 0 < joint < @railway.opened }

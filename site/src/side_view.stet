@@ -35,9 +35,17 @@ fn Plot.line(self, heights: [Int], first: Size, last: Size) -> List<Vec2> {
 // The places that are worth drawing: both ends, and the lowest and the highest of each stride.
 fn outline(heights: [Int], first: Size, last: Size, stride: Size) -> List<Size> {
   require first <= last < heights.size and stride > 0
+  claim result.first() == first and result.last() == last
+  claim every at in 1..result.size { result[at - 1] <= result[at] }
+
+  // No peak or dip is lost: each place has one near it that's as high, and one that's as low.
+  claim every place in first..=last { is_spanned(heights, result, place, stride) }
 
   var kept: List<Size> = [first], from = first
   while from <= last {
+    invariant every near in kept { near <= last }
+    invariant every place in first..from { is_spanned(heights, kept, place, stride) }
+
     end = min(from + stride, last + 1)
     (low, high) = extremes(heights, from, end)
     kept += [min(low, high), max(low, high)]
@@ -47,7 +55,21 @@ fn outline(heights: [Int], first: Size, last: Size, stride: Size) -> List<Size> 
   kept + [last]
 }
 
+spec fn is_spanned(heights: [Int], kept: [Size], place: Int, stride: Int) -> Bool {
+  (any near in kept {
+    (near - place).abs() < stride and heights[near] >= heights[place]
+  })
+    and any near in kept {
+      (near - place).abs() < stride and heights[near] <= heights[place]
+    }
+}
+
+// The places of the lowest and the highest.
 fn extremes(heights: [Int], from: Size, end: Size) -> (Size, Size) {
+  require from < end <= heights.size
+  claim from <= result.0 < end and from <= result.1 < end
+  claim every place in from..end { heights[result.0] <= heights[place] <= heights[result.1] }
+
   var low = from, high = from
   for place in from..end {
     if heights[place] < heights[low] { low = place }

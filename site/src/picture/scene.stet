@@ -49,7 +49,14 @@ pub fn Scene.update(edit self, game: Game, time: F32) {
   if @drafts != game.drafts { (@draft, @drafts) = (Draft(game), game.drafts) }
 }
 
-pub fn Scene.draw(self, canvas: HTMLCanvasElement, game: Game, camera: Camera, place_read: Size?, time: F32) {
+pub fn Scene.draw(
+  self,
+  canvas: HTMLCanvasElement,
+  game: Game,
+  camera: Camera,
+  place_read: Size?,
+  time: F32,
+) {
   var frame = g.Frame.new(canvas)
   view = camera.view()
   light = Light(F32(game.hour()), view.size.y / F32(frame.height), time)

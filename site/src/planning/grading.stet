@@ -28,18 +28,49 @@ pub fn Profile.new(
     none => result.points.size == lowest.size
   }
 
+  claim every step, point in result.points { point.x == spots[step].x and point.y == spots[step].y }
+
+  spec has_aim = spots.size > 0
+    and wished(1) <= 30_000
+    and every steps in 1..=spots.size { wished(steps) == wished(1) }
+  claim if has_aim { keeps_to_aim(result.points, lowest, start, wished(1)) }
+
   size = steps_before_rock(lowest, start)
   var points = List<Point>(), height = start
   for step, spot in spots[..size] {
     invariant points.size == step
+    invariant if has_aim { height == aimed_height(start, wished(1), step) }
+    invariant if has_aim {
+      every at, point in points { point.z == aimed_height(start, wished(1), at + 1) }
+    }
 
     height += (min(wished(step + 1), cloud_line) - height).clamp(-steepest_rise, steepest_rise)
     points.push(Point { ..spot, z: height })
   }
 
   var profile = Profile { points, start, end }
-  for step in 0..size { _ = profile.raise(step, lowest[step]) }
+  for step in 0..size {
+    invariant if has_aim { keeps_to_aim(profile.points, lowest, start, wished(1)) }
+
+    _ = profile.raise(step, lowest[step])
+  }
+
   profile
+}
+
+// The height after so many steps of 16 cm toward `aim`, and none past it.
+pub spec fn aimed_height(start: Int, aim: Int, steps: Int) -> Int {
+  if aim >= start { min(start + 16 * steps, aim) } else { max(start - 16 * steps, aim) }
+}
+
+// Whether each point is on the quickest way to `aim`, or else above it, on a ramp that just clears
+// the ground at some step.
+pub spec fn keeps_to_aim(points: [Point], lowest: [Int], start: Int, aim: Int) -> Bool {
+  points.size <= lowest.size and every step, point in points {
+    point.z == aimed_height(start, aim, step + 1)
+      or (point.z > aimed_height(start, aim, step + 1)
+        and any other in 0..points.size { point.z == lowest[other] - 16 * (step - other).abs() })
+  }
 }
 
 // Whether the ground at this step is above the clouds, or too high to reach at 16 cm a step.
@@ -64,6 +95,15 @@ pub fn Profile.highest_at(self, step: Int) -> Int {
 
 // Lifts one step to at least this height, with a ramp on each side. Returns where the ramp begins.
 pub fn Profile.raise(edit self, step: Size, height: Int) -> Size {
+  claim @points.size == old @points.size
+  claim result <= step
+    and every at in 0..min(result, @points.size) { @points[at] == (old @points)[at] }
+  claim every at, point in @points {
+    point == (old @points)[at]
+      or (point == Point { ..(old @points)[at], z: point.z }
+        and (old @points)[at].z < point.z == height - 16 * (at - step).abs())
+  }
+
   var ahead = step, behind = step
   while ahead < @points.size and @lift(ahead, height - (ahead - step) * steepest_rise) {
     ahead += 1
@@ -87,10 +127,25 @@ fn Profile.lift(edit self, step: Size, height: Int) -> Bool {
 pub fn Profile.draft_on(edit self, edit railway: Railway, bridges: Bool, from: Size = 0) {
   claim railway.is_the_same_but_for_the_draft(old railway)
 
+  spec has_drafted_the_rest = from <= old @points.size
+    and from <= (old railway).drafted().size
+    and every at in 0..from { (old railway).drafted()[at] == (old @points)[at] }
+  claim if has_drafted_the_rest { railway.drafted() == @points }
+
+  claim @points.size == old @points.size
+    and every at, point in @points { point.z >= (old @points)[at].z }
+  claim if not bridges { @points == old @points }
+
   // One ramp can get in the way of another, so there's a limit on how many steps are laid again.
   var step = from, patience = if bridges { 3 * @points.size + 5000 } else { 0 }
   railway.erase_draft(keep: from)
   while step < @points.size {
+    invariant if has_drafted_the_rest {
+      railway.track.size() == railway.opened + step
+        and step <= @points.size
+        and every at in 0..step { railway.track.at(railway.opened + at) == @points[at] }
+    }
+
     if not railway.draft(@points[step]) { panic("The track refused a step that was planned.") }
     if patience > 0 and height_to_clear(railway) is some(height) and height <= @highest_at(step) {
       foot = @raise(step, height)

@@ -4,7 +4,7 @@ import shading { Vec2 }
 import ../rules/point { Point, headroom, steepest_rise }
 import ../rules/railway { Railway, is_at_tunnel }
 import ../valley { Valley, on_map }
-import ./grading { Profile }
+import ./grading { Profile, aimed_height, keeps_to_aim }
 import ./route { Route, angle_of }
 
 // There are rails for three times the length of the train.
@@ -28,6 +28,22 @@ pub type Fit = fits | hits_rock | misses_tunnel(by: Int) | out_of_rails
 // Replaces the railway's draft with this piece, or with as much of it as fits.
 pub fn Piece.draft_on(self, edit railway: Railway, valley: Valley) -> Fit {
   claim railway.is_the_same_but_for_the_draft(old railway)
+  claim if @shape is :to_tunnel(_) and result == :fits {
+    is_at_tunnel(railway.track.at(railway.track.size() - 1), railway.exit)
+      and railway.track.size() > railway.opened
+  }
+
+  // Nothing but the ground takes an aimed line that has no bridges off the quickest way.
+  claim if @grade is :aim(meters) and @shape is :line(_) and not @bridges {
+    is_aimed(railway.drafted(), valley, railway.railhead().z, meters)
+  }
+
+  // Bridges and a coil's last turn only lift it.
+  claim if @grade is :aim(meters) and @shape is not :to_tunnel(_) {
+    every step, point in railway.drafted() {
+      point.z >= aimed_height(railway.railhead().z, meters * 100, step + 1)
+    }
+  }
 
   railway.erase_draft()
   route = @route_from(railway, valley)
@@ -47,8 +63,17 @@ pub fn Piece.draft_on(self, edit railway: Railway, valley: Valley) -> Fit {
   if is_whole { :fits } else { :hits_rock }
 }
 
+spec fn is_aimed(points: [Point], valley: Valley, start: Int, meters: Int) -> Bool {
+  lowest = points.map(point => valley.land.lowest_track(on_map(point)))
+  keeps_to_aim(points, lowest, start, meters * 100)
+}
+
 // A piece that's bound for the tunnel ignores its grade, and makes for the tunnel's height.
 fn Piece.profile_of(self, route: Route, railway: Railway, valley: Valley) -> Profile {
+  claim if @grade is :aim(meters) and @shape is not :to_tunnel(_) {
+    is_aimed(result.points, valley, railway.railhead().z, meters)
+  }
+
   start = railway.railhead().z
   end = if @shape is :to_tunnel(_) { some(Int(railway.exit.z)) } else { none }
   lowest = route.spots.map(spot => valley.land.lowest_track(on_map(spot)))

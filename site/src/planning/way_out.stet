@@ -19,6 +19,11 @@ pub fn ways_out(railway: Railway, valley: Valley) -> WaysOut {
 
 // Drafts the click's own piece, on a copy of the railway.
 fn way_out(railway: Railway, valley: Valley, bridges: Bool) -> WayOut {
+  // The length is the fewest steps that could make up the height.
+  claim if result is :too_short(needed) {
+    16 * (needed - 1) < (railway.exit.z - railway.railhead().z).abs() <= 16 * needed
+  }
+
   piece = Piece { shape: :to_tunnel([]), bridges }
   var trial = copy railway
   if piece.draft_on(edit trial, valley) == :fits and trial.next_meeting() is none { return :clear }

@@ -72,6 +72,8 @@ pub spec fn Railway.is_the_same_but_for_the_draft(self, other: Railway) -> Bool 
   @opened == other.opened and @engine == other.engine and @starts_like(other, @opened)
 }
 
+pub spec fn Railway.drafted(self) -> [Point] { @track.atlas.points[@opened..] }
+
 // Adds a point to the draft. Returns false if the track refuses it, or if the line is finished.
 pub fn Railway.draft(edit self, point: Point) -> Bool {
   claim result == old (not @is_through() and is_step(@track.at(@track.size() - 1), point))
