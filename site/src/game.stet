@@ -122,6 +122,23 @@ pub fn Game.lay_draft(edit self) -> ignorable Bool {
   true
 }
 
+// If the way out is found clear, drafting the click's piece and laying it finishes the line, and
+// leaves no meeting.
+pub proof fn a_clear_way_out_finishes_the_line(game: Game, bridges: Bool) {
+  claim if ways_out(game.railway, game.valley) returns ways
+      and (if bridges { ways.with_bridges } else { ways.flat }) == :clear
+      and after_click(game, bridges) returns clicked {
+    clicked.railway.is_through() and clicked.meeting is none
+  }
+}
+
+fn after_click(game: Game, bridges: Bool) -> Game {
+  var clicked = game
+  clicked.draft(Piece { shape: :to_tunnel([]), bridges })
+  clicked.lay_draft()
+  clicked
+}
+
 // Takes up the last piece, and any draft that goes on from it.
 pub fn Game.undo(edit self) {
   claim if (old @joints).is_empty() { identical(self, old self) }
