@@ -172,3 +172,30 @@ test "without bridges, an aimed line is lifted just as far as the ground needs" 
     railway.open_draft()
   }
 }
+
+test "with nothing in its way, an aimed line is the same with bridges as without" (
+  orders: [(Meters, Meters, AimHeight); 3],
+) {
+  var railway = empty_railway()
+  for (x, y, meters) in orders {
+    var bridged = copy railway
+    piece = Piece { shape: :line([vec2(F32(x), F32(y) / 2)]), grade: :aim(meters) }
+    _ = piece.draft_on(edit bridged, meadow)
+    _ = Piece { ..piece, bridges: false }.draft_on(edit railway, meadow)
+    if railway.next_meeting() is not none { return }
+    expect bridged.track.atlas.points == railway.track.atlas.points
+    railway.open_draft()
+  }
+}
+
+test "an aimed coil gets to its height at the slope limit, and holds it until its last turn" {
+  var railway = empty_railway()
+  (meters, climb) = each((15, List.filled(56, -16) + [-4]), (300, List.filled(1725, 16)))
+  coil = Piece { shape: :coil(vec2(-100, -20), 200), grade: :aim(AimHeight(meters)) }
+  expect coil.draft_on(edit railway, meadow) == :fits
+
+  // The last turn rises 6 m, unless that would be in the clouds.
+  ramp = if meters < 300 { [8] + List.filled(37, 16) } else { [] }
+  level = List.filled(rises(railway).size - climb.size - ramp.size, 0)
+  expect rises(railway) == climb + level + ramp
+}
