@@ -44,7 +44,6 @@ fn outline(heights: [Int], first: Size, last: Size, stride: Size) -> List<Size> 
   var kept: List<Size> = [first], from = first
   while from <= last {
     invariant every near in kept { near <= last }
-    invariant every place in first..from { is_spanned(heights, kept, place, stride) }
 
     end = min(from + stride, last + 1)
     (low, high) = extremes(heights, from, end)

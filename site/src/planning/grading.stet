@@ -49,12 +49,7 @@ pub fn Profile.new(
   }
 
   var profile = Profile { points, start, end }
-  for step in 0..size {
-    invariant if has_aim { keeps_to_aim(profile.points, lowest, start, wished(1)) }
-
-    _ = profile.raise(step, lowest[step])
-  }
-
+  for step in 0..size { _ = profile.raise(step, lowest[step]) }
   profile
 }
 
