@@ -6,7 +6,7 @@ tunnel's height. It's written in Stet, and needs a browser that has WebGPU.
 
     stet run     # serves it at http://127.0.0.1:8080
     stet prove   # proves the rules
-    stet test    # runs the tests, which take a few minutes on a GPU that's drawn in software
+    stet test    # runs the tests, which take a quarter of an hour on a GPU that's drawn in software
 
 - **Point** to see a draft of the next piece, and **click or drag** to lay it. *Coil* winds a spiral,
   *Bridge* draws a line that ramps over what it crosses if it has the run-up, and *Flat* draws one
@@ -20,6 +20,7 @@ tunnel's height. It's written in Stet, and needs a browser that has WebGPU.
   end of any draft. It shows the ground, the laid track, the draft, the train and both roads of each
   flat crossing, and marks the meeting, the far tunnel's height and, while Aim is chosen, the aim
   height. However long the line, it loses no peak, dip or mark. It covers no button, advice or result.
+  On a phone, the figures in the corner shrink to make room for it, and go while there's a result too.
 - **Point at the side view,** or touch it, to read the laid place that's nearest along the line: its
   distance, its height and any vehicle that's on it. The map marks that place. With the focus there,
   Home and End read the laid line's ends, and left and right move 25 places, from the first tunnel if
@@ -101,9 +102,11 @@ These are proved of any track and any length of train, in site/src/rules:
 - **A crossing's times are exact.** It's free for just as long as is said, and then occupied for just
   as long, or for good if a meeting stops the train first. The times suppose that the draft is laid,
   and that the train isn't kept waiting at the railhead.
+- **A reading has its place's true height, and just the vehicle that's on it,** or none if there's
+  none. Which place is read, and the words, are only tested.
 
 These are proved of every game, whatever the player or the surveyor does, in game.stet, surveyor.stet,
-outcome.stet and planning/grading.stet:
+outcome.stet, side_view.stet and planning/:
 
 - **The crossings and the meeting are never out of date.** They're those of the track and its draft.
 - **Drafting changes no laid track and moves no wagon,** and what's laid is just what was drafted. A
@@ -111,6 +114,17 @@ outcome.stet and planning/grading.stet:
 - **A piece's plan stops just 25 steps before the first rock on its route,** and is whole if there's
   none. Rock is ground that's too high to climb to. Measuring the ground along the route, and drafting
   all of the plan, are only tested.
+- **An aimed Flat line goes to its height at 16 cm a step, gets there exactly, and stays,** except
+  where it's on a ramp that just clears the ground or the roofs. An aimed Bridge line or coil is never
+  lower than that quickest way. That those two keep to it where nothing lifts them is only tested.
+- **A way to the far tunnel that's found clear finishes the line with no meeting,** if its piece is
+  drafted and laid in the game as it was then. The finding that's kept is always one that was made on
+  the laid track as it stands. That the player's click lays that same piece, with any grade and after
+  other drafts and runs, is only tested. A way that's called too short names the fewest steps that
+  would make up the height.
+- **Thinning a line for the side view loses no peak or dip.** Each place has a neighbor that's kept and
+  is at least as high, and one that's at least as low. That they're drawn within a pixel of it is only
+  tested.
 - **The train is taken to be waiting for track only when it really is:** it has stopped, it hasn't
   left, and the laid track has no meeting.
 - **Undo takes up just the last piece,** and any draft. The earlier track, its crossings and the clock
@@ -132,6 +146,11 @@ These are only tested:
   and the meeting with slow searches of a whole track, and a game with a plain model.
 - The words that report heights, times, meetings and advice, and that the result's card shows the
   stars that were earned.
+- That the advice goes by the tool in hand, suggests the far tunnel whenever the click would work, and
+  picks the right warning when it wouldn't.
+- The Aim height field, and that a reading follows the train, changes nothing, and goes with its place.
+- What the side view shows and marks, and that it leaves the buttons, the advice and the result clear
+  in windows of 360 by 640, 640 by 360, 390 by 800 and 950 by 600.
 - That a label adds its line about waiting just when it has a time that stands still for want of track.
 - That a label is about the crossing that was chosen or pointed at. Where one step crosses several
   roads, pointing gives a flat crossing if there is one, and the Crossings list can show each of them.
@@ -153,10 +172,11 @@ length, and the planner then panics. That it never plans one is only tested.
 ## The code
 It's all in site/src. rules/ has the proved railway, which nothing outside it can break. planning/
 turns a stroke into a route and then into heights, which the track may refuse. game.stet puts those
-together, outcome.stet gives the stars, session.stet is the page's state, picture/ has the shaders,
-and panels/ has the buttons.
+together, outcome.stet gives the stars, side_view.stet lays out the side view, session.stet is the
+page's state, picture/ has the shaders and the side view's pen, and panels/ has the buttons.
 
 The page uses Stet's look, icons, dialogs, menus, toasts, tooltips, shortcuts, data table and
 gestures. It leaves out extra/zoomable, which scales markup, because the GPU has to redraw the map for
 each zoom. It leaves out extra/undo, which would copy the whole railway for each piece and would turn
-back the train's clock too.
+back the train's clock too. It leaves out extra/panes for the side view, which floats over the map as
+the other panels do, so that opening it doesn't move the valley under the pointer.
