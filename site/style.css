@@ -69,6 +69,7 @@ main > footer { position: fixed; inset: auto 8px 10px; display: grid; justify-it
 
 .heights { display: grid; grid-template: auto minmax(0, 1fr) / auto minmax(0, 1fr); column-gap: 10px; width: min(900px, 100%); height: 118px; padding: 4px 8px; font-size: 12px; line-height: 17px; pointer-events: auto; }
 .heights canvas { grid-column: 1 / -1; width: 100%; height: 100%; border-radius: 4px; touch-action: none; cursor: col-resize; }
+.heights canvas:focus-visible { outline-width: 1px; outline-offset: 1px; }
 .heights p { margin: 0; white-space: nowrap; }
 .heights ul { display: flex; flex-wrap: wrap; justify-content: end; gap: 0 10px; height: 17px; overflow: hidden; margin: 0; padding: 0; list-style: none; font-size: 11px; white-space: nowrap; }
 .heights li { margin: 0; }
@@ -176,7 +177,7 @@ main:has(.heights) {
 /* On a phone it's above the valley, and the figures shrink. While there's a result, they give way altogether. */
 @media (max-width: 559px), (max-height: 480px) {
   main:has(.heights) {
-    grid-template: "tally menu" "heights heights" "ending ending" minmax(80px, 1fr) "advice advice" "toolbar toolbar" / minmax(0, 1fr) auto;
+    grid-template: "tally menu" "heights heights" "ending ending" minmax(50px, 1fr) "advice advice" "toolbar toolbar" / minmax(0, 1fr) auto;
 
     .tally { padding-block: 4px; }
     .tally h1, .train, &:has(.ending) .tally { display: none; }

@@ -197,12 +197,12 @@ test "a reading outlasts later pieces, but not the surveyor's taking it up, a ne
 
 const windows = [(360, 640), (640, 360), (390, 800), (950, 600)]
 
-// Every panel is wholly in the window, and none is over another.
+// Every panel is wholly in the window, above the page's bottom margin, and none is over another.
 fn check_panels(tab: BrowserTab, width: Int, height: Int) {
   boxes = tab.bounding_boxes(css(".tally, .menu, .heights, .ending, .advice, .toolbar > *"))
   for index, box in boxes {
     expect 0.0 <= box.x and box.x + box.width <= F64(width)
-    expect 0.0 <= box.y and box.y + box.height <= F64(height)
+    expect 0.0 <= box.y and box.y + box.height <= F64(height - 10)
     expect not boxes[..index].any(other => other.overlaps(box))
   }
 
