@@ -566,7 +566,8 @@ test "a crossing's label says why its time stands still, once the engine is at t
   [paused] = tab.texts(css(".pin.crossing span"))[..] else panic("There should be one line.")
   expect paused.starts_with("Free for ")
 
-  tab.click("700×")
+  // The mouse is left over the map, and moving it would put the label away.
+  tab.press_in("700×", "enter")
   wait(5s)
   expect tab.texts(css(".pin.crossing > *"))
     == ["Bridge, 5 m over", "Occupied for 5 h 32 min more", "The train is waiting for more track."]
