@@ -215,14 +215,14 @@ fn check_panels(tab: BrowserTab, width: Int, height: Int) {
 test "in a small window, the side view leaves room for every button, the advice and a coil" {
   set_time_limit(12m)
   tab = open_world()
-  tab.set_frame_rate(10)
+  tab.set_frame_rate(5)
   for button in ["Pause", "New", "Long Meadow", "Heights"] { tab.click(button) }
   for at in [vec2(-450, 0), vec2(50, 0), vec2(-200, 0)] { draw(tab, [at]) }
   tab.click("Aim")
   for (width, height) in windows {
     tab.resize(width, height)
     enter_aim_height(tab, "{height / 4}")
-    wait(1s)
+    wait(400ms)
     expect tab.value("Aim height") == "{height / 4}"
 
     // This is the longest advice that there is.
@@ -255,7 +255,8 @@ test "in a small window, the side view leaves room for every button, the advice 
 test "three aimed coils and the advised click finish the line, and the side view leaves its result clear" {
   set_time_limit(12m)
   tab = open_world()
-  for button in ["New", "Long Meadow", "Heights", "Aim"] { tab.click(button) }
+  tab.set_frame_rate(5)
+  for button in ["New", "Long Meadow", "Aim"] { tab.click(button) }
   for at in [vec2(-450, 0), vec2(50, 0), vec2(-200, 0)] { draw(tab, [at]) }
   for (tool, advice) in [
     ("Flat", ", but no straight way to the far tunnel. Draw a way round, or undo."),
@@ -267,6 +268,7 @@ test "three aimed coils and the advised click finish the line, and the side view
   }
 
   see_train_out(tab)
+  tab.click("Heights")
   expect tab.texts(css(".ending p"))[0].starts_with("100.3 km of track")
   for (width, height) in windows {
     tab.resize(width, height)

@@ -11,7 +11,9 @@ const cyan = "#3ff3ff"
 
 pub fn draw_side_view(canvas: HTMLCanvasElement, figure: Figure) {
   graphics.resize_to_display(canvas)
-  pen = canvas.get_context("2d") else return
+
+  // This option keeps the drawing off the GPU, which has the map to draw, and is slow at jagged lines.
+  pen = canvas.get_context("2d", will_read_frequently: true) else return
   size = figure.plot.size
   pen.reset()
   pen.scale(F64(canvas.width) / F64(size.x), F64(canvas.height) / F64(size.y))
