@@ -12,7 +12,8 @@ const cyan = "#3ff3ff"
 pub fn draw_side_view(canvas: HTMLCanvasElement, figure: Figure) {
   graphics.resize_to_display(canvas)
 
-  // This option keeps the drawing off the GPU, which has the map to draw, and is slow at jagged lines.
+  // This option keeps the drawing off the GPU, which has the map to draw, and is slow at jagged
+  // lines.
   pen = canvas.get_context("2d", will_read_frequently: true) else return
   size = figure.plot.size
   pen.reset()
