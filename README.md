@@ -26,6 +26,13 @@ tunnel's height. It's written in Stet, and needs a browser that has WebGPU.
   Home and End read the laid line's ends, and left and right move 25 places, from the first tunnel if
   there's no reading yet. A reading stays until its place is taken up, by Undo, the surveyor or a new
   game, or until Heights is closed.
+- **Double-click or double-tap the side view** to send the engine to the place that's read, at once,
+  forward or back. Enter does that too while the side view has the focus, if there's a reading. The
+  train is then just as if it had run there from the first tunnel, so **a meeting on the way stops it
+  short.** The last wagon is announced if it comes out, and a result goes until the train has left
+  again. The clock moves a second for each place that the engine really moves, either way. The pace,
+  the reading, a ride and the laid track stay as they were, though a surveyor who's at work goes on
+  building ahead of the engine.
 - **The advice** says how far below or above the far tunnel a draft ends, going by the two heights as
   they're shown, in whole meters. Once there's room for the whole train, it says to click the far
   tunnel only if that would finish the line with no meeting, using the tool in hand. Look counts as
@@ -76,7 +83,8 @@ meeting, on slopes that cross at a little less. That's a bridge, and earns no st
 
 The second star, for the **whole train**, goes by the wagons alone, so the engine may be in the far
 tunnel by then. Its count starts again with *Run it again*, and Undo cuts it back to the wagons still
-in view. The third star takes any flat crossing that the tail had cleared.
+in view. Sending the engine makes it what a run from the first tunnel to there would give. The third
+star takes any flat crossing that the tail had cleared.
 
 These are proved of any track and any length of train, in site/src/rules:
 
