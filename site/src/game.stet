@@ -205,6 +205,19 @@ pub fn Game.run_again(edit self) {
   (@progress, @most_in_view) = (0.0, 0)
 }
 
+// Puts the train where a run from the first tunnel to a laid place would, so a meeting on the way
+// stops it short. The clock goes forward or back with it, even for the part of a step that it
+// drops.
+pub fn Game.send_engine(edit self, place: Size) {
+  require place < @railway.opened
+
+  from = F64(@railway.engine) + @progress
+  @railway.back_into_tunnel()
+  @railway.advance(place)
+  (@progress, @most_in_view) = (0.0, @railway.census().in_view)
+  @seconds += F64(@railway.engine) - from
+}
+
 pub fn Game.hour(self) -> F64 { (starting_hour + @seconds / 3600.0) % 24.0 }
 
 // Where a vehicle is on the map, unless it's in a tunnel.

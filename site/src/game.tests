@@ -67,12 +67,21 @@ test "two stacked coils have just the crossings of a slow search of the whole tr
   expect places_of(game.crossings) == slow_search(game.railway.track.atlas.points).sorted()
 }
 
-type Move = draft(east: u8, south: u8, is_flat: Bool) | lay | erase | undo | run(u8) | run_again
+type Move =
+  | draft(east: u8, south: u8, is_flat: Bool)
+  | lay
+  | erase
+  | undo
+  | run(u8)
+  | run_again
+  | send(share: u8)
 
 // The track that was laid after each piece, and the place that the engine has got to.
 data Model { tracks: List<List<Point>>, engine: Int = 0 }
 
-test "a game agrees with a plain model, whatever is laid, run and undone" (moves: [Move; 12]) {
+test "a game agrees with a plain model, whatever is laid, run, sent and undone" (
+  moves: [Move; 12],
+) {
   var game = Game(Valley.numbered(0))
   var model = Model { tracks: [game.railway.track.atlas.points] }, clock = 0
   game.draft(flat_loop)
@@ -101,6 +110,14 @@ test "a game agrees with a plain model, whatever is laid, run and undone" (moves
         game.run_again()
         model.engine = 0
       }
+      :send(share) => {
+        place = (model.laid().size - 1) * Int(share) / 255
+        game.send_engine(place)
+        clock -= model.engine
+        model.engine = 0
+        model.run(place)
+        clock += model.engine
+      }
     }
 
     points = game.railway.track.atlas.points
@@ -116,6 +133,30 @@ fn Model.laid(self) -> [Point] { @tracks[@tracks.size - 1] }
 fn Model.run(edit self, seconds: Int) {
   end = first_bump(@laid(), train_length) else @laid().size
   @engine = min(@engine + seconds, end - 1)
+}
+
+test "a train that's sent forward or back is just like one that ran there, clock and all" {
+  place = each(0, 25, 2400, 2401, 4402)
+  var sent = Game.opening()
+  sent.run(0.5)
+  sent.send_engine(place)
+
+  var ran = Game(Valley.numbered(0))
+  ran.draft(Piece { shape: :coil(vec2(-470, -30), 190), grade: :climb })
+  expect ran.lay_draft()
+  ran.run(F64(place))
+  expect sent.railway == ran.railway and sent.crossings == ran.crossings
+  expect (sent.seconds, sent.progress, sent.most_in_view) == (ran.seconds, 0.0, place)
+}
+
+test "an engine that's sent to a meeting or past it stops short, and so does the clock" {
+  var game = Game(Valley.numbered(0))
+  game.draft(flat_loop)
+  expect game.lay_draft()
+  meeting = game.meeting else panic("The loop is shorter than the train.")
+  game.send_engine(each(meeting.place - 1, meeting.place, game.railway.opened - 1))
+  expect game.railway.engine == meeting.place - 1 and game.meeting == meeting
+  expect game.seconds == F64(meeting.place - 1) and game.most_in_view == meeting.place - 1
 }
 
 test "undo forgets the wagons that were in view on the track that it takes up" {

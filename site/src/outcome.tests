@@ -16,6 +16,20 @@ test "the star for the whole train takes a place for each of its 20,000 wagons" 
   expect outcome.bridges > 0 and outcome.flat_crossings == 0 and not outcome.took_flat_crossing
 }
 
+test "a train that's sent earns the stars of one that ran, and has no result until it has left" {
+  places = each(19_999, 20_000, 20_001)
+  var game = line_of(places)
+  expect game.lay_draft()
+  game.run(50_000.0)
+  earned = outcome_of(game) else panic("The train should have left.")
+  for place in [places - 1, 25] {
+    game.send_engine(place)
+    expect outcome_of(game) is none and game.has_been_whole() == (place == 20_000)
+    game.run(50_000.0)
+    expect outcome_of(game) == earned
+  }
+}
+
 test "undoing a line that showed the whole train, and finishing a short one, loses that star" {
   var game = line_of(20_001)
   expect game.lay_draft()
