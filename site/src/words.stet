@@ -34,9 +34,10 @@ pub fn length(steps: Int) -> Text {
   if meters < 1000 { "{meters} m" } else { "{meters / 1000}.{meters / 100 % 10} km" }
 }
 
+// An hour that should be on the minute may be a hair short, so it's rounded to a millisecond first.
 pub fn time_of_day(hour: F64) -> Text {
-  minutes = (hour * 60.0).to_int_clamped()
-  "{(minutes / 60).zero_pad(2)}:{(minutes % 60).zero_pad(2)}"
+  minutes = (hour * 3_600_000.0).round().to_int_clamped() / 60_000
+  "{(minutes / 60 % 24).zero_pad(2)}:{(minutes % 60).zero_pad(2)}"
 }
 
 pub fn kind_of(crossing: Crossing) -> Text {

@@ -7,8 +7,18 @@ import ./valley { Valley, on_map, valley_count }
 expect duration(20_001) == "5 h 33 min" and duration(61) == "1 min 1 s" and duration(0) == "0 s"
 expect length(19_999) == "79.9 km" and length(20_000) == "80.0 km" and length(3) == "12 m"
 expect time_of_day(9.1) == "09:06" and height(1249) == "12 m" and height(1250) == "13 m"
+expect time_of_day(8.999_999_999_999) == "09:00" and time_of_day(23.999_999_999_999) == "00:00"
 expect difference(5750, 11_000) == "52 m below" and difference(11_000, 5750) == "52 m above"
 expect difference(10_950, 11_049) == "level with" and difference(11_050, 11_049) == "1 m above"
+
+test "an engine that's sent to a whole minute's place shows that minute, however it had run" {
+  var game = line_of(20_001)
+  for _ in 0..each(0, 7, 100, 1000) { game.run(1.67) }
+  for (place, time) in [(0, "09:00"), (59, "09:00"), (60, "09:01"), (14_700, "13:05")] {
+    game.send_engine(place)
+    expect time_of_day(game.hour()) == time
+  }
+}
 
 test "a meeting is named when it's drafted, when it's laid and when it happens" {
   var game = Game(Valley.numbered(0))
