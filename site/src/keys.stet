@@ -49,7 +49,7 @@ pub const map_commands: List<Command<MapAction>> = [
   Command { id: :lay, label: "Lay the draft", keys: "enter" },
 ]
 
-pub type PlotAction = first | last | move(places: Int)
+pub type PlotAction = first | last | move(places: Int) | send
 
 // These work while the side view has the focus.
 pub const plot_commands: List<Command<PlotAction>> = [
@@ -57,6 +57,7 @@ pub const plot_commands: List<Command<PlotAction>> = [
   Command { id: :last, label: "Read the end", keys: "end" },
   Command { id: :move(-25), label: "Back 100 m", keys: "left" },
   Command { id: :move(25), label: "On 100 m", keys: "right" },
+  Command { id: :send, label: "Send the engine", keys: "enter" },
 ]
 
 var listener = shortcuts.Listener()
@@ -83,6 +84,7 @@ pub fn press_on_plot(event: KeyEvent) {
     :first => session.take_reading(0)
     :last => session.take_reading(session.game.railway.opened - 1)
     :move(places) => session.move_reading(places)
+    :send => session.send_engine_to_reading()
   }
 }
 

@@ -91,6 +91,10 @@ fn run_train(seconds: F64) {
 
   // A glide alone would fall behind a fast train.
   if @is_riding { @camera.center += @game.spot_to_ride() - seat }
+  announce_last_wagon(was_whole)
+}
+
+fn announce_last_wagon(was_whole: Bool) {
   if @game.has_been_whole() and not was_whole {
     toasts.show("There's the last wagon. The whole train is in view!", kind: :success)
   }
@@ -267,6 +271,13 @@ pub fn move_reading(places: Int) { take_reading((@place_read else 0) + places) }
 pub fn read_plot_at(share: F32) {
   refresh_draft()
   take_reading((share * F32(@game.railway.track.size() - 1)).round().to_int_clamped())
+}
+
+pub fn send_engine_to_reading() {
+  was_whole = @game.has_been_whole()
+  @game.send_engine(@place_read else return)
+  if @is_riding { @camera.center = @game.spot_to_ride() }
+  announce_last_wagon(was_whole)
 }
 
 fn forget_reading_from(taken_up: Size) {

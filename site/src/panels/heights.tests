@@ -1,8 +1,9 @@
 import shading { Vec2, vec2 }
-import test_tabs { BoundingBox, BrowserTab, TestColor, css, wait }
+import test_tabs { BoundingBox, BrowserTab, TestColor, becomes_true, css, wait }
 import ../camera { Camera }
 import ../playing {
-  color_on_map, draw, enter_aim_height, look, map, open_world, point_to, reach_for, see_train_out,
+  color_on_map, draw, enter_aim_height, look, map, open_world, pixels_round, point_to, reach_for,
+  see_train_out, wagons_in_view,
 }
 import ../valley { Valley }
 
@@ -286,4 +287,114 @@ test "three aimed coils and the advised click finish the line, and the side view
   tab.resize(640, 360)
   tab.click("Next valley")
   expect tab.texts(css(".tally dd")) == ["0 m / 80.0 km", "24 m / 210 m"]
+}
+
+// ## Sending the engine
+
+fn clock_on(tab: BrowserTab) -> Text { tab.texts(css(".tally time"))[0] }
+
+// Reads a place by these keys, and sends the engine there.
+fn send_by_keys(tab: BrowserTab, presses: [Str]) {
+  for press in presses { tab.press_in(plot(), press) }
+  tab.press_in(plot(), "enter")
+}
+
+test "Enter sends the engine forward or back to the reading, and leaves the pace as it was" {
+  set_time_limit(12m)
+  tab = open_with_a_ramp()
+  expect reading_after(tab, "enter") == no_reading and wagons_in_view(tab) == 0
+
+  send_by_keys(tab, ["end"])
+  for pause in [0s, 1s] {
+    wait(pause)
+    expect reading_on(tab) == "852 m along, 40 m up, the engine"
+    expect wagons_in_view(tab) == 213 and clock_on(tab) == "09:03"
+  }
+
+  // Having no reading isn't the same as reading the first tunnel.
+  for _ in 0..2 { tab.click("Heights") }
+  expect reading_after(tab, "enter") == no_reading and wagons_in_view(tab) == 213
+
+  send_by_keys(tab, ["home", "right"])
+  expect reading_on(tab) == "100 m along, 28 m up, the engine"
+  expect wagons_in_view(tab) == 25 and clock_on(tab) == "09:00"
+  expect reading_after(tab, "home") == "0 m along, 24 m up, wagon 25"
+  tab.click("5×")
+  wait(1100ms)
+  expect wagons_in_view(tab) == 30
+
+  send_by_keys(tab, ["right", "right"])
+  wait(500ms)
+  expect wagons_in_view(tab) == 52 and reading_on(tab) == "200 m along, 32 m up, wagon 2"
+}
+
+fn open_with_three_coils() -> BrowserTab {
+  tab = open_world()
+  tab.set_frame_rate(5)
+  for button in ["Pause", "New", "Long Meadow", "Aim"] { tab.click(button) }
+  for at in [vec2(-450, 0), vec2(50, 0), vec2(-200, 0)] { draw(tab, [at]) }
+  tab.click("Heights")
+  tab
+}
+
+fn first_crossing_says(tab: BrowserTab) -> Text {
+  tab.click("Crossings")
+  said = tab.texts(css(".timetable tbody tr:first-child > :last-child"))[0]
+  tab.click("Close")
+  said
+}
+
+const last_wagon = "There's the last wagon. The whole train is in view!"
+
+test "the figures, the crossings, the advice and the result follow a train that's sent" {
+  set_time_limit(12m)
+  tab = open_with_three_coils()
+  send_by_keys(tab, ["end"])
+  expect reading_on(tab) == "99.1 km along, 126 m up, the engine" and tab.is_visible(last_wagon)
+  expect wagons_in_view(tab) == 20_000 and clock_on(tab) == "15:52"
+  expect first_crossing_says(tab) == "Occupied for 58 min 14 s more"
+  expect tab.texts(css(".tally dd"))[0] == "99.1 km / 80.0 km"
+
+  // A last wagon that was out already isn't announced again.
+  expect becomes_true(10s, () => not tab.is_visible(last_wagon))
+  send_by_keys(tab, ["left"])
+  expect wagons_in_view(tab) == 20_000 and not tab.is_visible(last_wagon)
+
+  send_by_keys(tab, ["home", "right"])
+  expect clock_on(tab) == "09:00" and tab.texts(css(".tally dd"))[0] == "99.1 km / 80.0 km"
+  expect first_crossing_says(tab) == "Free for 2 h 16 min, then occupied for 5 h 34 min"
+
+  see_train_out(tab)
+  tab.click("Pause")
+  card = tab.texts(css(".ending"))
+  send_by_keys(tab, ["home", "right"])
+  expect tab.count(css(".ending")) == 0 and wagons_in_view(tab) == 25
+  expect tab.texts(css(".advice")) == ["The line is through. Here it all comes."]
+  expect not tab.is_visible(last_wagon)
+
+  send_by_keys(tab, ["end"])
+  expect tab.texts(css(".advice")) == ["The whole train has been in view. Now see it out."]
+  expect tab.is_visible(last_wagon)
+  tab.click("700×")
+  expect becomes_true(40s, () => tab.count(css(".ending")) == 1)
+  expect tab.texts(css(".ending")) == card and tab.count(css(".ending .done")) == 3
+}
+
+test "a rider goes with the engine that's sent, and keeps riding" {
+  set_time_limit(12m)
+  tab = open_with_a_ramp()
+  for button in ["Ride", "Pause"] { tab.click(button) }
+  send_by_keys(tab, ["end"])
+  wait(1s)
+  look(tab)
+  expect tab.attribute("Ride", "aria-pressed") == "true" and wagons_in_view(tab) == 213
+
+  // The reading's ring is round the railhead, and the engine's green boiler is inside it.
+  expect reading_on(tab) == "852 m along, 40 m up, the engine"
+  expect pixels_round(tab, 17.0).all(is_cyan)
+  expect (pixels_round(tab, 0.0) + pixels_round(tab, 4.0)).any(color => color.g > color.r + 20)
+
+  send_by_keys(tab, ["home", "right"])
+  look(tab)
+  expect tab.attribute("Ride", "aria-pressed") == "true" and pixels_round(tab, 17.0).all(is_cyan)
 }
