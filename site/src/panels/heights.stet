@@ -1,6 +1,7 @@
 // The side view, which plots height against distance along the line.
 import browser
 import shading { vec2 }
+import extra/gestures
 import ../keys
 import ../picture/side { draw_side_view }
 import ../session
@@ -9,15 +10,31 @@ import ../words
 
 pub view Heights() {
   var screen: HTMLCanvasElement? = none
+  var pointers = gestures.Pointers.new()
+  var taps = gestures.Taps.new()
   live aim = if session.grade is :aim(meters) { some(meters * 100) } else { none }
   live said = if session.reading is some(reading) {
     words.about_reading(reading)
   } else {
-    "Point at the line to read it."
+    "Point to read. Double-click to send the engine."
   }
 
   fn point(event: PointerEvent) {
     session.read_plot_at(share_along(F32(event.x), F32(event.width)))
+  }
+
+  fn press(event: PointerEvent) {
+    if event.button == 0 { @pointers.press(event) }
+    point(event)
+  }
+
+  fn move(event: PointerEvent) {
+    _ = @pointers.move(event)
+    point(event)
+  }
+
+  fn lift(event: PointerEvent) {
+    if @pointers.lift(event) and @taps.is_double(event) { session.send_engine_to_reading() }
   }
 
   task draw {
@@ -52,8 +69,10 @@ pub view Heights() {
       aria-valuetext={@said}
       on.mount={@screen = element}
       on.keydown={keys.press_on_plot(event)}
-      on.pointerdown={point(event)}
-      on.pointermove={point(event)}
+      on.pointerdown={press(event)}
+      on.pointermove={move(event)}
+      on.pointerup={lift(event)}
+      on.pointercancel={@pointers.cancel(event)}
     ></canvas>
   </section>
 }

@@ -94,7 +94,7 @@ test "the side view has a flat loop's meeting and both its roads, as it's drawn 
   }
 }
 
-const no_reading = "Point at the line to read it."
+const no_reading = "Point to read. Double-click to send the engine."
 
 fn reading_on(tab: BrowserTab) -> Text { tab.texts(css(".reading"))[0] }
 
@@ -397,4 +397,47 @@ test "a rider goes with the engine that's sent, and keeps riding" {
   send_by_keys(tab, ["home", "right"])
   look(tab)
   expect tab.attribute("Ride", "aria-pressed") == "true" and pixels_round(tab, 17.0).all(is_cyan)
+}
+
+fn click_here(tab: BrowserTab, times: Int) {
+  for _ in 0..times {
+    tab.pointer_down()
+    tab.pointer_up()
+  }
+}
+
+fn tap_plot(tab: BrowserTab, x: F64, times: Int, y: F64 = 40.0) {
+  for _ in 0..times {
+    tab.finger_down(plot(), x, y)
+    tab.finger_up()
+  }
+}
+
+test "a double click or a double tap sends the engine, but single ones and drags only read" {
+  set_time_limit(12m)
+  tab = open_with_a_ramp()
+  tab.set_frame_rate(5)
+  (near, far) = (x_of(tab, 50, 213), x_of(tab, 188, 213))
+  tab.point_at(plot(), far, 40.0)
+  for is_touch in [false, false, true, true] {
+    if is_touch { tap_plot(tab, far, times: 1) } else { click_here(tab, times: 1) }
+    expect reading_on(tab) == "752 m along, 40 m up" and wagons_in_view(tab) == 0
+    wait(1s)
+  }
+
+  // These come in quick pairs, and end where they began.
+  for _ in 0..2 { tab.right_click(plot()) }
+  tab.point_at(plot(), far, 40.0)
+  for _ in 0..2 {
+    tab.pointer_down()
+    for x in [near, far] { tab.point_at(plot(), x, 40.0) }
+    tab.pointer_up()
+  }
+
+  expect reading_on(tab) == "752 m along, 40 m up" and wagons_in_view(tab) == 0
+
+  click_here(tab, times: 2)
+  expect reading_on(tab) == "752 m along, 40 m up, the engine" and wagons_in_view(tab) == 188
+  tap_plot(tab, near, times: 2)
+  expect reading_on(tab) == "200 m along, 32 m up, the engine" and wagons_in_view(tab) == 50
 }
