@@ -12,6 +12,7 @@ pub view Heights() {
   var screen: HTMLCanvasElement? = none
   var pointers = gestures.Pointers.new()
   var taps = gestures.Taps.new()
+  var was_tap = false
   live aim = if session.grade is :aim(meters) { some(meters * 100) } else { none }
   live said = if session.reading is some(reading) {
     words.about_reading(reading)
@@ -34,7 +35,14 @@ pub view Heights() {
   }
 
   fn lift(event: PointerEvent) {
-    if @pointers.lift(event) and @taps.is_double(event) { session.send_engine_to_reading() }
+    @was_tap = @pointers.lift(event)
+    if @was_tap and @taps.is_double(event) { session.send_engine_to_reading() }
+  }
+
+  // The player's system may allow a slower double click than `taps` does. Sending the engine to the
+  // same place twice does no harm.
+  fn double_click() {
+    if @was_tap { session.send_engine_to_reading() }
   }
 
   task draw {
@@ -73,6 +81,7 @@ pub view Heights() {
       on.pointermove={move(event)}
       on.pointerup={lift(event)}
       on.pointercancel={@pointers.cancel(event)}
+      on.dblclick={double_click()}
     ></canvas>
   </section>
 }

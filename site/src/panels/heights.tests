@@ -441,3 +441,20 @@ test "a double click or a double tap sends the engine, but single ones and drags
   tap_plot(tab, near, times: 2)
   expect reading_on(tab) == "200 m along, 32 m up, the engine" and wagons_in_view(tab) == 50
 }
+
+test "a slow double click counts if the browser says so, unless it ends in a drag" {
+  set_time_limit(12m)
+  tab = open_with_a_ramp()
+  tab.set_frame_rate(5)
+  for (let_go_at, wagons) in [(50, 0), (188, 188)] {
+    wait(1s)
+    tab.point_at(plot(), x_of(tab, 188, 213), 40.0)
+    click_here(tab, times: 1)
+    wait(480ms)
+    tab.pointer_down()
+    tab.point_at(plot(), x_of(tab, let_go_at, 213), 40.0)
+    tab.pointer_up()
+    tab.fire_event(plot(), "dblclick")
+    expect wagons_in_view(tab) == wagons
+  }
+}
