@@ -458,3 +458,27 @@ test "a slow double click counts if the browser says so, unless it ends in a dra
     expect wagons_in_view(tab) == wagons
   }
 }
+
+// The figures come back as the card goes, and push the menu under the finger.
+test "on a phone, a double tap takes the result away, keeps its reading and presses no button" {
+  set_time_limit(12m)
+  tab = open_world()
+  see_train_out(tab)
+  for button in ["Pause", "Heights"] { tab.click(button) }
+  tab.resize(360, 640)
+  tap_plot(tab, 192.0, times: 2, y: 6.0)
+  wait(1s)
+  expect reading_on(tab) == "10.5 km along, 50 m up, the engine"
+  expect tab.count(css(".ending, dialog")) == 0
+  check_panels(tab, 360, 640)
+}
+
+test "an engine that's sent past a meeting waits for its wagon, and the reading stays beyond it" {
+  set_time_limit(12m)
+  tab = open_world()
+  for button in ["Pause", "Heights", "Flat"] { tab.click(button) }
+  draw(tab, [vec2(-100, -150), vec2(400, -150), vec2(400, 150), vec2(100, 150), vec2(100, -250)])
+  send_by_keys(tab, ["end"])
+  expect reading_on(tab) == "19.4 km along, 74 m up" and clock_on(tab) == "10:20"
+  expect tab.texts(css(".advice"))[0].starts_with("The engine is waiting for its own wagon 291,")
+}
