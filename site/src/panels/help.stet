@@ -29,6 +29,10 @@ pub view Help(on.close) {
         "at it, or touch it, to read a place's height and vehicle, and to ring that place on the map."
       </li>
       <li>
+        "Double-click or double-tap the side view to send the engine to that place, forward or back. "
+        "The wagons and the clock go with it, and it still stops short of a meeting."
+      </li>
+      <li>
         "The advice says how far below or above the far tunnel a draft ends. It tells you to click the "
         "tunnel only if that will finish the line with the tool in hand, and otherwise says why not."
       </li>
@@ -44,7 +48,10 @@ pub view Help(on.close) {
       "To draw with the keyboard, Tab to the map. There the arrows move about, and + and − zoom."
     </p>
     <shortcuts.Sheet commands={keys.map_commands}/>
-    <p>"To read the line with the keyboard, open Heights and Tab to the side view."</p>
+    <p>
+      "To read the line with the keyboard, open Heights and Tab to the side view. There Enter sends "
+      "the engine to the place that's read."
+    </p>
     <shortcuts.Sheet commands={keys.plot_commands}/>
   </dialog.Dialog>
 }
