@@ -138,6 +138,11 @@ outcome.stet, side_view.stet and planning/:
 - **Undo takes up just the last piece,** and any draft. The earlier track, its crossings and the clock
   stay as they were. The engine keeps its place unless it was past the new railhead, and then backs to
   just there. With nothing laid, Undo changes nothing.
+- **Sending the engine changes nothing but the train and the clock,** and so no laid track. The engine
+  gets to the place, unless a meeting on the way stops it one short. The train hasn't left, so there's
+  no result. The clock's count of seconds moves by just as many places as the engine did.
+- **A train that was sent is just like one that ran there from the first tunnel.** The two games differ
+  at most in the clock and in a part of a step, and no star goes by those.
 - **The surveyor takes up no track unless it has a meeting,** and none if it finds no way on. When it
   lays a piece, no meeting is left.
 - **The result comes when the last wagon has gone, and its counts and stars are right.** The most
@@ -157,6 +162,9 @@ These are only tested:
 - That the advice goes by the tool in hand, suggests the far tunnel whenever the click would work, and
   picks the right warning when it wouldn't.
 - The Aim height field, and that a reading follows the train, changes nothing, and goes with its place.
+- That a double click, a double tap or Enter sends the engine to the reading, and a single click or a
+  drag doesn't. That the pace, the reading and a ride carry on, the last wagon is announced, and the
+  clock shows the right minute.
 - What the side view shows and marks, and that it leaves the buttons, the advice and the result clear
   in windows of 360 by 640, 640 by 360, 390 by 800 and 950 by 600.
 - That a label adds its line about waiting just when it has a time that stands still for want of track.

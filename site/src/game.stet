@@ -206,16 +206,58 @@ pub fn Game.run_again(edit self) {
 }
 
 // Puts the train where a run from the first tunnel to a laid place would, so a meeting on the way
-// stops it short. The clock goes forward or back with it, even for the part of a step that it
-// drops.
+// stops it short. The clock goes forward or back with it, even by part of a step.
 pub fn Game.send_engine(edit self, place: Size) {
   require place < @railway.opened
+  claim @railway.engine == min(place, (old @railway).last_stop()) and @progress == 0.0
+  claim identical(
+    @seconds,
+    old @seconds + (F64(@railway.engine) - (F64(old @railway.engine) + old @progress)),
+  )
+
+  // Only a meeting keeps the engine from the place, and it never jumps one.
+  claim @railway.engine
+    == if @meeting is some(meeting) { min(place, meeting.place - 1) } else { place }
+  claim not @railway.has_left()
+
+  // Nothing changes but the train and the clock.
+  claim identical(@railway.track, old @railway.track)
+  claim @railway.opened == old @railway.opened and @railway.exit == old @railway.exit
+  claim identical(self, Game {
+    ..old self,
+    railway: @railway,
+    progress: @progress,
+    seconds: @seconds,
+    most_in_view: @most_in_view,
+  })
 
   from = F64(@railway.engine) + @progress
   @railway.back_into_tunnel()
   @railway.advance(place)
   (@progress, @most_in_view) = (0.0, @railway.census().in_view)
   @seconds += F64(@railway.engine) - from
+}
+
+// A train that was sent to a place is just like one that took a second for each place on the way
+// there. The stars don't go by the clock, so it earns the same ones.
+pub proof fn a_sent_train_is_like_one_that_ran(game: Game, place: Size, seconds: F64) {
+  require place < game.railway.opened and (0.0 + seconds).to_int_clamped() == place
+  claim if after_sending(game, place) returns sent and after_new_run(game, seconds) returns ran {
+    identical(sent, Game { ..ran, progress: 0.0, seconds: sent.seconds })
+  }
+}
+
+fn after_sending(game: Game, place: Size) -> Game {
+  var sent = game
+  sent.send_engine(place)
+  sent
+}
+
+fn after_new_run(game: Game, seconds: F64) -> Game {
+  var ran = game
+  ran.run_again()
+  ran.run(seconds)
+  ran
 }
 
 pub fn Game.hour(self) -> F64 { (starting_hour + @seconds / 3600.0) % 24.0 }
