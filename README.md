@@ -100,39 +100,39 @@ These are proved of any track and any length of train, in site/src/rules:
 - **A predicted meeting names exactly the wagon that would be in the way.** It's at the first place
   where any would be, and if several would, it names the nearest. If none is predicted, there's none.
 - **Every crossing is found, and just once.** Two steps of the track that aren't neighbors are listed
-  if their center lines cross, and not otherwise. The hair never hides two that plainly cut across
-  each other. Each crossing's height and kind are as above, and its spot is on both center lines.
+  if their center lines cross, and not otherwise. The rule above for joints never hides two that plainly
+  cut across each other. Each crossing's height and kind are as above, and its spot is on both center
+  lines.
 - **The train is never on both roads of a flat crossing.** If the engine has got onto the second road,
   the last wagon had already left the first. So a train that has left the valley took every flat
-  crossing after its tail had cleared it, which is what the star is for.
+  crossing after its tail had cleared it, which is what the third star is for.
 - **A crossing is called occupied just when a vehicle is on one of its roads.** A road is the 4 m step
   that crosses, and a vehicle is on it from when it has taken that step until it takes the next.
-- **A crossing's times are exact.** It's free for just as long as is said, and then occupied for just
-  as long, or for good if a meeting stops the train first. The times suppose that the draft is laid,
-  and that the train isn't kept waiting at the railhead.
+- **A crossing's times are right to the second:** how long it stays free, and then how long it's
+  occupied, which is for good if a meeting stops the train on it. The times suppose that the draft is
+  laid, and that the train isn't kept waiting at the railhead.
 - **A reading has its place's true height, and just the vehicle that's on it,** or none if there's
   none. Which place is read, and the words, are only tested.
 
-These are proved of every game, whatever the player or the surveyor does, in game.stet, surveyor.stet,
-outcome.stet, side_view.stet and planning/:
+These are proved of every game, in game.stet, surveyor.stet, outcome.stet, side_view.stet and
+planning/:
 
 - **The crossings and the meeting are never out of date.** They're those of the track and its draft.
 - **Drafting changes no laid track and moves no wagon,** and what's laid is just what was drafted. A
   stroke that leaves nothing to lay changes no laid track.
-- **A piece's plan stops just 25 steps before the first rock on its route,** and is whole if there's
-  none. Rock is ground that's too high to climb to. Measuring the ground along the route, and drafting
-  all of the plan, are only tested.
-- **An aimed Flat line goes to its height at 16 cm a step, gets there exactly, and stays,** except
-  where it's on a ramp that just clears the ground or the roofs. An aimed Bridge line or coil is never
-  lower than that quickest way. That those two keep to it where nothing lifts them is only tested.
-- **A way to the far tunnel that's found clear finishes the line with no meeting,** if its piece is
-  drafted and laid in the game as it was then. The finding that's kept is always one that was made on
-  the laid track as it stands. That the player's click lays that same piece, with any grade and after
-  other drafts and runs, is only tested. A way that's called too short names the fewest steps that
-  would make up the height.
-- **Thinning a line for the side view loses no peak or dip.** Each place has a neighbor that's kept and
-  is at least as high, and one that's at least as low. That they're drawn within a pixel of it is only
-  tested.
+- **A piece is planned to stop just 25 steps before the first rock on its route,** or to go all the
+  way if there's none. Rock is ground that's too high to climb to. That the ground is measured rightly,
+  and that the draft has every step that was planned, are only tested.
+- **An aimed Flat line rises or falls 16 cm a step until it's at its height, and stays there,** except
+  where it ramps up just enough to clear the ground or the roofs. An aimed Bridge line or coil is never
+  lower than that. That it's no higher either, where nothing lifts it, is only tested.
+- **The advice to click the far tunnel rests on a piece that finishes the line with no meeting.** The
+  game tries that piece on the track that's laid now. That your click then lays the very same piece is
+  only tested. If the way is too short to make up the height, the length that the game asks for is the
+  least that would do.
+- **The side view loses no peak or dip,** though it leaves out places on a long line. Near each place,
+  it keeps one that's at least as high and one that's at least as low. That "near" is within a pixel is
+  only tested.
 - **The train is taken to be waiting for track only when it really is:** it has stopped, it hasn't
   left, and the laid track has no meeting.
 - **Undo takes up just the last piece,** and any draft. The earlier track, its crossings and the clock
@@ -140,19 +140,23 @@ outcome.stet, side_view.stet and planning/:
   just there. With nothing laid, Undo changes nothing.
 - **Sending the engine changes nothing but the train and the clock,** and so no laid track. The engine
   gets to the place, unless a meeting on the way stops it one short. The train hasn't left, so there's
-  no result. The clock's count of seconds moves by just as many places as the engine did.
-- **A train that was sent is just like one that ran there from the first tunnel.** The two games differ
-  at most in the clock and in a part of a step, and no star goes by those.
-- **The surveyor takes up no track unless it has a meeting,** and none if it finds no way on. When it
-  lays a piece, no meeting is left.
+  no result. The clock moves a second for each place that the engine did. This is about the sending
+  alone: **a surveyor who's at work may act straight after it,** even in a pause, and lay track or take
+  up yours to get rid of a meeting.
+- **A train that was sent is just like one that ran there from the first tunnel, and earns the same
+  stars.** Only the clock may differ, and how far the wagons have slid toward their next step.
+- **The surveyor takes up nothing if the laid line has no meeting,** or if it finds no way on. When it
+  lays a piece, no meeting is left. If there is a meeting, it's only tested that the pieces before that
+  one are spared.
 - **The result comes when the last wagon has gone, and its counts and stars are right.** The most
   wagons in view is the most that there were at once, on a run over the track as it stands. The second
   star takes all 20,000, and the third a flat crossing that the tail had cleared.
 
-The proofs are about whole steps, and about calls that return, so they don't rule out a panic. They
-stop at the game's values, and say nothing of what's drawn or written. The picture slides the wagons
-from one step to the next, and all that's proved of that is that a waiting train has no part of a step
-left over.
+All of these proofs leave out three things:
+- **The page.** They say nothing of what's drawn or written, or of what a click or a key sets off.
+- **Movement between steps.** The picture slides the wagons from one step to the next. All that's
+  proved of that is that a waiting train stands on a whole step.
+- **Panics.** They say what's true when an action finishes, and not that it always will finish.
 
 These are only tested:
 - That the count of crossings at a joint is odd or even as above. The tests also compare the crossings
@@ -175,9 +179,9 @@ These are only tested:
 - That fractions of a second add up, so that the train keeps time with the clock.
 - That the picture has each vehicle in the valley and no others, under the decks that have headroom
   over it, and that the red ring is on the wagon that's named.
-- That routes are smooth, stay above the ground, and bridge what they can.
-- That the surveyor finishes each valley, and takes up no more than it has to. It can be stumped by a
-  player's track, and then says so.
+- That routes are smooth, stay above the ground, and bridge what they can. They don't always bridge
+  it: REVIEWS.md has two cases.
+- That the surveyor finishes each valley. It can be stumped by a player's track, and then says so.
 - Where the meeting's label and the result's card go, and the speed that P resumes at.
 - The controls, and the picture: the ground, trees, houses, tunnels, track, drafts, shadows, wagons,
   engine, smoke, marks and night. It has only been seen on Chromium's software GPU.
