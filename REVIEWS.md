@@ -55,3 +55,71 @@ I saw nothing that breaks a proved rule.
   the last click.
 - **Windows smaller than those tested don't quite fit.** At 568 by 320 the advice overlaps the menu. There
   and at 540 by 360, Heights or a result pushes the toolbar past the window's edge.
+
+## 2027-01-09, a second review, at dd73d95
+The code is as it was for the review above, so its findings still stand. Places are as above. A phone is
+390 by 800 with touch, and any other window is 950 by 600.
+
+**Tried outside the page:** 6,000 short games, checking the advice for the far tunnel after each piece.
+A first coil at 665 places in each valley, with three grades. Some 700 games that a player begins and the
+surveyor takes over.
+
+**Tried in the page:** playing by finger on a phone, with Look, refused pieces, labels, toasts, Help and
+Crossings. Track that passes over a tunnel. Losing the GPU, and hiding the tab. Night, at twice the pixel
+density. Clicks that close a menu or a dialog, two mouse buttons at once, and a drag that ends on the
+toolbar. The built site's speed, with drawing off, up to 228 km and 7,292 crossings, where its figures
+match those worked out outside the page. I saw no panic, and nothing that breaks a proved rule. Nothing
+was seen on a real GPU or phone.
+
+### Bugs, worst first
+**1. After a refused tap on the far tunnel, laid crossings are called "Occupied for good".**
+- Input: on a phone, start afresh in Long Meadow. With Coil and Climb, tap (-450, 0), (50, 0) and
+  (-200, 0). Tap the far tunnel, which lays nothing, since "That arrives 130 m above the tunnel." Let
+  10,172 wagons out, choose Pause, and open Crossings.
+- Right: 3,462 crossings, with crossing 1 "Occupied for 5 h 1 min more". The laid line has no meeting.
+  README.md says that times "suppose that the draft is laid", but this one can't be, and the advice
+  rightly ignores its meeting.
+- Seen: 3,588 crossings, and crossing 1 is "Occupied for good", as are others. The map says "Meets wagon
+  61". The list doesn't say that any of this comes from a draft. Choose crossing 1 in it, and its label
+  has the right time.
+
+**2. Moving the map with a finger leaves a draft that nobody asked for.**
+- Input: on a phone's opening page, choose Pause and Look. Drag the map from (-600, 0) to (-400, 0), and
+  lift the finger. Choose Coil.
+- Right: no draft, and "Lay track for 15,598 more wagons." The drag only moved the map, and nothing is
+  pointing at it now.
+- Seen: a coil is drafted where the drag began, and stays. The advice is "Room for 6,847 more wagons", and
+  Crossings lists 1,343, though the track has none. Choosing one of them shows no crossing, and empties
+  the list. If Coil was on Descend, the page warns that "The engine would meet wagon 5,021." After the
+  three coils of the ticket's case 4, such a draft takes the place of "Now click the far tunnel."
+
+**3. A crossing's label runs off the side of a phone.**
+- Input: on a phone's opening page, choose Pause. With Bridge, tap (0, 0). With Look, tap (-440, 0).
+- Right: the whole label, which is 282 pixels wide and would fit. The crossing is in plain view, over
+  100 pixels from the edge.
+- Seen: the label begins 34 pixels outside the window, or 42 at 360 by 640. It loses the word "Free", and
+  reads "for 26 min 38 s, then occupied for 5 h 35 min".
+
+**4. A tunnel's roof is drawn over a train that's 70 m above it.**
+- Input: on the opening page, with Bridge and Climb, click (-850, -170). That ends 94 m up, over the first
+  tunnel, which is at 24 m. Let the engine get to the railhead, and choose Ride.
+- Right: the viaduct and the engine, above the roof. README.md says that the picture has each vehicle in
+  the valley.
+- Seen: the viaduct goes under the tunnel's tower and roof, which hide the engine and its first wagons.
+  The middle of the window has only the gold ring, and smoke that comes out of the stone.
+
+### For the owner to decide
+- **One or two ordinary coils can stump the surveyor.** README.md allows that, but it gives up only after
+  laying more coils of its own. On the opening page, click (400, 0), and choose Surveyor. In two tries of
+  three, it built to 80 km and then said "Undo a piece, and ask again." Doing so failed too. That happened
+  for 4 of 55 such first clicks. In a fresh Long Meadow, coils at (-450, 0) and (350, 0) stumped it in all
+  40 tries, and again after each Undo.
+- **A double click on the map lays two pieces,** with no time to see the second one's draft. On the opening
+  page, one at (300, 0) stacks two coils, and ends 141 m above the far tunnel. The side view now teaches
+  players to double-click.
+- **On a phone, the last wagon's toast covers most of the side view** for five seconds, just after the
+  double tap that brought it on. A touch there lands on the toast.
+- **On a phone, Crossings shows only the start of each time,** as in "Free for 27 mi", until the table is
+  scrolled sideways.
+- **A coil with Descend is slow to draft.** The largest holds up the page for a quarter of a second each
+  time that the pointer moves. The other grades take about 60 ms or less.
