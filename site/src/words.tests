@@ -191,6 +191,23 @@ fn click_coils(edit game: Game, centers: [Vec2], grade: Grade) -> List<Text> {
   endings
 }
 
+test "a coil that's coming down bridges an older one on every turn" {
+  var game = Game(Valley.numbered(0))
+  expect click_coils(edit game, [vec2(0, 0)], :climb) == ["114 m"]
+  point_at(edit game, vec2(-200, 0), :coil, each(Grade.descend, Grade.aim(40)))
+  expect advice(game).text
+    == "Room for 8,040 more wagons, ending 122 m up, 12 m above the far tunnel."
+}
+
+test "it does so over the opening's coil too, and comes down to the ground beside it" {
+  var game = Game.opening()
+  point_at(edit game, vec2(-600, 0), :coil, :descend)
+  expect advice(game).text.starts_with("Room for 6,847 more wagons, ")
+  point_at(edit game, vec2(300, 0), :coil, :descend)
+  expect advice(game).text
+    == "Room for 8,350 more wagons, ending 12 m up, 98 m below the far tunnel."
+}
+
 const meadow_coils = [vec2(-450, 0), vec2(50, 0), vec2(-200, 0)]
 const now_click = "There's room for the whole train. Now click the far tunnel."
 const no_straight_way = "There's room for the whole train, but no straight way to the far tunnel. Draw a way round, or undo."
