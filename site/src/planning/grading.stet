@@ -131,6 +131,11 @@ pub fn Profile.draft_on(edit self, edit railway: Railway, bridges: Bool, from: S
     and every at, point in @points { point.z >= (old @points)[at].z }
   claim if not bridges { @points == old @points }
 
+  // However many ramps it takes, it never leaves a meeting that one could clear.
+  claim if bridges and has_drafted_the_rest {
+    every step in from..@points.size { not could_bridge(railway, step, @highest_at(step)) }
+  }
+
   // One ramp can get in the way of another, so there's a limit on how many steps are laid again.
   var step = from, patience = if bridges { 3 * @points.size + 5000 } else { 0 }
   railway.erase_draft(keep: from)
@@ -150,6 +155,15 @@ pub fn Profile.draft_on(edit self, edit railway: Railway, bridges: Bool, from: S
       step += 1
     }
   }
+}
+
+// Whether the engine would meet a wagon at this step of the draft, and could pass 5 m over it without
+// going above `highest`. That takes a loop of 32 steps or more.
+pub spec fn could_bridge(railway: Railway, step: Int, highest: Int) -> Bool {
+  place = railway.opened + step
+  railway.track.forecasts[place] is some(wagon)
+    and wagon >= 32
+    and railway.track.at(place - wagon).z + 500 <= highest
 }
 
 // How high the last point of the draft would have to be to pass over the wagon that's in its way.

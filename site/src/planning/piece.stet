@@ -4,7 +4,7 @@ import shading { Vec2 }
 import ../rules/point { Point, headroom, steepest_rise }
 import ../rules/railway { Railway, is_at_tunnel }
 import ../valley { Valley, on_map }
-import ./grading { Profile, aimed_height, keeps_to_aim }
+import ./grading { Profile, aimed_height, could_bridge, keeps_to_aim }
 import ./route { Route, angle_of }
 
 // There are rails for three times the length of the train.
@@ -45,6 +45,13 @@ pub fn Piece.draft_on(self, edit railway: Railway, valley: Valley) -> Fit {
     }
   }
 
+  // A meeting is left only for want of run-up, or of room below the clouds.
+  claim if @bridges and @shape is not :to_tunnel(_) {
+    every step in 0..railway.drafted().size {
+      not could_bridge(railway, step, min(railway.railhead().z + 16 * (step + 1), 30_000))
+    }
+  }
+
   railway.erase_draft()
   route = @route_from(railway, valley)
   if railway.is_through() or railway.opened + route.spots.size > most_places {
@@ -61,6 +68,31 @@ pub fn Piece.draft_on(self, edit railway: Railway, valley: Valley) -> Fit {
 
   if @shape is :to_tunnel(_) { return fit_at_tunnel(railway, route, is_whole) }
   if is_whole { :fits } else { :hits_rock }
+}
+
+// A coil that's clear with Level is clear with Descend, and with Aim below the railhead.
+pub proof fn coming_down_adds_no_meeting(
+  railway: Railway,
+  valley: Valley,
+  coil: Piece,
+  grade: Grade,
+) {
+  require coil.shape is :coil(_, _) and coil.grade == :level
+  require grade == :descend or (grade is :aim(meters) and meters * 100 < railway.railhead().z)
+  claim if after_drafting(railway, valley, coil) returns level
+      and after_drafting(railway, valley, Piece { ..coil, grade }) returns lower {
+    if is_clear(level) { is_clear(lower) }
+  }
+}
+
+spec fn is_clear(railway: Railway) -> Bool {
+  every place in railway.opened..railway.track.size() { railway.track.forecasts[place] is none }
+}
+
+fn after_drafting(railway: Railway, valley: Valley, piece: Piece) -> Railway {
+  var drafted = railway
+  _ = piece.draft_on(edit drafted, valley)
+  drafted
 }
 
 spec fn is_aimed(points: [Point], valley: Valley, start: Int, meters: Int) -> Bool {

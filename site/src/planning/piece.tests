@@ -199,3 +199,35 @@ test "an aimed coil gets to its height at the slope limit, and holds it until it
   level = List.filled(rises(railway).size - climb.size - ramp.size, 0)
   expect rises(railway) == climb + level + ramp
 }
+
+// Whether a place is as low as it can be: on the way to `aim`, on the ground, on a ramp, or just 5
+// m over a place that it passes.
+fn is_held_up(railway: Railway, place: Size, aim: Int) -> Bool {
+  (track, point) = (railway.track, railway.track.at(place))
+  point.z == max(aim, meadow.land.lowest_track(on_map(point)))
+    or [place - 1, place + 1].any(next => track.at(next).z == point.z + 16)
+    or track.atlas.places_close_to(point).any(other => track.at(other).z == point.z - 500)
+}
+
+type Offset = Int where -25 <= it <= 25
+
+// The centers are in tens of meters, so the coils always overlap.
+test "a coil that's clear with Level is clear coming down, and as low as it can be" (
+  centers: [(Offset, Offset); 2],
+  meters: AimHeight,
+) {
+  set_time_limit(2m)
+  var railway = empty_railway()
+  coils = centers.map(((x, y)) => Shape.coil(vec2(F32(x) * 10, F32(y) * 2), 240))
+  _ = Piece { shape: coils[0], grade: :climb }.draft_on(edit railway, meadow)
+  railway.open_draft()
+  _ = Piece { shape: coils[1] }.draft_on(edit railway, meadow)
+  if railway.next_meeting() is not none { return }
+
+  below = AimHeight(min(meters, (railway.railhead().z - 1) / 100))
+  for (grade, aim) in [(Grade.descend, 0), (Grade.aim(below), below * 100)] {
+    _ = Piece { shape: coils[1], grade }.draft_on(edit railway, meadow)
+    expect railway.next_meeting() is none
+    for place in railway.opened..railway.track.size() - 1 { expect is_held_up(railway, place, aim) }
+  }
+}
