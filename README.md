@@ -11,6 +11,9 @@ tunnel's height. It's written in Stet, and needs a browser that has WebGPU.
 - **Point** to see a draft of the next piece, and **click or drag** to lay it. *Coil* winds a spiral,
   *Bridge* draws a line that ramps over what it crosses if it has the run-up, and *Flat* draws one
   that doesn't. Each can descend, stay level, climb or aim.
+- **A coil that's coming down,** with Descend or an Aim below the railhead, ramps over older track on
+  every turn that needs it, and comes down where it can. If it would have a meeting that Level
+  wouldn't, it stays level.
 - **Aim** (A) rises or falls 16 cm each step until it's at the *Aim height*, and then holds it. The
   ground, bridges and a coil's last turn lift it, and it comes back at the same rate. The field takes
   whole meters from 1 to 300, on Enter or on leaving it, and anything else puts the old number back.
@@ -126,6 +129,11 @@ planning/:
 - **An aimed Flat line rises or falls 16 cm a step until it's at its height, and stays there,** except
   where it ramps up just enough to clear the ground or the roofs. An aimed Bridge line or coil is never
   lower than that. That it's no higher either, where nothing lifts it, is only tested.
+- **A coil that's clear with Level is clear with Descend, and with Aim below the railhead.** That it
+  still comes down where it can is only tested.
+- **A coil or a Bridge line never gives up bridging.** It leaves a meeting only where it hasn't the
+  run-up to pass 5 m over the wagon, where that would take it above 300 m, or on a loop of under 32
+  steps. A piece that's bound for the far tunnel also has to leave room to come down, and isn't covered.
 - **The advice to click the far tunnel rests on a piece that finishes the line with no meeting.** The
   game tries that piece on the track that's laid now. That your click then lays the very same piece is
   only tested. If the way is too short to make up the height, the length that the game asks for is the
@@ -179,8 +187,7 @@ These are only tested:
 - That fractions of a second add up, so that the train keeps time with the clock.
 - That the picture has each vehicle in the valley and no others, under the decks that have headroom
   over it, and that the red ring is on the wagon that's named.
-- That routes are smooth, stay above the ground, and bridge what they can. They don't always bridge
-  it: REVIEWS.md has two cases.
+- That routes are smooth, and stay above the ground.
 - That the surveyor finishes each valley. It can be stumped by a player's track, and then says so.
 - Where the meeting's label and the result's card go, and the speed that P resumes at.
 - The controls, and the picture: the ground, trees, houses, tunnels, track, drafts, shadows, wagons,

@@ -11,7 +11,11 @@ const turning_room = 25
 
 // `start` is the railhead's height. If there's an `end`, nothing is raised so high that it couldn't
 // come down to that.
-pub type Profile { pub readonly points: List<Point>, start: Int, end: Int? }
+pub type Profile {
+  pub readonly points: List<Point>,
+  pub readonly start: Int,
+  pub readonly end: Int?,
+}
 
 // Keeps as near to the `wished` height of each step as the ground allows, and leaves out whatever
 // comes after ground that's too high to climb to.
@@ -30,18 +34,20 @@ pub fn Profile.new(
 
   claim every step, point in result.points { point.x == spots[step].x and point.y == spots[step].y }
 
-  spec has_aim = spots.size > 0
-    and wished(1) <= 30_000
-    and every steps in 1..=spots.size { wished(steps) == wished(1) }
-  claim if has_aim { keeps_to_aim(result.points, lowest, start, wished(1)) }
+  spec has_aim = spots.size > 0 and every steps in 1..=spots.size { wished(steps) == wished(1) }
+  claim if has_aim {
+    keeps_to_aim(result.points, lowest, start, min(wished(1), 30_000))
+  }
 
   size = steps_before_rock(lowest, start)
   var points = List<Point>(), height = start
   for step, spot in spots[..size] {
     invariant points.size == step
-    invariant if has_aim { height == aimed_height(start, wished(1), step) }
+    invariant if has_aim { height == aimed_height(start, min(wished(1), 30_000), step) }
     invariant if has_aim {
-      every at, point in points { point.z == aimed_height(start, wished(1), at + 1) }
+      every at, point in points {
+        point.z == aimed_height(start, min(wished(1), 30_000), at + 1)
+      }
     }
 
     height += (min(wished(step + 1), cloud_line) - height).clamp(-steepest_rise, steepest_rise)
@@ -132,12 +138,13 @@ pub fn Profile.draft_on(edit self, edit railway: Railway, bridges: Bool, from: S
   claim if not bridges { @points == old @points }
 
   // However many ramps it takes, it never leaves a meeting that one could clear.
-  claim if bridges and has_drafted_the_rest {
-    every step in from..@points.size { not could_bridge(railway, step, @highest_at(step)) }
-  }
+  spec has_bridged_the_rest =
+    bridges and has_drafted_the_rest and (old self).has_bridged(old railway, from)
+  claim if has_bridged_the_rest { @has_bridged(railway, @points.size) }
 
-  // One ramp can get in the way of another, so there's a limit on how many steps are laid again.
-  var step = from, patience = if bridges { 3 * @points.size + 5000 } else { 0 }
+  // One ramp can get in the way of another. But each lifts a step, and none goes above the clouds,
+  // so this comes to an end.
+  var step = from
   railway.erase_draft(keep: from)
   while step < @points.size {
     invariant if has_drafted_the_rest {
@@ -146,19 +153,45 @@ pub fn Profile.draft_on(edit self, edit railway: Railway, bridges: Bool, from: S
         and every at in 0..step { railway.track.at(railway.opened + at) == @points[at] }
     }
 
+    invariant if has_bridged_the_rest { @has_bridged(railway, step) }
+
+    spec (before, reached) = (railway, step)
     if not railway.draft(@points[step]) { panic("The track refused a step that was planned.") }
-    if patience > 0 and height_to_clear(railway) is some(height) and height <= @highest_at(step) {
-      foot = @raise(step, height)
-      railway.erase_draft(keep: foot)
-      (step, patience) = (foot, patience - (step - foot + 1))
+    if bridges and height_to_clear(railway) is some(height) and height <= @highest_at(step) {
+      step = @raise(step, height)
+      railway.erase_draft(keep: step)
     } else {
+      prove if has_bridged_the_rest { not could_bridge(railway, step, @highest_at(step)) }
+
       step += 1
+    }
+
+    prove if has_drafted_the_rest {
+      railway.starts_like(before, railway.opened + min(step, reached))
+    }
+
+    prove every at in 0..min(step, reached) {
+      if has_bridged_the_rest { not could_bridge(railway, at, @highest_at(at)) }
+    } by {
+      bridging_goes_by_earlier_track(railway, before, at, @highest_at(at))
     }
   }
 }
 
-// Whether the engine would meet a wagon at this step of the draft, and could pass 5 m over it without
-// going above `highest`. That takes a loop of 32 steps or more.
+pub spec fn Profile.has_bridged(self, railway: Railway, steps: Int) -> Bool {
+  every step in 0..steps { not could_bridge(railway, step, @highest_at(step)) }
+}
+
+proof fn bridging_goes_by_earlier_track(one: Railway, other: Railway, step: Int, highest: Int) {
+  claim if step >= 0
+      and one.opened == other.opened
+      and one.starts_like(other, one.opened + step + 1) {
+    could_bridge(one, step, highest) == could_bridge(other, step, highest)
+  }
+}
+
+// Whether the engine would meet a wagon at this step of the draft, and could pass 5 m over it
+// without going above `highest`. That takes a loop of 32 steps or more.
 pub spec fn could_bridge(railway: Railway, step: Int, highest: Int) -> Bool {
   place = railway.opened + step
   railway.track.forecasts[place] is some(wagon)

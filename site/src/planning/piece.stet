@@ -45,11 +45,42 @@ pub fn Piece.draft_on(self, edit railway: Railway, valley: Valley) -> Fit {
     }
   }
 
-  // A meeting is left only for want of run-up, or of room below the clouds.
-  claim if @bridges and @shape is not :to_tunnel(_) {
-    every step in 0..railway.drafted().size {
-      not could_bridge(railway, step, min(railway.railhead().z + 16 * (step + 1), 30_000))
-    }
+  claim if @bridges and @shape is not :to_tunnel(_) { bridges_all_it_can(railway) }
+
+  if not (@bridges and @is_coil_coming_down(railway)) {
+    return @draft_at_grade(edit railway, valley)
+  }
+
+  // A lower coil can end up higher: it may have to climb over its own track where a level one would
+  // pass under. If there's no room for that, it stays level.
+  var level = copy railway
+  fit = @draft_at_grade(edit railway, valley)
+  if is_clear(railway) { return fit }
+  level_fit = Piece { ..self, grade: :level }.draft_at_grade(edit level, valley)
+  if not is_clear(level) { return fit }
+  railway = level
+  level_fit
+}
+
+fn Piece.is_coil_coming_down(self, railway: Railway) -> Bool {
+  @shape is :coil(_, _)
+    and (@grade == :descend or (@grade is :aim(meters) and meters * 100 < railway.railhead().z))
+}
+
+// Whether the draft has no meeting of its own.
+fn is_clear(railway: Railway) -> Bool {
+  claim result == every place in railway.opened..railway.track.size() {
+    railway.track.forecasts[place] is none
+  }
+
+  railway.track.forecasts[railway.opened..].all(forecast => forecast is none)
+}
+
+fn Piece.draft_at_grade(self, edit railway: Railway, valley: Valley) -> Fit {
+  claim railway.is_the_same_but_for_the_draft(old railway)
+  claim if @bridges and @shape is not :to_tunnel(_) { bridges_all_it_can(railway) }
+  claim if @shape is not :to_tunnel(_) {
+    @is_never_below_grade(railway.drafted(), railway.railhead().z)
   }
 
   railway.erase_draft()
@@ -63,21 +94,24 @@ pub fn Piece.draft_on(self, edit railway: Railway, valley: Valley) -> Fit {
   profile.draft_on(edit railway, @bridges)
   if @shape is :coil(_, _) and is_whole {
     foot = ramp_out_of_coil(edit profile)
+    prove if @bridges { profile.has_bridged(railway, foot) }
     profile.draft_on(edit railway, @bridges, from: foot)
   }
 
+  prove if @bridges { profile.has_bridged(railway, railway.drafted().size) }
   if @shape is :to_tunnel(_) { return fit_at_tunnel(railway, route, is_whole) }
   if is_whole { :fits } else { :hits_rock }
 }
 
-// A coil that's clear with Level is clear with Descend, and with Aim below the railhead.
+// A coil that's clear with Level is clear with Descend, and with Aim below the railhead. The Coil
+// tool always asks for bridges.
 pub proof fn coming_down_adds_no_meeting(
   railway: Railway,
   valley: Valley,
   coil: Piece,
   grade: Grade,
 ) {
-  require coil.shape is :coil(_, _) and coil.grade == :level
+  require coil.shape is :coil(_, _) and coil.grade == :level and coil.bridges
   require grade == :descend or (grade is :aim(meters) and meters * 100 < railway.railhead().z)
   claim if after_drafting(railway, valley, coil) returns level
       and after_drafting(railway, valley, Piece { ..coil, grade }) returns lower {
@@ -85,14 +119,28 @@ pub proof fn coming_down_adds_no_meeting(
   }
 }
 
-spec fn is_clear(railway: Railway) -> Bool {
-  every place in railway.opened..railway.track.size() { railway.track.forecasts[place] is none }
-}
-
 fn after_drafting(railway: Railway, valley: Valley, piece: Piece) -> Railway {
   var drafted = railway
   _ = piece.draft_on(edit drafted, valley)
   drafted
+}
+
+// Whether a meeting is left only for want of run-up, or of room below the clouds.
+spec fn bridges_all_it_can(railway: Railway) -> Bool {
+  every step in 0..railway.drafted().size {
+    not could_bridge(railway, step, min(railway.railhead().z + 16 * (step + 1), 30_000))
+  }
+}
+
+// This only says anything of Aim and Level.
+spec fn Piece.is_never_below_grade(self, points: [Point], start: Int) -> Bool {
+  aim = match @grade {
+    :aim(meters) => meters * 100
+    :level => min(start, 30_000)
+    :descend | :climb => return true
+  }
+
+  every step, point in points { point.z >= aimed_height(start, aim, step + 1) }
 }
 
 spec fn is_aimed(points: [Point], valley: Valley, start: Int, meters: Int) -> Bool {
@@ -105,6 +153,13 @@ fn Piece.profile_of(self, route: Route, railway: Railway, valley: Valley) -> Pro
   claim if @grade is :aim(meters) and @shape is not :to_tunnel(_) {
     is_aimed(result.points, valley, railway.railhead().z, meters)
   }
+
+  claim if @shape is not :to_tunnel(_) {
+    @is_never_below_grade(result.points, railway.railhead().z)
+  }
+
+  claim result.start == railway.railhead().z
+    and (result.end is none) == (@shape is not :to_tunnel(_))
 
   start = railway.railhead().z
   end = if @shape is :to_tunnel(_) { some(Int(railway.exit.z)) } else { none }
@@ -148,10 +203,11 @@ pub fn heading_at_railhead(railway: Railway, valley: Valley) -> F32 {
 }
 
 // The profile makes for this height as fast as the slope limit lets it. A coil is so long that it
-// would be in the clouds if it climbed that steeply.
+// would be in the clouds if it climbed that steeply. Descend stops at the water, since lifting a
+// profile from far under the ground is slow.
 fn Piece.wished_height(self, start: Int, steps: Int) -> Int {
   match @grade {
-    :descend => start - steepest_rise * steps
+    :descend => 0
     :level => start
     :climb => start + steps * if @shape is :coil(_, _) { 1 } else { steepest_rise }
     :aim(meters) => meters * 100

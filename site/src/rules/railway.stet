@@ -77,7 +77,7 @@ pub spec fn Railway.drafted(self) -> [Point] { @track.atlas.points[@opened..] }
 // Adds a point to the draft. Returns false if the track refuses it, or if the line is finished.
 pub fn Railway.draft(edit self, point: Point) -> Bool {
   claim result == old (not @is_through() and is_step(@track.at(@track.size() - 1), point))
-  claim @is_the_same_but_for_the_draft(old self)
+  claim @is_the_same_but_for_the_draft(old self) and @starts_like(old self, old @track.size())
   claim every vehicle: Size { @position_of(vehicle) == (old self).position_of(vehicle) }
 
   not @is_through() and @track.lay(point)
@@ -85,7 +85,7 @@ pub fn Railway.draft(edit self, point: Point) -> Bool {
 
 // Erases all but the first `keep` points of the draft.
 pub fn Railway.erase_draft(edit self, keep: Size = 0) {
-  claim @is_the_same_but_for_the_draft(old self)
+  claim @is_the_same_but_for_the_draft(old self) and @starts_like(old self, @track.size())
   claim @track.size() == min(old @track.size(), @opened + keep)
   claim every vehicle: Size { @position_of(vehicle) == (old self).position_of(vehicle) }
 
