@@ -482,3 +482,38 @@ test "an engine that's sent past a meeting waits for its wagon, and the reading 
   expect reading_on(tab) == "19.4 km along, 74 m up" and clock_on(tab) == "10:20"
   expect tab.texts(css(".advice"))[0].starts_with("The engine is waiting for its own wagon 291,")
 }
+
+fn track_on(tab: BrowserTab) -> Text { tab.texts(css(".tally dd"))[0] }
+
+const pieces_taken_up = "The surveyor took up your last 2 pieces, to get rid of a meeting."
+
+// The surveyor is on and has laid one piece. The player's two come after it, and have a meeting.
+fn pause_with_surveyor_and_meeting() -> BrowserTab {
+  tab = open_world()
+  tab.set_frame_rate(5)
+  for button in ["Pause", "Heights", "Surveyor", "Flat"] { tab.click(button) }
+  expect track_on(tab) != "17.6 km / 80.0 km"
+  draw(tab, [vec2(-100, -150), vec2(400, -150), vec2(400, 150), vec2(100, 150), vec2(100, -250)])
+  tab.click("Coil")
+  draw(tab, [vec2(0, 0)])
+  expect tab.count(css(".pin.meeting")) == 1
+  tab
+}
+
+test "sending the engine in a pause costs no track, and the surveyor waits for the train to run" {
+  set_time_limit(12m)
+  tab = pause_with_surveyor_and_meeting()
+  (track, reading) = (track_on(tab), reading_after(tab, "end"))
+  tab.press("enter")
+  for _ in 0..5 {
+    wait(1s)
+    expect track_on(tab) == track and reading_on(tab) == reading
+    expect not tab.is_visible(pieces_taken_up)
+  }
+
+  expect tab.texts(css(".advice"))[0].starts_with("The engine is waiting for its own wagon")
+  expect tab.attribute("Surveyor", "aria-pressed") == "true"
+  tab.click("5×")
+  wait(400ms)
+  expect tab.is_visible(pieces_taken_up) and tab.count(css(".pin.meeting")) == 0
+}
