@@ -6,6 +6,7 @@ import shading { vec2 }
 import extra/gestures
 import widgets/toasts
 import widgets/tooltips
+import ./game { Game }
 import ./keys
 import ./panels/ending { Ending }
 import ./panels/heights { Heights }
@@ -16,6 +17,16 @@ import ./panels/toolbar { Toolbar }
 import ./picture/scene { Scene }
 import ./pointer
 import ./session
+
+// Nothing else on the page lays track or takes it up, and `tick` does neither in a pause.
+claim never uses Game.lay_draft except [
+  Game.opening,
+  session.lay_stroke,
+  session.toggle_surveyor,
+  session.tick,
+]
+
+claim never uses Game.undo except [session.undo, session.toggle_surveyor, session.tick]
 
 var screen: HTMLCanvasElement? = none
 var has_gpu: Bool? = none

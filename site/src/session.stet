@@ -75,6 +75,9 @@ pub live inspected = if @chosen_crossing is some(chosen) {
 
 // Called for each frame, with the seconds since the last one and the window's size.
 pub fn tick(seconds: F64, window: Vec2) {
+  // In a pause, no track is laid or taken up by itself.
+  claim if old @is_paused { Game.lay_draft never called and Game.undo never called }
+
   if @camera.window != window { @camera.window = window }
   if @is_surveying and @game.clear_track_ahead() < surveyors_lead { survey() }
   keep_under_pointer()
