@@ -34,8 +34,7 @@ tunnel's height. It's written in Stet, and needs a browser that has WebGPU.
   train is then just as if it had run there from the first tunnel, so **a meeting on the way stops it
   short.** The last wagon is announced if it comes out, and a result goes until the train has left
   again. The clock moves a second for each place that the engine really moves, either way. The pace,
-  the reading, a ride and the laid track stay as they were, though a surveyor who's at work goes on
-  building ahead of the engine.
+  the reading, a ride and the laid track stay as they were.
 - **The advice** says how far below or above the far tunnel a draft ends, going by the two heights as
   they're shown, in whole meters. Once there's room for the whole train, it says to click the far
   tunnel only if that would finish the line with no meeting, using the tool in hand. Look counts as
@@ -57,7 +56,8 @@ tunnel's height. It's written in Stet, and needs a browser that has WebGPU.
   waiting for more track." Pause alone doesn't add that.
 - **Ride** with the engine, stay until the lanterns are lit, or let the **Surveyor** build while you
   watch. If your track has a meeting, the surveyor takes up that piece and all the later ones without
-  asking, and says so.
+  asking, and says so. It lays one piece when you turn it on, and then works only while the train runs.
+  In a pause it stays on, but lays nothing more and takes up nothing more.
 - There are three valleys. A game isn't saved, and a reload, *New* and *Next valley* start afresh
   without asking.
 - **P** pauses, and resumes at the speed that last ran, whether the key or the button paused it.
@@ -148,9 +148,7 @@ planning/:
   just there. With nothing laid, Undo changes nothing.
 - **Sending the engine changes nothing but the train and the clock,** and so no laid track. The engine
   gets to the place, unless a meeting on the way stops it one short. The train hasn't left, so there's
-  no result. The clock moves a second for each place that the engine did. This is about the sending
-  alone: **a surveyor who's at work may act straight after it,** even in a pause, and lay track or take
-  up yours to get rid of a meeting.
+  no result. The clock moves a second for each place that the engine did.
 - **A train that was sent is just like one that ran there from the first tunnel, and earns the same
   stars.** Only the clock may differ, and how far the wagons have slid toward their next step.
 - **The surveyor takes up nothing if the laid line has no meeting,** or if it finds no way on. When it
@@ -160,8 +158,15 @@ planning/:
   wagons in view is the most that there were at once, on a run over the track as it stands. The second
   star takes all 20,000, and the third a flat crossing that the tail had cleared.
 
-All of these proofs leave out three things:
-- **The page.** They say nothing of what's drawn or written, or of what a click or a key sets off.
+One thing is proved of the whole page, in app.stet and session.stet:
+
+- **In a pause, no piece is laid or taken up** but by laying a stroke, Undo or the Surveyor's switch.
+  Starting afresh replaces the whole game, which this leaves out. Which click or key does each of those
+  is only tested.
+
+The proofs leave out three things:
+- **The rest of the page.** They say nothing of what's drawn or written, or of what a click or a key
+  sets off.
 - **Movement between steps.** The picture slides the wagons from one step to the next. All that's
   proved of that is that a waiting train stands on a whole step.
 - **Panics.** They say what's true when an action finishes, and not that it always will finish.

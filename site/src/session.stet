@@ -79,7 +79,7 @@ pub fn tick(seconds: F64, window: Vec2) {
   claim if old @is_paused { Game.lay_draft never called and Game.undo never called }
 
   if @camera.window != window { @camera.window = window }
-  if @is_surveying and @game.clear_track_ahead() < surveyors_lead { survey() }
+  if @is_surveying and not @is_paused and @game.clear_track_ahead() < surveyors_lead { survey() }
   keep_under_pointer()
   @seconds_until_draft -= seconds
   if @seconds_until_draft <= 0.0 { refresh_draft() }
@@ -188,7 +188,7 @@ pub fn undo() {
 }
 
 // The surveyor lays a piece at once, and then another whenever the engine is this many places from
-// having to stop.
+// having to stop, unless the clock is paused.
 const surveyors_lead = 600
 
 pub fn toggle_surveyor() {

@@ -517,3 +517,20 @@ test "sending the engine in a pause costs no track, and the surveyor waits for t
   wait(400ms)
   expect tab.is_visible(pieces_taken_up) and tab.count(css(".pin.meeting")) == 0
 }
+
+test "turning the surveyor on in a pause lays just one piece, though the engine is at its end" {
+  set_time_limit(12m)
+  tab = open_world()
+  tab.set_frame_rate(5)
+  for button in ["Pause", "Heights", "Surveyor"] { tab.click(button) }
+  track = track_on(tab)
+  send_by_keys(tab, ["end"])
+  wait(1s)
+  expect track_on(tab) == track and reading_on(tab).ends_with(", the engine")
+
+  tab.press("p")
+  wait(400ms)
+  expect track_on(tab) != track
+  for button in ["Undo", "Undo"] { tab.click(button) }
+  expect track_on(tab) == "17.6 km / 80.0 km"
+}
