@@ -12,10 +12,11 @@ pub fn map() -> Text { css("main > canvas") }
 
 // A GPU that's drawn in software is slow. So after the first frame, the tab only draws on `look`.
 // The ground is made on that first frame, which a test can skip if it doesn't look at the ground.
-pub fn open_world(has_ground: Bool = false) -> BrowserTab {
+pub fn open_world(has_ground: Bool = false, is_phone: Bool = false) -> BrowserTab {
   tab = open_blank_tab()
   tab.add_gpu()
-  tab.resize(width, height)
+  if is_phone { tab.add_touch_screen() }
+  if is_phone { tab.resize(390, 800) } else { tab.resize(width, height) }
   tab.set_gpu_drawing(has_ground)
   tab.visit("/")
   wait(34ms)
@@ -30,9 +31,26 @@ pub fn look(tab: BrowserTab) {
 }
 
 // The rest take places on the map, and expect the whole valley to be in view.
-pub fn pixel_of(at: Vec2) -> (F64, F64) {
-  pixel = Camera { window: vec2(F32(width), F32(height)) }.to_window(at)
+pub fn pixel_of(at: Vec2, window: Vec2 = vec2(F32(width), F32(height))) -> (F64, F64) {
+  pixel = Camera { window }.to_window(at)
   (F64(pixel.x), F64(pixel.y))
+}
+
+pub fn window_of(tab: BrowserTab) -> Vec2 {
+  box = tab.bounding_box(map())
+  vec2(F32(box.width), F32(box.height))
+}
+
+// A finger comes down at the first place, and is lifted at the last. The window may be any size.
+pub fn touch(tab: BrowserTab, stroke: [Vec2]) {
+  window = window_of(tab)
+  for index, at in stroke {
+    (x, y) = pixel_of(at, window: window)
+    if index == 0 { tab.finger_down(map(), x, y) } else { tab.finger_move(map(), x, y) }
+  }
+
+  tab.finger_up()
+  wait(200ms)
 }
 
 pub fn color_on_map(tab: BrowserTab, at: Vec2) -> TestColor {

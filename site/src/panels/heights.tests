@@ -2,8 +2,8 @@ import shading { Vec2, vec2 }
 import test_tabs { BoundingBox, BrowserTab, TestColor, becomes_true, css, wait }
 import ../camera { Camera }
 import ../playing {
-  color_on_map, draw, enter_aim_height, look, map, open_world, pixels_round, point_to, reach_for,
-  see_train_out, wagons_in_view,
+  color_on_map, draw, enter_aim_height, look, map, open_world, pixel_of, pixels_round, point_to,
+  reach_for, see_train_out, touch, wagons_in_view, window_of,
 }
 import ../valley { Valley }
 
@@ -533,4 +533,46 @@ test "turning the surveyor on in a pause lays just one piece, though the engine 
   expect track_on(tab) != track
   for button in ["Undo", "Undo"] { tab.click(button) }
   expect track_on(tab) == "17.6 km / 80.0 km"
+}
+
+// ## A draft that can't be laid
+
+type Hand = finger | mouse | keyboard
+
+test "a refused draft is drawn and explained, but adds no crossing, time or meeting" {
+  set_time_limit(12m)
+  (tab, exit) = (open_world(is_phone: true), Valley.numbered(0).exit.at)
+  tab.set_frame_rate(10)
+  for button in ["Pause", "New", "Long Meadow", "Heights"] { tab.click(button) }
+  for at in [vec2(-450, 0), vec2(50, 0), vec2(-200, 0)] { touch(tab, [at]) }
+  send_by_keys(tab, ["end"])
+  wait(6s)
+
+  (x, y) = pixel_of(exit, window: window_of(tab))
+  match each(Hand.finger, :mouse, :keyboard) {
+    :finger => touch(tab, [exit])
+    :mouse => tab.point_at(map(), x, y)
+    :keyboard => {
+      // The cross starts in the middle, and each press moves it by 10 pixels.
+      for _ in 0..((x - 195.0) / 10.0).round().to_int_clamped() {
+        tab.press_in(map(), "shift+right")
+      }
+
+      for _ in 0..((400.0 - y) / 10.0).round().to_int_clamped() { tab.press("shift+up") }
+      tab.press("enter")
+    }
+  }
+
+  wait(400ms)
+  expect tab.texts(css(".advice"))
+    == ["That arrives 130 m above the tunnel. Descend for longer first."]
+  expect tab.count(css(".pin.meeting")) == 0 and legend(tab) == ["Far tunnel, 110 m"]
+
+  // The draft takes up the last hundredth of the side view.
+  expect column_at(tab, 199, 200).any(is_white)
+
+  tab.tap("Crossings")
+  expect tab.texts(css(".timetable tbody tr:first-child > :last-child"))
+    == ["Occupied for 58 min 14 s more"]
+  expect tab.texts(css(".timetable"))[0].contains("of 3,462")
 }
