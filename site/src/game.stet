@@ -122,6 +122,21 @@ pub fn Game.lay_draft(edit self) -> ignorable Bool {
   true
 }
 
+// Every crossing and meeting that's shown is one that the player can have. Trying to lay the draft,
+// and dropping whatever is refused, changes none of them.
+pub proof fn what_is_shown_can_be_laid(game: Game) {
+  claim if after_laying(game) returns laid {
+    laid.crossings == game.crossings and laid.meeting == game.meeting
+  }
+}
+
+fn after_laying(game: Game) -> Game {
+  var laid = game
+  laid.lay_draft()
+  laid.erase_draft()
+  laid
+}
+
 // If the way out is found clear, drafting the click's piece and laying it finishes the line, and
 // leaves no meeting.
 pub proof fn a_clear_way_out_finishes_the_line(game: Game, bridges: Bool) {

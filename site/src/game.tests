@@ -69,6 +69,7 @@ test "two stacked coils have just the crossings of a slow search of the whole tr
 
 type Move =
   | draft(east: u8, south: u8, is_flat: Bool)
+  | draft_to_tunnel(east: u8, south: u8, is_flat: Bool)
   | lay
   | erase
   | undo
@@ -89,6 +90,10 @@ test "a game agrees with a plain model, whatever is laid, run, sent and undone" 
     match move {
       :draft(east, south, is_flat) => game.draft(Piece {
         shape: :line([vec2(F32(east) - 450, F32(south) - 150)]),
+        bridges: not is_flat,
+      })
+      :draft_to_tunnel(east, south, is_flat) => game.draft(Piece {
+        shape: :to_tunnel([vec2(F32(east) - 450, F32(south) - 150)]),
         bridges: not is_flat,
       })
       :lay => {
@@ -123,8 +128,12 @@ test "a game agrees with a plain model, whatever is laid, run, sent and undone" 
     points = game.railway.track.atlas.points
     expect points[..game.railway.opened] == model.laid() and game.railway.engine == model.engine
     expect game.most_in_view == model.engine and game.seconds == F64(clock)
-    expect places_of(game.crossings) == slow_search(points).sorted()
-    expect game.meeting?.place == first_bump(points, train_length)
+
+    // A draft counts only if it can be laid.
+    var trial = copy game
+    counted = if trial.lay_draft() { points[..] } else { model.laid() }
+    expect places_of(game.crossings) == slow_search(counted).sorted()
+    expect game.meeting?.place == first_bump(counted, train_length)
   }
 }
 
