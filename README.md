@@ -40,6 +40,9 @@ tunnel's height. It's written in Stet, and needs a browser that has WebGPU.
   tunnel only if that would finish the line with no meeting, using the tool in hand. Look counts as
   Coil. If the whole way there has too few steps to make up the height, it gives the least track that
   would. For any other reason, such as rock or a meeting, it says that there's no straight way.
+- **A draft that can't be laid,** because it misses the far tunnel's height, is drawn on the map and the
+  side view, and the advice says why it's refused. It adds no crossing, changes no time and shows no
+  meeting of its own. A meeting on the laid track still shows.
 - A piece that **rock** cuts short stops 25 steps (100 m) before the rock, to leave room to turn. If
   that leaves nothing to lay, the page says to try another way, or to undo the last piece if there is
   one. Advice about a meeting or the far tunnel's height comes first.
@@ -113,14 +116,15 @@ These are proved of any track and any length of train, in site/src/rules:
   that crosses, and a vehicle is on it from when it has taken that step until it takes the next.
 - **A crossing's times are right to the second:** how long it stays free, and then how long it's
   occupied, which is for good if a meeting stops the train on it. The times suppose that the draft is
-  laid, and that the train isn't kept waiting at the railhead.
+  laid if it can be, and that the train isn't kept waiting at the railhead.
 - **A reading has its place's true height, and just the vehicle that's on it,** or none if there's
   none. Which place is read, and the words, are only tested.
 
 These are proved of every game, in game.stet, surveyor.stet, outcome.stet, side_view.stet and
 planning/:
 
-- **The crossings and the meeting are never out of date.** They're those of the track and its draft.
+- **The crossings and the meeting are never out of date.** They're those of the laid track, and of its
+  draft if that can be laid. A draft that can't be laid changes none of them, and so no time.
 - **Drafting changes no laid track and moves no wagon,** and what's laid is just what was drafted. A
   stroke that leaves nothing to lay changes no laid track.
 - **A piece is planned to stop just 25 steps before the first rock on its route,** or to go all the

@@ -9,10 +9,11 @@ import ./valley { Valley, on_map }
 pub const train_length = 20_000
 const starting_hour = 9.0
 
-// `joints` has the place where each piece begins. `crossings`, `meeting` and `fit` include the
-// draft. `progress` is how far the train has gone toward its next place, from 0 to 1. `layings` and
-// `drafts` count the changes to the track, so that the picture can tell when it's out of date.
-// `ways_out` takes too long to work out for each frame, so it's kept with the laid track.
+// `joints` has the place where each piece begins. `fit` is the draft's, and `crossings` and
+// `meeting` include the draft if it can be laid. `progress` is how far the train has gone toward
+// its next place, from 0 to 1. `layings` and `drafts` count the changes to the track, so that the
+// picture can tell when it's out of date. `ways_out` takes too long to work out for each frame, so
+// it's kept with the laid track.
 pub type Game {
   pub readonly valley: Valley,
   pub readonly railway: Railway,
@@ -29,8 +30,8 @@ pub type Game {
 }
   claim @railway.wagons() == 20_000
   // The crossings and the meeting are never out of date.
-  claim are_the_crossings(@crossings, @railway.track, 0, @railway.track.size())
-  claim @railway.is_next_meeting(@meeting)
+  claim are_the_crossings(@crossings, @railway.track, 0, layable_size(@railway, @fit))
+  claim @railway.is_first_meeting(@meeting, layable_size(@railway, @fit))
   // The ways out were tried on the very track that's laid now.
   claim (@ways_out is not none) == (@railway.opened > 20_000 and not @railway.is_through())
   claim if @ways_out is some(ways) {
@@ -51,6 +52,12 @@ pub type Game {
   // The record is for the run so far, on the track as it stands.
   claim @most_in_view == @railway.most_in_view()
 
+// How many places the track would have if the player laid the draft. One that misses the tunnel is
+// only drawn.
+fn layable_size(railway: Railway, fit: Fit) -> Size {
+  if fit is :misses_tunnel(_) { railway.opened } else { railway.track.size() }
+}
+
 pub fn Game.new(take valley: Valley) -> Game {
   railway = Railway(valley.entrance.point(), valley.exit.point(), train_length)
   Game { valley, railway }
@@ -70,8 +77,9 @@ pub fn Game.draft(edit self, piece: Piece) {
   claim @is_the_same_but_for_the_draft(old self) and @drafts > old @drafts
 
   @fit = piece.draft_on(edit @railway, @valley)
-  refresh_crossings(edit @crossings, @railway.track, @railway.opened)
-  @meeting = @railway.next_meeting()
+  end = layable_size(@railway, @fit)
+  refresh_crossings(edit @crossings, @railway.track, @railway.opened, end)
+  @meeting = if @railway.next_meeting() is some(next) and next.place < end { next } else { none }
   @drafts += 1
 }
 
@@ -81,7 +89,7 @@ pub fn Game.erase_draft(edit self) {
 
   @railway.erase_draft()
   @fit = :fits
-  refresh_crossings(edit @crossings, @railway.track, @railway.opened)
+  refresh_crossings(edit @crossings, @railway.track, @railway.opened, @railway.opened)
   @meeting = @railway.next_meeting()
   @drafts += 1
 }
@@ -112,7 +120,7 @@ pub fn Game.lay_draft(edit self) -> ignorable Bool {
 
   claim if result { @layings > old @layings and @drafts > old @drafts }
 
-  if @draft_size() == 0 or @fit is :misses_tunnel(_) { return false }
+  if layable_size(@railway, @fit) == @railway.opened { return false }
   @joints.push(@railway.opened)
   @railway.open_draft()
   @fit = :fits
@@ -174,7 +182,7 @@ pub fn Game.undo(edit self) {
   @most_in_view = @railway.census().in_view
   @ways_out = ways_out_if_due(@railway, @valley)
   @layings += 1
-  refresh_crossings(edit @crossings, @railway.track, @railway.opened)
+  refresh_crossings(edit @crossings, @railway.track, @railway.opened, @railway.opened)
   @meeting = @railway.next_meeting()
   @drafts += 1
 }

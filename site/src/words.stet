@@ -70,7 +70,7 @@ pub data Advice { text: Text, tone: Tone = :plain }
 
 // The one thing that the player most needs to know.
 pub fn advice(game: Game, tool: Tool = :coil) -> Advice {
-  // A draft that misses the tunnel can't be laid, so its meetings don't matter.
+  // Why a draft can't be laid comes even before a meeting on the laid track.
   if game.meeting is some(meeting) and game.fit is not :misses_tunnel(_) {
     return Advice { text: about_meeting(game, meeting), tone: :danger }
   }

@@ -314,7 +314,21 @@ test "a meeting on a draft that can't be laid gives way to the reason why it can
 
   // There's too little run-up to clear the first road, and too little to reach the tunnel.
   game.draft(Piece { shape: :to_tunnel([vec2(-450, -250)]) })
-  expect game.meeting is not none and game.fit is :misses_tunnel(_)
+  expect game.railway.next_meeting() is not none and game.fit is :misses_tunnel(_)
+  expect game.meeting is none and game.crossings.is_empty()
+  expect advice(game).text.ends_with("m below the tunnel. Climb for longer first.")
+}
+
+test "a meeting on the laid track outlasts a draft that can't be laid, and so do its times" {
+  var game = Game(Valley.numbered(0))
+  through = [vec2(-200, -100), vec2(-200, 100), vec2(-450, 100), vec2(-450, -250)]
+  game.draft(Piece { shape: :line(through), bridges: false })
+  expect game.lay_draft()
+  (meeting, times) = (game.meeting, game.crossings.map(crossing => occupancy(game, crossing)))
+
+  game.draft(Piece { shape: :to_tunnel([vec2(-300, 0)]) })
+  expect game.draft_size() > 0 and game.meeting == meeting and meeting is not none
+  expect game.crossings.map(crossing => occupancy(game, crossing)) == times
   expect advice(game).text.ends_with("m below the tunnel. Climb for longer first.")
 }
 

@@ -551,7 +551,8 @@ test "a refused draft is drawn and explained, but adds no crossing, time or meet
   (x, y) = pixel_of(exit, window: window_of(tab))
   match each(Hand.finger, :mouse, :keyboard) {
     :finger => touch(tab, [exit])
-    :mouse => tab.point_at(map(), x, y)
+    // After a piece is laid, there's no draft until the pointer has moved away.
+    :mouse => for short in [10.0, 0.0] { tab.point_at(map(), x - short, y) }
     :keyboard => {
       // The cross starts in the middle, and each press moves it by 10 pixels.
       for _ in 0..((x - 195.0) / 10.0).round().to_int_clamped() {

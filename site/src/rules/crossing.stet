@@ -35,8 +35,15 @@ spec fn Cut.is_on_both(self, a: Point, b: Point, c: Point, d: Point) -> Bool {
 pub fn crossings_from(track: Track, from: Size) -> List<Crossing> {
   claim are_the_crossings(result, track, from, track.size())
 
+  crossings_within(track, from, track.size())
+}
+
+fn crossings_within(track: Track, from: Size, end: Size) -> List<Crossing> {
+  proved require end <= track.size()
+  claim are_the_crossings(result, track, from, end)
+
   var found = List<Crossing>()
-  for second in max(from, 1)..track.size() {
+  for second in max(from, 1)..end {
     invariant are_the_crossings(found, track, from, second)
 
     found.append(crossings_on(track, second))
@@ -45,20 +52,22 @@ pub fn crossings_from(track: Track, from: Size) -> List<Crossing> {
   found
 }
 
-// Brings the list up to date, after the track has changed from place `from` on.
-pub fn refresh_crossings(edit crossings: List<Crossing>, track: Track, from: Size) {
+// Brings the list up to date as far as `end`, after the track has changed from place `from` on.
+pub fn refresh_crossings(edit crossings: List<Crossing>, track: Track, from: Size, end: Size) {
+  proved require from <= end <= track.size()
   proved require any earlier: Track {
-    are_the_crossings(crossings, earlier, 0, earlier.size()) and track.starts_like(earlier, from)
+    track.starts_like(earlier, from)
+      and any listed in from..=earlier.size() { are_the_crossings(crossings, earlier, 0, listed) }
   }
 
-  claim are_the_crossings(crossings, track, 0, track.size())
-  claim if from == track.size() {
+  claim are_the_crossings(crossings, track, 0, end)
+  claim if from == end {
     crossings == (old crossings).filter(crossing => crossing.second < from)
   }
 
   crossings.retain(crossing => crossing.second < from)
   prove are_the_crossings(crossings, track, 0, from)
-  crossings.append(crossings_from(track, from))
+  crossings.append(crossings_within(track, from, end))
 }
 
 // The crossings whose second road is the step that ends at place `second`.

@@ -131,13 +131,12 @@ pub proof fn occupied_means_a_vehicle_is_on_it(railway: Railway, crossing: Cross
 // hasn't run out of track.
 pub proof fn the_outlook_comes_true(
   railway: Railway,
+  meeting: Meeting?,
   crossing: Crossing,
   time: Size,
   later: Railway,
 ) {
-  spec meeting = railway.next_meeting()
-
-  require crossing.is_true_of(railway.track)
+  require railway.is_next_meeting(meeting) and crossing.is_true_of(railway.track)
   require identical(later.track, railway.track) and later.opened == railway.opened
   require later.engine == min(railway.engine + time, railway.last_stop())
   require railway.is_through()

@@ -128,7 +128,7 @@ pub fn Railway.back_into_tunnel(edit self) {
 // The first place on the track or the draft where the engine would meet one of its own wagons.
 pub fn Railway.next_meeting(self) -> Meeting? {
   spec points = @track.atlas.points
-  claim @is_next_meeting(result)
+  claim @is_first_meeting(result, @track.size())
   claim if result is some(meeting) {
     meeting.place > @engine
       and is_in_the_way(points, @wagons(), meeting.place, meeting.wagon)
@@ -151,14 +151,17 @@ pub fn Railway.next_meeting(self) -> Meeting? {
   none
 }
 
-// Whether this is the first of the track's forecasts, which doesn't depend on where the train is.
+// Whether this is the first forecast on the track's first `size` places, which doesn't depend on
+// where the train is.
+pub spec fn Railway.is_first_meeting(self, meeting: Meeting?, size: Int) -> Bool {
+  end = meeting?.place else size
+  (if meeting is some(named) { end < size and @track.forecasts[end] == named.wagon } else { true })
+    and every place in 0..end { @track.forecasts[place] is none }
+}
+
+// Whether this is the first meeting of the laid track, with or without its draft.
 pub spec fn Railway.is_next_meeting(self, meeting: Meeting?) -> Bool {
-  end = meeting?.place else @track.size()
-  (if meeting is some(named) {
-    end < @track.size() and @track.forecasts[end] == named.wagon
-  } else {
-    true
-  }) and every place in 0..end { @track.forecasts[place] is none }
+  @is_first_meeting(meeting, @opened) or @is_first_meeting(meeting, @track.size())
 }
 
 pub fn Railway.has_left(self) -> Bool {
