@@ -57,6 +57,8 @@ tunnel's height. It's written in Stet, and needs a browser that has WebGPU.
   one wagon's length in each second of the valley's clock, so it takes 5 h 33 min to pass. While the
   engine waits at the railhead of an unfinished line, a label that gives a time adds "The train is
   waiting for more track." Pause alone doesn't add that.
+- **Move the map** with Look, the right button or two fingers. Once fingers that moved it are lifted,
+  nothing is pointed at. A tap with Look points, and a mouse points wherever it is.
 - **Ride** with the engine, stay until the lanterns are lit, or let the **Surveyor** build while you
   watch. If your track has a meeting, the surveyor takes up that piece and all the later ones without
   asking, and says so. It lays one piece when you turn it on, and then works only while the train runs.
@@ -192,7 +194,8 @@ These are only tested:
 - That a label is about the crossing that was chosen or pointed at. Where one step crosses several
   roads, pointing gives a flat crossing if there is one, and the Crossings list can show each of them.
 - That a crossing's mark and label are drawn at its spot.
-- That the draft is for the place under the pointer, even when the map moves.
+- That the draft is for the place under the pointer, even when the map moves, and that fingers that
+  moved the map leave none.
 - That fractions of a second add up, so that the train keeps time with the clock.
 - That the picture has each vehicle in the valley and no others, under the decks that have headroom
   over it, and that the red ring is on the wagon that's named.

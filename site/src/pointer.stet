@@ -45,11 +45,18 @@ pub fn move(event: PointerEvent) {
 }
 
 pub fn lift(event: PointerEvent) {
-  @pointers.lift(event)
+  was_tap = @pointers.lift(event)
   if @hand == :drawing {
     session.lay_stroke()
     @hand = :resting(pixel_of(event))
   } else if @pointers.count() == 0 {
+    // Once the map has been moved, a finger points at nothing, and a mouse at wherever it is now.
+    if not was_tap and event.touch {
+      session.point_at(none)
+    } else if not was_tap and @hand == :panning {
+      session.hover(pixel_of(event))
+    }
+
     @hand = :hovering
   }
 }
@@ -59,7 +66,7 @@ pub fn cancel(event: PointerEvent) {
   drop_stroke()
 }
 
-// A finger leaves whenever it's lifted, and what it pointed at should still be shown.
+// A finger leaves whenever it's lifted, and what it tapped should still be shown.
 pub fn leave(event: PointerEvent) {
   if not event.touch and @pointers.count() == 0 { drop_stroke() }
 }
