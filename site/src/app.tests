@@ -6,7 +6,7 @@ import ./lines { strokes_for }
 import ./picture/props { props_of }
 import ./planning/piece { Piece }
 import ./playing {
-  color_on_map, draw, look, open_world, pixels_round, point_to, reach_for, see_train_out,
+  area_of, color_on_map, draw, look, open_world, pixels_round, point_to, reach_for, see_train_out,
   wagons_in_view,
 }
 import ./sights { Area, covered_by, riding_camera, stop_sign }
@@ -128,11 +128,6 @@ test "a flat loop is warned of, and the engine stops at the wagon that was named
   expect colors_along(tab, vec2(103, -142), vec2(0, 1)).any(is_red)
   expect colors_along(tab, vec2(400, 0), vec2(1, 0)).any(color => color.r > color.b + 100)
   expect colors_along(tab, vec2(96, -200), vec2(1, 0)).any(is_stone)
-}
-
-fn area_of(tab: BrowserTab, selector: Literal) -> Area {
-  box = tab.bounding_box(css(selector))
-  Area { at: vec2(F32(box.x), F32(box.y)), size: vec2(F32(box.width), F32(box.height)) }
 }
 
 // Lays a flat loop, lets the engine stop, and looks at the label from Ride, in two windows.

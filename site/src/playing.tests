@@ -3,6 +3,7 @@ import shading { Vec2, vec2 }
 import test_tabs { BrowserTab, TestColor, becomes_true, css, open_blank_tab, wait }
 import ./camera { Camera }
 import ./game { Game }
+import ./sights { Area }
 
 const width = 950
 const height = 600
@@ -36,10 +37,12 @@ pub fn pixel_of(at: Vec2, window: Vec2 = vec2(F32(width), F32(height))) -> (F64,
   (F64(pixel.x), F64(pixel.y))
 }
 
-pub fn window_of(tab: BrowserTab) -> Vec2 {
-  box = tab.bounding_box(map())
-  vec2(F32(box.width), F32(box.height))
+pub fn area_of(tab: BrowserTab, selector: Literal) -> Area {
+  box = tab.bounding_box(css(selector))
+  Area { at: vec2(F32(box.x), F32(box.y)), size: vec2(F32(box.width), F32(box.height)) }
 }
+
+pub fn window_of(tab: BrowserTab) -> Vec2 { area_of(tab, "main > canvas").size }
 
 // A finger comes down at the first place, and is lifted at the last. The window may be any size.
 pub fn touch(tab: BrowserTab, stroke: [Vec2]) {
