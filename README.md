@@ -56,7 +56,8 @@ tunnel's height. It's written in Stet, and needs a browser that has WebGPU.
 - Point at a crossing, or open **Crossings**, to see how long it will stay occupied. The train moves
   one wagon's length in each second of the valley's clock, so it takes 5 h 33 min to pass. While the
   engine waits at the railhead of an unfinished line, a label that gives a time adds "The train is
-  waiting for more track." Pause alone doesn't add that.
+  waiting for more track." Pause alone doesn't add that. While the crossing is in the window, so is
+  all of its label, which leans inward near a side and goes above the crossing near the bottom.
 - **Move the map** with Look, the right button or two fingers. Once fingers that moved it are lifted,
   nothing is pointed at. A tap with Look points, and a mouse points wherever it is.
 - **Ride** with the engine, stay until the lanterns are lit, or let the **Surveyor** build while you
@@ -193,7 +194,8 @@ These are only tested:
 - That a label adds its line about waiting just when it has a time that stands still for want of track.
 - That a label is about the crossing that was chosen or pointed at. Where one step crosses several
   roads, pointing gives a flat crossing if there is one, and the Crossings list can show each of them.
-- That a crossing's mark and label are drawn at its spot.
+- That a crossing's mark and label are drawn at its spot, and that the label stays in any window from
+  360 by 640 or 640 by 360 up. That takes a font in which the label is at most 300 pixels wide.
 - That the draft is for the place under the pointer, even when the map moves, and that fingers that
   moved the map leave none.
 - That fractions of a second add up, so that the train keeps time with the clock.

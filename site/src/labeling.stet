@@ -1,4 +1,4 @@
-// Where the meeting's label goes.
+// Where a crossing's label and the meeting's label go.
 import math { pi }
 import shading { Vec2, clamp, direction, vec2 }
 import ./camera { Camera }
@@ -16,11 +16,23 @@ const room_in_pixels: F32 = 18
 // From close up, track that's more places than this from the meeting is out of the label's reach.
 const reach = 8
 
-// A crossing's own label fits in a box that hangs from the crossing. It has a third line while its
-// time is held.
+// A crossing's own label fits in a box that hangs from the crossing, or stands on it if there's no
+// room below. It has a third line while its time is held.
 fn crossing_label(crossing: Crossing, game: Game, camera: Camera) -> Room {
   size = vec2(300, if game.is_time_held(crossing) { 76 } else { 58 })
-  Room { middle: camera.to_window(game.spot_of_crossing(crossing)) + vec2(0, size.y / 2), size }
+  at = camera.to_window(game.spot_of_crossing(crossing))
+  drop = if at.y + size.y > camera.window.y { -size.y / 2 } else { size.y / 2 }
+  Room { middle: kept_in_window(at + vec2(0, drop), size, at, camera.window), size }
+}
+
+// A label is pinned `at` a pixel, with this `share` of its width to the left of that.
+pub data Pin { at: Vec2, share: F32, is_above: Bool }
+
+// The label has the same share to the left as its box does, so it's inside the box at any width.
+pub fn pin_label(crossing: Crossing, game: Game, camera: Camera) -> Pin {
+  at = camera.to_window(game.spot_of_crossing(crossing))
+  room = crossing_label(crossing, game, camera)
+  Pin { at, share: 0.5 + (at.x - room.middle.x) / room.size.x, is_above: room.middle.y < at.y }
 }
 
 // The middle of a label of this size, in the window's pixels. It also keeps off the label of the
@@ -106,7 +118,12 @@ fn Label.overlaps_crossing_label(self, middle: Vec2) -> Bool {
   box(crossing.middle - middle, (crossing.size + @size) / 2) < 0
 }
 
-// A label leaves the window only as its sign does.
+// The middle of a label of this size, which leaves the window only as the pixel that it's `about`
+// does.
+fn kept_in_window(middle: Vec2, size: Vec2, about: Vec2, window: Vec2) -> Vec2 {
+  middle.max(about.min(Vec2.zero()) + size / 2).min(about.max(window) - size / 2)
+}
+
 fn Label.kept_in_window(self, middle: Vec2) -> Vec2 {
-  middle.max(@sign.min(Vec2.zero()) + @size / 2).min(@sign.max(@camera.window) - @size / 2)
+  kept_in_window(middle, @size, @sign, @camera.window)
 }

@@ -41,6 +41,14 @@ fn label_in(game: Game, camera: Camera, inspected: Crossing? = none) -> Area {
   Area { at: place_label(size, meeting, game, camera, inspected) - size / 2, size }
 }
 
+// Where the style sheet puts a crossing's label, which starts 16 pixels below it or above it.
+fn crossing_label_in(game: Game, camera: Camera, crossing: Crossing, width: F32) -> Area {
+  pin = pin_label(crossing, game, camera)
+  height: F32 = if game.is_time_held(crossing) { 60 } else { 42 }
+  corner = vec2(-width * pin.share, if pin.is_above { -16 - height } else { 16 })
+  Area { at: pin.at + corner, size: vec2(width, height) }
+}
+
 // Rides the last 15 places to the meeting.
 fn watch_from_ride(take game: Game, screen: Screen) {
   game.run(F64(game.clear_track_ahead() - 15))
@@ -117,13 +125,7 @@ fn make_way_for_three_lines(heading: Int, zoom: Int, across: Int, down: Int, scr
     .filter(name => camera.is_close_up() or name is not "the engine" | "the wagon")
   expect label.is_inside(camera.window) and covered == []
 
-  // The crossing's label starts 16 pixels below it.
-  theirs = Area {
-    at: camera.to_window(game.spot_of_crossing(crossing)) + vec2(-145, 16),
-    size: vec2(290, 60),
-  }
-
-  expect not label.overlaps(theirs)
+  expect not label.overlaps(crossing_label_in(game, camera, crossing, 290))
 }
 
 test "with the sign near the top, the label makes way for all three lines of a crossing's" (
@@ -146,4 +148,31 @@ test "with the whole valley in view, the label is just above the sign" {
   camera = Camera { window: vec2(950, 600) }
   (label, sign) = (label_in(game, camera), stop_sign(game, camera))
   expect 18 <= sign.y - (label.at.y + size.y) < 30 and label.at.x < sign.x < label.at.x + size.x
+}
+
+type Extra = Int where 0 <= it <= 1500
+
+// The window is `larger` than the smallest, upright or on its side.
+test "with a crossing anywhere in any window, its label is in it, and the meeting's makes way" (
+  heading: Heading,
+  zoom: Zoom,
+  place: (Percent, Percent),
+  larger: (Extra, Extra),
+  is_upright: Bool,
+  has_three_lines: Bool,
+) {
+  var game = draft_with_meeting(heading, 90)
+  if has_three_lines { game.run(5000.0) }
+  crossing = game.crossings.first_where(one => one.is_flat) else panic("The loop has one.")
+  expect game.is_time_held(crossing) == has_three_lines
+
+  smallest = if is_upright { vec2(360, 640) } else { vec2(640, 360) }
+  var camera = Camera { zoom: F32(zoom), window: smallest + vec2(F32(larger.0), F32(larger.1)) }
+  wanted = (camera.window - 2) * vec2(F32(place.0), F32(place.1)) / 100 + 1
+  camera.center = game.spot_of_crossing(crossing) - camera.to_map(wanted)
+  for width in [F32(120), 295] {
+    theirs = crossing_label_in(game, camera, crossing, width)
+    expect theirs.is_inside(camera.window) and theirs.distance_to(wanted) < 17
+    expect not label_in(game, camera, crossing).overlaps(theirs)
+  }
 }

@@ -2,30 +2,18 @@
 import browser
 import icons { Icon }
 import shading { Vec2, smoothstep, vec2 }
-import ../labeling { place_label }
+import ../labeling { pin_label, place_label }
 import ../pointer
+import ../rules/crossing { Crossing }
 import ../rules/railway { Meeting }
 import ../session
 import ../words
 
 pub view Labels() {
-  live exit = session.game.valley.exit.at
-  live exit_height = words.height(session.game.railway.exit.z)
-
   <div class="labels">
-    if not session.game.railway.is_through() {
-      <Label at={@exit} kind="exit">"Far tunnel, {@exit_height}"</Label>
-    }
+    if not session.game.railway.is_through() { <ExitLabel/> }
     if session.game.meeting is some(meeting) { <MeetingLabel meeting={meeting}/> }
-    if session.inspected is some(crossing) {
-      <Label at={session.game.spot_of_crossing(crossing)} kind="crossing">
-        <strong>{words.kind_of(crossing)}</strong>
-        <span>{words.occupancy(session.game, crossing)}</span>
-        if session.game.is_time_held(crossing) {
-          <span>"The train is waiting for more track."</span>
-        }
-      </Label>
-    }
+    if session.inspected is some(crossing) { <CrossingLabel crossing={crossing}/> }
     if pointer.cross is some(pixel) {
       <span class="cross" style.left="{pixel.x}px" style.top="{pixel.y}px">
         <Icon name={icons.crosshair}/>
@@ -54,19 +42,38 @@ view MeetingLabel(meeting: Meeting) {
   </p>
 }
 
-view Label(at: Vec2, kind: Literal, children: view()) {
-  live pixel = session.camera.to_window(at)
+view CrossingLabel(crossing: Crossing) {
+  live pin = pin_label(crossing, session.game, session.camera)
 
-  // Near the side of the window, a label leans inward so that it isn't cut off.
+  <p
+    class="panel pin crossing"
+    class.above={@pin.is_above}
+    style.transform="translateX({-100 * @pin.share}%)"
+    style.left="{@pin.at.x}px"
+    style.top="{@pin.at.y}px"
+  >
+    <strong>{words.kind_of(crossing)}</strong>
+    <span>{words.occupancy(session.game, crossing)}</span>
+    if session.game.is_time_held(crossing) {
+      <span>"The train is waiting for more track."</span>
+    }
+  </p>
+}
+
+view ExitLabel() {
+  live pixel = session.camera.to_window(session.game.valley.exit.at)
+  live height = words.height(session.game.railway.exit.z)
+
+  // Near the side of the window, the label leans inward so that it isn't cut off.
   live lean =
     50 * (smoothstep(0, 80, @pixel.x) + smoothstep(-80, 0, @pixel.x - session.camera.window.x))
 
   <p
-    class="panel pin {kind}"
+    class="panel pin exit"
     style.transform="translateX({50 - @lean}%)"
     style.left="{@pixel.x}px"
     style.top="{@pixel.y}px"
   >
-    children()
+    "Far tunnel, {@height}"
   </p>
 }
