@@ -9,8 +9,9 @@ tunnel's height. It's written in Stet, and needs a browser that has WebGPU.
     stet test    # runs the tests, which take a quarter of an hour on a GPU that's drawn in software
 
 - **Point** to see a draft of the next piece, and **click or drag** to lay it. *Coil* winds a spiral,
-  *Bridge* draws a line that ramps over what it crosses if it has the run-up, and *Flat* draws one
-  that doesn't. Each can descend, stay level, climb or aim.
+  and *Flat* draws a line that never ramps over other track. *Bridge* draws one that ramps only where
+  the engine would otherwise meet a wagon, if it has the run-up, so it may cross flat where the tail has
+  cleared. Each can descend, stay level, climb or aim. Each click lays a piece, even in a double click.
 - **A coil that's coming down,** with Descend or an Aim below the railhead, ramps over older track on
   every turn that needs it, and comes down where it can. If it would have a meeting that Level
   wouldn't, it stays level.
@@ -69,6 +70,8 @@ tunnel's height. It's written in Stet, and needs a browser that has WebGPU.
 - **P** pauses, and resumes at the speed that last ran, whether the key or the button paused it.
 - When the last wagon has gone, a card gives the **result**. It covers no button, and scrolls if the
   window is too small for it. On a phone, the figures in the corner shrink to make room.
+- **The page fits any window from 360 by 640 or 640 by 360 up.** Heights and notices may cover the map,
+  a notice may cover the side view, and Crossings may scroll sideways.
 - With the **keyboard**, Tab to the map. Shift and an arrow points, Space begins a drag, and Enter
   lays the draft. The arrows move the map, and + and − zoom it. *Help* lists the other keys.
 
@@ -201,7 +204,7 @@ These are only tested:
 - That fractions of a second add up, so that the train keeps time with the clock.
 - That the picture has each vehicle in the valley and no others, under the decks that have headroom
   over it, and that the red ring is on the wagon that's named.
-- That routes are smooth, and stay above the ground.
+- That routes are smooth and stay above the ground, and that Bridge ramps only where it has to.
 - That the surveyor finishes each valley. It can be stumped by a player's track, and then says so.
 - Where the meeting's label and the result's card go, and the speed that P resumes at.
 - The controls, and the picture: the ground, trees, houses, tunnels, track, drafts, shadows, wagons,

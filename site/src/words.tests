@@ -235,6 +235,16 @@ test "the far tunnel is suggested only with a tool that would get there with no 
   }
 }
 
+test "Bridge crosses flat where the tail has cleared" {
+  var game = Game(Valley.numbered(0))
+  _ = click_coils(edit game, meadow_coils, :aim(110))
+  point_at(edit game, vec2(-700, -100), :bridge, :aim(110))
+  flat =
+    game.crossings.filter(crossing => crossing.is_flat and crossing.second >= game.railway.opened)
+  expect flat.size == 3 and game.meeting is none
+  expect flat.all(crossing => crossing.second - crossing.first > train_length)
+}
+
 test "a line that's too high or too low for the far tunnel is told how much track that takes" {
   var high = Game(Valley.numbered(0)), low = Game(Valley.numbered(1))
   expect click_coils(edit high, meadow_coils, :climb)[2] == "290 m"

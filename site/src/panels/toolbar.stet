@@ -23,7 +23,7 @@ view Tools() {
     </Choice>
     <Choice
       label="Bridge"
-      tip="Draw track that ramps over what it crosses"
+      tip="Draw track that ramps only where the engine would meet a wagon. It may cross flat where the tail has cleared"
       is_on={session.tool_in_hand == :bridge}
       on.click={session.choose_tool(:bridge)}
     >

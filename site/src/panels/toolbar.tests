@@ -1,6 +1,6 @@
 import shading { vec2 }
 import test_tabs { BrowserTab, css, wait }
-import ../playing { draw, enter_aim_height, open_world, pixel_of, point_to }
+import ../playing { area_of, draw, enter_aim_height, open_world, pixel_of, point_to }
 
 with test_tabs
 
@@ -92,4 +92,16 @@ test "a click or a touch on the map leaves the field, and lays track for the hei
   }
 
   expect railhead_of(tab) == "40 m / 110 m"
+}
+
+test "Bridge's button says that it may cross flat, and all of that fits on a phone" {
+  set_time_limit(12m)
+  tab = open_world()
+  tab.resize(360, 640)
+  tab.hover("Bridge")
+  wait(2s)
+  expect tab.texts(css("[role=tooltip]")) == [
+    "Draw track that ramps only where the engine would meet a wagon. It may cross flat where the tail has cleared",
+  ]
+  expect area_of(tab, "[role=tooltip]").is_inside(vec2(360, 640))
 }
