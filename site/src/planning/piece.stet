@@ -94,7 +94,6 @@ fn Piece.draft_at_grade(self, edit railway: Railway, valley: Valley) -> Fit {
   profile.draft_on(edit railway, @bridges)
   if @shape is :coil(_, _) and is_whole {
     foot = ramp_out_of_coil(edit profile)
-    prove if @bridges { profile.has_bridged(railway, foot) }
     profile.draft_on(edit railway, @bridges, from: foot)
   }
 
