@@ -2,14 +2,14 @@ import random
 import shading { Vec2, direction }
 import test_tabs { BrowserTab, TestColor, becomes_true, css, open_tab, wait }
 import ./game { Game }
-import ./lines { strokes_for }
+import ./test_helpers/lines { strokes_for }
 import ./picture/props { props_of }
 import ./planning/piece { Piece }
-import ./playing {
+import ./test_helpers/playing {
   area_of, color_on_map, draw, look, open_world, pixels_round, point_to, reach_for, see_train_out,
   wagons_in_view,
 }
-import ./sights { Area, covered_by, riding_camera, stop_sign }
+import ./test_helpers/sights { Area, covered_by, riding_camera, stop_sign }
 import ./tools { Tool }
 import ./valley { Valley, on_map }
 

@@ -2,11 +2,8 @@ import ./planning/piece { Grade }
 import ./rules/crossing { crossings_from }
 import ./rules/point { Point }
 import ./rules/searching { first_bump, slow_search }
-
-const flat_loop = Piece {
-  shape: :line([vec2(-200, -100), vec2(-200, 100), vec2(-450, 100), vec2(-450, -250)]),
-  bridges: false,
-}
+import ./test_helpers/building { lay }
+import ./test_helpers/lines { flat_meadow_loop }
 
 test "the train moves one place a second, however the time is cut up" {
   var game = Game.opening()
@@ -17,15 +14,14 @@ test "the train moves one place a second, however the time is cut up" {
 test "a train that has waited doesn't leap ahead when there's more track" {
   var game = Game(Valley.numbered(0))
   game.run(5000.0)
-  game.draft(flat_loop)
-  expect game.lay_draft()
+  lay(edit game, flat_meadow_loop)
   game.run(10.0)
   expect game.railway.engine == 10
 }
 
 test "a draft's crossings and meeting come and go with it" {
   var game = Game(Valley.numbered(0))
-  game.draft(flat_loop)
+  game.draft(flat_meadow_loop)
   expect game.crossings.size == 1 and game.meeting is not none
   game.erase_draft()
   expect game.crossings.is_empty() and game.meeting is none and not game.lay_draft()
@@ -35,7 +31,7 @@ type Change = draft_line(east: u8, south: u8, grade: Grade) | lay | erase | undo
 
 test "the crossings are always those of the track as it stands" (changes: [Change; 8]) {
   var game = Game(Valley.numbered(0))
-  game.draft(flat_loop)
+  game.draft(flat_meadow_loop)
   for change in changes {
     match change {
       :draft_line(east, south, grade) =>
@@ -59,8 +55,7 @@ test "two stacked coils have just the crossings of a slow search of the whole tr
   set_time_limit(2m)
   var game = Game(Valley.numbered(0))
   for _ in 0..2 {
-    game.draft(Piece { shape: :coil(vec2(50, -50), 260), grade: :climb })
-    expect game.lay_draft()
+    lay(edit game, Piece { shape: :coil(vec2(50, -50), 260), grade: :climb })
   }
 
   expect game.crossings.size > 1000
@@ -85,7 +80,7 @@ test "a game agrees with a plain model, whatever is laid, run, sent and undone" 
 ) {
   var game = Game(Valley.numbered(0))
   var model = Model { tracks: [game.railway.track.atlas.points] }, clock = 0
-  game.draft(flat_loop)
+  game.draft(flat_meadow_loop)
   for move in [Move.lay, :run(90)][..] + moves[..] {
     match move {
       :draft(east, south, is_flat) => game.draft(Piece {
@@ -151,8 +146,7 @@ test "a train that's sent forward or back is just like one that ran there, clock
   sent.send_engine(place)
 
   var ran = Game(Valley.numbered(0))
-  ran.draft(Piece { shape: :coil(vec2(-470, -30), 190), grade: :climb })
-  expect ran.lay_draft()
+  lay(edit ran, Piece { shape: :coil(vec2(-470, -30), 190), grade: :climb })
   ran.run(F64(place))
   expect sent.railway == ran.railway and sent.crossings == ran.crossings
   expect (sent.seconds, sent.progress, sent.most_in_view) == (ran.seconds, 0.0, place)
@@ -160,8 +154,7 @@ test "a train that's sent forward or back is just like one that ran there, clock
 
 test "an engine that's sent to a meeting or past it stops short, and so does the clock" {
   var game = Game(Valley.numbered(0))
-  game.draft(flat_loop)
-  expect game.lay_draft()
+  lay(edit game, flat_meadow_loop)
   meeting = game.meeting else panic("The loop is shorter than the train.")
   game.send_engine(each(meeting.place - 1, meeting.place, game.railway.opened - 1))
   expect game.railway.engine == meeting.place - 1 and game.meeting == meeting
@@ -170,8 +163,7 @@ test "an engine that's sent to a meeting or past it stops short, and so does the
 
 test "undo forgets the wagons that were in view on the track that it takes up" {
   var game = Game.opening()
-  game.draft(Piece { shape: :coil(vec2(330, -20), 260), grade: :climb })
-  expect game.lay_draft()
+  lay(edit game, Piece { shape: :coil(vec2(330, -20), 260), grade: :climb })
   game.run(6000.0)
   expect game.most_in_view == 8400
 
@@ -182,8 +174,7 @@ test "undo forgets the wagons that were in view on the track that it takes up" {
 
 test "undo frees an engine that has met its own wagons" {
   var game = Game(Valley.numbered(0))
-  game.draft(flat_loop)
-  game.lay_draft()
+  lay(edit game, flat_meadow_loop)
   game.run(1000.5)
   expect game.meeting?.place == game.railway.engine + 1 and game.progress == 0.0
 
@@ -195,8 +186,7 @@ test "undo frees an engine that has met its own wagons" {
 
 test "undo doesn't leave the engine hanging over the new railhead" {
   var game = Game.opening()
-  game.draft(Piece { shape: :line([vec2(0, 0)]) })
-  expect game.lay_draft()
+  lay(edit game, Piece { shape: :line([vec2(0, 0)]) })
   game.run(2050.5)
   expect game.railway.engine == 4450 and game.progress == 0.5
   game.undo()
@@ -217,10 +207,7 @@ test "the crossing that's pointed at is the nearest, if it's within reach" {
 // Two level coils, one above the other, and the draft of a line that dives out through both.
 fn dive_through_stacked_coils(end: Vec2) -> Game {
   var game = Game(Valley.numbered(0))
-  for _ in 0..2 {
-    game.draft(Piece { shape: :coil(vec2(-300, 0), 100) })
-    expect game.lay_draft()
-  }
+  for _ in 0..2 { lay(edit game, Piece { shape: :coil(vec2(-300, 0), 100) }) }
 
   game.draft(Piece { shape: :line([end]), grade: :descend, bridges: false })
   game
@@ -254,8 +241,7 @@ test "pointing at a crossing finds one that's just there, or a flat one on the s
 
 test "a ride is with the engine, then at the far tunnel, and then with the very last wagon" {
   var game = Game.opening()
-  game.draft(Piece { shape: :to_tunnel([]) })
-  expect game.lay_draft()
+  lay(edit game, Piece { shape: :to_tunnel([]) })
   expect game.spot_to_ride() == on_map(game.railway.track.at(2400))
   game.run(10_000.0)
   expect game.spot_to_ride() == game.valley.exit.at
@@ -281,8 +267,8 @@ test "a flat crossing is safe once the tail has cleared it" {
     Piece { shape: :line([vec2(0, 200)]) },
     Piece { shape: :line(back_across), grade: :descend, bridges: false },
   ] {
-    game.draft(piece)
-    expect game.lay_draft() and game.meeting is none
+    lay(edit game, piece)
+    expect game.meeting is none
   }
 
   [flat] =

@@ -1,6 +1,7 @@
 import ./planning/piece { Piece }
-import ./sights { Area, covered_by, riding_camera, stop_sign }
+import ./test_helpers/sights { Area, covered_by, riding_camera, stop_sign }
 import ./valley { Valley }
+import ./test_helpers/building { lay }
 
 type Heading = Int where 0 <= it < 360
 type Angle = Int where 10 <= it <= 170
@@ -19,8 +20,7 @@ fn draft_with_meeting(heading: Int, angle: Int) -> Game {
   (engine, wagons) =
     (direction(F32(heading) * pi / 180), direction(F32(heading + angle) * pi / 180))
   var game = Game(Valley.numbered(0))
-  game.draft(Piece { shape: :line([middle - wagons * 250]), grade: :climb })
-  expect game.lay_draft()
+  lay(edit game, Piece { shape: :line([middle - wagons * 250]), grade: :climb })
 
   through = [wagons * -150, wagons * 200, (wagons - engine) * 170, engine * -200, engine * 100]
   game.draft(Piece { shape: :line(through.map(way => middle + way)), bridges: false })

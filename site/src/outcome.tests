@@ -1,5 +1,6 @@
-import ./lines { line_of }
 import ./planning/piece { Piece }
+import ./test_helpers/building { lay }
+import ./test_helpers/lines { line_of }
 
 test "the star for the whole train takes a place for each of its 20,000 wagons" {
   (places, most, is_whole) =
@@ -39,8 +40,7 @@ test "undoing a line that showed the whole train, and finishing a short one, los
   // The second coil is too near the tunnel to climb to it, so this goes back to the first.
   for _ in 0..3 { game.undo() }
   expect outcome_of(game) is none
-  game.draft(Piece { shape: :to_tunnel([]) })
-  expect game.lay_draft()
+  lay(edit game, Piece { shape: :to_tunnel([]) })
   game.run(50_000.0)
   expect outcome_of(game)?.is_whole == false
   expect outcome_of(game)?.most_in_view == game.railway.opened

@@ -1,5 +1,5 @@
 import test_tabs { BrowserTab, css, wait }
-import ./playing { draw, map, open_world, touch }
+import ./test_helpers/playing { draw, map, open_world, touch }
 
 with test_tabs
 

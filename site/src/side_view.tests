@@ -1,17 +1,13 @@
 import ./planning/piece { Grade, Piece }
-import ./tools { Tool }
 import ./valley { Valley }
+import ./test_helpers/building { draft_stroke, lay }
+import ./test_helpers/lines { opening_loop }
 
 // The plot is 300 pixels wide, and 100 high.
 const picture_size = vec2(352, 120)
 
 fn figure_of(game: Game, aim: Int? = none) -> Figure {
   SideView(game).figure(game, picture_size, aim, none)
-}
-
-fn lay(edit game: Game, piece: Piece) {
-  game.draft(piece)
-  expect game.lay_draft()
 }
 
 // Reads a pixel's place off the plot.
@@ -36,8 +32,7 @@ test "a new game's side view has the engine, and room for the far tunnel's heigh
 test "a flat loop shows its draft, its meeting and both roads, until it's taken up" {
   var game = Game.opening()
   var side = SideView(game)
-  stroke = [vec2(-100, -150), vec2(400, -150), vec2(400, 150), vec2(100, 150), vec2(100, -250)]
-  game.draft(Tool.flat.piece_for(stroke, :level, game) else panic("A stroke asks for a piece."))
+  draft_stroke(edit game, :flat, opening_loop)
   for is_laid in [false, true] {
     side.update(game)
     figure = side.figure(game, picture_size, none, none)

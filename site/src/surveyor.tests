@@ -1,4 +1,6 @@
 import ./valley { Valley, valley_count }
+import ./test_helpers/building { lay }
+import ./test_helpers/lines { meadow_loop_to, opening_loop }
 
 fn finish(edit game: Game, seed: Int) {
   for piece in 0..14 {
@@ -18,17 +20,15 @@ test "the surveyor brings the whole train into view and out of every valley" {
 
 test "it carries on from the opening, and from a player's blunder" {
   var game = Game.opening()
-  through = [vec2(-100, -150), vec2(400, -150), vec2(400, 150), vec2(100, 150), vec2(100, -250)]
-  game.draft(Piece { shape: :line(through), bridges: false })
-  expect game.lay_draft() and game.meeting is not none
+  lay(edit game, Piece { shape: :line(opening_loop), bridges: false })
+  expect game.meeting is not none
   finish(edit game, 1)
 }
 
 test "it finds a way down for a player who has done nothing but climb" {
   var game = Game.opening()
   for center in [vec2(350, -50), vec2(-30, 30)] {
-    game.draft(Piece { shape: :coil(center, 260), grade: :climb })
-    expect game.lay_draft()
+    lay(edit game, Piece { shape: :coil(center, 260), grade: :climb })
   }
 
   expect game.railway.railhead().z > 24_000
@@ -40,12 +40,11 @@ test "a surveyor who finds no way on leaves the player's track where it was" {
 
   // The first piece ends so near its own start that every way on from it has a meeting.
   for piece in [
-    Piece { shape: :line([vec2(-200, -100), vec2(-200, 100), vec2(-450, 100), vec2(-450, -112)]) },
+    Piece { shape: :line(meadow_loop_to(-112)) },
     Piece { shape: :line([vec2(-450, -250)]) },
     Piece { shape: :coil(vec2(300, 0), 200), grade: :climb },
   ] {
-    game.draft(piece)
-    expect game.lay_draft()
+    lay(edit game, piece)
   }
 
   laid = game.railway.track.atlas.points

@@ -1,3 +1,5 @@
+import ./test_helpers/building { draft_stroke }
+
 fn shape_for(tool: Tool, stroke: [Vec2]) -> Shape? {
   tool.piece_for(stroke, :level, Game.opening())?.shape
 }
@@ -24,6 +26,6 @@ test "only the flat tool goes without bridges" {
 test "a drag far beyond the map only runs into the mountains" {
   var game = Game.opening()
   far = [vec2(0, 9000), vec2(0, 19_000), vec2(0, 29_000)]
-  game.draft(each(Tool.flat, Tool.coil).piece_for(far, :level, game) else panic("It's a piece."))
+  draft_stroke(edit game, each(Tool.flat, Tool.coil), far)
   expect game.fit == :hits_rock
 }

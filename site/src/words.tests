@@ -1,8 +1,9 @@
 import shading { Vec2, vec2 }
-import ./lines { line_of }
 import ./outcome { outcome_of }
 import ./planning/piece { AimHeight, Grade, Piece, Shape }
 import ./valley { Valley, on_map, valley_count }
+import ./test_helpers/building { draft_stroke, lay, lay_stroke }
+import ./test_helpers/lines { flat_meadow_loop, line_of, meadow_coils, meadow_loop, meadow_loop_to }
 
 expect duration(20_001) == "5 h 33 min" and duration(61) == "1 min 1 s" and duration(0) == "0 s"
 expect length(19_999) == "79.9 km" and length(20_000) == "80.0 km" and length(3) == "12 m"
@@ -22,8 +23,7 @@ test "an engine that's sent to a whole minute's place shows that minute, however
 
 test "a meeting is named when it's drafted, when it's laid and when it happens" {
   var game = Game(Valley.numbered(0))
-  through = [vec2(-200, -100), vec2(-200, 100), vec2(-450, 100), vec2(-450, -250)]
-  game.draft(Piece { shape: :line(through), bridges: false })
+  game.draft(flat_meadow_loop)
   meeting = game.meeting else panic("The loop should cross itself.")
   expect advice(game).text.starts_with("The engine would meet wagon {meeting.wagon}.")
 
@@ -40,9 +40,8 @@ test "a meeting is named when it's drafted, when it's laid and when it happens" 
 
 test "a meeting on the very first step of a draft is only one that would happen" {
   var game = Game(Valley.numbered(0))
-  through = [vec2(-200, -100), vec2(-200, 100), vec2(-450, 100), vec2(-450, -104)]
-  game.draft(Piece { shape: :line(through) })
-  expect game.lay_draft() and game.meeting is none
+  lay(edit game, Piece { shape: :line(meadow_loop_to(-104)) })
+  expect game.meeting is none
 
   // Each of these pieces is a step long.
   while game.meeting is none {
@@ -69,8 +68,7 @@ test "a line that's too low or too short for the far tunnel says so" {
 test "a line that's too high for the far tunnel says by how much" {
   var game = Game.opening()
   for center in [vec2(-30, 30), vec2(350, -50)] {
-    game.draft(Piece { shape: :coil(center, 260), grade: :climb })
-    expect game.lay_draft()
+    lay(edit game, Piece { shape: :coil(center, 260), grade: :climb })
   }
 
   game.draft(Piece { shape: :to_tunnel([]) })
@@ -147,16 +145,9 @@ test "at the first tunnel there's no piece to undo, so the advice doesn't sugges
 test "at a dead end, a meeting or the tunnel's height is still the first thing to say" {
   var game = Game(Valley.numbered(0))
   has_meeting = each(true, false)
-  flat_loop = [vec2(-200, -100), vec2(-200, 100), vec2(-450, 100), vec2(-450, -250)]
-  if has_meeting {
-    game.draft(Piece { shape: :line(flat_loop), bridges: false })
-    expect game.lay_draft()
-  }
+  if has_meeting { lay(edit game, flat_meadow_loop) }
 
-  for at in [vec2(0, 0), vec2(850, 100)] {
-    game.draft(Piece { shape: :line([at]) })
-    expect game.lay_draft()
-  }
+  for at in [vec2(0, 0), vec2(850, 100)] { lay(edit game, Piece { shape: :line([at]) }) }
 
   game.draft(Piece { shape: if has_meeting { :line([vec2(300, 100)]) } else { :to_tunnel([]) } })
   expect game.draft_size() == 0
@@ -170,21 +161,19 @@ test "the far tunnel isn't suggested until there's room for the whole train" {
   expect 0 < missing < 300
   expect advice(game).text.starts_with("Lay track for {missing} more wagons.")
 
-  game.draft(Piece { shape: :coil(vec2(-400, 0), 120) })
-  expect game.lay_draft()
+  lay(edit game, Piece { shape: :coil(vec2(-400, 0), 120) })
   expect advice(game).text == "There's room for the whole train. Now click the far tunnel."
 }
 
 fn point_at(edit game: Game, at: Vec2, tool: Tool, grade: Grade) {
-  game.draft(tool.piece_for([at], grade, game) else panic("A click asks for a piece."))
+  draft_stroke(edit game, tool, [at], grade)
 }
 
 // Returns the height that each coil ends at.
 fn click_coils(edit game: Game, centers: [Vec2], grade: Grade) -> List<Text> {
   var endings = List<Text>()
   for center in centers {
-    point_at(edit game, center, :coil, grade)
-    expect game.lay_draft()
+    lay_stroke(edit game, :coil, [center], grade)
     endings.push(height(game.railway.railhead().z))
   }
 
@@ -208,7 +197,6 @@ test "it does so over the opening's coil too, and comes down to the ground besid
     == "Room for 8,350 more wagons, ending 12 m up, 98 m below the far tunnel."
 }
 
-const meadow_coils = [vec2(-450, 0), vec2(50, 0), vec2(-200, 0)]
 const now_click = "There's room for the whole train. Now click the far tunnel."
 const no_straight_way = "There's room for the whole train, but no straight way to the far tunnel. Draw a way round, or undo."
 
@@ -225,8 +213,8 @@ test "the far tunnel is suggested only with a tool that would get there with no 
   point_at(edit game, game.valley.exit.at, :flat, :level)
   expect game.meeting?.wagon == 623
 
-  point_at(edit game, game.valley.exit.at, :coil, :aim(110))
-  expect game.lay_draft() and game.railway.is_through() and game.meeting is none
+  lay_stroke(edit game, :coil, [game.valley.exit.at], :aim(110))
+  expect game.railway.is_through() and game.meeting is none
   expect length(game.railway.opened - 1) == "100.3 km"
 
   for expected in [now_click, "Lay track for "] {
@@ -304,11 +292,10 @@ test "with too few rails left to get there, the far tunnel isn't suggested" {
   }
 
   // The last of the rails go round the coils, and down to the tunnel's height.
-  game.draft(Piece { shape: :line([vec2(250, 0)]) })
-  expect game.lay_draft()
+  lay(edit game, Piece { shape: :line([vec2(250, 0)]) })
   round = [vec2(300, 300), vec2(-450, 300), vec2(-450, -300), vec2(200, -300), vec2(400, -200)]
-  game.draft(Piece { shape: :line(round + [vec2(400, 200)]), grade: :aim(110) })
-  expect game.lay_draft() and game.railway.railhead().z == 11_000
+  lay(edit game, Piece { shape: :line(round + [vec2(400, 200)]), grade: :aim(110) })
+  expect game.railway.railhead().z == 11_000
 
   point_at(edit game, game.valley.exit.at, :coil, :level)
   expect game.fit == :out_of_rails
@@ -318,9 +305,8 @@ test "with too few rails left to get there, the far tunnel isn't suggested" {
 
 test "a meeting on a draft that can't be laid gives way to the reason why it can't" {
   var game = Game(Valley.numbered(0))
-  through = [vec2(-200, -100), vec2(-200, 100), vec2(-450, 100), vec2(-450, -90)]
-  game.draft(Piece { shape: :line(through) })
-  expect game.lay_draft() and game.meeting is none
+  lay(edit game, Piece { shape: :line(meadow_loop_to(-90)) })
+  expect game.meeting is none
 
   // There's too little run-up to clear the first road, and too little to reach the tunnel.
   game.draft(Piece { shape: :to_tunnel([vec2(-450, -250)]) })
@@ -331,9 +317,7 @@ test "a meeting on a draft that can't be laid gives way to the reason why it can
 
 test "a meeting on the laid track outlasts a draft that can't be laid, and so do its times" {
   var game = Game(Valley.numbered(0))
-  through = [vec2(-200, -100), vec2(-200, 100), vec2(-450, 100), vec2(-450, -250)]
-  game.draft(Piece { shape: :line(through), bridges: false })
-  expect game.lay_draft()
+  lay(edit game, flat_meadow_loop)
   (meeting, times) = (game.meeting, game.crossings.map(crossing => occupancy(game, crossing)))
 
   game.draft(Piece { shape: :to_tunnel([vec2(-300, 0)]) })
@@ -365,8 +349,7 @@ test "a finished line is called too short just when it won't show the whole trai
 
 test "a short line has room for just as many wagons as its result counts" (wider: u8) {
   var game = Game.opening()
-  game.draft(Piece { shape: :coil(vec2(0, 0), 60 + F32(wider) / 8), grade: :climb })
-  expect game.lay_draft()
+  lay(edit game, Piece { shape: :coil(vec2(0, 0), 60 + F32(wider) / 8), grade: :climb })
   game.draft(Piece { shape: :to_tunnel([]) })
   promised = advice(game).text
   expect game.lay_draft()
@@ -381,8 +364,7 @@ fn reading_of(game: Game, place: Size) -> Text { about_reading(game.railway.read
 
 test "a reading names the engine and every wagon up to the last, and then nothing" {
   var game = Game.opening()
-  game.draft(Piece { shape: :to_tunnel([]) })
-  expect game.lay_draft()
+  lay(edit game, Piece { shape: :to_tunnel([]) })
   expect reading_of(game, 2401) == "9.6 km along, 48 m up"
   game.run(1.0)
   expect reading_of(game, 2401) == "9.6 km along, 48 m up, the engine"
@@ -398,28 +380,26 @@ test "a reading names the engine and every wagon up to the last, and then nothin
 
 test "a crossing says how long it's occupied, unless a meeting holds the train on it" {
   var game = Game(Valley.numbered(0))
-  through = [vec2(-200, -100), vec2(-200, 100), vec2(-450, 100), vec2(-450, -250)]
-  game.draft(Piece { shape: :line(through), bridges: false })
+  game.draft(flat_meadow_loop)
   crossing = game.crossings[0]
   expect kind_of(crossing) == "Flat crossing"
   expect occupancy(game, crossing) == "Free for {duration(crossing.first)}, then occupied for good"
 
-  game.draft(Piece { shape: :line(through) })
-  game.lay_draft()
+  lay(edit game, Piece { shape: :line(meadow_loop) })
   expect kind_of(game.crossings[0]) == "Bridge, 5 m over"
   expect occupancy(game, game.crossings[0]).ends_with("then occupied for 5 h 37 min")
   game.run(F64(crossing.second))
   expect occupancy(game, game.crossings[0]) == "Occupied for 5 h 33 min more"
 }
 
+const late_loop = [vec2(-100, 0), vec2(-500, 0), vec2(-500, 200), vec2(-300, 200), vec2(-300, -100)]
+
 // A flat loop, whose meeting is far enough along for the tail to have cleared the first few places.
 fn game_with_a_late_meeting() -> Game {
   var game = Game(Valley.numbered(0))
   stacked = Piece { shape: :coil(vec2(330, -20), 260), grade: :climb }
-  flat_loop = [vec2(-100, 0), vec2(-500, 0), vec2(-500, 200), vec2(-300, 200), vec2(-300, -100)]
-  for piece in [stacked, stacked, stacked, Piece { shape: :line(flat_loop), bridges: false }] {
-    game.draft(piece)
-    expect game.lay_draft()
+  for piece in [stacked, stacked, stacked, Piece { shape: :line(late_loop), bridges: false }] {
+    lay(edit game, piece)
   }
 
   game
@@ -461,8 +441,7 @@ test "at the railhead, a crossing's time is held just if its words give one" {
   game.undo()
   game.run(F64(game.railway.opened - 2))
   head = game.railway.opened - 1
-  flat_loop = [vec2(-100, 0), vec2(-500, 0), vec2(-500, 200), vec2(-300, 200), vec2(-300, -100)]
-  game.draft(Piece { shape: :line(flat_loop), bridges: each(true, false) })
+  game.draft(Piece { shape: :line(late_loop), bridges: each(true, false) })
   crossings = [
     (1, 3),
     (1, head - 19_990),
@@ -481,11 +460,9 @@ test "at the railhead, a crossing's time is held just if its words give one" {
 
 test "a real crossing beyond a meeting says that the engine won't get there, and it never does" {
   var game = Game(Valley.numbered(0))
-  first_loop = [vec2(-200, -100), vec2(-200, 100), vec2(-450, 100), vec2(-450, -250)]
   second_loop = [vec2(100, -200), vec2(400, -200), vec2(400, 100), vec2(200, 100), vec2(200, -280)]
-  for through in [first_loop[..], second_loop[..]] {
-    game.draft(Piece { shape: :line(through), bridges: false })
-    expect game.lay_draft()
+  for through in [meadow_loop[..], second_loop[..]] {
+    lay(edit game, Piece { shape: :line(through), bridges: false })
   }
 
   beyond = game.crossings.last() else panic("The second loop should cross itself.")

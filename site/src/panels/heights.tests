@@ -1,7 +1,7 @@
 import shading { Vec2, vec2 }
 import test_tabs { BoundingBox, BrowserTab, TestColor, becomes_true, css, wait }
 import ../camera { Camera }
-import ../playing {
+import ../test_helpers/playing {
   color_on_map, draw, enter_aim_height, look, map, open_world, pixel_of, pixels_round, point_to,
   reach_for, see_train_out, touch, wagons_in_view, window_of,
 }

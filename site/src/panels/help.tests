@@ -1,5 +1,5 @@
 import test_tabs { css }
-import ../playing { open_world }
+import ../test_helpers/playing { open_world }
 
 test "Help explains Aim, Heights, sending the engine and the advice, and lists their keys"
     with test_tabs {

@@ -1,5 +1,5 @@
 import test_tabs { css, wait }
-import ../playing { area_of, draw, map, open_world, touch, window_of }
+import ../test_helpers/playing { area_of, draw, map, open_world, touch, window_of }
 
 with test_tabs
 

@@ -1,6 +1,6 @@
 import shading { vec2 }
 import test_tabs { BrowserTab, css, wait }
-import ../playing { area_of, draw, enter_aim_height, open_world, pixel_of, point_to }
+import ../test_helpers/playing { area_of, draw, enter_aim_height, open_world, pixel_of, point_to }
 
 with test_tabs
 

@@ -1,13 +1,11 @@
-import ../lines { line_of }
 import ../planning/piece { Piece, Shape }
-import ../tools { Tool }
 import ../valley { Valley }
+import ../test_helpers/building { lay, lay_stroke }
+import ../test_helpers/lines { flat_meadow_loop, line_of, opening_loop }
 
 test "the meeting, its wagon and its flat crossing are each marked" {
   var game = Game(Valley.numbered(0))
-  through = [vec2(-200, -100), vec2(-200, 100), vec2(-450, 100), vec2(-450, -250)]
-  game.draft(Piece { shape: :line(through), bridges: false })
-  game.lay_draft()
+  lay(edit game, flat_meadow_loop)
   meeting = game.meeting else panic("The loop should cross itself.")
   game.run(F64(meeting.place - 20))
 
@@ -27,9 +25,7 @@ fn spots_of(marks: [Mark], sign: Sign, color: Rgb) -> List<Vec2> {
 
 test "the red ring rides on the very wagon that's named, from when it leaves the tunnel" {
   var game = Game(Valley.numbered(0))
-  through = [vec2(-200, -100), vec2(-200, 100), vec2(-450, 100), vec2(-450, -250)]
-  game.draft(Piece { shape: :line(through), bridges: false })
-  game.lay_draft()
+  lay(edit game, flat_meadow_loop)
   meeting = game.meeting else panic("The loop should cross itself.")
   spots = game.railway.track.atlas.points.map(on_map)
   is_close_up = each(true, false)
@@ -71,8 +67,7 @@ test "a crossing's mark is gold for just as long as a vehicle is on it" {
 test "a bridge with just enough headroom has no diamond" {
   var game = Game.opening()
   for click in [vec2(each(-300, -400), 0), game.valley.exit.at] {
-    game.draft(Tool.coil.piece_for([click], :level, game) else panic("A click asks for a piece."))
-    expect game.lay_draft()
+    lay_stroke(edit game, :coil, [click])
   }
 
   expect marks_of(game, is_close_up: true).count(mark => mark.sign == :diamond) == 0
@@ -80,9 +75,7 @@ test "a bridge with just enough headroom has no diamond" {
 
 test "a flat crossing's diamond is where the two center lines cross" {
   var game = Game.opening()
-  stroke = [vec2(-100, -150), vec2(400, -150), vec2(400, 150), vec2(100, 150), vec2(100, -250)]
-  game.draft(Tool.flat.piece_for(stroke, :level, game) else panic("A stroke asks for a piece."))
-  game.lay_draft()
+  lay_stroke(edit game, :flat, opening_loop)
   game.run(5000.0)
   [diamond] = spots_of(marks_of(game, is_close_up: true), :diamond, gold)[..]
     else panic("There should be one.")
@@ -99,8 +92,7 @@ fn distance_from_step(at: Vec2, game: Game, place: Int) -> F32 {
 test "every diamond and lamp is on the center lines of both its roads" (east: u8, south: u8) {
   var game = Game(Valley.numbered(0))
   for center in [vec2(-300, 0), vec2(-290, 5)] {
-    game.draft(Piece { shape: :coil(center, 70) })
-    expect game.lay_draft()
+    lay(edit game, Piece { shape: :coil(center, 70) })
   }
 
   dive = Shape.line([vec2(F32(east) - 430, F32(south) - 130)])

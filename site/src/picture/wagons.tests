@@ -1,4 +1,4 @@
-import ../lines { line_of }
+import ../test_helpers/lines { line_of }
 import ../valley { on_map }
 import ./rails { spans_of }
 

@@ -1,5 +1,6 @@
 import shading { vec2 }
 import ../rules/crossing { crossings_from }
+import ../test_helpers/lines { flat_meadow_loop, meadow_loop, meadow_loop_to }
 
 const meadow = Valley.numbered(0)
 
@@ -12,13 +13,10 @@ fn lay(edit railway: Railway, piece: Piece) {
   railway.open_draft()
 }
 
-const loop_shape =
-  Shape.line([vec2(-200, -100), vec2(-200, 100), vec2(-450, 100), vec2(-450, -250)])
-
 test "a loop meets its own tail on the flat, and clears it by a bridge" {
   var flat = empty_railway(), bridged = empty_railway()
-  lay(edit flat, Piece { shape: loop_shape, bridges: false })
-  lay(edit bridged, Piece { shape: loop_shape })
+  lay(edit flat, flat_meadow_loop)
+  lay(edit bridged, Piece { shape: :line(meadow_loop) })
   expect flat.next_meeting() is not none and bridged.next_meeting() is none
   expect crossings_from(flat.track, 0).map(crossing => crossing.is_flat) == [true]
   expect crossings_from(bridged.track, 0).map(crossing => crossing.gap) == [500]
@@ -26,10 +24,7 @@ test "a loop meets its own tail on the flat, and clears it by a bridge" {
 
 test "a bridge can't be had without room for its ramp" {
   var railway = empty_railway()
-  lay(edit railway, Piece {
-    shape: :line([vec2(-200, -100), vec2(-200, 100), vec2(-450, 100), vec2(-450, -90)]),
-  })
-
+  lay(edit railway, Piece { shape: :line(meadow_loop_to(-90)) })
   lay(edit railway, Piece { shape: :line([vec2(-450, -250)]) })
   expect railway.next_meeting() is not none
 }
@@ -73,7 +68,7 @@ test "Aim goes to its height at the slope limit, holds it, and is lifted by the 
 
 test "after a bridge, Aim comes back to its height at the same rate" {
   var railway = empty_railway()
-  through = [vec2(-200, -100), vec2(-200, 100), vec2(-450, 100), vec2(-450, -200), vec2(-200, -250)]
+  through = meadow_loop_to(-200) + [vec2(-200, -250)]
   expect Piece { shape: :line(through), grade: :aim(24) }.draft_on(edit railway, meadow) == :fits
   expect railway.next_meeting() is none and railway.track.at(railway.track.size() - 1).z == 2400
 

@@ -1,8 +1,8 @@
 // Steps that the page's tests share.
 import shading { Vec2, vec2 }
 import test_tabs { BrowserTab, TestColor, becomes_true, css, open_blank_tab, wait }
-import ./camera { Camera }
-import ./game { Game }
+import ../camera { Camera }
+import ../game { Game }
 import ./sights { Area }
 
 const width = 950

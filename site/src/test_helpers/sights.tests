@@ -1,8 +1,8 @@
 // What the meeting's label has to leave in sight, for the tests of where it goes.
 import shading { Vec2, vec2 }
-import ./camera { Camera }
-import ./game { Game }
-import ./valley { on_map }
+import ../camera { Camera }
+import ../game { Game }
+import ../valley { on_map }
 
 // A box in the window, by its top left corner.
 pub data Area { at: Vec2, size: Vec2 }
