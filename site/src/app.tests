@@ -1,16 +1,21 @@
 import random
 import shading { Vec2, direction }
 import test_tabs { BrowserTab, TestColor, becomes_true, css, open_tab, wait }
-import ./game { Game }
-import ./test_helpers/lines { strokes_for }
 import ./picture/props { props_of }
 import ./planning/piece { Piece }
+import ./test_helpers/building { lay, lay_stroke }
+import ./test_helpers/colors {
+  color_from_ride, color_on_map, colors_along, darkest, is_deck, is_meadow, is_meeting_mark,
+  pixels_round,
+}
+import ./test_helpers/lines { opening_loop, strokes_for }
 import ./test_helpers/playing {
-  area_of, color_on_map, draw, look, open_world, pixels_round, point_to, reach_for, see_train_out,
-  wagons_in_view,
+  area_of, drag_through, draw, look, open_world, point_to, reach_for, see_train_out,
+}
+import ./test_helpers/showing {
+  advice_on, choices_on, clock_on, figures_on, result_on, rows_for, track_on, wagons_in_view,
 }
 import ./test_helpers/sights { Area, covered_by, riding_camera, stop_sign }
-import ./tools { Tool }
 import ./valley { Valley, on_map }
 
 with test_tabs
@@ -19,27 +24,18 @@ fn color_at_wagon(tab: BrowserTab, game: Game, wagon: Size) -> TestColor {
   color_on_map(tab, game.spot_of(wagon) else panic("That wagon isn't in view."))
 }
 
-fn is_green(color: TestColor) -> Bool { color.g > color.r + 10 and color.g > color.b + 25 }
-fn is_stone(color: TestColor) -> Bool { color.r >= color.g and 0 <= color.r - color.b < 40 }
-fn darkest(color: TestColor) -> Int { min(color.r, min(color.g, color.b)) }
-
-// The colors at each pixel of a short line, which is sure to cross any track that's in the way.
-fn colors_along(tab: BrowserTab, from: Vec2, way: Vec2) -> List<TestColor> {
-  List.filled_by(6, step => color_on_map(tab, from + way * F32(2 * step)))
-}
-
 test "the first picture has a lake, meadows, snow, and a train that's partway round a coil" {
   set_time_limit(12m)
   (tab, game) = (open_world(has_ground: true), Game.opening())
   lake = color_on_map(tab, game.valley.land.lake.at)
   expect lake.b > lake.g > lake.r + 30
-  expect is_green(color_on_map(tab, vec2(560, 120)))
+  expect is_meadow(color_on_map(tab, vec2(560, 120)))
   expect darkest(color_on_map(tab, vec2(-860, 520))) > 150
 
   (red, yellow) = (color_at_wagon(tab, game, 60), color_at_wagon(tab, game, 1300))
   expect red.r > 170 and red.g < 130 and red.b < 100
   expect yellow.r > 170 and yellow.g > 150 and yellow.b < 120
-  expect is_stone(color_on_map(tab, on_map(game.railway.track.at(3500))))
+  expect is_deck(color_on_map(tab, on_map(game.railway.track.at(3500))))
 
   props = props_of(game.valley.land)
   roofs = props.filter(prop => prop.is_house).map(house => color_on_map(tab, house.at))
@@ -62,7 +58,7 @@ test "pointing shows a draft, and a click lays it" {
   set_time_limit(12m)
   (tab, center) = (open_world(has_ground: true), vec2(-130, 0))
   rings = center + vec2(80, 0)
-  expect colors_along(tab, rings, vec2(1, 0)).all(is_green)
+  expect colors_along(tab, rings, vec2(1, 0)).all(is_meadow)
 
   // The morning sun throws the new coil's shadow to the southwest.
   beside = center + vec2(-95, 140)
@@ -74,7 +70,7 @@ test "pointing shows a draft, and a click lays it" {
 
   draw(tab, [center])
   look(tab)
-  expect colors_along(tab, rings, vec2(1, 0)).count(is_stone) >= 3
+  expect colors_along(tab, rings, vec2(1, 0)).count(is_deck) >= 3
   expect color_on_map(tab, beside).g < sunlit - 20
 }
 
@@ -82,9 +78,8 @@ test "the figures follow the train, the track and the pace" {
   set_time_limit(12m)
   tab = open_world()
   tab.click("Pause")
-  expect tab.texts(css(".tally dd")) == ["17.6 km / 80.0 km", "74 m / 110 m"]
-  expect tab.texts(css(".advice"))
-    == ["Lay track for 15,598 more wagons. Click open ground for a coil."]
+  expect figures_on(tab) == ["17.6 km / 80.0 km", "74 m / 110 m"]
+  expect advice_on(tab) == "Lay track for 15,598 more wagons. Click open ground for a coil."
 
   before = wagons_in_view(tab)
   wait(500ms)
@@ -99,42 +94,34 @@ test "the figures follow the train, the track and the pace" {
   expect (share * 20_000.0 - F64(20_000 - wagons_in_view(tab))).abs() < 20.0 and gone.width == 0.0
 
   tab.click("Undo")
-  expect tab.texts(css(".tally dd")) == ["0 m / 80.0 km", "24 m / 110 m"]
+  expect figures_on(tab) == ["0 m / 80.0 km", "24 m / 110 m"]
   expect wagons_in_view(tab) == 0 and tab.is_disabled("Undo")
 }
-
-fn is_red(color: TestColor) -> Bool { color.r > 230 and color.g < 90 and color.b < 90 }
-
-// This crosses itself at (100, -150). With its corners rounded, the loop is 291 wagons long.
-const loop_stroke = [
-  vec2(-100, -150), vec2(400, -150), vec2(400, 150), vec2(100, 150), vec2(100, -250),
-]
 
 test "a flat loop is warned of, and the engine stops at the wagon that was named" {
   set_time_limit(12m)
   tab = open_world(has_ground: true)
   for button in ["Flat", "Level", "700×"] { tab.click(button) }
-  draw(tab, loop_stroke)
+  draw(tab, opening_loop)
   expect tab.texts(css(".pin.meeting")) == ["Meets wagon 291"]
-  expect tab.texts(css(".advice"))[0].starts_with("The engine will meet wagon 291 in ")
+  expect advice_on(tab).starts_with("The engine will meet wagon 291 in ")
 
   wait(5s)
-  expect tab.texts(css(".advice"))[0].starts_with("The engine is waiting for its own wagon 291,")
+  expect advice_on(tab).starts_with("The engine is waiting for its own wagon 291,")
   tab.click("Look")
   point_to(tab, vec2(103, -150))
   expect tab.texts(css(".pin.crossing")) == ["Flat crossing Occupied for good"]
 
   look(tab)
-  expect colors_along(tab, vec2(103, -142), vec2(0, 1)).any(is_red)
+  expect colors_along(tab, vec2(103, -142), vec2(0, 1)).any(is_meeting_mark)
   expect colors_along(tab, vec2(400, 0), vec2(1, 0)).any(color => color.r > color.b + 100)
-  expect colors_along(tab, vec2(96, -200), vec2(1, 0)).any(is_stone)
+  expect colors_along(tab, vec2(96, -200), vec2(1, 0)).any(is_deck)
 }
 
 // Lays a flat loop, lets the engine stop, and looks at the label from Ride, in two windows.
 fn ride_to_meeting(stroke: [Vec2]) -> BrowserTab {
   var game = Game.opening()
-  game.draft(Tool.flat.piece_for(stroke, :level, game) else panic("A stroke asks for a piece."))
-  game.lay_draft()
+  lay_stroke(edit game, :flat, stroke)
   game.run(5000.0)
 
   tab = open_world()
@@ -162,7 +149,7 @@ fn ride_to_meeting(stroke: [Vec2]) -> BrowserTab {
 
 test "from Ride, the meeting's label leaves the wagon, the crossing and the engine in sight" {
   set_time_limit(12m)
-  tab = ride_to_meeting(loop_stroke)
+  tab = ride_to_meeting(opening_loop)
   expect tab.texts(css(".pin.meeting")) == ["Meets wagon 291"]
   expect rows_for(tab, [25]) == ["25 Flat crossing Occupied for good"]
 
@@ -190,7 +177,7 @@ test "the same loop with a bridge lets the train through" {
   set_time_limit(12m)
   tab = open_world()
   for button in ["Bridge", "Level", "700×"] { tab.click(button) }
-  draw(tab, loop_stroke)
+  draw(tab, opening_loop)
   wait(5s)
   expect tab.count(css(".pin.meeting")) == 0
   tab.click("Look")
@@ -208,15 +195,15 @@ fn lay_by_bridge_in_a_new_valley(clicks: [Vec2]) -> BrowserTab {
 
 // After a click there's no draft until the pointer has moved away, so it comes by way of the
 // middle.
-fn advice_on_pointing(tab: BrowserTab, at: Vec2) -> List<Text> {
+fn advice_on_pointing(tab: BrowserTab, at: Vec2) -> Text {
   for spot in [Vec2.zero(), at] { point_to(tab, spot) }
-  tab.texts(css(".advice"))
+  advice_on(tab)
 }
 
 fn steps_laid(tab: BrowserTab) -> Int {
   tab.press("escape")
   wait(34ms)
-  missing = tab.texts(css(".advice"))[0].words().list()[3].replace(",", "").to_int()
+  missing = advice_on(tab).words().list()[3].replace(",", "").to_int()
   20_000 - (missing else panic("The advice should ask for more track."))
 }
 
@@ -224,7 +211,7 @@ test "a line that rock cuts short leaves room to turn back into the valley" {
   set_time_limit(12m)
   tab = lay_by_bridge_in_a_new_valley([vec2(0, 0), vec2(850, -300)])
   expect advice_on_pointing(tab, vec2(300, 100))
-    == ["Room for 166 more wagons, ending 24 m up, 86 m below the far tunnel."]
+    == "Room for 166 more wagons, ending 24 m up, 86 m below the far tunnel."
 
   both = steps_laid(tab)
   tab.click("Undo")
@@ -236,11 +223,11 @@ test "at a dead end, a click lays nothing, and the advice is to undo" {
   tab = lay_by_bridge_in_a_new_valley([vec2(0, 0), vec2(850, 100)])
   both = steps_laid(tab)
   stuck = "Rock is too close to lay track that way. Try another way, or undo the last piece."
-  expect advice_on_pointing(tab, vec2(300, 100)) == [stuck]
+  expect advice_on_pointing(tab, vec2(300, 100)) == stuck
 
   draw(tab, [vec2(300, 100)])
   wait(1s)
-  expect tab.texts(css(".advice")) == [stuck] and steps_laid(tab) == both
+  expect advice_on(tab) == stuck and steps_laid(tab) == both
   tab.click("Undo")
   expect both - steps_laid(tab) == 213
 }
@@ -258,14 +245,14 @@ test "the surveyor keeps ahead of the train, and sees it out" {
   expect becomes_true(40s, () => tab.is_visible("All twenty thousand"))
   expect tab.count(css(".ending .done")) == 2 and wagons_in_view(tab) == 0
   tab.click("Next valley")
-  expect tab.texts(css(".tally dd")) == ["0 m / 80.0 km", "24 m / 210 m"]
+  expect figures_on(tab) == ["0 m / 80.0 km", "24 m / 210 m"]
 }
 
 test "the surveyor says how many of the player's pieces it has taken up" {
   set_time_limit(12m)
   tab = open_world()
   tab.click("Flat")
-  for stroke in [loop_stroke[..], [vec2(400, -250)][..]] { draw(tab, stroke) }
+  for stroke in [opening_loop[..], [vec2(400, -250)][..]] { draw(tab, stroke) }
   tab.click("Surveyor")
   expect tab.count(css(".pin.meeting")) == 0
   expect tab.is_visible("The surveyor took up your last 2 pieces, to get rid of a meeting.")
@@ -279,7 +266,7 @@ test "a short line lets the train out, but never has all of it in view" {
   draw(tab, [Game.opening().valley.exit.at])
   expect becomes_true(40s, () => tab.is_visible("Longer than the railway"))
   expect tab.count(css(".ending .done")) == 1
-  expect tab.texts(css(".ending p")) == ["18.9 km of track, with 24 bridges and 0 flat crossings."]
+  expect result_on(tab) == "18.9 km of track, with 24 bridges and 0 flat crossings."
 
   tab.click("Run it again")
   wait(1s)
@@ -300,15 +287,14 @@ test "on a phone, the result's card covers no other button, and its own can be p
   for (width, height) in [(360, 640), (640, 360), (390, 800), (950, 600)] {
     tab.resize(width, height)
     expect becomes_true(90s, () => tab.count(css(".ending")) == 1)
-    expect tab.texts(css(".ending p"))
-      == ["51.1 km of track, with 1,481 bridges and 0 flat crossings."]
+    expect result_on(tab) == "51.1 km of track, with 1,481 bridges and 0 flat crossings."
     expect not is_card_over(tab, ".menu button, .toolbar button")
     reach_for(tab, "Next valley")
     tab.click(if width == 950 { "Next valley" } else { "Run it again" })
     expect tab.count(css(".ending")) == 0
   }
 
-  expect tab.texts(css(".tally dd")) == ["0 m / 80.0 km", "24 m / 210 m"]
+  expect figures_on(tab) == ["0 m / 80.0 km", "24 m / 210 m"]
 }
 
 fn is_within(inner: Area, outer: Area) -> Bool {
@@ -361,26 +347,13 @@ test "the star for the whole train is given for 20,000 wagons in view, and not f
   expect tab.count(css(".ending .done")) == if is_whole { 2 } else { 1 }
 }
 
-// The timetable's rows for these crossings, which have to be given in order.
-fn rows_for(tab: BrowserTab, numbers: [Int]) -> List<Text> {
-  tab.click("Crossings")
-  var rows = List<Text>()
-  for number in numbers {
-    while not tab.is_visible("Show crossing {number}") { tab.click("Next page") }
-    rows += tab.texts(css("tbody tr")).filter(row => row.starts_with("{number} "))
-  }
-
-  rows
-}
-
 test "a ramp that crosses another with just enough headroom is a bridge, and earns no star" {
   set_time_limit(12m)
   tab = open_world()
   tab.click("Level")
   draw(tab, [vec2(-300, 0)])
   see_train_out(tab)
-  expect tab.texts(css(".ending p"))
-    == ["51.1 km of track, with 1,481 bridges and 0 flat crossings."]
+  expect result_on(tab) == "51.1 km of track, with 1,481 bridges and 0 flat crossings."
   expect tab.texts(css(".ending .done")) == ["★Out the other side"]
   expect rows_for(tab, [543]) == ["543 Bridge, 5 m over The tail has passed"]
 }
@@ -391,8 +364,7 @@ test "a level coil over the first has nothing but bridges" {
   tab.click("Level")
   draw(tab, [vec2(-400, 0)])
   see_train_out(tab)
-  expect tab.texts(css(".ending p"))
-    == ["51.3 km of track, with 1,145 bridges and 0 flat crossings."]
+  expect result_on(tab) == "51.3 km of track, with 1,145 bridges and 0 flat crossings."
   expect rows_for(tab, [737, 823])
     == ["737 Bridge, 5 m over The tail has passed", "823 Bridge, 5 m over The tail has passed"]
 }
@@ -411,8 +383,7 @@ test "flat crossings that are taken after the tail has cleared them earn the thi
   for button in ["Coil", "Climb"] { tab.click(button) }
   draw(tab, [vec2(-450, 50), vec2(-250, 50)])
   see_train_out(tab)
-  expect tab.texts(css(".ending p"))
-    == ["120.9 km of track, with 584 bridges and 2 flat crossings."]
+  expect result_on(tab) == "120.9 km of track, with 584 bridges and 2 flat crossings."
   expect tab.count(css(".ending .done")) == 3
   expect rows_for(tab, [316, 317])
     == ["316 Flat crossing The tail has passed", "317 Flat crossing The tail has passed"]
@@ -427,7 +398,7 @@ test "a new valley has its own ground, and none of the old track" {
   wait(34ms)
   lake = color_on_map(tab, Valley.numbered(1).land.lake.at)
   expect lake.b > lake.g > lake.r + 30
-  expect colors_along(tab, vec2(-350, -30), vec2(1, 0)).all(is_green)
+  expect colors_along(tab, vec2(-350, -30), vec2(1, 0)).all(is_meadow)
 }
 
 test "a ride keeps the engine in the middle, with its smoke and its red wagons behind it" {
@@ -444,7 +415,7 @@ test "a ride keeps the engine in the middle, with its smoke and its red wagons b
   middle = pixels_round(tab, 0.0) + pixels_round(tab, 4.0) + pixels_round(tab, 6.0)
   expect middle.any(color => color.g > color.r + 20)
   further_out = pixels_round(tab, 36.0)
-  expect further_out.any(color => color.r > color.g + 100) and further_out.any(is_stone)
+  expect further_out.any(color => color.r > color.g + 100) and further_out.any(is_deck)
   expect (pixels_round(tab, 60.0) + pixels_round(tab, 90.0)).any(color => darkest(color) > 165)
 
   tab.click("Valley")
@@ -452,17 +423,10 @@ test "a ride keeps the engine in the middle, with its smoke and its red wagons b
   expect tab.is_disabled("Valley") and tab.attribute("Ride", "aria-pressed") == "false"
 }
 
-// The color at a place on the map, from Ride.
-fn color_from_ride(tab: BrowserTab, game: Game, at: Vec2) -> TestColor {
-  pixel = riding_camera(game, vec2(950, 600)).to_window(at)
-  tab.color_at(css("canvas"), F64(pixel.x), F64(pixel.y))
-}
-
 test "the picture's train ends with the 20,000th wagon" {
   set_time_limit(12m)
   var game = Game.opening()
-  game.draft(Piece { shape: :to_tunnel([]) })
-  game.lay_draft()
+  lay(edit game, Piece { shape: :to_tunnel([]) })
 
   tab = open_world()
   draw(tab, [game.valley.exit.at])
@@ -488,13 +452,12 @@ test "the picture's train ends with the 20,000th wagon" {
 test "from Ride, the red ring is drawn round the wagon that's named, and the diamond on the crossing" {
   set_time_limit(12m)
   var game = Game.opening()
-  game.draft(Tool.flat.piece_for(loop_stroke, :level, game) else panic("It asks for a piece."))
-  game.lay_draft()
+  lay_stroke(edit game, :flat, opening_loop)
   game.run(5000.0)
 
   tab = open_world()
   for button in ["Flat", "Level", "700×"] { tab.click(button) }
-  draw(tab, loop_stroke)
+  draw(tab, opening_loop)
   tab.set_frame_rate(10)
   wait(5s)
   tab.click("Ride")
@@ -508,7 +471,7 @@ test "from Ride, the red ring is drawn round the wagon that's named, and the dia
     at = on_map(game.railway.track.at(game.railway.engine - wagon))
     List
       .filled_by(8, k => color_from_ride(tab, game, at + direction(F32(k) * 0.785) * 1.43))
-      .all(is_red)
+      .all(is_meeting_mark)
   })
 
   expect is_ringed == [false, true, false]
@@ -529,7 +492,7 @@ test "at night the meadows are dark and the wagons glow" {
 
   // The engine is at the railhead by now, so wagon 1,400 is among the yellow ones.
   wagon = color_on_map(tab, on_map(game.railway.track.at(game.railway.opened - 1 - 1400)))
-  expect tab.texts(css("time"))[0].starts_with("00:")
+  expect clock_on(tab).starts_with("00:")
   expect color_on_map(tab, vec2(560, 120)).g < 70 and wagon.r > 160 and wagon.r > wagon.b + 30
 }
 
@@ -539,7 +502,7 @@ test "the timetable lists each crossing, and goes to the one that's chosen" {
   tab.click("Crossings")
   expect tab.is_visible("The track doesn't cross itself yet.")
   for button in ["Close", "Bridge", "Level", "700×"] { tab.click(button) }
-  draw(tab, loop_stroke)
+  draw(tab, opening_loop)
   wait(5s)
 
   // The line leaves the coil over all 24 of its rings, and then bridges itself.
@@ -556,7 +519,7 @@ test "a crossing's label says why its time stands still, once the engine is at t
   set_time_limit(12m)
   tab = open_world()
   for button in ["Pause", "Bridge", "Level"] { tab.click(button) }
-  draw(tab, loop_stroke)
+  draw(tab, opening_loop)
   for button in ["Crossings", "Show crossing 25"] { tab.click(button) }
   [paused] = tab.texts(css(".pin.crossing span"))[..] else panic("There should be one line.")
   expect paused.starts_with("Free for ")
@@ -593,7 +556,7 @@ test "a label says that the train is waiting just when it has a time that stands
     tab.click(button)
   }
 
-  draw(tab, if line == :finished { [Game.opening().valley.exit.at][..] } else { loop_stroke[..] })
+  draw(tab, if line == :finished { [Game.opening().valley.exit.at][..] } else { opening_loop[..] })
   tab.click("Crossings")
   last = tab.count(css("tbody tr"))
   tab.click("Show crossing {each(1, last)}")
@@ -608,9 +571,7 @@ test "a draft's crossing can be waiting for track too, and the meeting's label m
   tab = open_world()
   for button in ["Flat", "700×"] { tab.click(button) }
   wait(4s)
-  point_to(tab, loop_stroke[0])
-  tab.pointer_down()
-  for at in loop_stroke[1..4] + [vec2(96, -160)] { point_to(tab, at) }
+  drag_through(tab, opening_loop[..4] + [vec2(96, -160)])
   expect tab.texts(css(".pin.crossing span"))[1] == "The train is waiting for more track."
 
   // labeling.tests relies on this height.
@@ -665,18 +626,16 @@ test "keys choose tools, drop a stroke and undo" {
   set_time_limit(12m)
   tab = open_world()
   for key in ["d", "3", "p"] { tab.press(key) }
-  expect tab.texts(css("[aria-pressed=true]")) == ["Flat", "Level", "Pause"]
+  expect choices_on(tab) == ["Flat", "Level", "Pause"]
   tab.press("1")
-  expect tab.texts(css("[aria-pressed=true]")) == ["Coil", "Descend", "Pause"]
+  expect choices_on(tab) == ["Coil", "Descend", "Pause"]
 
-  point_to(tab, vec2(0, 0))
-  tab.pointer_down()
-  point_to(tab, vec2(300, 0))
+  drag_through(tab, [vec2(0, 0), vec2(300, 0)])
   tab.press("escape")
   tab.pointer_up()
-  expect tab.texts(css(".tally dd"))[0] == "17.6 km / 80.0 km"
+  expect track_on(tab) == "17.6 km / 80.0 km"
   tab.press("ctrl+z")
-  expect tab.texts(css(".tally dd"))[0] == "0 m / 80.0 km"
+  expect track_on(tab) == "0 m / 80.0 km"
 }
 
 fn pace_of(tab: BrowserTab) -> Text { tab.texts(css("[aria-label=Pace] [aria-pressed=true]"))[0] }
@@ -722,10 +681,10 @@ test "a click lays the draft that's shown, after the map has moved under the poi
   point_to(tab, vec2(0, 0))
   for key in ["+", "+", "right", "right", "right"] { tab.press(key) }
   wait(100ms)
-  room = tab.texts(css(".advice"))[0].words().list()[2].to_int() else panic("There's a draft.")
+  room = advice_on(tab).words().list()[2].to_int() else panic("There's a draft.")
   tab.pointer_down()
   tab.pointer_up()
-  expect tab.texts(css(".advice"))[0].starts_with("Lay track for {(15_598 - room).with_commas()} ")
+  expect advice_on(tab).starts_with("Lay track for {(15_598 - room).with_commas()} ")
 }
 
 test "however the view changes, the draft is the one for the place under the pointer" {
@@ -742,10 +701,10 @@ test "however the view changes, the draft is the one for the place under the poi
     }
 
     wait(4s)
-    shown = tab.texts(css(".advice"))
+    shown = advice_on(tab)
     for x in [610.0, 600.0] { tab.point_at(canvas, x, 340.0) }
     wait(200ms)
-    expect shown == tab.texts(css(".advice")) and shown[0].starts_with("Room for")
+    expect shown == advice_on(tab) and shown.starts_with("Room for")
   }
 }
 
@@ -753,13 +712,11 @@ test "Undo in the middle of a drag leaves nothing to lay when the button is let 
   set_time_limit(12m)
   tab = open_world()
   draw(tab, [vec2(300, 0)])
-  point_to(tab, vec2(0, 0))
-  tab.pointer_down()
-  point_to(tab, vec2(50, 0))
+  drag_through(tab, [vec2(0, 0), vec2(50, 0)])
   tab.press("ctrl+z")
   point_to(tab, vec2(100, 0))
   tab.pointer_up()
-  expect tab.texts(css(".tally dd"))[0] == "17.6 km / 80.0 km"
+  expect track_on(tab) == "17.6 km / 80.0 km"
 }
 
 test "whatever drops a stroke, the rest of that drag lays nothing, and the next one does" {
@@ -810,9 +767,9 @@ test "after using a button, the keyboard can get to the map, zoom it and lay tra
 
   tab.press("shift+right")
   wait(100ms)
-  expect tab.texts(css(".advice"))[0].starts_with("Room for")
+  expect advice_on(tab).starts_with("Room for")
   tab.press("enter")
-  expect tab.texts(css(".tally dd"))[0] != "17.6 km / 80.0 km"
+  expect track_on(tab) != "17.6 km / 80.0 km"
 }
 
 // Each press moves the cross by 10 pixels, which is 20 m, and it starts in the middle.
@@ -868,11 +825,11 @@ test "on a phone, two fingers zoom without laying track, and one lays it" {
   tab.finger_move(canvas, 280.0, 400.0, finger: 2)
   for finger in [2, 1] { tab.finger_up(finger: finger) }
   wait(34ms)
-  expect tab.is_enabled("Valley") and tab.texts(css(".tally dd"))[0] == "17.6 km / 80.0 km"
+  expect tab.is_enabled("Valley") and track_on(tab) == "17.6 km / 80.0 km"
 
   tab.finger_down(canvas, 280.0, 400.0)
   tab.finger_up()
-  expect tab.texts(css(".tally dd"))[0] != "17.6 km / 80.0 km"
+  expect track_on(tab) != "17.6 km / 80.0 km"
   for box in tab.bounding_boxes(css("button")) {
     expect box.x >= 0.0 and box.x + box.width <= 390.0
   }

@@ -1,5 +1,6 @@
 import test_tabs { BrowserTab, css, wait }
 import ./test_helpers/playing { draw, map, open_world, touch }
+import ./test_helpers/showing { advice_on }
 
 with test_tabs
 
@@ -7,8 +8,7 @@ with test_tabs
 fn check_nothing_is_pointed_at(tab: BrowserTab) {
   tab.tap("Coil")
   wait(400ms)
-  expect tab.texts(css(".advice"))
-    == ["Lay track for 15,598 more wagons. Click open ground for a coil."]
+  expect advice_on(tab) == "Lay track for 15,598 more wagons. Click open ground for a coil."
   expect tab.texts(css(".pin")) == ["Far tunnel, 110 m"]
 }
 
@@ -66,7 +66,7 @@ test "a tap with Look points, even after a drag" {
   touch(tab, [vec2(300, 0)])
   tab.tap("Coil")
   wait(400ms)
-  expect tab.texts(css(".advice"))[0].starts_with("Room for 8,350 more wagons")
+  expect advice_on(tab).starts_with("Room for 8,350 more wagons")
 }
 
 // The longer drag goes on after the map's edge has stopped the map.
@@ -77,10 +77,10 @@ test "a mouse that has moved the map points wherever it is" {
   draw(tab, [vec2(-300, 0), end])
   tab.press("2")
   wait(200ms)
-  shown = tab.texts(css(".advice"))
+  shown = advice_on(tab)
 
   (x, y) = playing.pixel_of(end)
   for off in [10.0, 0.0] { tab.point_at(map(), x + off, y) }
   wait(200ms)
-  expect shown == tab.texts(css(".advice")) and shown[0].starts_with("Room for")
+  expect shown == advice_on(tab) and shown.starts_with("Room for")
 }

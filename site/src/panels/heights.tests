@@ -1,39 +1,24 @@
 import shading { Vec2, vec2 }
-import test_tabs { BoundingBox, BrowserTab, TestColor, becomes_true, css, wait }
+import test_tabs { BoundingBox, BrowserTab, becomes_true, css, wait }
 import ../camera { Camera }
+import ../test_helpers/colors {
+  color_on_map, is_draft_line, is_gold, is_ground, is_laid_line, is_meeting_line, is_reading_mark,
+  is_tunnel_line, pixels_round,
+}
+import ../test_helpers/lines { meadow_coils, opening_loop }
 import ../test_helpers/playing {
-  color_on_map, draw, enter_aim_height, look, map, open_world, pixel_of, pixels_round, point_to,
-  reach_for, see_train_out, touch, wagons_in_view, window_of,
+  drag_through, draw, enter_aim_height, look, map, open_world, pixel_of, point_to, reach_for,
+  see_train_out, touch, window_of,
+}
+import ../test_helpers/plotting {
+  column_at, no_reading, open_with_a_ramp, plot, reading_after, send_by_keys, tap_plot, x_of,
+}
+import ../test_helpers/showing {
+  advice_on, clock_on, figures_on, legend_on, reading_on, result_on, track_on, wagons_in_view,
 }
 import ../valley { Valley }
 
 with test_tabs
-
-fn plot() -> Text { css(".heights canvas") }
-
-// Where a place is on a plot of so many steps.
-fn x_of(tab: BrowserTab, place: Int, steps: Int) -> F64 {
-  42.0 + F64(place) / F64(steps) * (tab.bounding_box(plot()).width - 52.0)
-}
-
-// The colors down the plot at a place.
-fn column_at(tab: BrowserTab, place: Int, steps: Int) -> List<TestColor> {
-  box = tab.bounding_box(plot())
-  x = x_of(tab, place, steps)
-  List.filled_by(box.height.to_int_clamped(13, 200) - 13, y => tab.color_at(plot(), x, F64(y)))
-}
-
-fn is_about(color: TestColor, r: Int, g: Int, b: Int) -> Bool {
-  (color.r - r).abs() + (color.g - g).abs() + (color.b - b).abs() < 50 and color.a > 150
-}
-
-fn is_gold(color: TestColor) -> Bool { is_about(color, 255, 201, 77) }
-fn is_red(color: TestColor) -> Bool { is_about(color, 255, 39, 48) }
-fn is_white(color: TestColor) -> Bool { is_about(color, 255, 255, 255) }
-fn is_stone(color: TestColor) -> Bool { is_about(color, 169, 164, 154) }
-fn is_green(color: TestColor) -> Bool { is_about(color, 89, 243, 149) }
-
-fn legend(tab: BrowserTab) -> List<Text> { tab.texts(css(".heights li")) }
 
 test "Heights opens and closes a side view of the ground, the train, the far tunnel and the aim" {
   set_time_limit(12m)
@@ -41,28 +26,28 @@ test "Heights opens and closes a side view of the ground, the train, the far tun
   expect not tab.is_visible(plot())
   for button in ["Pause", "Heights"] { tab.click(button) }
   wait(34ms)
-  expect legend(tab) == ["Far tunnel, 110 m"]
+  expect legend_on(tab) == ["Far tunnel, 110 m"]
 
   // The wagons near the first tunnel are blue, and those near the engine are red.
   column = column_at(tab, 100, 4402)
   wagon = column.find_where(color => color.b > color.r + 100) else panic("There's a wagon here.")
-  expect column[..wagon].any(is_green) and column[wagon..].any(color => is_about(color, 51, 80, 47))
+  expect column[..wagon].any(is_tunnel_line) and column[wagon..].any(is_ground)
   expect column_at(tab, 2330, 4402).any(color => color.r > color.g + 100)
-  expect column_at(tab, 3000, 4402).any(is_stone) and not column.any(is_gold)
+  expect column_at(tab, 3000, 4402).any(is_laid_line) and not column.any(is_gold)
 
   // The aim's line is dashed, and this is on a dash.
   tab.click("Aim")
   enter_aim_height(tab, "200")
-  expect legend(tab) == ["Far tunnel, 110 m", "Aim, 200 m"]
+  expect legend_on(tab) == ["Far tunnel, 110 m", "Aim, 200 m"]
   aimed = column_at(tab, 20, 4402)
-  tunnel = aimed.find_where(is_green) else panic("The far tunnel's height is marked.")
+  tunnel = aimed.find_where(is_tunnel_line) else panic("The far tunnel's height is marked.")
   expect aimed[..tunnel].any(is_gold)
 
   // A new game's side view has none of the old track.
   for button in ["New", "The Kettle"] { tab.click(button) }
   wait(34ms)
-  expect legend(tab) == ["Far tunnel, 210 m", "Aim, 210 m"]
-  expect not column_at(tab, 3000, 4402).any(is_stone)
+  expect legend_on(tab) == ["Far tunnel, 210 m", "Aim, 210 m"]
+  expect not column_at(tab, 3000, 4402).any(is_laid_line)
   tab.press("h")
   expect not tab.is_visible(plot())
 }
@@ -71,55 +56,31 @@ test "the side view has a flat loop's meeting and both its roads, as it's drawn 
   set_time_limit(12m)
   tab = open_world()
   for button in ["Pause", "Heights", "Flat", "Level"] { tab.click(button) }
-  point_to(tab, vec2(-100, -150))
-  tab.pointer_down()
-  for at in [vec2(400, -150), vec2(400, 150), vec2(100, 150), vec2(100, -250)] { point_to(tab, at) }
-
+  drag_through(tab, opening_loop)
   for is_laid in [false, true] {
     if is_laid { tab.pointer_up() }
     wait(34ms)
-    expect legend(tab) == ["Far tunnel, 110 m", "Meeting, 19.3 km"]
+    expect legend_on(tab) == ["Far tunnel, 110 m", "Meeting, 19.3 km"]
     (first_road, between, second_road) =
       (column_at(tab, 4556, 4873), column_at(tab, 4700, 4873), column_at(tab, 4847, 4873))
-    expect first_road.any(is_gold) and not first_road.any(is_red)
-    expect second_road.any(is_gold) and second_road.any(is_red)
-    expect between.any(is_stone) == is_laid and between.any(is_white) != is_laid
+    expect first_road.any(is_gold) and not first_road.any(is_meeting_line)
+    expect second_road.any(is_gold) and second_road.any(is_meeting_line)
+    expect between.any(is_laid_line) == is_laid and between.any(is_draft_line) != is_laid
   }
 
   tab.click("Undo")
   wait(34ms)
-  expect legend(tab) == ["Far tunnel, 110 m"]
+  expect legend_on(tab) == ["Far tunnel, 110 m"]
   for place in [4556, 4847] {
-    expect not column_at(tab, place, 4873).any(color => is_gold(color) or is_red(color))
+    expect not column_at(tab, place, 4873).any(color => is_gold(color) or is_meeting_line(color))
   }
 }
-
-const no_reading = "Point to read. Double-click to send the engine."
-
-fn reading_on(tab: BrowserTab) -> Text { tab.texts(css(".reading"))[0] }
-
-fn reading_after(tab: BrowserTab, key: Str) -> Text {
-  tab.press_in(plot(), key)
-  reading_on(tab)
-}
-
-// Its line is 213 steps long, and climbs from 24 m to 40 m in the first 100.
-fn open_with_a_ramp() -> BrowserTab {
-  tab = open_world()
-  for button in ["Pause", "New", "Long Meadow", "Bridge", "Aim"] { tab.click(button) }
-  enter_aim_height(tab, "40")
-  draw(tab, [vec2(0, 0)])
-  tab.click("Heights")
-  tab
-}
-
-fn is_cyan(color: TestColor) -> Bool { is_about(color, 63, 243, 255) }
 
 // The middle of the ring's line is 17 pixels out, which is 34 m.
 fn is_marked(tab: BrowserTab, at: Vec2) -> Bool {
   look(tab)
   [vec2(34, 0), vec2(0, 34), vec2(-34, 0), vec2(0, -34)].all(
-    way => is_cyan(color_on_map(tab, at + way))
+    way => is_reading_mark(color_on_map(tab, at + way))
   )
 }
 
@@ -139,7 +100,7 @@ test "the keys read the line, the reading follows the train, and it goes with it
   tab.press("home")
   expect reading_after(tab, "right") == "100 m along, 28 m up, wagon 188"
   wait(34ms)
-  expect tab.is_disabled("Valley") and column_at(tab, 25, 213).any(is_cyan)
+  expect tab.is_disabled("Valley") and column_at(tab, 25, 213).any(is_reading_mark)
 
   spot = Valley.numbered(0).entrance.at.mix(vec2(0, 0), 25.0 / 213)
   expect is_marked(tab, spot)
@@ -167,7 +128,7 @@ test "a mouse or a finger reads the nearest laid place, and changes nothing" {
   tab.press_in(map(), "shift+down")
   for _ in 0..20 { tab.press("shift+right") }
   wait(34ms)
-  expect tab.texts(css(".advice"))[0].starts_with("Room for")
+  expect advice_on(tab).starts_with("Room for")
   tab.finger_down(plot(), x_of(tab, 9, 10), 40.0)
   expect reading_on(tab) == "852 m along, 40 m up" and tab.texts(css(".tally")) == figures
 }
@@ -176,15 +137,14 @@ test "a reading outlasts later pieces, but not the surveyor's taking it up, a ne
   set_time_limit(12m)
   tab = open_world()
   for button in ["Pause", "Heights", "Flat"] { tab.click(button) }
-  flat_loop = [vec2(-100, -150), vec2(400, -150), vec2(400, 150), vec2(100, 150), vec2(100, -250)]
   railhead = reading_after(tab, "end")
   expect railhead == "17.6 km along, 74 m up"
-  draw(tab, flat_loop)
+  draw(tab, opening_loop)
   for button in ["Surveyor", "Undo"] { tab.click(button) }
   expect reading_on(tab) == railhead
 
   // The surveyor's own piece is longer than the loop, so there's still track at that distance.
-  draw(tab, flat_loop)
+  draw(tab, opening_loop)
   expect reading_after(tab, "end") == "19.4 km along, 74 m up"
   tab.click("Surveyor")
   expect reading_on(tab) == no_reading
@@ -218,7 +178,7 @@ test "in a small window, the side view leaves room for every button, the advice 
   tab = open_world()
   tab.set_frame_rate(5)
   for button in ["Pause", "New", "Long Meadow", "Heights"] { tab.click(button) }
-  for at in [vec2(-450, 0), vec2(50, 0), vec2(-200, 0)] { draw(tab, [at]) }
+  for at in meadow_coils { draw(tab, [at]) }
   tab.click("Aim")
   for (width, height) in windows {
     tab.resize(width, height)
@@ -227,7 +187,7 @@ test "in a small window, the side view leaves room for every button, the advice 
     expect tab.value("Aim height") == "{height / 4}"
 
     // This is the longest advice that there is.
-    expect tab.texts(css(".advice"))[0].contains("That takes at least 4.4 km of track.")
+    expect advice_on(tab).contains("That takes at least 4.4 km of track.")
     check_panels(tab, width, height)
 
     // The far tunnel is in the clear, and so is the middle of the valley.
@@ -247,9 +207,9 @@ test "in a small window, the side view leaves room for every button, the advice 
 
     tab.pointer_down()
     tab.pointer_up()
-    expect tab.texts(css(".tally dd"))[0] != "99.1 km / 80.0 km"
+    expect track_on(tab) != "99.1 km / 80.0 km"
     tab.click("Undo")
-    expect tab.texts(css(".tally dd"))[0] == "99.1 km / 80.0 km"
+    expect track_on(tab) == "99.1 km / 80.0 km"
   }
 }
 
@@ -258,19 +218,19 @@ test "three aimed coils and the advised click finish the line, and the side view
   tab = open_world()
   tab.set_frame_rate(5)
   for button in ["New", "Long Meadow", "Aim"] { tab.click(button) }
-  for at in [vec2(-450, 0), vec2(50, 0), vec2(-200, 0)] { draw(tab, [at]) }
+  for at in meadow_coils { draw(tab, [at]) }
   for (tool, advice) in [
     ("Flat", ", but no straight way to the far tunnel. Draw a way round, or undo."),
     ("Look", ". Now click the far tunnel."),
     ("Coil", ". Now click the far tunnel."),
   ] {
     tab.click(tool)
-    expect tab.texts(css(".advice")) == ["There's room for the whole train{advice}"]
+    expect advice_on(tab) == "There's room for the whole train{advice}"
   }
 
   see_train_out(tab)
   tab.click("Heights")
-  expect tab.texts(css(".ending p"))[0].starts_with("100.3 km of track")
+  expect result_on(tab).starts_with("100.3 km of track")
   for (width, height) in windows {
     tab.resize(width, height)
     check_panels(tab, width, height)
@@ -286,18 +246,10 @@ test "three aimed coils and the advised click finish the line, and the side view
 
   tab.resize(640, 360)
   tab.click("Next valley")
-  expect tab.texts(css(".tally dd")) == ["0 m / 80.0 km", "24 m / 210 m"]
+  expect figures_on(tab) == ["0 m / 80.0 km", "24 m / 210 m"]
 }
 
 // ## Sending the engine
-
-fn clock_on(tab: BrowserTab) -> Text { tab.texts(css(".tally time"))[0] }
-
-// Reads a place by these keys, and sends the engine there.
-fn send_by_keys(tab: BrowserTab, presses: [Str]) {
-  for press in presses { tab.press_in(plot(), press) }
-  tab.press_in(plot(), "enter")
-}
 
 test "Enter sends the engine forward or back to the reading, and leaves the pace as it was" {
   set_time_limit(12m)
@@ -332,7 +284,7 @@ fn open_with_three_coils() -> BrowserTab {
   tab = open_world()
   tab.set_frame_rate(5)
   for button in ["Pause", "New", "Long Meadow", "Aim"] { tab.click(button) }
-  for at in [vec2(-450, 0), vec2(50, 0), vec2(-200, 0)] { draw(tab, [at]) }
+  for at in meadow_coils { draw(tab, [at]) }
   tab.click("Heights")
   tab
 }
@@ -353,7 +305,7 @@ test "the figures, the crossings, the advice and the result follow a train that'
   expect reading_on(tab) == "99.1 km along, 126 m up, the engine" and tab.is_visible(last_wagon)
   expect wagons_in_view(tab) == 20_000 and clock_on(tab) == "15:52"
   expect first_crossing_says(tab) == "Occupied for 58 min 14 s more"
-  expect tab.texts(css(".tally dd"))[0] == "99.1 km / 80.0 km"
+  expect track_on(tab) == "99.1 km / 80.0 km"
 
   // A last wagon that was out already isn't announced again.
   expect becomes_true(10s, () => not tab.is_visible(last_wagon))
@@ -361,7 +313,7 @@ test "the figures, the crossings, the advice and the result follow a train that'
   expect wagons_in_view(tab) == 20_000 and not tab.is_visible(last_wagon)
 
   send_by_keys(tab, ["home", "right"])
-  expect clock_on(tab) == "09:00" and tab.texts(css(".tally dd"))[0] == "99.1 km / 80.0 km"
+  expect clock_on(tab) == "09:00" and track_on(tab) == "99.1 km / 80.0 km"
   expect first_crossing_says(tab) == "Free for 2 h 16 min, then occupied for 5 h 34 min"
 
   see_train_out(tab)
@@ -369,11 +321,11 @@ test "the figures, the crossings, the advice and the result follow a train that'
   card = tab.texts(css(".ending"))
   send_by_keys(tab, ["home", "right"])
   expect tab.count(css(".ending")) == 0 and wagons_in_view(tab) == 25
-  expect tab.texts(css(".advice")) == ["The line is through. Here it all comes."]
+  expect advice_on(tab) == "The line is through. Here it all comes."
   expect not tab.is_visible(last_wagon)
 
   send_by_keys(tab, ["end"])
-  expect tab.texts(css(".advice")) == ["The whole train has been in view. Now see it out."]
+  expect advice_on(tab) == "The whole train has been in view. Now see it out."
   expect tab.is_visible(last_wagon)
   tab.click("700×")
   expect becomes_true(40s, () => tab.count(css(".ending")) == 1)
@@ -391,25 +343,19 @@ test "a rider goes with the engine that's sent, and keeps riding" {
 
   // The reading's ring is round the railhead, and the engine's green boiler is inside it.
   expect reading_on(tab) == "852 m along, 40 m up, the engine"
-  expect pixels_round(tab, 17.0).all(is_cyan)
+  expect pixels_round(tab, 17.0).all(is_reading_mark)
   expect (pixels_round(tab, 0.0) + pixels_round(tab, 4.0)).any(color => color.g > color.r + 20)
 
   send_by_keys(tab, ["home", "right"])
   look(tab)
-  expect tab.attribute("Ride", "aria-pressed") == "true" and pixels_round(tab, 17.0).all(is_cyan)
+  expect tab.attribute("Ride", "aria-pressed") == "true"
+    and pixels_round(tab, 17.0).all(is_reading_mark)
 }
 
 fn click_here(tab: BrowserTab, times: Int) {
   for _ in 0..times {
     tab.pointer_down()
     tab.pointer_up()
-  }
-}
-
-fn tap_plot(tab: BrowserTab, x: F64, times: Int, y: F64 = 40.0) {
-  for _ in 0..times {
-    tab.finger_down(plot(), x, y)
-    tab.finger_up()
   }
 }
 
@@ -477,13 +423,11 @@ test "an engine that's sent past a meeting waits for its wagon, and the reading 
   set_time_limit(12m)
   tab = open_world()
   for button in ["Pause", "Heights", "Flat"] { tab.click(button) }
-  draw(tab, [vec2(-100, -150), vec2(400, -150), vec2(400, 150), vec2(100, 150), vec2(100, -250)])
+  draw(tab, opening_loop)
   send_by_keys(tab, ["end"])
   expect reading_on(tab) == "19.4 km along, 74 m up" and clock_on(tab) == "10:20"
-  expect tab.texts(css(".advice"))[0].starts_with("The engine is waiting for its own wagon 291,")
+  expect advice_on(tab).starts_with("The engine is waiting for its own wagon 291,")
 }
-
-fn track_on(tab: BrowserTab) -> Text { tab.texts(css(".tally dd"))[0] }
 
 const pieces_taken_up = "The surveyor took up your last 2 pieces, to get rid of a meeting."
 
@@ -493,7 +437,7 @@ fn pause_with_surveyor_and_meeting() -> BrowserTab {
   tab.set_frame_rate(5)
   for button in ["Pause", "Heights", "Surveyor", "Flat"] { tab.click(button) }
   expect track_on(tab) != "17.6 km / 80.0 km"
-  draw(tab, [vec2(-100, -150), vec2(400, -150), vec2(400, 150), vec2(100, 150), vec2(100, -250)])
+  draw(tab, opening_loop)
   tab.click("Coil")
   draw(tab, [vec2(0, 0)])
   expect tab.count(css(".pin.meeting")) == 1
@@ -511,7 +455,7 @@ test "sending the engine in a pause costs no track, and the surveyor waits for t
     expect not tab.is_visible(pieces_taken_up)
   }
 
-  expect tab.texts(css(".advice"))[0].starts_with("The engine is waiting for its own wagon")
+  expect advice_on(tab).starts_with("The engine is waiting for its own wagon")
   expect tab.attribute("Surveyor", "aria-pressed") == "true"
   tab.click("5×")
   wait(400ms)
@@ -544,7 +488,7 @@ test "a refused draft is drawn and explained, but adds no crossing, time or meet
   (tab, exit) = (open_world(is_phone: true), Valley.numbered(0).exit.at)
   tab.set_frame_rate(10)
   for button in ["Pause", "New", "Long Meadow", "Heights"] { tab.click(button) }
-  for at in [vec2(-450, 0), vec2(50, 0), vec2(-200, 0)] { touch(tab, [at]) }
+  for at in meadow_coils { touch(tab, [at]) }
   send_by_keys(tab, ["end"])
   wait(6s)
 
@@ -565,12 +509,11 @@ test "a refused draft is drawn and explained, but adds no crossing, time or meet
   }
 
   wait(400ms)
-  expect tab.texts(css(".advice"))
-    == ["That arrives 130 m above the tunnel. Descend for longer first."]
-  expect tab.count(css(".pin.meeting")) == 0 and legend(tab) == ["Far tunnel, 110 m"]
+  expect advice_on(tab) == "That arrives 130 m above the tunnel. Descend for longer first."
+  expect tab.count(css(".pin.meeting")) == 0 and legend_on(tab) == ["Far tunnel, 110 m"]
 
   // The draft takes up the last hundredth of the side view.
-  expect column_at(tab, 199, 200).any(is_white)
+  expect column_at(tab, 199, 200).any(is_draft_line)
 
   tab.tap("Crossings")
   expect tab.texts(css(".timetable tbody tr:first-child > :last-child"))

@@ -1,4 +1,6 @@
+import shading { vec2 }
 import test_tabs { css, wait }
+import ../test_helpers/lines { opening_loop }
 import ../test_helpers/playing { area_of, draw, map, open_world, touch, window_of }
 
 with test_tabs
@@ -35,7 +37,7 @@ test "wherever a crossing is in the window, all of its label is too, beside it a
     tab.click(button)
   }
 
-  draw(tab, [vec2(-100, -150), vec2(400, -150), vec2(400, 150), vec2(100, 150), vec2(100, -250)])
+  draw(tab, opening_loop)
   tab.set_frame_rate(5)
   if case == :three_lines {
     tab.click("700×")

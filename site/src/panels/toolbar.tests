@@ -1,10 +1,9 @@
 import shading { vec2 }
-import test_tabs { BrowserTab, css, wait }
+import test_tabs { css, wait }
 import ../test_helpers/playing { area_of, draw, enter_aim_height, open_world, pixel_of, point_to }
+import ../test_helpers/showing { advice_on, choices_on, height_on }
 
 with test_tabs
-
-fn railhead_of(tab: BrowserTab) -> Text { tab.texts(css(".tally dd"))[1] }
 
 test "Aim lays a line to the height that's entered, which each new game starts at the far tunnel's" {
   set_time_limit(12m)
@@ -15,30 +14,27 @@ test "Aim lays a line to the height that's entered, which each new game starts a
 
   // The draft follows the field, though the pointer hasn't moved.
   point_to(tab, vec2(0, 0))
-  expect tab.texts(css(".advice"))
-    == ["Room for 213 more wagons, ending 58 m up, 52 m below the far tunnel."]
+  expect advice_on(tab) == "Room for 213 more wagons, ending 58 m up, 52 m below the far tunnel."
   enter_aim_height(tab, "40")
-  expect tab.texts(css(".advice"))
-    == ["Room for 213 more wagons, ending 40 m up, 70 m below the far tunnel."]
+  expect advice_on(tab) == "Room for 213 more wagons, ending 40 m up, 70 m below the far tunnel."
   draw(tab, [vec2(0, 0)])
-  expect railhead_of(tab) == "40 m / 110 m"
+  expect height_on(tab) == "40 m / 110 m"
 
   enter_aim_height(tab, "30")
   draw(tab, [vec2(400, 0)])
-  expect railhead_of(tab) == "30 m / 110 m"
+  expect height_on(tab) == "30 m / 110 m"
 
   tab.click("Flat")
   enter_aim_height(tab, "1")
   point_to(tab, vec2(150, -320))
-  expect tab.texts(css(".advice"))
-    == ["Room for 124 more wagons, ending 22 m up, 88 m below the far tunnel."]
+  expect advice_on(tab) == "Room for 124 more wagons, ending 22 m up, 88 m below the far tunnel."
 
   for button in ["New", "The Kettle"] { tab.click(button) }
   expect tab.value("Aim height") == "210"
 
   // Each of the line's 156 steps rises, from 24 m.
   draw(tab, [vec2(0, 0)])
-  expect railhead_of(tab) == "49 m / 210 m"
+  expect height_on(tab) == "49 m / 210 m"
 }
 
 test "the field takes whole meters from 1 to 300, and puts the old number back for anything else" {
@@ -57,7 +53,7 @@ test "the field takes whole meters from 1 to 300, and puts the old number back f
   tab.type("Aim height", "")
   for key in ["2", "3", "4", "tab"] { tab.press(key) }
   expect tab.value("Aim height") == "234"
-  expect tab.texts(css("[aria-pressed=true]")) == ["Coil", "Aim", "100×"]
+  expect choices_on(tab) == ["Coil", "Aim", "100×"]
 }
 
 test "coils and lines each keep their grade, but share the aim height" {
@@ -74,7 +70,7 @@ test "coils and lines each keep their grade, but share the aim height" {
   enter_aim_height(tab, "50")
   tab.click("Coil")
   draw(tab, [vec2(0, 0)])
-  expect railhead_of(tab) == "56 m / 110 m"
+  expect height_on(tab) == "56 m / 110 m"
 }
 
 test "a click or a touch on the map leaves the field, and lays track for the height that was typed" {
@@ -91,7 +87,7 @@ test "a click or a touch on the map leaves the field, and lays track for the hei
     tab.finger_up()
   }
 
-  expect railhead_of(tab) == "40 m / 110 m"
+  expect height_on(tab) == "40 m / 110 m"
 }
 
 test "Bridge's button says that it may cross flat, and all of that fits on a phone" {

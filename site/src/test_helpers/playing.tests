@@ -1,12 +1,17 @@
 // Steps that the page's tests share.
+//
+// Each of those tests begins with `set_time_limit(12m)`. They run the whole game in Chromium, on a
+// GPU that's drawn in software, and many take longer than the usual 30 seconds when the machine is
+// busy. The limit is only there to end a test that hangs. Stet takes it only as a literal in the
+// test's own block, so it can't be set here.
 import shading { Vec2, vec2 }
-import test_tabs { BrowserTab, TestColor, becomes_true, css, open_blank_tab, wait }
+import test_tabs { BrowserTab, becomes_true, css, open_blank_tab, wait }
 import ../camera { Camera }
 import ../game { Game }
 import ./sights { Area }
 
-const width = 950
-const height = 600
+// The window that a test has, unless it asks for a phone's.
+pub const laptop = vec2(950, 600)
 
 // The side view has a canvas too.
 pub fn map() -> Text { css("main > canvas") }
@@ -17,7 +22,7 @@ pub fn open_world(has_ground: Bool = false, is_phone: Bool = false) -> BrowserTa
   tab = open_blank_tab()
   tab.add_gpu()
   if is_phone { tab.add_touch_screen() }
-  if is_phone { tab.resize(390, 800) } else { tab.resize(width, height) }
+  if is_phone { tab.resize(390, 800) } else { tab.resize(950, 600) }
   tab.set_gpu_drawing(has_ground)
   tab.visit("/")
   wait(34ms)
@@ -32,7 +37,7 @@ pub fn look(tab: BrowserTab) {
 }
 
 // The rest take places on the map, and expect the whole valley to be in view.
-pub fn pixel_of(at: Vec2, window: Vec2 = vec2(F32(width), F32(height))) -> (F64, F64) {
+pub fn pixel_of(at: Vec2, window: Vec2 = laptop) -> (F64, F64) {
   pixel = Camera { window }.to_window(at)
   (F64(pixel.x), F64(pixel.y))
 }
@@ -56,22 +61,22 @@ pub fn touch(tab: BrowserTab, stroke: [Vec2]) {
   wait(200ms)
 }
 
-pub fn color_on_map(tab: BrowserTab, at: Vec2) -> TestColor {
-  (x, y) = pixel_of(at)
-  tab.color_at(map(), x, y)
-}
-
 pub fn point_to(tab: BrowserTab, at: Vec2) {
   (x, y) = pixel_of(at)
   tab.point_at(map(), x, y)
   wait(34ms)
 }
 
-// Presses at the first place, and lets go at the last.
-pub fn draw(tab: BrowserTab, stroke: [Vec2]) {
+// Presses at the first place, and is still pressing at the last.
+pub fn drag_through(tab: BrowserTab, stroke: [Vec2]) {
   point_to(tab, stroke[0])
   tab.pointer_down()
   for at in stroke[1..] { point_to(tab, at) }
+}
+
+// Presses at the first place, and lets go at the last.
+pub fn draw(tab: BrowserTab, stroke: [Vec2]) {
+  drag_through(tab, stroke)
   tab.pointer_up()
   wait(34ms)
 }
@@ -80,22 +85,6 @@ pub fn enter_aim_height(tab: BrowserTab, text: Str) {
   tab.type("Aim height", text)
   tab.press("enter")
   wait(34ms)
-}
-
-pub fn wagons_in_view(tab: BrowserTab) -> Int {
-  tab.texts(css(".count strong"))[0].replace(",", "").to_int() else panic("That isn't a count.")
-}
-
-// The colors on a circle of this many pixels around the middle of the window.
-pub fn pixels_round(tab: BrowserTab, radius: F64) -> List<TestColor> {
-  List.filled_by(20, k => {
-    angle = F64(k) * 0.314
-    tab.color_at(
-      map(),
-      F64(width / 2) + angle.cos() * radius,
-      F64(height / 2) + angle.sin() * radius,
-    )
-  })
 }
 
 // Lays the last piece, and waits for the train to leave.
