@@ -13,7 +13,7 @@ import ./test_helpers/playing {
   area_of, drag_through, draw, look, open_world, point_to, reach_for, see_train_out,
 }
 import ./test_helpers/showing {
-  advice_on, choices_on, clock_on, figures_on, result_on, rows_for, track_on, wagons_in_view,
+  advice_on, clock_on, figures_on, result_on, rows_for, track_on, wagons_in_view,
 }
 import ./test_helpers/sights { Area, covered_by, riding_camera, stop_sign }
 import ./valley { Valley, on_map }
@@ -52,26 +52,6 @@ test "the first picture has a lake, meadows, snow, and a train that's partway ro
     .any(color => color.g > 220 and color.r < 130)
   expect colors_along(tab, on_map(game.railway.railhead()) + vec2(12, 0), vec2(1, 0))
     .any(color => color.r > 240 and color.b < 110)
-}
-
-test "pointing shows a draft, and a click lays it" {
-  set_time_limit(12m)
-  (tab, center) = (open_world(has_ground: true), vec2(-130, 0))
-  rings = center + vec2(80, 0)
-  expect colors_along(tab, rings, vec2(1, 0)).all(is_meadow)
-
-  // The morning sun throws the new coil's shadow to the southwest.
-  beside = center + vec2(-95, 140)
-  sunlit = color_on_map(tab, beside).g
-
-  point_to(tab, center)
-  look(tab)
-  expect colors_along(tab, rings, vec2(1, 0)).any(color => darkest(color) > 170)
-
-  draw(tab, [center])
-  look(tab)
-  expect colors_along(tab, rings, vec2(1, 0)).count(is_deck) >= 3
-  expect color_on_map(tab, beside).g < sunlit - 20
 }
 
 test "the figures follow the train, the track and the pace" {
@@ -184,52 +164,6 @@ test "the same loop with a bridge lets the train through" {
   point_to(tab, vec2(103, -150))
   expect tab.texts(css(".pin.crossing"))
     == ["Bridge, 5 m over Occupied for 5 h 32 min more The train is waiting for more track."]
-}
-
-fn lay_by_bridge_in_a_new_valley(clicks: [Vec2]) -> BrowserTab {
-  tab = open_world()
-  for button in ["New", "Long Meadow", "Bridge", "Level"] { tab.click(button) }
-  for click in clicks { draw(tab, [click]) }
-  tab
-}
-
-// After a click there's no draft until the pointer has moved away, so it comes by way of the
-// middle.
-fn advice_on_pointing(tab: BrowserTab, at: Vec2) -> Text {
-  for spot in [Vec2.zero(), at] { point_to(tab, spot) }
-  advice_on(tab)
-}
-
-fn steps_laid(tab: BrowserTab) -> Int {
-  tab.press("escape")
-  wait(34ms)
-  missing = advice_on(tab).words().list()[3].replace(",", "").to_int()
-  20_000 - (missing else panic("The advice should ask for more track."))
-}
-
-test "a line that rock cuts short leaves room to turn back into the valley" {
-  set_time_limit(12m)
-  tab = lay_by_bridge_in_a_new_valley([vec2(0, 0), vec2(850, -300)])
-  expect advice_on_pointing(tab, vec2(300, 100))
-    == "Room for 166 more wagons, ending 24 m up, 86 m below the far tunnel."
-
-  both = steps_laid(tab)
-  tab.click("Undo")
-  expect both - steps_laid(tab) == 181
-}
-
-test "at a dead end, a click lays nothing, and the advice is to undo" {
-  set_time_limit(12m)
-  tab = lay_by_bridge_in_a_new_valley([vec2(0, 0), vec2(850, 100)])
-  both = steps_laid(tab)
-  stuck = "Rock is too close to lay track that way. Try another way, or undo the last piece."
-  expect advice_on_pointing(tab, vec2(300, 100)) == stuck
-
-  draw(tab, [vec2(300, 100)])
-  wait(1s)
-  expect advice_on(tab) == stuck and steps_laid(tab) == both
-  tab.click("Undo")
-  expect both - steps_laid(tab) == 213
 }
 
 test "the surveyor keeps ahead of the train, and sees it out" {
@@ -622,22 +556,6 @@ test "wagons pass out of sight under a bridge" {
   expect pixels_round(tab, 0.0).all(color => color.r > 240 and color.b < 110)
 }
 
-test "keys choose tools, drop a stroke and undo" {
-  set_time_limit(12m)
-  tab = open_world()
-  for key in ["d", "3", "p"] { tab.press(key) }
-  expect choices_on(tab) == ["Flat", "Level", "Pause"]
-  tab.press("1")
-  expect choices_on(tab) == ["Coil", "Descend", "Pause"]
-
-  drag_through(tab, [vec2(0, 0), vec2(300, 0)])
-  tab.press("escape")
-  tab.pointer_up()
-  expect track_on(tab) == "17.6 km / 80.0 km"
-  tab.press("ctrl+z")
-  expect track_on(tab) == "0 m / 80.0 km"
-}
-
 fn pace_of(tab: BrowserTab) -> Text { tab.texts(css("[aria-label=Pace] [aria-pressed=true]"))[0] }
 
 test "P resumes at the speed that last ran" {
@@ -674,69 +592,6 @@ test "however the speed was set and paused, P goes back to the last that was see
   }
 }
 
-test "a click lays the draft that's shown, after the map has moved under the pointer" {
-  set_time_limit(12m)
-  tab = open_world()
-  tab.press("2")
-  point_to(tab, vec2(0, 0))
-  for key in ["+", "+", "right", "right", "right"] { tab.press(key) }
-  wait(100ms)
-  room = advice_on(tab).words().list()[2].to_int() else panic("There's a draft.")
-  tab.pointer_down()
-  tab.pointer_up()
-  expect advice_on(tab).starts_with("Lay track for {(15_598 - room).with_commas()} ")
-}
-
-test "however the view changes, the draft is the one for the place under the pointer" {
-  set_time_limit(12m)
-  (tab, canvas) = (open_world(), css("canvas"))
-  tab.set_frame_rate(10)
-  tab.press("2")
-  tab.point_at(canvas, 600.0, 340.0)
-  for change in ["+", "right", "up", "v", "+", "-", "left", "0", "wheel", "window"] {
-    match change {
-      "wheel" => tab.scroll_by(canvas, 0.0, -200.0)
-      "window" => tab.resize(800, 600)
-      else => tab.press(change)
-    }
-
-    wait(4s)
-    shown = advice_on(tab)
-    for x in [610.0, 600.0] { tab.point_at(canvas, x, 340.0) }
-    wait(200ms)
-    expect shown == advice_on(tab) and shown.starts_with("Room for")
-  }
-}
-
-test "Undo in the middle of a drag leaves nothing to lay when the button is let go" {
-  set_time_limit(12m)
-  tab = open_world()
-  draw(tab, [vec2(300, 0)])
-  drag_through(tab, [vec2(0, 0), vec2(50, 0)])
-  tab.press("ctrl+z")
-  point_to(tab, vec2(100, 0))
-  tab.pointer_up()
-  expect track_on(tab) == "17.6 km / 80.0 km"
-}
-
-test "whatever drops a stroke, the rest of that drag lays nothing, and the next one does" {
-  set_time_limit(12m)
-  (tab, keys) = (open_world(), each("escape", "ctrl+z", "r r"))
-  tab.click("Undo")
-  for tool in ["Coil", "Bridge", "Flat"] {
-    tab.click(tool)
-    point_to(tab, vec2(0, 0))
-    tab.pointer_down()
-    for key in keys.words() { tab.press(key) }
-    for x in [50, 100] { point_to(tab, vec2(F32(x), 0)) }
-    tab.pointer_up()
-    expect tab.is_disabled("Undo")
-  }
-
-  draw(tab, [vec2(0, 0), vec2(100, 0)])
-  expect tab.is_enabled("Undo")
-}
-
 test "the Valley button brings back a far tunnel that was dragged out of the window" {
   set_time_limit(12m)
   tab = open_world()
@@ -746,70 +601,6 @@ test "the Valley button brings back a far tunnel that was dragged out of the win
   tab.click("Valley")
   wait(2s)
   expect tab.bounding_box(css(".pin.exit")).x < 830.0 and tab.is_disabled("Valley")
-}
-
-fn tab_to_map(tab: BrowserTab) {
-  for _ in 0..25 {
-    tab.press("tab")
-    if tab.is_focused(css("canvas")) { return }
-  }
-
-  expect tab.is_focused(css("canvas"))
-}
-
-test "after using a button, the keyboard can get to the map, zoom it and lay track" {
-  set_time_limit(12m)
-  tab = open_world()
-  tab.press_in("Bridge", "enter")
-  tab_to_map(tab)
-  tab.press("+")
-  expect tab.is_enabled("Valley")
-
-  tab.press("shift+right")
-  wait(100ms)
-  expect advice_on(tab).starts_with("Room for")
-  tab.press("enter")
-  expect track_on(tab) != "17.6 km / 80.0 km"
-}
-
-// Each press moves the cross by 10 pixels, which is 20 m, and it starts in the middle.
-fn draw_by_keys(tab: BrowserTab, stroke: [Vec2]) {
-  tab_to_map(tab)
-  var at = Vec2.zero()
-  for index, to in stroke {
-    if index == 1 { tab.press("space") }
-    for (key, way) in [
-      ("right", vec2(1, 0)), ("left", vec2(-1, 0)), ("down", vec2(0, 1)), ("up", vec2(0, -1)),
-    ] {
-      for _ in 0..((to - at).dot(way) / 20).round().to_int_clamped(0, 100) {
-        tab.press("shift+{key}")
-      }
-    }
-
-    at = to
-  }
-
-  tab.press("enter")
-}
-
-test "the keyboard lays what the mouse does, with a click or a drag of each tool" {
-  set_time_limit(12m)
-  tab = open_world()
-  tab.set_frame_rate(5)
-  tab.click("Pause")
-  for tool in ["Coil", "Bridge", "Flat"] {
-    for stroke in [[vec2(100, -40)][..], [vec2(-40, 40), vec2(80, 40)][..]] {
-      tab.click(tool)
-      draw(tab, stroke)
-      by_mouse = tab.texts(css(".tally dd, .advice"))
-      expect by_mouse[0] != "17.6 km / 80.0 km"
-      tab.click("Undo")
-
-      draw_by_keys(tab, stroke)
-      expect tab.texts(css(".tally dd, .advice")) == by_mouse
-      tab.click("Undo")
-    }
-  }
 }
 
 test "on a phone, two fingers zoom without laying track, and one lays it" {

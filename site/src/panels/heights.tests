@@ -7,8 +7,7 @@ import ../test_helpers/colors {
 }
 import ../test_helpers/lines { meadow_coils, opening_loop }
 import ../test_helpers/playing {
-  drag_through, draw, enter_aim_height, look, map, open_world, pixel_of, point_to, reach_for,
-  see_train_out, touch, window_of,
+  drag_through, draw, enter_aim_height, look, map, open_world, point_to, reach_for, see_train_out,
 }
 import ../test_helpers/plotting {
   column_at, no_reading, open_with_a_ramp, plot, reading_after, send_by_keys, tap_plot, x_of,
@@ -477,46 +476,4 @@ test "turning the surveyor on in a pause lays just one piece, though the engine 
   expect track_on(tab) != track
   for button in ["Undo", "Undo"] { tab.click(button) }
   expect track_on(tab) == "17.6 km / 80.0 km"
-}
-
-// ## A draft that can't be laid
-
-type Hand = finger | mouse | keyboard
-
-test "a refused draft is drawn and explained, but adds no crossing, time or meeting" {
-  set_time_limit(12m)
-  (tab, exit) = (open_world(is_phone: true), Valley.numbered(0).exit.at)
-  tab.set_frame_rate(10)
-  for button in ["Pause", "New", "Long Meadow", "Heights"] { tab.click(button) }
-  for at in meadow_coils { touch(tab, [at]) }
-  send_by_keys(tab, ["end"])
-  wait(6s)
-
-  (x, y) = pixel_of(exit, window: window_of(tab))
-  match each(Hand.finger, :mouse, :keyboard) {
-    :finger => touch(tab, [exit])
-    // After a piece is laid, there's no draft until the pointer has moved away.
-    :mouse => for short in [10.0, 0.0] { tab.point_at(map(), x - short, y) }
-    :keyboard => {
-      // The cross starts in the middle, and each press moves it by 10 pixels.
-      for _ in 0..((x - 195.0) / 10.0).round().to_int_clamped() {
-        tab.press_in(map(), "shift+right")
-      }
-
-      for _ in 0..((400.0 - y) / 10.0).round().to_int_clamped() { tab.press("shift+up") }
-      tab.press("enter")
-    }
-  }
-
-  wait(400ms)
-  expect advice_on(tab) == "That arrives 130 m above the tunnel. Descend for longer first."
-  expect tab.count(css(".pin.meeting")) == 0 and legend_on(tab) == ["Far tunnel, 110 m"]
-
-  // The draft takes up the last hundredth of the side view.
-  expect column_at(tab, 199, 200).any(is_draft_line)
-
-  tab.tap("Crossings")
-  expect tab.texts(css(".timetable tbody tr:first-child > :last-child"))
-    == ["Occupied for 58 min 14 s more"]
-  expect tab.texts(css(".timetable"))[0].contains("of 3,462")
 }

@@ -1,8 +1,10 @@
+// Descend, Level, Climb and Aim, and the field for the aim height.
 import shading { vec2 }
 import test_tabs { css, wait }
-import ../test_helpers/playing { area_of, draw, enter_aim_height, open_world, pixel_of, point_to }
+import ../test_helpers/playing { draw, enter_aim_height, open_world, pixel_of, point_to }
 import ../test_helpers/showing { advice_on, choices_on, height_on }
 
+// The GPU is drawn in software, so each test sets a long time limit. See playing.tests.
 with test_tabs
 
 test "Aim lays a line to the height that's entered, which each new game starts at the far tunnel's" {
@@ -88,16 +90,4 @@ test "a click or a touch on the map leaves the field, and lays track for the hei
   }
 
   expect height_on(tab) == "40 m / 110 m"
-}
-
-test "Bridge's button says that it may cross flat, and all of that fits on a phone" {
-  set_time_limit(12m)
-  tab = open_world()
-  tab.resize(360, 640)
-  tab.hover("Bridge")
-  wait(2s)
-  expect tab.texts(css("[role=tooltip]")) == [
-    "Draw track that ramps only where the engine would meet a wagon. It may cross flat where the tail has cleared",
-  ]
-  expect area_of(tab, "[role=tooltip]").is_inside(vec2(360, 640))
 }
