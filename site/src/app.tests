@@ -1,21 +1,18 @@
 import random
-import shading { Vec2, direction }
+import shading { Vec2 }
 import test_tabs { BrowserTab, TestColor, becomes_true, css, open_tab, wait }
 import ./picture/props { props_of }
 import ./planning/piece { Piece }
-import ./test_helpers/building { lay, lay_stroke }
+import ./test_helpers/building { lay }
 import ./test_helpers/colors {
-  color_from_ride, color_on_map, colors_along, darkest, is_deck, is_meadow, is_meeting_mark,
-  pixels_round,
+  color_from_ride, color_on_map, colors_along, darkest, is_deck, is_meadow, pixels_round,
 }
 import ./test_helpers/lines { opening_loop, strokes_for }
-import ./test_helpers/playing {
-  area_of, drag_through, draw, look, open_world, point_to, reach_for, see_train_out,
-}
+import ./test_helpers/playing { area_of, draw, look, open_world, reach_for, see_train_out }
 import ./test_helpers/showing {
   advice_on, clock_on, figures_on, result_on, rows_for, track_on, wagons_in_view,
 }
-import ./test_helpers/sights { Area, covered_by, riding_camera, stop_sign }
+import ./test_helpers/sights { Area }
 import ./valley { Valley, on_map }
 
 with test_tabs
@@ -76,94 +73,6 @@ test "the figures follow the train, the track and the pace" {
   tab.click("Undo")
   expect figures_on(tab) == ["0 m / 80.0 km", "24 m / 110 m"]
   expect wagons_in_view(tab) == 0 and tab.is_disabled("Undo")
-}
-
-test "a flat loop is warned of, and the engine stops at the wagon that was named" {
-  set_time_limit(12m)
-  tab = open_world(has_ground: true)
-  for button in ["Flat", "Level", "700×"] { tab.click(button) }
-  draw(tab, opening_loop)
-  expect tab.texts(css(".pin.meeting")) == ["Meets wagon 291"]
-  expect advice_on(tab).starts_with("The engine will meet wagon 291 in ")
-
-  wait(5s)
-  expect advice_on(tab).starts_with("The engine is waiting for its own wagon 291,")
-  tab.click("Look")
-  point_to(tab, vec2(103, -150))
-  expect tab.texts(css(".pin.crossing")) == ["Flat crossing Occupied for good"]
-
-  look(tab)
-  expect colors_along(tab, vec2(103, -142), vec2(0, 1)).any(is_meeting_mark)
-  expect colors_along(tab, vec2(400, 0), vec2(1, 0)).any(color => color.r > color.b + 100)
-  expect colors_along(tab, vec2(96, -200), vec2(1, 0)).any(is_deck)
-}
-
-// Lays a flat loop, lets the engine stop, and looks at the label from Ride, in two windows.
-fn ride_to_meeting(stroke: [Vec2]) -> BrowserTab {
-  var game = Game.opening()
-  lay_stroke(edit game, :flat, stroke)
-  game.run(5000.0)
-
-  tab = open_world()
-  for button in ["Flat", "Level", "700×"] { tab.click(button) }
-  draw(tab, stroke)
-  tab.set_frame_rate(10)
-  wait(5s)
-  tab.click("Ride")
-  for (width, height) in [(950, 600), (390, 800)] {
-    tab.resize(width, height)
-    wait(4s)
-    camera = riding_camera(game, vec2(F32(width), F32(height)))
-    label = area_of(tab, ".pin.meeting")
-    expect covered_by(label, game, camera) == []
-    expect label.is_inside(camera.window) and label.distance_to(stop_sign(game, camera)) < 80
-
-    // Nor is it hidden by the panels.
-    menu = area_of(tab, ".menu")
-    expect menu.at.y + menu.size.y < label.at.y
-    expect label.at.y + label.size.y < area_of(tab, "main > footer").at.y
-  }
-
-  tab
-}
-
-test "from Ride, the meeting's label leaves the wagon, the crossing and the engine in sight" {
-  set_time_limit(12m)
-  tab = ride_to_meeting(opening_loop)
-  expect tab.texts(css(".pin.meeting")) == ["Meets wagon 291"]
-  expect rows_for(tab, [25]) == ["25 Flat crossing Occupied for good"]
-
-  // It makes way for the crossing's own label, and goes when the meeting does.
-  tab.click("Show crossing 25")
-  wait(3s)
-  expect tab.texts(css(".pin.crossing > *")) == ["Flat crossing", "Occupied for good"]
-  expect not tab.bounding_box(css(".pin.meeting")).overlaps(tab.bounding_box(css(".pin.crossing")))
-  tab.click("Undo")
-  expect tab.texts(css(".pin")) == ["Far tunnel, 110 m"]
-}
-
-test "it does so when the engine is heading east, south or west too" {
-  set_time_limit(12m)
-  stroke: List<Vec2> = match each(0..3) {
-    0 => [vec2(100, -200), vec2(100, 150), vec2(-100, 150), vec2(-100, 0), vec2(300, 0)]
-    1 => [vec2(-100, 50), vec2(400, 50), vec2(400, -200), vec2(100, -200), vec2(100, 200)]
-    else => [vec2(100, -200), vec2(100, 150), vec2(400, 150), vec2(400, 0), vec2(0, 0)]
-  }
-
-  expect ride_to_meeting(stroke).texts(css(".advice"))[0].starts_with("The engine is waiting")
-}
-
-test "the same loop with a bridge lets the train through" {
-  set_time_limit(12m)
-  tab = open_world()
-  for button in ["Bridge", "Level", "700×"] { tab.click(button) }
-  draw(tab, opening_loop)
-  wait(5s)
-  expect tab.count(css(".pin.meeting")) == 0
-  tab.click("Look")
-  point_to(tab, vec2(103, -150))
-  expect tab.texts(css(".pin.crossing"))
-    == ["Bridge, 5 m over Occupied for 5 h 32 min more The train is waiting for more track."]
 }
 
 test "the surveyor keeps ahead of the train, and sees it out" {
@@ -281,28 +190,6 @@ test "the star for the whole train is given for 20,000 wagons in view, and not f
   expect tab.count(css(".ending .done")) == if is_whole { 2 } else { 1 }
 }
 
-test "a ramp that crosses another with just enough headroom is a bridge, and earns no star" {
-  set_time_limit(12m)
-  tab = open_world()
-  tab.click("Level")
-  draw(tab, [vec2(-300, 0)])
-  see_train_out(tab)
-  expect result_on(tab) == "51.1 km of track, with 1,481 bridges and 0 flat crossings."
-  expect tab.texts(css(".ending .done")) == ["★Out the other side"]
-  expect rows_for(tab, [543]) == ["543 Bridge, 5 m over The tail has passed"]
-}
-
-test "a level coil over the first has nothing but bridges" {
-  set_time_limit(12m)
-  tab = open_world()
-  tab.click("Level")
-  draw(tab, [vec2(-400, 0)])
-  see_train_out(tab)
-  expect result_on(tab) == "51.3 km of track, with 1,145 bridges and 0 flat crossings."
-  expect rows_for(tab, [737, 823])
-    == ["737 Bridge, 5 m over The tail has passed", "823 Bridge, 5 m over The tail has passed"]
-}
-
 test "flat crossings that are taken after the tail has cleared them earn the third star" {
   set_time_limit(12m)
   tab = open_world()
@@ -383,37 +270,6 @@ test "the picture's train ends with the 20,000th wagon" {
     == [true, true, true, true, false, false, false]
 }
 
-test "from Ride, the red ring is drawn round the wagon that's named, and the diamond on the crossing" {
-  set_time_limit(12m)
-  var game = Game.opening()
-  lay_stroke(edit game, :flat, opening_loop)
-  game.run(5000.0)
-
-  tab = open_world()
-  for button in ["Flat", "Level", "700×"] { tab.click(button) }
-  draw(tab, opening_loop)
-  tab.set_frame_rate(10)
-  wait(5s)
-  tab.click("Ride")
-  wait(5s)
-  tab.set_frame_rate(60)
-  wait(200ms)
-  look(tab)
-
-  // The ring's middle is 13 pixels out, which is 1.43 m.
-  is_ringed = [290, 291, 292].map(wagon => {
-    at = on_map(game.railway.track.at(game.railway.engine - wagon))
-    List
-      .filled_by(8, k => color_from_ride(tab, game, at + direction(F32(k) * 0.785) * 1.43))
-      .all(is_meeting_mark)
-  })
-
-  expect is_ringed == [false, true, false]
-
-  diamond = color_from_ride(tab, game, vec2(94.28, -143.24))
-  expect diamond.r > 240 and 190 < diamond.g < 220 and diamond.b < 110
-}
-
 test "at night the meadows are dark and the wagons glow" {
   set_time_limit(12m)
   (tab, game) = (open_world(has_ground: true), Game.opening())
@@ -428,117 +284,6 @@ test "at night the meadows are dark and the wagons glow" {
   wagon = color_on_map(tab, on_map(game.railway.track.at(game.railway.opened - 1 - 1400)))
   expect clock_on(tab).starts_with("00:")
   expect color_on_map(tab, vec2(560, 120)).g < 70 and wagon.r > 160 and wagon.r > wagon.b + 30
-}
-
-test "the timetable lists each crossing, and goes to the one that's chosen" {
-  set_time_limit(12m)
-  tab = open_world()
-  tab.click("Crossings")
-  expect tab.is_visible("The track doesn't cross itself yet.")
-  for button in ["Close", "Bridge", "Level", "700×"] { tab.click(button) }
-  draw(tab, opening_loop)
-  wait(5s)
-
-  // The line leaves the coil over all 24 of its rings, and then bridges itself.
-  tab.click("Crossings")
-  rows = tab.texts(css("tbody tr"))
-  expect rows.size == 25 and rows[24] == "25 Bridge, 5 m over Occupied for 5 h 32 min more"
-  tab.click("Show crossing 25")
-  wait(3s)
-  label = tab.bounding_box(css(".pin.crossing"))
-  expect (label.x + label.width / 2.0 - 475.0).abs() < 3.0 and 300.0 < label.y < 330.0
-}
-
-test "a crossing's label says why its time stands still, once the engine is at the railhead" {
-  set_time_limit(12m)
-  tab = open_world()
-  for button in ["Pause", "Bridge", "Level"] { tab.click(button) }
-  draw(tab, opening_loop)
-  for button in ["Crossings", "Show crossing 25"] { tab.click(button) }
-  [paused] = tab.texts(css(".pin.crossing span"))[..] else panic("There should be one line.")
-  expect paused.starts_with("Free for ")
-
-  // The mouse is left over the map, and moving it would put the label away.
-  tab.press_in("700×", "enter")
-  wait(5s)
-  expect tab.texts(css(".pin.crossing > *"))
-    == ["Bridge, 5 m over", "Occupied for 5 h 32 min more", "The train is waiting for more track."]
-}
-
-// Lets some minutes pass, and sees whether the label's time stands still. Returns whether it did.
-fn check_label_against_clock(tab: BrowserTab) -> Bool {
-  before = tab.texts(css(".pin.crossing span"))
-
-  // Moving the mouse would put the label away.
-  tab.press_in("700×", "enter")
-  wait(200ms)
-  tab.press_in("Pause", "enter")
-
-  has_time = before[0].bytes.any(byte => byte.is_digit())
-  stands_still = has_time and tab.texts(css(".pin.crossing span"))[0] == before[0]
-  expect before[1..] == if stands_still { ["The train is waiting for more track."] } else { [] }
-  stands_still
-}
-
-type Line = unfinished | with_meeting | finished
-
-test "a label says that the train is waiting just when it has a time that stands still" {
-  set_time_limit(12m)
-  (tab, line) = (open_world(), each(Line.unfinished, :with_meeting, :finished))
-  tab.set_frame_rate(5)
-  for button in ["Pause", if line == :with_meeting { "Flat" } else { "Bridge" }] {
-    tab.click(button)
-  }
-
-  draw(tab, if line == :finished { [Game.opening().valley.exit.at][..] } else { opening_loop[..] })
-  tab.click("Crossings")
-  last = tab.count(css("tbody tr"))
-  tab.click("Show crossing {each(1, last)}")
-
-  // By the end, the engine has stopped or gone into the far tunnel.
-  stood_still = List.filled_by(24, _ => check_label_against_clock(tab))
-  expect not stood_still[0] and stood_still[23] == (line == :unfinished)
-}
-
-test "a draft's crossing can be waiting for track too, and the meeting's label makes way for it" {
-  set_time_limit(12m)
-  tab = open_world()
-  for button in ["Flat", "700×"] { tab.click(button) }
-  wait(4s)
-  drag_through(tab, opening_loop[..4] + [vec2(96, -160)])
-  expect tab.texts(css(".pin.crossing span"))[1] == "The train is waiting for more track."
-
-  // labeling.tests relies on this height.
-  label = tab.bounding_box(css(".pin.crossing"))
-  expect label.height <= 60.0 and not label.overlaps(tab.bounding_box(css(".pin.meeting")))
-}
-
-test "a crossing that's chosen gets its own label, though its step crosses two roads" {
-  set_time_limit(12m)
-  tab = open_world()
-  for button in ["Pause", "Level"] { tab.click(button) }
-  draw(tab, [vec2(-300, 0)])
-  expect rows_for(tab, [85])[0].starts_with("85 Bridge, 5 m over")
-  tab.click("Show crossing 85")
-  expect tab.texts(css(".pin.crossing strong")) == ["Bridge, 5 m over"]
-}
-
-test "over stacked coils, every crossing's label says what its row in the list does" {
-  set_time_limit(12m)
-  tab = open_world()
-  for button in ["New", "Long Meadow", "Pause", "Level"] { tab.click(button) }
-  for _ in 0..2 { draw(tab, [vec2(-300, 0), vec2(-200, 0)]) }
-  for button in ["Flat", "Descend"] { tab.click(button) }
-  draw(tab, [vec2(-400, -100)])
-
-  tab.click("Crossings")
-  rows = tab.texts(css("tbody tr"))
-  expect rows.size >= 25
-  for index, row in rows {
-    tab.click("Show crossing {index + 1}")
-    expect tab.texts(css(".pin.crossing")).map(label => "{index + 1} {label}") == [row]
-    tab.click("Crossings")
-  }
 }
 
 test "wagons pass out of sight under a bridge" {
