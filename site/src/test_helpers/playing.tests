@@ -102,3 +102,18 @@ pub fn reach_for(tab: BrowserTab, button: Str) {
   box = tab.bounding_box(button)
   tab.point_at(button, box.width / 2.0, box.height / 2.0)
 }
+
+// Every panel is wholly in the window, above the page's bottom margin, and none is over another.
+pub fn check_panels(tab: BrowserTab, width: Int, height: Int) {
+  boxes = tab.bounding_boxes(css(".tally, .menu, .heights, .ending, .advice, .toolbar > *"))
+  for index, box in boxes {
+    expect 0.0 <= box.x and box.x + box.width <= F64(width)
+    expect 0.0 <= box.y and box.y + box.height <= F64(height - 10)
+    expect not boxes[..index].any(other => other.overlaps(box))
+  }
+
+  for button in tab.texts(css(":is(.menu, .toolbar) button:enabled")) {
+    box = tab.bounding_box(button)
+    tab.point_at(button, box.width / 2.0, box.height / 2.0)
+  }
+}
