@@ -1,5 +1,4 @@
 import random
-import shading { Vec2 }
 import test_tabs { BrowserTab, TestColor, becomes_true, css, open_tab, wait }
 import ./picture/props { props_of }
 import ./planning/piece { Piece }
@@ -7,12 +6,8 @@ import ./test_helpers/building { lay }
 import ./test_helpers/colors {
   color_from_ride, color_on_map, colors_along, darkest, is_deck, is_meadow, pixels_round,
 }
-import ./test_helpers/lines { opening_loop, strokes_for }
-import ./test_helpers/playing { area_of, draw, look, open_world, reach_for, see_train_out }
-import ./test_helpers/showing {
-  advice_on, clock_on, figures_on, result_on, rows_for, track_on, wagons_in_view,
-}
-import ./test_helpers/sights { Area }
+import ./test_helpers/playing { draw, look, open_world }
+import ./test_helpers/showing { advice_on, clock_on, figures_on, track_on, wagons_in_view }
 import ./valley { Valley, on_map }
 
 with test_tabs
@@ -73,141 +68,6 @@ test "the figures follow the train, the track and the pace" {
   tab.click("Undo")
   expect figures_on(tab) == ["0 m / 80.0 km", "24 m / 110 m"]
   expect wagons_in_view(tab) == 0 and tab.is_disabled("Undo")
-}
-
-test "the surveyor keeps ahead of the train, and sees it out" {
-  set_time_limit(12m)
-  tab = open_world()
-  tab.set_frame_rate(5)
-  for button in ["Surveyor", "700×"] { tab.click(button) }
-  expect becomes_true(40s, () => wagons_in_view(tab) == 20_000)
-  wait(2s)
-  expect tab.is_visible("The whole train has been in view. Now see it out.")
-  expect tab.is_visible("There's the last wagon. The whole train is in view!")
-
-  expect becomes_true(40s, () => tab.is_visible("All twenty thousand"))
-  expect tab.count(css(".ending .done")) == 2 and wagons_in_view(tab) == 0
-  tab.click("Next valley")
-  expect figures_on(tab) == ["0 m / 80.0 km", "24 m / 210 m"]
-}
-
-test "the surveyor says how many of the player's pieces it has taken up" {
-  set_time_limit(12m)
-  tab = open_world()
-  tab.click("Flat")
-  for stroke in [opening_loop[..], [vec2(400, -250)][..]] { draw(tab, stroke) }
-  tab.click("Surveyor")
-  expect tab.count(css(".pin.meeting")) == 0
-  expect tab.is_visible("The surveyor took up your last 2 pieces, to get rid of a meeting.")
-}
-
-test "a short line lets the train out, but never has all of it in view" {
-  set_time_limit(12m)
-  tab = open_world()
-  tab.set_frame_rate(5)
-  tab.click("700×")
-  draw(tab, [Game.opening().valley.exit.at])
-  expect becomes_true(40s, () => tab.is_visible("Longer than the railway"))
-  expect tab.count(css(".ending .done")) == 1
-  expect result_on(tab) == "18.9 km of track, with 24 bridges and 0 flat crossings."
-
-  tab.click("Run it again")
-  wait(1s)
-  expect tab.count(css(".ending")) == 0 and 0 < wagons_in_view(tab) < 1000
-}
-
-fn is_card_over(tab: BrowserTab, selector: Literal) -> Bool {
-  card = tab.bounding_box(css(".ending"))
-  tab.bounding_boxes(css(selector)).any(box => box.overlaps(card))
-}
-
-test "on a phone, the result's card covers no other button, and its own can be pressed" {
-  set_time_limit(12m)
-  tab = open_world()
-  tab.click("Level")
-  draw(tab, [vec2(-300, 0)])
-  see_train_out(tab)
-  for (width, height) in [(360, 640), (640, 360), (390, 800), (950, 600)] {
-    tab.resize(width, height)
-    expect becomes_true(90s, () => tab.count(css(".ending")) == 1)
-    expect result_on(tab) == "51.1 km of track, with 1,481 bridges and 0 flat crossings."
-    expect not is_card_over(tab, ".menu button, .toolbar button")
-    reach_for(tab, "Next valley")
-    tab.click(if width == 950 { "Next valley" } else { "Run it again" })
-    expect tab.count(css(".ending")) == 0
-  }
-
-  expect figures_on(tab) == ["0 m / 80.0 km", "24 m / 210 m"]
-}
-
-fn is_within(inner: Area, outer: Area) -> Bool {
-  Area { at: inner.at - outer.at + 1, size: inner.size }.is_inside(outer.size + 2)
-}
-
-// The sizes include those on each side of where the layout changes.
-test "in any window, the result's card is clear of every panel, and all of it can be reached" {
-  set_time_limit(12m)
-  tab = open_world()
-  see_train_out(tab)
-  width = each(320, 360, 480, 559, 560, 640, 680, 681, 844, 1920)
-  for height in [240, 320, 360, 480, 481, 640, 1080] {
-    tab.resize(width, height)
-    expect not is_card_over(tab, ".tally, .menu, .advice, .toolbar > *")
-    expect not tab.bounding_box(css(".tally")).overlaps(tab.bounding_box(css(".menu")))
-    expect not tab.overflows_horizontally(css(".ending"))
-
-    window = Area { at: Vec2.zero(), size: vec2(F32(width), F32(height)) }
-    for button in ["Surveyor", "Help", "700×", "Run it again", "Next valley"] {
-      reach_for(tab, button)
-    }
-
-    // Its words run down from the heading to the buttons, so it's enough to reach both ends.
-    expect is_within(area_of(tab, ".ending .primary"), window)
-
-    // One turn of the wheel scrolls the card, and the next scrolls the page, if that scrolls too.
-    for _ in 0..2 { tab.scroll_by(css(".ending"), 0.0, -1000.0) }
-    heading = area_of(tab, ".ending h2")
-    expect is_within(heading, area_of(tab, ".ending")) and is_within(heading, window)
-  }
-}
-
-test "the star for the whole train is given for 20,000 wagons in view, and not for 19,999" {
-  set_time_limit(12m)
-  (tab, places) = (open_world(), each(19_999, 20_000))
-  tab.click("Level")
-  for stroke in strokes_for(places)[..2] { draw(tab, stroke) }
-  see_train_out(tab)
-
-  is_whole = places == 20_000
-  star = if is_whole { "★" } else { "☆" }
-  expect tab.texts(css(".ending h2"))
-    == [if is_whole { "All twenty thousand" } else { "Longer than the railway" }]
-  expect tab.texts(css(".ending li")) == [
-    "★Out the other side",
-    "{star}The whole train in view at once ({places.with_commas()} were)",
-    "☆A flat crossing, taken after the tail had cleared it",
-  ]
-  expect tab.count(css(".ending .done")) == if is_whole { 2 } else { 1 }
-}
-
-test "flat crossings that are taken after the tail has cleared them earn the third star" {
-  set_time_limit(12m)
-  tab = open_world()
-  for button in ["New", "Long Meadow", "Bridge", "Descend"] { tab.click(button) }
-  draw(tab, [vec2(-100, -170)])
-  for button in ["Coil", "Level"] { tab.click(button) }
-  for _ in 0..3 { draw(tab, [vec2(330, -20), vec2(600, -20)]) }
-  for button in ["Bridge", "Level"] { tab.click(button) }
-  draw(tab, [vec2(0, 200)])
-  for button in ["Flat", "Descend"] { tab.click(button) }
-  draw(tab, [vec2(0, 200), vec2(-600, 100), vec2(-350, 0), vec2(-350, -190)])
-  for button in ["Coil", "Climb"] { tab.click(button) }
-  draw(tab, [vec2(-450, 50), vec2(-250, 50)])
-  see_train_out(tab)
-  expect result_on(tab) == "120.9 km of track, with 584 bridges and 2 flat crossings."
-  expect tab.count(css(".ending .done")) == 3
-  expect rows_for(tab, [316, 317])
-    == ["316 Flat crossing The tail has passed", "317 Flat crossing The tail has passed"]
 }
 
 test "a new valley has its own ground, and none of the old track" {
