@@ -1,8 +1,45 @@
+// Dragging and zooming the map, and what's pointed at afterward.
+import shading { vec2 }
 import test_tabs { BrowserTab, css, wait }
-import ./test_helpers/playing { draw, map, open_world, touch }
-import ./test_helpers/showing { advice_on }
+import ../test_helpers/playing { draw, map, open_world, pixel_of, touch }
+import ../test_helpers/showing { advice_on, track_on }
 
+// The GPU is drawn in software, so each test sets a long time limit. See playing.tests.
 with test_tabs
+
+test "the Valley button brings back a far tunnel that was dragged out of the window" {
+  set_time_limit(12m)
+  tab = open_world()
+  tab.click("Look")
+  draw(tab, [vec2(-300, 0), vec2(0, 0), vec2(300, 0)])
+  expect tab.bounding_box(css(".pin.exit")).x > 880.0 and tab.is_enabled("Valley")
+  tab.click("Valley")
+  wait(2s)
+  expect tab.bounding_box(css(".pin.exit")).x < 830.0 and tab.is_disabled("Valley")
+}
+
+test "on a phone, two fingers zoom without laying track, and one lays it" {
+  set_time_limit(12m)
+  (tab, canvas) = (open_world(), css("canvas"))
+  tab.resize(390, 800)
+  wait(34ms)
+  label = tab.bounding_box(css(".pin.exit"))
+  expect label.x + label.width <= 390.0
+
+  tab.finger_down(canvas, 180.0, 400.0)
+  tab.finger_down(canvas, 220.0, 400.0, finger: 2)
+  tab.finger_move(canvas, 280.0, 400.0, finger: 2)
+  for finger in [2, 1] { tab.finger_up(finger: finger) }
+  wait(34ms)
+  expect tab.is_enabled("Valley") and track_on(tab) == "17.6 km / 80.0 km"
+
+  tab.finger_down(canvas, 280.0, 400.0)
+  tab.finger_up()
+  expect track_on(tab) != "17.6 km / 80.0 km"
+  for box in tab.bounding_boxes(css("button")) {
+    expect box.x >= 0.0 and box.x + box.width <= 390.0
+  }
+}
 
 // With Coil in hand, anything that's pointed at has a draft.
 fn check_nothing_is_pointed_at(tab: BrowserTab) {
@@ -79,7 +116,7 @@ test "a mouse that has moved the map points wherever it is" {
   wait(200ms)
   shown = advice_on(tab)
 
-  (x, y) = playing.pixel_of(end)
+  (x, y) = pixel_of(end)
   for off in [10.0, 0.0] { tab.point_at(map(), x + off, y) }
   wait(200ms)
   expect shown == advice_on(tab) and shown.starts_with("Room for")
