@@ -1,6 +1,7 @@
 // Descend, Level, Climb and Aim, and the field for the aim height.
 import shading { vec2 }
 import test_tabs { css, wait }
+import ../test_helpers/lines { meadow_loop_to }
 import ../test_helpers/playing { draw, enter_aim_height, open_world, pixel_of, point_to }
 import ../test_helpers/showing { advice_on, choices_on, height_on }
 
@@ -90,4 +91,23 @@ test "a click or a touch on the map leaves the field, and lays track for the hei
   }
 
   expect height_on(tab) == "40 m / 110 m"
+}
+
+test "a coil still comes down if it would have a meeting with Level too" {
+  set_time_limit(12m)
+  tab = open_world()
+  for button in ["Pause", "New", "Long Meadow", "Bridge", "Level"] { tab.click(button) }
+  draw(tab, meadow_loop_to(-112))
+  tab.click("Coil")
+  for (grade, height) in [("Descend", "12 m"), ("Level", "30 m")] {
+    tab.click(grade)
+    point_to(tab, vec2(300, 0))
+    wait(200ms)
+    expect advice_on(tab)
+      == "The engine would meet wagon 215. A bridge needs 125 m of run-up to clear it."
+
+    draw(tab, [vec2(300, 0)])
+    expect height_on(tab) == "{height} / 110 m"
+    tab.click("Undo")
+  }
 }

@@ -4,7 +4,9 @@ import test_tabs { becomes_true, css, wait }
 import ../game { Game }
 import ../test_helpers/lines { strokes_for }
 import ../test_helpers/playing { draw, open_world, see_train_out }
-import ../test_helpers/showing { result_on, rows_for, wagons_in_view }
+import ../test_helpers/showing {
+  clock_on, figures_on, result_on, rows_for, track_on, wagons_in_view,
+}
 
 // The GPU is drawn in software, so each test sets a long time limit. See playing.tests.
 with test_tabs
@@ -61,4 +63,29 @@ test "flat crossings that are taken after the tail has cleared them earn the thi
   expect tab.count(css(".ending .done")) == 3
   expect rows_for(tab, [316, 317])
     == ["316 Flat crossing The tail has passed", "317 Flat crossing The tail has passed"]
+}
+
+test "a short way through Horseshoe has a result, and Next valley goes round to Long Meadow" {
+  set_time_limit(12m)
+  tab = open_world()
+  for button in ["New", "Horseshoe", "Bridge", "Level"] { tab.click(button) }
+  for at in [vec2(-400, -100), vec2(-400, 200)] { draw(tab, [at]) }
+  see_train_out(tab, valley: 2)
+  expect result_on(tab) == "1.0 km of track, with 0 bridges and 0 flat crossings."
+  expect tab.texts(css(".ending li"))[1] == "☆The whole train in view at once (269 were)"
+
+  tab.click("Next valley")
+  expect figures_on(tab) == ["0 m / 80.0 km", "24 m / 110 m"]
+}
+
+test "Run it again takes the result away, and keeps the track and the clock" {
+  set_time_limit(12m)
+  tab = open_world()
+  see_train_out(tab)
+  tab.click("Pause")
+  time = clock_on(tab)
+  tab.click("Run it again")
+  wait(1s)
+  expect tab.count(css(".ending")) == 0 and wagons_in_view(tab) == 0
+  expect track_on(tab) == "18.9 km / 80.0 km" and clock_on(tab) == time
 }

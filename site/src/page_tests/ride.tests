@@ -1,7 +1,9 @@
 // Riding with the train.
-import test_tabs { wait }
+import shading { vec2 }
+import test_tabs { becomes_true, wait }
 import ../test_helpers/colors { darkest, is_deck, pixels_round }
-import ../test_helpers/playing { look, open_world }
+import ../test_helpers/playing { draw, look, open_world }
+import ../test_helpers/showing { advice_on, choices_on, track_on }
 
 // The GPU is drawn in software, so each test sets a long time limit. See playing.tests.
 with test_tabs
@@ -26,4 +28,20 @@ test "a ride keeps the engine in the middle, with its smoke and its red wagons b
   tab.click("Valley")
   wait(3s)
   expect tab.is_disabled("Valley") and tab.attribute("Ride", "aria-pressed") == "false"
+}
+
+test "a rider can't lay track, and choosing a tool ends the ride" {
+  set_time_limit(12m)
+  tab = open_world()
+  tab.set_frame_rate(10)
+  tab.click("Ride")
+  wait(1s)
+  expect choices_on(tab) == ["Ride", "Look", "Climb", "5×"] and tab.is_enabled("Valley")
+  expect advice_on(tab) == "Lay track for 15,598 more wagons. Choose Coil, Bridge or Flat."
+  draw(tab, [vec2(300, 0)])
+  expect track_on(tab) == "17.6 km / 80.0 km" and choices_on(tab).has("Ride")
+
+  tab.click("Bridge")
+  expect choices_on(tab) == ["Bridge", "Level", "100×"]
+  expect becomes_true(4s, () => tab.is_disabled("Valley"))
 }

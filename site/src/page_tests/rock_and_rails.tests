@@ -2,7 +2,7 @@
 import shading { Vec2, vec2 }
 import test_tabs { BrowserTab, wait }
 import ../test_helpers/playing { draw, open_world, point_to }
-import ../test_helpers/showing { advice_on }
+import ../test_helpers/showing { advice_on, figures_on }
 
 // The GPU is drawn in software, so each test sets a long time limit. See playing.tests.
 with test_tabs
@@ -51,4 +51,17 @@ test "at a dead end, a click lays nothing, and the advice is to undo" {
   expect advice_on(tab) == stuck and steps_laid(tab) == both
   tab.click("Undo")
   expect both - steps_laid(tab) == 213
+}
+
+test "seven of the largest coils use up the rails, and an eighth lays nothing" {
+  set_time_limit(12m)
+  (tab, stroke) = (open_world(), [vec2(330, -20), vec2(600, -20)])
+  tab.set_frame_rate(5)
+  for button in ["Pause", "New", "Long Meadow", "Coil", "Level"] { tab.click(button) }
+  for _ in 0..7 { draw(tab, stroke) }
+  expect figures_on(tab) == ["228.3 km / 80.0 km", "96 m / 110 m"]
+
+  draw(tab, stroke)
+  expect figures_on(tab) == ["228.3 km / 80.0 km", "96 m / 110 m"]
+  expect advice_on(tab) == "There aren't enough rails left for that."
 }

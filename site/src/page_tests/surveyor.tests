@@ -4,7 +4,9 @@ import test_tabs { BrowserTab, becomes_true, css, wait }
 import ../test_helpers/lines { opening_loop }
 import ../test_helpers/playing { draw, open_world }
 import ../test_helpers/plotting { reading_after, send_by_keys }
-import ../test_helpers/showing { advice_on, figures_on, reading_on, track_on, wagons_in_view }
+import ../test_helpers/showing {
+  advice_on, choices_on, figures_on, reading_on, track_on, wagons_in_view,
+}
 
 // The GPU is drawn in software, so each test sets a long time limit. See playing.tests.
 with test_tabs
@@ -33,6 +35,31 @@ test "the surveyor says how many of the player's pieces it has taken up" {
   tab.click("Surveyor")
   expect tab.count(css(".pin.meeting")) == 0
   expect tab.is_visible("The surveyor took up your last 2 pieces, to get rid of a meeting.")
+}
+
+test "Undo takes up the surveyor's piece and turns it off, but doesn't bring back the player's" {
+  set_time_limit(12m)
+  tab = open_world()
+  for button in ["Pause", "Flat"] { tab.click(button) }
+  draw(tab, opening_loop)
+  tab.click("Surveyor")
+  expect tab.is_visible("The surveyor took up your last piece, to get rid of a meeting.")
+  expect choices_on(tab).has("Surveyor")
+
+  tab.click("Undo")
+  expect not choices_on(tab).has("Surveyor") and track_on(tab) == "17.6 km / 80.0 km"
+}
+
+test "at a dead end, the surveyor says that it's stumped, turns off and leaves the track" {
+  set_time_limit(12m)
+  tab = open_world()
+  for button in ["Pause", "New", "Long Meadow", "Bridge", "Level"] { tab.click(button) }
+  for at in [vec2(0, 0), vec2(850, 100)] { draw(tab, [at]) }
+  expect track_on(tab) == "1.7 km / 80.0 km"
+
+  tab.click("Surveyor")
+  expect tab.is_visible("The surveyor can't find a way on from here. Undo a piece, and ask again.")
+  expect choices_on(tab) == ["Bridge", "Level", "Pause"] and track_on(tab) == "1.7 km / 80.0 km"
 }
 
 // ## In a pause

@@ -7,7 +7,7 @@
 import shading { Vec2, vec2 }
 import test_tabs { BrowserTab, becomes_true, css, open_blank_tab, wait }
 import ../camera { Camera }
-import ../game { Game }
+import ../valley { Valley }
 import ./sights { Area }
 
 // The window that a test has, unless it asks for a phone's.
@@ -88,8 +88,8 @@ pub fn enter_aim_height(tab: BrowserTab, text: Str) {
 }
 
 // Lays the last piece, and waits for the train to leave.
-pub fn see_train_out(tab: BrowserTab) {
-  draw(tab, [Game.opening().valley.exit.at])
+pub fn see_train_out(tab: BrowserTab, valley: Int = 0) {
+  draw(tab, [Valley.numbered(valley).exit.at])
   expect tab.count(css(".pin.meeting")) == 0
   tab.set_frame_rate(5)
   tab.click("700×")
