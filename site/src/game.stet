@@ -6,6 +6,9 @@ import ./rules/crossing { Crossing, Occupancy, Outlook, are_the_crossings, refre
 import ./rules/railway { Meeting, Railway, is_at_tunnel }
 import ./valley { Valley, on_map }
 
+part questions
+part proofs/game
+
 pub const train_length = 20_000
 const starting_hour = 9.0
 
@@ -61,6 +64,15 @@ fn layable_size(railway: Railway, fit: Fit) -> Size {
 pub fn Game.new(take valley: Valley) -> Game {
   railway = Railway(valley.entrance.point(), valley.exit.point(), train_length)
   Game { valley, railway }
+}
+
+// The game that the page opens with: one coil, which the train is already pouring into.
+pub fn Game.opening() -> Game {
+  var game = Game(Valley.numbered(0))
+  game.draft(Piece { shape: :coil(vec2(-470, -30), 190), grade: :climb })
+  game.lay_draft()
+  game.run(2400.0)
+  game
 }
 
 // ## Building
@@ -128,38 +140,6 @@ pub fn Game.lay_draft(edit self) -> ignorable Bool {
   @layings += 1
   @drafts += 1
   true
-}
-
-// Every crossing and meeting that's shown is one that the player can have. Trying to lay the draft,
-// and dropping whatever is refused, changes none of them.
-pub proof fn what_is_shown_can_be_laid(game: Game) {
-  claim if after_laying(game) returns laid {
-    laid.crossings == game.crossings and laid.meeting == game.meeting
-  }
-}
-
-fn after_laying(game: Game) -> Game {
-  var laid = game
-  laid.lay_draft()
-  laid.erase_draft()
-  laid
-}
-
-// If the way out is found clear, drafting the click's piece and laying it finishes the line, and
-// leaves no meeting.
-pub proof fn a_clear_way_out_finishes_the_line(game: Game, bridges: Bool) {
-  claim if ways_out(game.railway, game.valley) returns ways
-      and (if bridges { ways.with_bridges } else { ways.flat }) == :clear
-      and after_click(game, bridges) returns clicked {
-    clicked.railway.is_through() and clicked.meeting is none
-  }
-}
-
-fn after_click(game: Game, bridges: Bool) -> Game {
-  var clicked = game
-  clicked.draft(Piece { shape: :to_tunnel([]), bridges })
-  clicked.lay_draft()
-  clicked
 }
 
 // Takes up the last piece, and any draft that goes on from it.
@@ -261,84 +241,4 @@ pub fn Game.send_engine(edit self, place: Size) {
   @seconds += F64(@railway.engine) - from
 }
 
-// A train that was sent to a place is just like one that took a second for each place on the way
-// there. The stars don't go by the clock, so it earns the same ones.
-pub proof fn a_sent_train_is_like_one_that_ran(game: Game, place: Size, seconds: F64) {
-  require place < game.railway.opened and (0.0 + seconds).to_int_clamped() == place
-  claim if after_sending(game, place) returns sent and after_new_run(game, seconds) returns ran {
-    identical(sent, Game { ..ran, progress: 0.0, seconds: sent.seconds })
-  }
-}
-
-fn after_sending(game: Game, place: Size) -> Game {
-  var sent = game
-  sent.send_engine(place)
-  sent
-}
-
-fn after_new_run(game: Game, seconds: F64) -> Game {
-  var ran = game
-  ran.run_again()
-  ran.run(seconds)
-  ran
-}
-
 pub fn Game.hour(self) -> F64 { (starting_hour + @seconds / 3600.0) % 24.0 }
-
-// Where a vehicle is on the map, unless it's in a tunnel.
-pub fn Game.spot_of(self, vehicle: Size) -> Vec2? {
-  here = try @railway.position_of(vehicle)
-  next = @railway.track.at(min(@railway.engine - vehicle + 1, @railway.opened - 1))
-  on_map(here).mix(on_map(next), F32(@progress))
-}
-
-// The engine, or the last wagon once the engine has gone. With neither in view, it's the far
-// tunnel.
-pub fn Game.spot_to_ride(self) -> Vec2 {
-  @spot_of(0) else @spot_of(train_length) else @valley.exit.at
-}
-
-pub fn Game.occupancy_of(self, crossing: Crossing) -> Occupancy {
-  claim result == crossing.occupancy(20_000, @railway.engine)
-
-  crossing.occupancy(@railway.wagons(), @railway.engine)
-}
-
-pub fn Game.outlook_of(self, crossing: Crossing) -> Outlook { crossing.outlook(@railway, @meeting) }
-
-// Whether a crossing's outlook gives a time, which stands still until more track is laid.
-pub fn Game.is_time_held(self, crossing: Crossing) -> Bool {
-  claim if result { @railway.is_waiting_for_track() }
-
-  @railway.is_waiting_for_track()
-    and @outlook_of(crossing) is :due(_, _) | :due_for_good(_) | :occupied(_)
-}
-
-// Where the two center lines cross.
-pub fn Game.spot_of_crossing(self, crossing: Crossing) -> Vec2 {
-  cut = crossing.cut(@railway.track)
-  on_map(@railway.track.at(crossing.second - 1))
-    .mix(on_map(@railway.track.at(crossing.second)), F32(cut.second) / F32(cut.parts))
-}
-
-// A flat crossing comes before any bridge on the same step, since its mark is the one that shows.
-pub fn Game.crossing_near(self, at: Vec2, reach: F32) -> Crossing? {
-  nearest = try @crossings.min_by(crossing => (@distance_to(crossing, at), not crossing.is_flat))
-  if @distance_to(nearest, at) > reach { return none }
-  @crossings
-    .filter(crossing => crossing.second == nearest.second)
-    .min_by(crossing => (not crossing.is_flat, @distance_to(crossing, at)))
-}
-
-fn Game.distance_to(self, crossing: Crossing, at: Vec2) -> F32 {
-  (@spot_of_crossing(crossing) - at).length()
-}
-
-// The game that the page opens with: one coil, which the train is already pouring into.
-pub fn Game.opening() -> Game {
-  var game = Game(Valley.numbered(0))
-  game.draft(Piece { shape: :coil(vec2(-470, -30), 190), grade: :climb })
-  game.lay_draft()
-  game.run(2400.0)
-  game
-}
