@@ -55,10 +55,9 @@ pub type Game {
   // The record is for the run so far, on the track as it stands.
   claim @most_in_view == @railway.most_in_view()
 
-// How many places the track would have if the player laid the draft. One that misses the tunnel is
-// only drawn.
+// How many places the track would have if the player laid the draft.
 fn layable_size(railway: Railway, fit: Fit) -> Size {
-  if fit is :misses_tunnel(_) { railway.opened } else { railway.track.size() }
+  if fit.is_refused() { railway.opened } else { railway.track.size() }
 }
 
 pub fn Game.new(take valley: Valley) -> Game {
@@ -84,14 +83,25 @@ pub spec fn Game.is_the_same_but_for_the_draft(self, other: Game) -> Bool {
     and identical((@progress, @seconds), (other.progress, other.seconds))
 }
 
+// Brings the crossings and the meeting up to date, after any change that's beyond the railhead. It
+// can't be a method, since the game's claims don't hold until it's done.
+inline fn refresh(
+  edit crossings: List<Crossing>,
+  edit meeting: Meeting?,
+  railway: Railway,
+  fit: Fit,
+) {
+  end = layable_size(railway, fit)
+  refresh_crossings(edit crossings, railway.track, railway.opened, end)
+  meeting = if railway.next_meeting() is some(first) and first.place < end { first } else { none }
+}
+
 // Shows what a piece would do, without letting the train onto it.
 pub fn Game.draft(edit self, piece: Piece) {
   claim @is_the_same_but_for_the_draft(old self) and @drafts > old @drafts
 
   @fit = piece.draft_on(edit @railway, @valley)
-  end = layable_size(@railway, @fit)
-  refresh_crossings(edit @crossings, @railway.track, @railway.opened, end)
-  @meeting = if @railway.next_meeting() is some(next) and next.place < end { next } else { none }
+  refresh(edit @crossings, edit @meeting, @railway, @fit)
   @drafts += 1
 }
 
@@ -101,8 +111,7 @@ pub fn Game.erase_draft(edit self) {
 
   @railway.erase_draft()
   @fit = :fits
-  refresh_crossings(edit @crossings, @railway.track, @railway.opened, @railway.opened)
-  @meeting = @railway.next_meeting()
+  refresh(edit @crossings, edit @meeting, @railway, @fit)
   @drafts += 1
 }
 
@@ -162,8 +171,7 @@ pub fn Game.undo(edit self) {
   @most_in_view = @railway.census().in_view
   @ways_out = ways_out_if_due(@railway, @valley)
   @layings += 1
-  refresh_crossings(edit @crossings, @railway.track, @railway.opened, @railway.opened)
-  @meeting = @railway.next_meeting()
+  refresh(edit @crossings, edit @meeting, @railway, @fit)
   @drafts += 1
 }
 

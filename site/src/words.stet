@@ -71,7 +71,7 @@ pub data Advice { text: Text, tone: Tone = :plain }
 // The one thing that the player most needs to know.
 pub fn advice(game: Game, tool: Tool = :coil) -> Advice {
   // Why a draft can't be laid comes even before a meeting on the laid track.
-  if game.meeting is some(meeting) and game.fit is not :misses_tunnel(_) {
+  if game.meeting is some(meeting) and not game.fit.is_refused() {
     return Advice { text: about_meeting(game, meeting), tone: :danger }
   }
 

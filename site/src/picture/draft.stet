@@ -13,12 +13,7 @@ pub type Draft { spans: gpu.Buffer<Span>, doomed_from: F32 }
 pub fn Draft.new(game: Game) -> Draft {
   (track, opened) = (game.railway.track, game.railway.opened)
   spans = if game.draft_size() > 0 { spans_of(track, opened - 1, track.size() - 1) } else { [] }
-  doomed_from = if game.fit is :misses_tunnel(_) {
-    0
-  } else {
-    game.meeting?.place else track.size()
-  }
-
+  doomed_from = if game.fit.is_refused() { 0 } else { game.meeting?.place else track.size() }
   Draft { spans: gpu.Buffer.of(spans), doomed_from: F32(doomed_from) }
 }
 

@@ -25,6 +25,9 @@ pub data Piece { shape: Shape, grade: Grade = :level, bridges: Bool = true }
 // negative.
 pub type Fit = fits | hits_rock | misses_tunnel(by: Int) | out_of_rails
 
+// A draft that's refused is drawn and explained, but it can't be laid, so it counts for nothing.
+pub fn Fit.is_refused(self) -> Bool { self is :misses_tunnel(_) }
+
 // Replaces the railway's draft with this piece, or with as much of it as fits.
 pub fn Piece.draft_on(self, edit railway: Railway, valley: Valley) -> Fit {
   claim railway.is_the_same_but_for_the_draft(old railway)
