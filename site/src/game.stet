@@ -34,7 +34,7 @@ pub type Game {
   claim @railway.wagons() == 20_000
   // The crossings and the meeting are never out of date.
   claim are_the_crossings(@crossings, @railway.track, 0, layable_size(@railway, @fit))
-  claim @railway.is_first_meeting(@meeting, layable_size(@railway, @fit))
+  claim @railway.is_first_meeting_within(@meeting, layable_size(@railway, @fit))
   // The ways out were tried on the very track that's laid now.
   claim (@ways_out is not none) == (@railway.opened > 20_000 and not @railway.is_through())
   claim if @ways_out is some(ways) {
@@ -93,7 +93,8 @@ inline fn refresh(
 ) {
   end = layable_size(railway, fit)
   refresh_crossings(edit crossings, railway.track, railway.opened, end)
-  meeting = if railway.next_meeting() is some(first) and first.place < end { first } else { none }
+  first = railway.first_meeting_with_any_draft()
+  meeting = if first is some(found) and found.place < end { first } else { none }
 }
 
 // Shows what a piece would do, without letting the train onto it.

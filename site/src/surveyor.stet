@@ -44,7 +44,7 @@ fn lay_first_clear_piece(edit game: Game, seed: Int) -> Bool {
   claim if result { game.meeting is none }
 
   missing = train_length + 1 - game.railway.opened
-  for piece in if missing > 0 { coils(game, missing, seed) } else { ways_out(game) } {
+  for piece in if missing > 0 { coils(game, missing, seed) } else { runs_to_tunnel(game) } {
     invariant game.is_the_same_but_for_the_draft(old game)
 
     game.draft(piece)
@@ -110,7 +110,7 @@ const waypoints_per_lap = 48
 
 // The straight way comes first, and then longer and longer sweeps around the valley, which give
 // room to gain or lose height.
-fn ways_out(game: Game) -> List<Piece> {
+fn runs_to_tunnel(game: Game) -> List<Piece> {
   oval = game.valley.land.reach * 0.62
   start = angle_of(on_map(game.railway.railhead()) / oval)
   var pieces = List<Piece>()

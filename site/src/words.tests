@@ -310,7 +310,7 @@ test "a meeting on a draft that can't be laid gives way to the reason why it can
 
   // There's too little run-up to clear the first road, and too little to reach the tunnel.
   game.draft(Piece { shape: :to_tunnel([vec2(-450, -250)]) })
-  expect game.railway.next_meeting() is not none and game.fit is :misses_tunnel(_)
+  expect game.railway.first_meeting_with_any_draft() is not none and game.fit is :misses_tunnel(_)
   expect game.meeting is none and game.crossings.is_empty()
   expect advice(game).text.ends_with("m below the tunnel. Climb for longer first.")
 }

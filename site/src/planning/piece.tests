@@ -17,7 +17,8 @@ test "a loop meets its own tail on the flat, and clears it by a bridge" {
   var flat = empty_railway(), bridged = empty_railway()
   lay(edit flat, flat_meadow_loop)
   lay(edit bridged, Piece { shape: :line(meadow_loop) })
-  expect flat.next_meeting() is not none and bridged.next_meeting() is none
+  expect flat.first_meeting_with_any_draft() is not none
+    and bridged.first_meeting_with_any_draft() is none
   expect crossings_from(flat.track, 0).map(crossing => crossing.is_flat) == [true]
   expect crossings_from(bridged.track, 0).map(crossing => crossing.gap) == [500]
 }
@@ -26,7 +27,7 @@ test "a bridge can't be had without room for its ramp" {
   var railway = empty_railway()
   lay(edit railway, Piece { shape: :line(meadow_loop_to(-90)) })
   lay(edit railway, Piece { shape: :line([vec2(-450, -250)]) })
-  expect railway.next_meeting() is not none
+  expect railway.first_meeting_with_any_draft() is not none
 }
 
 test "a line climbs at the slope limit, and descends no further than the ground" {
@@ -70,7 +71,8 @@ test "after a bridge, Aim comes back to its height at the same rate" {
   var railway = empty_railway()
   through = meadow_loop_to(-200) + [vec2(-200, -250)]
   expect Piece { shape: :line(through), grade: :aim(24) }.draft_on(edit railway, meadow) == :fits
-  expect railway.next_meeting() is none and railway.track.at(railway.track.size() - 1).z == 2400
+  expect railway.first_meeting_with_any_draft() is none
+    and railway.track.at(railway.track.size() - 1).z == 2400
 
   // The bridge is 500 cm up, which is 31 whole steps and a little.
   expect rises(railway).filter(rise => rise < 0) == List.filled(31, -16) + [-4]
@@ -96,7 +98,8 @@ test "a line can leave a coil in any direction" {
     shape: :line([vec2(-100, 0) + shading.direction(F32(each(0..6))) * 200]),
   })
 
-  expect railway.next_meeting() is none and crossings_from(railway.track, 0).size >= 10
+  expect railway.first_meeting_with_any_draft() is none
+    and crossings_from(railway.track, 0).size >= 10
 }
 
 test "track stops short of a mountain" {
@@ -112,7 +115,7 @@ test "the far tunnel is too high for a straight run, but not after a coil" {
 
   lay(edit railway, Piece { shape: :coil(vec2(-400, 0), 190), grade: :climb })
   lay(edit railway, home)
-  expect railway.is_through() and railway.next_meeting() is none
+  expect railway.is_through() and railway.first_meeting_with_any_draft() is none
 }
 
 test "the rails run out at 60,000 places" {
@@ -177,7 +180,7 @@ test "with nothing in its way, an aimed line is the same with bridges as without
     piece = Piece { shape: :line([vec2(F32(x), F32(y) / 2)]), grade: :aim(meters) }
     _ = piece.draft_on(edit bridged, meadow)
     _ = Piece { ..piece, bridges: false }.draft_on(edit railway, meadow)
-    if railway.next_meeting() is not none { return }
+    if railway.first_meeting_with_any_draft() is not none { return }
     expect bridged.track.atlas.points == railway.track.atlas.points
     railway.open_draft()
   }
@@ -217,12 +220,12 @@ test "a coil that's clear with Level is clear coming down, and as low as it can 
   _ = Piece { shape: coils[0], grade: :climb }.draft_on(edit railway, meadow)
   railway.open_draft()
   _ = Piece { shape: coils[1] }.draft_on(edit railway, meadow)
-  if railway.next_meeting() is not none { return }
+  if railway.first_meeting_with_any_draft() is not none { return }
 
   below = AimHeight(min(meters, (railway.railhead().z - 1) / 100))
   for (grade, aim) in [(Grade.descend, 0), (Grade.aim(below), below * 100)] {
     _ = Piece { shape: coils[1], grade }.draft_on(edit railway, meadow)
-    expect railway.next_meeting() is none
+    expect railway.first_meeting_with_any_draft() is none
     for place in railway.opened..railway.track.size() - 1 { expect is_held_up(railway, place, aim) }
   }
 }

@@ -26,7 +26,9 @@ fn way_out(railway: Railway, valley: Valley, bridges: Bool) -> WayOut {
 
   piece = Piece { shape: :to_tunnel([]), bridges }
   var trial = copy railway
-  if piece.draft_on(edit trial, valley) == :fits and trial.next_meeting() is none { return :clear }
+  if piece.draft_on(edit trial, valley) == :fits and trial.first_meeting_with_any_draft() is none {
+    return :clear
+  }
 
   // The whole route counts, even if rock or a lack of rails would cut it short.
   needed = (railway.exit.z - railway.railhead().z).abs().ceil_div(steepest_rise)

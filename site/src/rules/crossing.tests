@@ -141,7 +141,7 @@ test "the engine doesn't pass the last wagon on a crossing that's called flat" {
   for leeway in [-1, 1] {
     other = teardrop.railway(Leeway(leeway))
     expect crossings_from(other.track, 0).map(one => one.is_flat) == [true]
-    expect (other.next_meeting() is none) == (leeway < 0)
+    expect (other.first_meeting_with_any_draft() is none) == (leeway < 0)
   }
 }
 

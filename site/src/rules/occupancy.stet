@@ -51,7 +51,7 @@ pub type Outlook =
 // What becomes of the crossing if the train keeps moving until a meeting stops it.
 pub fn Crossing.outlook(self, railway: Railway, meeting: Meeting?) -> Outlook {
   require @first < @second
-  proved require railway.is_next_meeting(meeting)
+  proved require railway.is_first_meeting_with_or_without_draft(meeting)
   claim match result {
     :free_for_good => @is_always(railway, meeting, 0, false) and not @has_cleared(railway)
     :due(wait, seconds) => @is_until(railway, meeting, 0, wait, false)
@@ -136,7 +136,8 @@ pub proof fn the_outlook_comes_true(
   time: Size,
   later: Railway,
 ) {
-  require railway.is_next_meeting(meeting) and crossing.is_true_of(railway.track)
+  require railway.is_first_meeting_with_or_without_draft(meeting)
+    and crossing.is_true_of(railway.track)
   require identical(later.track, railway.track) and later.opened == railway.opened
   require later.engine == min(railway.engine + time, railway.last_stop())
   require railway.is_through()

@@ -126,9 +126,11 @@ pub fn Railway.back_into_tunnel(edit self) {
 // ## Running
 
 // The first place on the track or the draft where the engine would meet one of its own wagons.
-pub fn Railway.next_meeting(self) -> Meeting? {
+// A railway doesn't know if its draft can be laid, so this counts a refused one too. For the
+// meeting that the player is shown, which doesn't, see `Game.meeting`.
+pub fn Railway.first_meeting_with_any_draft(self) -> Meeting? {
   spec points = @track.atlas.points
-  claim @is_first_meeting(result, @track.size())
+  claim @is_first_meeting_within(result, @track.size())
   claim if result is some(meeting) {
     meeting.place > @engine
       and is_in_the_way(points, @wagons(), meeting.place, meeting.wagon)
@@ -153,15 +155,15 @@ pub fn Railway.next_meeting(self) -> Meeting? {
 
 // Whether this is the first forecast on the track's first `size` places, which doesn't depend on
 // where the train is.
-pub spec fn Railway.is_first_meeting(self, meeting: Meeting?, size: Int) -> Bool {
+pub spec fn Railway.is_first_meeting_within(self, meeting: Meeting?, size: Int) -> Bool {
   end = meeting?.place else size
   (if meeting is some(named) { end < size and @track.forecasts[end] == named.wagon } else { true })
     and every place in 0..end { @track.forecasts[place] is none }
 }
 
-// Whether this is the first meeting of the laid track, with or without its draft.
-pub spec fn Railway.is_next_meeting(self, meeting: Meeting?) -> Bool {
-  @is_first_meeting(meeting, @opened) or @is_first_meeting(meeting, @track.size())
+// Either will do for a crossing's times. A game leaves out its draft just when that's refused.
+pub spec fn Railway.is_first_meeting_with_or_without_draft(self, meeting: Meeting?) -> Bool {
+  @is_first_meeting_within(meeting, @opened) or @is_first_meeting_within(meeting, @track.size())
 }
 
 pub fn Railway.has_left(self) -> Bool {
@@ -175,7 +177,10 @@ pub fn Railway.has_left(self) -> Bool {
 // Where the engine comes to rest, unless the track changes: just short of a meeting, at the
 // railhead, or so far into the far tunnel that the last wagon is in it too.
 pub spec fn Railway.last_stop(self) -> Int {
-  if @next_meeting() is some(meeting) and meeting.place < @opened { return meeting.place - 1 }
+  if @first_meeting_with_any_draft() is some(meeting) and meeting.place < @opened {
+    return meeting.place - 1
+  }
+
   if @is_through() { @opened + @wagons() } else { @opened - 1 }
 }
 

@@ -13,7 +13,7 @@ fn built(points: [Point], wagons: Size, exit: Point? = none) -> Railway {
 
 test "the engine stops short of the wagon that was forecast, and stays there" {
   var railway = built(square_loop(0), 200)
-  expect railway.next_meeting() == Meeting { place: 96, wagon: 87 }
+  expect railway.first_meeting_with_any_draft() == Meeting { place: 96, wagon: 87 }
   railway.advance(1000)
   expect railway.engine == 95 and not railway.can_advance()
   expect railway.position_of(86) == Point { x: 3600, y: 0, z: 0 }
@@ -35,12 +35,12 @@ test "a draft is forecast, but the train keeps off it until it's opened" {
   var railway = Railway(origin, far_away, 200)
   for point in square_loop(0) { expect railway.draft(point) }
   railway.advance(10)
-  expect railway.engine == 0 and railway.next_meeting()?.wagon == 87
+  expect railway.engine == 0 and railway.first_meeting_with_any_draft()?.wagon == 87
 
   railway.erase_draft(keep: 50)
   railway.open_draft()
   railway.advance(1000)
-  expect railway.engine == 50 and railway.next_meeting() is none
+  expect railway.engine == 50 and railway.first_meeting_with_any_draft() is none
 }
 
 test "track that ends above the far tunnel isn't through" {
@@ -70,5 +70,5 @@ test "the forecast is where a blind driver would crash" (
 
   points = legs(moves, Int(rise) % 17)
   railway = built(points, wagons, far_away)
-  expect railway.next_meeting()?.place == first_bump([origin] + points, wagons)
+  expect railway.first_meeting_with_any_draft()?.place == first_bump([origin] + points, wagons)
 }
