@@ -31,13 +31,7 @@ spec fn Cut.is_on_both(self, a: Point, b: Point, c: Point, d: Point) -> Bool {
   Spot { parts: @parts, first: @first, second: @second }.is_on_both(a, b, c, d)
 }
 
-// The crossings whose second road is at place `from` or later.
-pub fn crossings_from(track: Track, from: Size) -> List<Crossing> {
-  claim are_the_crossings(result, track, from, track.size())
-
-  crossings_within(track, from, track.size())
-}
-
+// The crossings whose second road is in `from..end`.
 fn crossings_within(track: Track, from: Size, end: Size) -> List<Crossing> {
   proved require end <= track.size()
   claim are_the_crossings(result, track, from, end)
@@ -201,9 +195,18 @@ spec fn Spot.difference(self, a: Int, b: Int, c: Int, d: Int) -> Int {
   (a * (@parts - @first) + b * @first) - (c * (@parts - @second) + d * @second)
 }
 
-// Whatever the hair does, two steps that plainly cut across each other are always listed.
-pub proof fn no_plain_crossing_is_missed(track: Track, first: Size, second: Size, spot: Spot) {
-  require 1 <= first < second - 1 and second < track.size()
+// Whatever the hair does, two steps that plainly cut across each other are always listed. A game
+// claims `are_the_crossings` of its own list, so this is true of that.
+pub proof fn no_plain_crossing_is_missed(
+  listed: [Crossing],
+  track: Track,
+  end: Size,
+  first: Size,
+  second: Size,
+  spot: Spot,
+) {
+  require are_the_crossings(listed, track, 0, end)
+  require 1 <= first < second - 1 and second < end <= track.size()
 
   spec (a, b) = (track.at(first - 1), track.at(first))
   spec (c, d) = (track.at(second - 1), track.at(second))
@@ -213,9 +216,7 @@ pub proof fn no_plain_crossing_is_missed(track: Track, first: Size, second: Size
     and 0 < spot.second < spot.parts
   require (b.x - a.x) * (d.y - c.y) != (b.y - a.y) * (d.x - c.x)
 
-  claim if crossings_from(track, 0) returns found {
-    any crossing in found { crossing.first == first and crossing.second == second }
-  }
+  claim any crossing in listed { crossing.first == first and crossing.second == second }
 
   plain_crossing_is_seen(spot, a, b, c, d)
   steps_cross_just_when_roads_do(a, b, c, d)

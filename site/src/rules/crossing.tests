@@ -3,6 +3,11 @@ import vectors { Vec3, vec3 }
 import ./searching { slow_search }
 import ./shapes { legs, origin, square_loop }
 
+// The crossings whose second road is at place `from` or later, all found afresh.
+pub fn crossings_from(track: Track, from: Size) -> List<Crossing> {
+  crossings_within(track, from, track.size())
+}
+
 fn crossings_of(points: [Point], from: Size = 0) -> List<Crossing> {
   var track = Track(origin, 50)
   for point in points { expect track.lay(point) }
