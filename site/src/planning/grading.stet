@@ -3,6 +3,8 @@
 import ../rules/point { Point, headroom, steepest_rise }
 import ../rules/railway { Railway }
 
+part proofs/grading
+
 // No pier is built higher than this, in centimeters.
 pub const cloud_line = 30_000
 
@@ -123,80 +125,56 @@ fn Profile.lift(edit self, step: Size, height: Int) -> Bool {
   true
 }
 
-// Drafts the profile from one step on. With `bridges`, wherever the engine would meet a wagon, it
-// goes back and ramps up over it if there's room to.
+// Drafts the profile from one step on, and keeps the railway's draft of the earlier steps. With
+// `bridges`, wherever the engine would meet a wagon, it goes back and ramps up over it if there's
+// room to.
 pub fn Profile.draft_on(edit self, edit railway: Railway, bridges: Bool, from: Size = 0) {
   claim railway.is_the_same_but_for_the_draft(old railway)
 
-  spec has_drafted_the_rest = from <= old @points.size
-    and from <= (old railway).drafted().size
-    and every at in 0..from { (old railway).drafted()[at] == (old @points)[at] }
-  claim if has_drafted_the_rest { railway.drafted() == @points }
+  spec were_earlier_steps_drafted = (old self).has_drafted(old railway, from)
+  claim if were_earlier_steps_drafted { railway.drafted() == @points }
 
   claim @points.size == old @points.size
     and every at, point in @points { point.z >= (old @points)[at].z }
   claim if not bridges { @points == old @points }
 
   // However many ramps it takes, it never leaves a meeting that one could clear.
-  spec has_bridged_the_rest =
-    bridges and has_drafted_the_rest and (old self).has_bridged(old railway, from)
-  claim if has_bridged_the_rest { @has_bridged(railway, @points.size) }
+  spec were_earlier_steps_bridged =
+    bridges and were_earlier_steps_drafted and (old self).has_bridged(old railway, from)
+  claim if were_earlier_steps_bridged { @has_bridged(railway, @points.size) }
 
   // One ramp can get in the way of another. But each lifts a step, and none goes above the clouds,
   // so this comes to an end.
   var step = from
   railway.erase_draft(keep: from)
   while step < @points.size {
-    invariant if has_drafted_the_rest {
-      railway.track.size() == railway.opened + step
-        and step <= @points.size
-        and every at in 0..step { railway.track.at(railway.opened + at) == @points[at] }
+    invariant if were_earlier_steps_drafted {
+      @has_drafted(railway, step) and railway.drafted().size == step
     }
 
-    invariant if has_bridged_the_rest { @has_bridged(railway, step) }
+    invariant if were_earlier_steps_bridged { @has_bridged(railway, step) }
 
     spec (before, reached) = (railway, step)
-    if not railway.draft(@points[step]) { panic("The track refused a step that was planned.") }
-    if bridges and height_to_clear(railway) is some(height) and height <= @highest_at(step) {
-      step = @raise(step, height)
-      railway.erase_draft(keep: step)
-    } else {
-      prove if has_bridged_the_rest { not could_bridge(railway, step, @highest_at(step)) }
-
-      step += 1
-    }
-
-    prove if has_drafted_the_rest {
-      railway.starts_like(before, railway.opened + min(step, reached))
-    }
-
-    prove every at in 0..min(step, reached) {
-      if has_bridged_the_rest { not could_bridge(railway, at, @highest_at(at)) }
-    } by {
-      bridging_goes_by_earlier_track(railway, before, at, @highest_at(at))
-    }
+    step = @draft_step(edit railway, step, bridges)
+    proof kept_steps_stay_bridged(self, before, railway, min(step, reached))
   }
 }
 
-pub spec fn Profile.has_bridged(self, railway: Railway, steps: Int) -> Bool {
-  every step in 0..steps { not could_bridge(railway, step, @highest_at(step)) }
-}
-
-proof fn bridging_goes_by_earlier_track(one: Railway, other: Railway, step: Int, highest: Int) {
-  claim if step >= 0
-      and one.opened == other.opened
-      and one.starts_like(other, one.opened + step + 1) {
-    could_bridge(one, step, highest) == could_bridge(other, step, highest)
+// Returns the step to draft next, which is the foot of the ramp if this one needed a bridge.
+fn Profile.draft_step(edit self, edit railway: Railway, step: Size, bridges: Bool) -> Size {
+  claim railway.is_the_same_but_for_the_draft(old railway)
+  claim if (old railway).drafted().size == step {
+    railway.starts_like(old railway, railway.opened + min(step, result))
   }
-}
 
-// Whether the engine would meet a wagon at this step of the draft, and could pass 5 m over it
-// without going above `highest`. That takes a loop of 32 steps or more.
-pub spec fn could_bridge(railway: Railway, step: Int, highest: Int) -> Bool {
-  place = railway.opened + step
-  railway.track.forecasts[place] is some(wagon)
-    and wagon >= 32
-    and railway.track.at(place - wagon).z + 500 <= highest
+  if not railway.draft(@points[step]) { panic("The track refused a step that was planned.") }
+  if bridges and height_to_clear(railway) is some(height) and height <= @highest_at(step) {
+    foot = @raise(step, height)
+    railway.erase_draft(keep: foot)
+    return foot
+  }
+
+  step + 1
 }
 
 // How high the last point of the draft would have to be to pass over the wagon that's in its way.
@@ -207,4 +185,25 @@ fn height_to_clear(railway: Railway) -> Int? {
   // On so short a loop, the ramp would lift the wagon too.
   if wagon * steepest_rise < headroom { return none }
   railway.track.at(place - wagon).z + headroom
+}
+
+// Whether the railway's draft begins with so many of the profile's steps.
+spec fn Profile.has_drafted(self, railway: Railway, steps: Int) -> Bool {
+  steps <= @points.size
+    and steps <= railway.drafted().size
+    and every at in 0..steps { railway.track.at(railway.opened + at) == @points[at] }
+}
+
+// Whether the first so many steps of the draft leave no meeting that a ramp could clear.
+pub spec fn Profile.has_bridged(self, railway: Railway, steps: Int) -> Bool {
+  every step in 0..steps { not could_bridge(railway, step, @highest_at(step)) }
+}
+
+// Whether the engine would meet a wagon at this step of the draft, and could pass 5 m over it
+// without going above `highest`. That takes a loop of 32 steps or more.
+pub spec fn could_bridge(railway: Railway, step: Int, highest: Int) -> Bool {
+  place = railway.opened + step
+  railway.track.forecasts[place] is some(wagon)
+    and wagon >= 32
+    and railway.track.at(place - wagon).z + 500 <= highest
 }
