@@ -199,8 +199,7 @@ pub fn toggle_surveyor() {
 fn survey() {
   if @game.railway.is_through() and @game.meeting is none { return }
   @is_draft_stale = true
-  pieces = @game.joints.size
-  if not surveyor.lay_next_piece(edit @game, Random.below(1_000_000)) {
+  work = surveyor.lay_next_piece(edit @game, Random.below(1_000_000)) else {
     @is_surveying = false
     return toasts.show(
       "The surveyor can't find a way on from here. Undo a piece, and ask again.",
@@ -208,11 +207,9 @@ fn survey() {
     )
   }
 
-  // Any track that was taken up has just been replaced by the last piece.
-  if @game.joints.last() is some(joint) { forget_reading_from(joint) }
-  taken_up = pieces + 1 - @game.joints.size
-  if taken_up > 0 {
-    lost = if taken_up == 1 { "piece" } else { "{taken_up} pieces" }
+  forget_reading_from(work.joint)
+  if work.pieces_taken_up > 0 {
+    lost = if work.pieces_taken_up == 1 { "piece" } else { "{work.pieces_taken_up} pieces" }
     toasts.show("The surveyor took up your last {lost}, to get rid of a meeting.", kind: :warning)
   }
 }

@@ -10,10 +10,13 @@ import ./planning/route { angle_of, coil_capacity }
 import ./planning/siting { room_among_rocks, room_among_track, smallest_coil }
 import ./valley { on_map }
 
-// Takes up any track that leads to a meeting, and lays one piece. If it finds none, it returns
-// false and leaves the track as it was.
-pub fn lay_next_piece(edit game: Game, seed: Int) -> Bool {
-  claim if not result { game.is_the_same_but_for_the_draft(old game) }
+// The surveyor took up so many pieces, and then laid its own from the place `joint` on.
+pub data Work { pieces_taken_up: Int, joint: Size }
+
+// Takes up any track that leads to a meeting, and lays one piece. If it finds no way on, it returns
+// none and leaves the track as it was.
+pub fn lay_next_piece(edit game: Game, seed: Int) -> Work? {
+  claim if result is none { game.is_the_same_but_for_the_draft(old game) }
 
   // Track that has no meeting is never taken up.
   claim if every place in 0..old game.railway.opened {
@@ -22,26 +25,35 @@ pub fn lay_next_piece(edit game: Game, seed: Int) -> Bool {
     game.railway.starts_like(old game.railway, old game.railway.opened)
   }
 
-  claim if result { game.meeting is none }
+  claim if result is not none { game.meeting is none }
+  claim if result is some(work) {
+    game.joints.size == old game.joints.size - work.pieces_taken_up + 1
+      and game.joints.last() == work.joint
+  }
 
   game.erase_draft()
 
   // Pieces can't be put back, so they're taken up from a copy until a way on has been found.
-  var trial = copy game
+  var trial = copy game, pieces_taken_up = 0
   while trial.meeting is not none {
     invariant if game.meeting is none { identical(trial, game) }
+    invariant trial.draft_size() == 0 and trial.joints.size + pieces_taken_up == game.joints.size
 
     trial.undo()
+    pieces_taken_up += 1
   }
 
-  if not lay_first_clear_piece(edit trial, seed) { return false }
+  work = Work { pieces_taken_up, joint: trial.railway.opened }
+  if not lay_first_clear_piece(edit trial, seed) { return none }
   game = trial
-  true
+  work
 }
 
 fn lay_first_clear_piece(edit game: Game, seed: Int) -> Bool {
   claim game.railway.starts_like(old game.railway, old game.railway.opened)
-  claim if result { game.meeting is none }
+  claim if result {
+    game.meeting is none and game.joints == old game.joints + [old game.railway.opened]
+  }
 
   missing = train_length + 1 - game.railway.opened
   for piece in if missing > 0 { coils(game, missing, seed) } else { runs_to_tunnel(game) } {

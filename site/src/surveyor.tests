@@ -4,7 +4,9 @@ import ./test_helpers/lines { meadow_loop_to, opening_loop }
 
 fn finish(edit game: Game, seed: Int) {
   for piece in 0..14 {
-    if not game.railway.is_through() { expect lay_next_piece(edit game, seed * 100 + piece) }
+    if not game.railway.is_through() {
+      expect lay_next_piece(edit game, seed * 100 + piece) is not none
+    }
   }
 
   expect game.railway.is_through() and game.meeting is none
@@ -48,7 +50,7 @@ test "a surveyor who finds no way on leaves the player's track where it was" {
   }
 
   laid = game.railway.track.atlas.points
-  expect not lay_next_piece(edit game, 1)
+  expect lay_next_piece(edit game, 1) is none
   expect game.joints.size == 3
   expect game.railway.track.atlas.points == laid
 }
