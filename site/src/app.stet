@@ -17,6 +17,7 @@ import ./panels/toolbar { Toolbar }
 import ./picture/scene { Scene }
 import ./pointer
 import ./session
+import ./session/gaze
 
 // Nothing else on the page lays track or takes it up, and `tick` does neither in a pause.
 claim never uses Game.lay_draft except [
@@ -58,7 +59,7 @@ task play {
     session.tick(min(now - last_frame, 250.0) / 1000.0, size)
     last_frame = now
     scenery.update(session.game, F32(now / 1000.0))
-    scenery.draw(canvas, session.game, session.camera, session.reading?.place, F32(now / 1000.0))
+    scenery.draw(canvas, session.game, gaze.camera, session.reading?.place, F32(now / 1000.0))
   }
 }
 
@@ -77,7 +78,7 @@ view Page() {
       on.pointercancel={pointer.cancel(event)}
       on.pointerleave={pointer.leave(event)}
       on.contextmenu={event.prevent_default()}
-      on.wheel.prevent={session.move_camera(gestures.wheel(event, always_zooms: true))}
+      on.wheel.prevent={gaze.move_camera(gestures.wheel(event, always_zooms: true))}
     ></canvas>
     if @has_gpu == false {
       <p class="panel no-gpu">"This page needs WebGPU."</p>

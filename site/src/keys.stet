@@ -5,6 +5,8 @@ import widgets/shortcuts { Command }
 import ./planning/piece { Grade }
 import ./pointer
 import ./session
+import ./session/gaze
+import ./session/pace
 import ./tools { Tool }
 
 pub type Action =
@@ -89,10 +91,8 @@ pub fn press_on_plot(event: KeyEvent) {
 }
 
 fn move_camera(event: KeyEvent) {
-  window = session.camera.window
-  if gestures.key(event, F64(window.x), F64(window.y)) is some(motion) {
-    session.move_camera(motion)
-  }
+  window = gaze.camera.window
+  if gestures.key(event, F64(window.x), F64(window.y)) is some(motion) { gaze.move_camera(motion) }
 }
 
 fn perform(action: Action) {
@@ -102,10 +102,10 @@ fn perform(action: Action) {
     :aim => session.choose_aim()
     :undo => session.undo()
     :drop => pointer.drop_stroke()
-    :pause => session.toggle_pause()
+    :pause => pace.toggle_pause()
     :survey => session.toggle_surveyor()
     :ride => session.toggle_ride()
-    :overview => session.see_whole_valley()
+    :overview => gaze.see_whole_valley()
     :heights => session.toggle_heights()
   }
 }

@@ -4,6 +4,7 @@ import browser
 import shading { Vec2, vec2 }
 import extra/gestures
 import ./session
+import ./session/gaze
 
 // After a press, the pointer is `resting` until it has moved away, so that the next draft doesn't
 // cover the piece that was just laid.
@@ -18,7 +19,7 @@ var hand = Hand.hovering
 pub var cross: Vec2? = none
 
 fn pixel_of(event: PointerEvent) -> Vec2 { vec2(F32(event.x), F32(event.y)) }
-fn spot_of(event: PointerEvent) -> Vec2 { session.camera.to_map(pixel_of(event)) }
+fn spot_of(event: PointerEvent) -> Vec2 { gaze.camera.to_map(pixel_of(event)) }
 
 pub fn press(event: PointerEvent) {
   // A finger doesn't take the focus until it's lifted, which is too late for a height that's typed.
@@ -39,7 +40,7 @@ pub fn move(event: PointerEvent) {
       session.hover(pixel_of(event))
     }
     :drawing => if motion is not none { session.extend_stroke(spot_of(event)) }
-    :panning => if motion is some(drag) { session.move_camera(drag) }
+    :panning => if motion is some(drag) { gaze.move_camera(drag) }
     :resting(at) => if (pixel_of(event) - at).length() > resting_pixels { @hand = :hovering }
   }
 }
@@ -80,13 +81,13 @@ pub fn drop_stroke() {
 
 const pixels_per_press: F32 = 10
 
-fn cross_or_middle() -> Vec2 { @cross else session.camera.window / 2 }
+fn cross_or_middle() -> Vec2 { @cross else gaze.camera.window / 2 }
 
 pub fn move_cross(way: Vec2) {
-  pixel = (cross_or_middle() + way * pixels_per_press).max(Vec2.zero()).min(session.camera.window)
+  pixel = (cross_or_middle() + way * pixels_per_press).max(Vec2.zero()).min(gaze.camera.window)
   @cross = pixel
   if @hand == :drawing {
-    session.extend_stroke(session.camera.to_map(pixel))
+    session.extend_stroke(gaze.camera.to_map(pixel))
   } else {
     session.hover(pixel)
   }
@@ -96,7 +97,7 @@ pub fn drag_from_cross() {
   if session.tool_in_hand == :look { return }
   pixel = cross_or_middle()
   (@cross, @hand) = (pixel, :drawing)
-  session.point_at(session.camera.to_map(pixel))
+  session.point_at(gaze.camera.to_map(pixel))
 }
 
 pub fn lay_draft() {

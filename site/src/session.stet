@@ -1,39 +1,20 @@
 // The page's state: the game, the view of it, and what the player has chosen.
 import shading { Vec2 }
-import extra/gestures { Motion }
 import widgets/toasts
-import ./camera { Camera }
 import ./game { Game }
 import ./planning/piece { AimHeight, Grade }
 import ./rules/crossing { Crossing }
+import ./session/gaze
+import ./session/pace
 import ./surveyor
 import ./tools { Tool }
 import ./valley { Valley }
 
-// How many of the valley's seconds pass in each of ours.
-pub table Pace | label: Str | speed: F64 {
-  paused       | "Pause"    | 0.0
-  slow         | "5×"       | 5.0
-  brisk        | "100×"     | 100.0
-  headlong     | "700×"     | 700.0
-}
-
-// The camera stays where the player put it, rides with the train, or glides to a place.
-type Gaze = free | riding | gliding(center: Vec2, zoom: F32)
-
 pub var game = Game.opening()
 pub var valley_number = 0
 pub var games_started = 0
-pub var camera = Camera {}
 pub var is_surveying = false
-var gaze = Gaze.free
 var tool = Tool.coil
-
-// A pause keeps the pace that last ran, to resume at.
-type RunningPace = Pace where it != :paused
-var running_pace: RunningPace = :brisk
-var is_paused = false
-pub live pace = if @is_paused { Pace.paused } else { @running_pace }
 
 // Coils and lines each keep their own grade, since a line that climbs does it so much faster.
 var coil_grade = Grade.climb
@@ -45,10 +26,8 @@ pub var aim_height = height_of_far_tunnel(Valley.numbered(0))
 
 fn height_of_far_tunnel(valley: Valley) -> AimHeight { AimHeight(valley.exit.point().z / 100) }
 
-pub live is_riding = @gaze == :riding
-
 // A passenger can't lay track.
-pub live tool_in_hand = if @is_riding { Tool.look } else { @tool }
+pub live tool_in_hand = if gaze.is_riding { Tool.look } else { @tool }
 
 // The pointer's path on the map. The draft follows it on a later frame.
 var stroke: List<Vec2> = []
@@ -68,7 +47,7 @@ var chosen_crossing: Crossing? = none
 pub live inspected = if @chosen_crossing is some(chosen) {
   @game.crossings.first_where(crossing => crossing == chosen)
 } else if @stroke.last() is some(at) {
-  @game.crossing_near(at, 14 * @camera.meters_per_pixel())
+  @game.crossing_near(at, 14 * gaze.camera.meters_per_pixel())
 } else {
   none
 }
@@ -76,24 +55,25 @@ pub live inspected = if @chosen_crossing is some(chosen) {
 // Called for each frame, with the seconds since the last one and the window's size.
 pub fn tick(seconds: F64, window: Vec2) {
   // In a pause, no track is laid or taken up by itself.
-  claim if old @is_paused { Game.lay_draft never called and Game.undo never called }
+  claim if old pace.is_paused { Game.lay_draft never called and Game.undo never called }
 
-  if @camera.window != window { @camera.window = window }
-  if @is_surveying and not @is_paused and @game.clear_track_ahead() < surveyors_lead { survey() }
+  gaze.fit_window(window)
+  if @is_surveying and not pace.is_paused and @game.clear_track_ahead() < surveyors_lead {
+    survey()
+  }
+
   keep_under_pointer()
   @seconds_until_draft -= seconds
   if @seconds_until_draft <= 0.0 { refresh_draft() }
 
-  run_train(seconds * @pace.speed)
-  steer_camera(F32(seconds))
+  run_train(seconds * pace.current.speed)
+  gaze.steer(F32(seconds), @game.spot_to_ride())
 }
 
 fn run_train(seconds: F64) {
   (was_whole, seat) = (@game.has_been_whole(), @game.spot_to_ride())
   @game.run(seconds)
-
-  // A glide alone would fall behind a fast train.
-  if @is_riding { @camera.center += @game.spot_to_ride() - seat }
+  gaze.carry_rider(by: @game.spot_to_ride() - seat)
   announce_last_wagon(was_whole)
 }
 
@@ -108,7 +88,7 @@ pub fn start(number: Int) {
   @games_started += 1
   (@is_surveying, @place_read) = (false, none)
   set_aim_height(height_of_far_tunnel(@game.valley))
-  see_whole_valley()
+  gaze.see_whole_valley()
   point_at(none)
 }
 
@@ -118,7 +98,7 @@ pub fn run_again() { @game.run_again() }
 
 pub fn choose_tool(chosen: Tool) {
   (@tool, @is_draft_stale) = (chosen, true)
-  if @is_riding { see_whole_valley() }
+  if gaze.is_riding { gaze.see_whole_valley() }
 }
 
 pub fn choose_grade(chosen: Grade) {
@@ -141,7 +121,7 @@ pub fn point_at(at: Vec2?) {
 }
 
 pub fn hover(pixel: Vec2) {
-  point_at(@camera.to_map(pixel))
+  point_at(gaze.camera.to_map(pixel))
   @hovered = pixel
 }
 
@@ -151,7 +131,7 @@ const least_drift: F32 = 0.05
 fn keep_under_pointer() {
   if @hovered is some(pixel)
       and @stroke.last() is some(at)
-      and (@camera.to_window(at) - pixel).length() > least_drift {
+      and (gaze.camera.to_window(at) - pixel).length() > least_drift {
     hover(pixel)
   }
 }
@@ -216,42 +196,17 @@ fn survey() {
 
 // ## Watching
 
-pub fn choose_pace(chosen: Pace) {
-  @is_paused = chosen == :paused
-  if chosen != :paused { @running_pace = chosen }
-}
-
-pub fn toggle_pause() { @is_paused = not @is_paused }
-
-pub fn move_camera(motion: Motion) {
-  @gaze = :free
-  @camera.follow(motion)
-}
-
-pub fn see_whole_valley() {
-  if @is_riding and @pace == :slow { choose_pace(:brisk) }
-  @gaze = :gliding(Vec2.zero(), 1)
-}
-
 pub fn show_crossing(crossing: Crossing) {
-  (@gaze, @tool) = (:gliding(@game.spot_of_crossing(crossing), @camera.close_up()), :look)
+  gaze.see_close_up(@game.spot_of_crossing(crossing))
+  @tool = :look
   point_at(none)
   @chosen_crossing = crossing
 }
 
 pub fn toggle_ride() {
-  if @is_riding { return see_whole_valley() }
-  @gaze = :riding
-  choose_pace(:slow)
+  if gaze.is_riding { return gaze.see_whole_valley() }
+  gaze.ride()
   point_at(none)
-}
-
-fn steer_camera(seconds: F32) {
-  match @gaze {
-    :free => {}
-    :gliding(center, zoom) => @camera.glide(center, zoom, seconds)
-    :riding => @camera.glide(@game.spot_to_ride(), @camera.close_up(), seconds)
-  }
 }
 
 // ## The side view
@@ -276,7 +231,7 @@ pub fn read_plot_at(share: F32) {
 pub fn send_engine_to_reading() {
   was_whole = @game.has_been_whole()
   @game.send_engine(@place_read else return)
-  if @is_riding { @camera.center = @game.spot_to_ride() }
+  gaze.put_rider_at(@game.spot_to_ride())
   announce_last_wagon(was_whole)
 }
 

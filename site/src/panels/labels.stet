@@ -7,6 +7,7 @@ import ../pointer
 import ../rules/crossing { Crossing }
 import ../rules/railway { Meeting }
 import ../session
+import ../session/gaze
 import ../words
 
 pub view Labels() {
@@ -24,7 +25,7 @@ pub view Labels() {
 
 view MeetingLabel(meeting: Meeting) {
   var size = Vec2.zero()
-  live middle = place_label(@size, meeting, session.game, session.camera, session.inspected)
+  live middle = place_label(@size, meeting, session.game, gaze.camera, session.inspected)
 
   // The size depends on the wagon's number and on the browser's font.
   fn measure(label: HTMLElement) {
@@ -43,7 +44,7 @@ view MeetingLabel(meeting: Meeting) {
 }
 
 view CrossingLabel(crossing: Crossing) {
-  live pin = pin_label(crossing, session.game, session.camera)
+  live pin = pin_label(crossing, session.game, gaze.camera)
 
   <p
     class="panel pin crossing"
@@ -61,12 +62,12 @@ view CrossingLabel(crossing: Crossing) {
 }
 
 view ExitLabel() {
-  live pixel = session.camera.to_window(session.game.valley.exit.at)
+  live pixel = gaze.camera.to_window(session.game.valley.exit.at)
   live height = words.height(session.game.railway.exit.z)
 
   // Near the side of the window, the label leans inward so that it isn't cut off.
   live lean =
-    50 * (smoothstep(0, 80, @pixel.x) + smoothstep(-80, 0, @pixel.x - session.camera.window.x))
+    50 * (smoothstep(0, 80, @pixel.x) + smoothstep(-80, 0, @pixel.x - gaze.camera.window.x))
 
   <p
     class="panel pin exit"

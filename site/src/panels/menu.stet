@@ -2,6 +2,7 @@
 import icons { Icon }
 import widgets/menus
 import ../session
+import ../session/gaze
 import ../valley { Valley, valley_count }
 import ./help { Help }
 import ./timetable { Timetable }
@@ -23,7 +24,7 @@ pub view Menu() {
     <Choice
       label="Ride"
       tip="Ride with the train"
-      is_on={session.is_riding}
+      is_on={gaze.is_riding}
       on.click={session.toggle_ride()}
     >
       <Icon name={icons.train_front}/>
@@ -31,8 +32,8 @@ pub view Menu() {
     <button
       class="ghost"
       data-tip="See the whole valley"
-      disabled={session.camera.is_overview()}
-      on.click={session.see_whole_valley()}
+      disabled={gaze.camera.is_overview()}
+      on.click={gaze.see_whole_valley()}
     >
       <Icon name={icons.maximize}/><span>"Valley"</span>
     </button>

@@ -1,7 +1,8 @@
 // The buttons along the bottom.
 import icons { Icon }
 import ../planning/piece { AimHeight }
-import ../session { Pace }
+import ../session
+import ../session/pace { Pace }
 
 pub view Toolbar() {
   <div class="toolbar">
@@ -114,14 +115,14 @@ view AimField() {
 
 view Paces() {
   <div class="panel" role="group" aria-label="Pace">
-    for pace in Pace.all {
+    for choice in Pace.all {
       <Choice
-        label={pace.label}
+        label={choice.label}
         tip="How fast the valley's clock runs"
-        is_on={session.pace == pace}
-        on.click={session.choose_pace(pace)}
+        is_on={pace.current == choice}
+        on.click={pace.choose(choice)}
       >
-        match pace {
+        match choice {
           :paused => <Icon name={icons.pause}/>
           :slow => <Icon name={icons.snail}/>
           :brisk => <Icon name={icons.play}/>
