@@ -2,17 +2,16 @@
 import shading { Vec2, vec2 }
 import extra/gestures
 import widgets/shortcuts { Command }
-import ./planning/piece { Grade }
 import ./pointer
 import ./session
 import ./session/gaze
 import ./session/pace
+import ./session/toolbox { GradeChoice }
 import ./tools { Tool }
 
 pub type Action =
   | tool(Tool)
-  | grade(Grade)
-  | aim
+  | grade(GradeChoice)
   | undo
   | drop
   | pause
@@ -29,7 +28,7 @@ pub const commands: List<Command<Action>> = [
   Command { id: :grade(:descend), label: "Descend", keys: "d" },
   Command { id: :grade(:level), label: "Level", keys: "l" },
   Command { id: :grade(:climb), label: "Climb", keys: "c" },
-  Command { id: :aim, label: "Aim", keys: "a" },
+  Command { id: :grade(:aim), label: "Aim", keys: "a" },
   Command { id: :undo, label: "Undo", keys: "mod+z" },
   Command { id: :drop, label: "Drop the stroke", keys: "escape" },
   Command { id: :pause, label: "Pause", keys: "p" },
@@ -97,9 +96,8 @@ fn move_camera(event: KeyEvent) {
 
 fn perform(action: Action) {
   match action {
-    :tool(tool) => session.choose_tool(tool)
-    :grade(grade) => session.choose_grade(grade)
-    :aim => session.choose_aim()
+    :tool(tool) => toolbox.choose_tool(tool)
+    :grade(grade) => toolbox.choose_grade(grade)
     :undo => session.undo()
     :drop => pointer.drop_stroke()
     :pause => pace.toggle_pause()

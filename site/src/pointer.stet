@@ -5,6 +5,8 @@ import shading { Vec2, vec2 }
 import extra/gestures
 import ./session
 import ./session/gaze
+import ./session/stroke
+import ./session/toolbox
 
 // After a press, the pointer is `resting` until it has moved away, so that the next draft doesn't
 // cover the piece that was just laid.
@@ -27,9 +29,9 @@ pub fn press(event: PointerEvent) {
 
   @pointers.press(event)
   @cross = none
-  is_drawing = event.button == 0 and @pointers.count() == 1 and session.tool_in_hand != :look
+  is_drawing = event.button == 0 and @pointers.count() == 1 and toolbox.tool_in_hand != :look
   @hand = if is_drawing { :drawing } else { :panning }
-  session.point_at(if is_drawing or session.tool_in_hand == :look { spot_of(event) } else { none })
+  stroke.point_at(if is_drawing or toolbox.tool_in_hand == :look { spot_of(event) } else { none })
 }
 
 pub fn move(event: PointerEvent) {
@@ -37,9 +39,9 @@ pub fn move(event: PointerEvent) {
   match @hand {
     :hovering => {
       @cross = none
-      session.hover(pixel_of(event))
+      stroke.hover(pixel_of(event))
     }
-    :drawing => if motion is not none { session.extend_stroke(spot_of(event)) }
+    :drawing => if motion is not none { stroke.extend(spot_of(event)) }
     :panning => if motion is some(drag) { gaze.move_camera(drag) }
     :resting(at) => if (pixel_of(event) - at).length() > resting_pixels { @hand = :hovering }
   }
@@ -53,9 +55,9 @@ pub fn lift(event: PointerEvent) {
   } else if @pointers.count() == 0 {
     // Once the map has been moved, a finger points at nothing, and a mouse at wherever it is now.
     if not was_tap and event.touch {
-      session.point_at(none)
+      stroke.point_at(none)
     } else if not was_tap and @hand == :panning {
-      session.hover(pixel_of(event))
+      stroke.hover(pixel_of(event))
     }
 
     @hand = :hovering
@@ -74,7 +76,7 @@ pub fn leave(event: PointerEvent) {
 
 pub fn drop_stroke() {
   @hand = :hovering
-  session.point_at(none)
+  stroke.point_at(none)
 }
 
 // ## The keyboard
@@ -86,18 +88,14 @@ fn cross_or_middle() -> Vec2 { @cross else gaze.camera.window / 2 }
 pub fn move_cross(way: Vec2) {
   pixel = (cross_or_middle() + way * pixels_per_press).max(Vec2.zero()).min(gaze.camera.window)
   @cross = pixel
-  if @hand == :drawing {
-    session.extend_stroke(gaze.camera.to_map(pixel))
-  } else {
-    session.hover(pixel)
-  }
+  if @hand == :drawing { stroke.extend(gaze.camera.to_map(pixel)) } else { stroke.hover(pixel) }
 }
 
 pub fn drag_from_cross() {
-  if session.tool_in_hand == :look { return }
+  if toolbox.tool_in_hand == :look { return }
   pixel = cross_or_middle()
   (@cross, @hand) = (pixel, :drawing)
-  session.point_at(gaze.camera.to_map(pixel))
+  stroke.point_at(gaze.camera.to_map(pixel))
 }
 
 pub fn lay_draft() {

@@ -6,6 +6,8 @@ import ./planning/piece { AimHeight, Grade }
 import ./rules/crossing { Crossing }
 import ./session/gaze
 import ./session/pace
+import ./session/stroke
+import ./session/toolbox
 import ./surveyor
 import ./tools { Tool }
 import ./valley { Valley }
@@ -14,43 +16,8 @@ pub var game = Game.opening()
 pub var valley_number = 0
 pub var games_started = 0
 pub var is_surveying = false
-var tool = Tool.coil
 
-// Coils and lines each keep their own grade, since a line that climbs does it so much faster.
-var coil_grade = Grade.climb
-var line_grade = Grade.level
-pub live grade = if @tool == :coil { @coil_grade } else { @line_grade }
-
-// They share the height that Aim makes for, and keep it while another grade is chosen.
-pub var aim_height = height_of_far_tunnel(Valley.numbered(0))
-
-fn height_of_far_tunnel(valley: Valley) -> AimHeight { AimHeight(valley.exit.point().z / 100) }
-
-// A passenger can't lay track.
-pub live tool_in_hand = if gaze.is_riding { Tool.look } else { @tool }
-
-// The pointer's path on the map. The draft follows it on a later frame.
-var stroke: List<Vec2> = []
-var is_draft_stale = false
-
-// The window's pixel that the pointer is over, if it isn't pressed. The map can move under it.
-var hovered: Vec2? = none
-
-// Drafting a great coil takes a few frames' time, so the train is given a while to run in between.
-const rest_per_place = 0.00002
-var seconds_until_draft = 0.0
-
-// The crossing that was chosen from the list, until the player points somewhere.
-var chosen_crossing: Crossing? = none
-
-// That one, unless it has been taken up, or else the one that's under the pointer.
-pub live inspected = if @chosen_crossing is some(chosen) {
-  @game.crossings.first_where(crossing => crossing == chosen)
-} else if @stroke.last() is some(at) {
-  @game.crossing_near(at, 14 * gaze.camera.meters_per_pixel())
-} else {
-  none
-}
+pub live inspected = stroke.inspected_in(@game)
 
 // Called for each frame, with the seconds since the last one and the window's size.
 pub fn tick(seconds: F64, window: Vec2) {
@@ -62,9 +29,8 @@ pub fn tick(seconds: F64, window: Vec2) {
     survey()
   }
 
-  keep_under_pointer()
-  @seconds_until_draft -= seconds
-  if @seconds_until_draft <= 0.0 { refresh_draft() }
+  stroke.keep_under_pointer()
+  if stroke.rest(seconds) { refresh_draft() }
 
   run_train(seconds * pace.current.speed)
   gaze.steer(F32(seconds), @game.spot_to_ride())
@@ -87,76 +53,23 @@ pub fn start(number: Int) {
   (@game, @valley_number) = (Game(Valley.numbered(number)), number)
   @games_started += 1
   (@is_surveying, @place_read) = (false, none)
-  set_aim_height(height_of_far_tunnel(@game.valley))
+  toolbox.set_aim_height(toolbox.height_of_far_tunnel(@game.valley))
   gaze.see_whole_valley()
-  point_at(none)
+  stroke.point_at(none)
 }
 
 pub fn run_again() { @game.run_again() }
 
 // ## Building
 
-pub fn choose_tool(chosen: Tool) {
-  (@tool, @is_draft_stale) = (chosen, true)
-  if gaze.is_riding { gaze.see_whole_valley() }
-}
-
-pub fn choose_grade(chosen: Grade) {
-  if @tool == :coil { @coil_grade = chosen } else { @line_grade = chosen }
-  @is_draft_stale = true
-}
-
-pub fn choose_aim() { choose_grade(:aim(@aim_height)) }
-
-pub fn set_aim_height(meters: AimHeight) {
-  (@aim_height, @is_draft_stale) = (meters, true)
-  if @coil_grade is :aim(_) { @coil_grade = :aim(meters) }
-  if @line_grade is :aim(_) { @line_grade = :aim(meters) }
-}
-
-// Starts a new stroke here, or has none.
-pub fn point_at(at: Vec2?) {
-  @stroke = if at is some(start) { [start] } else { [] }
-  (@is_draft_stale, @hovered, @chosen_crossing) = (true, none, none)
-}
-
-pub fn hover(pixel: Vec2) {
-  point_at(gaze.camera.to_map(pixel))
-  @hovered = pixel
-}
-
-// A glide never quite ends, so a drift of less than this many pixels isn't worth a new draft.
-const least_drift: F32 = 0.05
-
-fn keep_under_pointer() {
-  if @hovered is some(pixel)
-      and @stroke.last() is some(at)
-      and (gaze.camera.to_window(at) - pixel).length() > least_drift {
-    hover(pixel)
-  }
-}
-
-// The rest of a drag whose stroke has been dropped doesn't begin another.
-pub fn extend_stroke(to: Vec2) {
-  if @stroke.is_empty() { return }
-  @stroke.push(to)
-  @is_draft_stale = true
-}
-
 fn refresh_draft() {
-  if not replace(edit @is_draft_stale, false) { return }
-  if @tool_in_hand.piece_for(@stroke, @grade, @game) is some(piece) {
-    @game.draft(piece)
-    @seconds_until_draft = F64(@game.draft_size()) * rest_per_place
-  } else {
-    @game.erase_draft()
-  }
+  stroke.refresh_draft(edit @game, toolbox.tool_in_hand, toolbox.grade)
 }
 
 // A draft that can't be laid stays, so that the player can read why.
 pub fn lay_stroke() {
   refresh_draft()
-  if @game.lay_draft() { @stroke = [] }
+  if @game.lay_draft() { stroke.finish() }
 }
 
 // The surveyor would only lay the track again, so this sends it home.
@@ -164,7 +77,7 @@ pub fn undo() {
   @is_surveying = false
   @game.undo()
   forget_reading_from(@game.railway.opened)
-  point_at(none)
+  stroke.point_at(none)
 }
 
 // The surveyor lays a piece at once, and then another whenever the engine is this many places from
@@ -178,7 +91,7 @@ pub fn toggle_surveyor() {
 
 fn survey() {
   if @game.railway.is_through() and @game.meeting is none { return }
-  @is_draft_stale = true
+  stroke.ask_for_new_draft()
   work = surveyor.lay_next_piece(edit @game, Random.below(1_000_000)) else {
     @is_surveying = false
     return toasts.show(
@@ -198,15 +111,14 @@ fn survey() {
 
 pub fn show_crossing(crossing: Crossing) {
   gaze.see_close_up(@game.spot_of_crossing(crossing))
-  @tool = :look
-  point_at(none)
-  @chosen_crossing = crossing
+  toolbox.choose_tool(:look)
+  stroke.choose_crossing(crossing)
 }
 
 pub fn toggle_ride() {
   if gaze.is_riding { return gaze.see_whole_valley() }
   gaze.ride()
-  point_at(none)
+  stroke.point_at(none)
 }
 
 // ## The side view

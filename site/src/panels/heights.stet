@@ -5,6 +5,7 @@ import extra/gestures
 import ../keys
 import ../picture/side { draw_side_view }
 import ../session
+import ../session/toolbox
 import ../side_view { SideView, share_along }
 import ../words
 
@@ -13,7 +14,7 @@ pub view Heights() {
   var pointers = gestures.Pointers.new()
   var taps = gestures.Taps.new()
   var was_tap = false
-  live aim = if session.grade is :aim(meters) { some(meters * 100) } else { none }
+  live aim = if toolbox.grade is :aim(meters) { some(meters * 100) } else { none }
   live said = if session.reading is some(reading) {
     words.about_reading(reading)
   } else {

@@ -1,6 +1,7 @@
 // The figures in the corner, and the line of advice.
 import ../game { train_length }
 import ../session
+import ../session/toolbox
 import ../words
 
 // The bar is the whole train, with the engine on the right.
@@ -31,7 +32,7 @@ pub view Tally() {
 fn percent(wagons: Int) -> F64 { F64(wagons) * 100.0 / F64(train_length) }
 
 pub view Advice() {
-  live advice = words.advice(session.game, session.tool_in_hand)
+  live advice = words.advice(session.game, toolbox.tool_in_hand)
 
   <p class="panel advice" data-tone={@advice.tone.name}>{@advice.text}</p>
 }

@@ -3,6 +3,7 @@ import icons { Icon }
 import ../planning/piece { AimHeight }
 import ../session
 import ../session/pace { Pace }
+import ../session/toolbox
 
 pub view Toolbar() {
   <div class="toolbar">
@@ -17,32 +18,32 @@ view Tools() {
     <Choice
       label="Coil"
       tip="Click for a spiral, or drag to size it"
-      is_on={session.tool_in_hand == :coil}
-      on.click={session.choose_tool(:coil)}
+      is_on={toolbox.tool_in_hand == :coil}
+      on.click={toolbox.choose_tool(:coil)}
     >
       <Icon name={icons.shell}/>
     </Choice>
     <Choice
       label="Bridge"
       tip="Draw track that ramps only where the engine would meet a wagon. It may cross flat where the tail has cleared"
-      is_on={session.tool_in_hand == :bridge}
-      on.click={session.choose_tool(:bridge)}
+      is_on={toolbox.tool_in_hand == :bridge}
+      on.click={toolbox.choose_tool(:bridge)}
     >
       <Icon name={icons.rainbow}/>
     </Choice>
     <Choice
       label="Flat"
       tip="Draw track that crosses on the flat"
-      is_on={session.tool_in_hand == :flat}
-      on.click={session.choose_tool(:flat)}
+      is_on={toolbox.tool_in_hand == :flat}
+      on.click={toolbox.choose_tool(:flat)}
     >
       <Icon name={icons.train_track}/>
     </Choice>
     <Choice
       label="Look"
       tip="Drag the map, and point at crossings"
-      is_on={session.tool_in_hand == :look}
-      on.click={session.choose_tool(:look)}
+      is_on={toolbox.tool_in_hand == :look}
+      on.click={toolbox.choose_tool(:look)}
     >
       <Icon name={icons.hand}/>
     </Choice>
@@ -62,36 +63,36 @@ view Grades() {
     <Choice
       label="Descend"
       tip="Lose height, down to the ground"
-      is_on={session.grade == :descend}
-      on.click={session.choose_grade(:descend)}
+      is_on={toolbox.grade == :descend}
+      on.click={toolbox.choose_grade(:descend)}
     >
       <Icon name={icons.move_down_right}/>
     </Choice>
     <Choice
       label="Level"
       tip="Hold this height"
-      is_on={session.grade == :level}
-      on.click={session.choose_grade(:level)}
+      is_on={toolbox.grade == :level}
+      on.click={toolbox.choose_grade(:level)}
     >
       <Icon name={icons.move_right}/>
     </Choice>
     <Choice
       label="Climb"
       tip="Gain height, at 1 in 25 or gently in a coil"
-      is_on={session.grade == :climb}
-      on.click={session.choose_grade(:climb)}
+      is_on={toolbox.grade == :climb}
+      on.click={toolbox.choose_grade(:climb)}
     >
       <Icon name={icons.move_up_right}/>
     </Choice>
     <Choice
       label="Aim"
       tip="Rise or fall at 1 in 25 to a height, and hold it"
-      is_on={session.grade is :aim(_)}
-      on.click={session.choose_aim()}
+      is_on={toolbox.grade is :aim(_)}
+      on.click={toolbox.choose_grade(:aim)}
     >
       <Icon name={icons.arrow_up_to_line}/>
     </Choice>
-    if session.grade is :aim(_) { <AimField/> }
+    if toolbox.grade is :aim(_) { <AimField/> }
   </div>
 }
 
@@ -99,14 +100,14 @@ view Grades() {
 view AimField() {
   fn enter(text: Str) {
     number = text.trim().to_int() else return
-    if AimHeight.of(number) is some(meters) { session.set_aim_height(meters) }
+    if AimHeight.of(number) is some(meters) { toolbox.set_aim_height(meters) }
   }
 
   <label class="aim" data-tip="Whole meters, from 1 to 300">
     <input
       inputmode="numeric"
       autocomplete="off"
-      value="{session.aim_height}"
+      value="{toolbox.aim_height}"
       on.change={enter(value)}
     />
     <span>"Aim height"</span>
