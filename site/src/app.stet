@@ -18,6 +18,7 @@ import ./picture/scene { Scene }
 import ./pointer
 import ./session
 import ./session/gaze
+import ./session/readings
 
 // Nothing else on the page lays track or takes it up, and `tick` does neither in a pause.
 claim never uses Game.lay_draft except [
@@ -89,7 +90,7 @@ view Page() {
       <Ending/>
       <footer>
         <Advice/>
-        if session.shows_heights { <Heights/> }
+        if readings.shows_heights { <Heights/> }
         <Toolbar/>
       </footer>
     }

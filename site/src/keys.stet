@@ -6,6 +6,7 @@ import ./pointer
 import ./session
 import ./session/gaze
 import ./session/pace
+import ./session/readings
 import ./session/toolbox { GradeChoice }
 import ./tools { Tool }
 
@@ -82,9 +83,9 @@ pub fn press_on_map(event: KeyEvent) {
 pub fn press_on_plot(event: KeyEvent) {
   action = @plot_listener.press(event, plot_commands) else return
   match action {
-    :first => session.take_reading(0)
-    :last => session.take_reading(session.game.railway.opened - 1)
-    :move(places) => session.move_reading(places)
+    :first => readings.read_nearest(0, session.game)
+    :last => readings.read_nearest(session.game.railway.opened - 1, session.game)
+    :move(places) => readings.move(places, session.game)
     :send => session.send_engine_to_reading()
   }
 }
@@ -104,6 +105,6 @@ fn perform(action: Action) {
     :survey => session.toggle_surveyor()
     :ride => session.toggle_ride()
     :overview => gaze.see_whole_valley()
-    :heights => session.toggle_heights()
+    :heights => readings.toggle_heights()
   }
 }

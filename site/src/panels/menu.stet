@@ -3,6 +3,8 @@ import icons { Icon }
 import widgets/menus
 import ../session
 import ../session/gaze
+import ../session/readings
+import ../session/surveying
 import ../valley { Valley, valley_count }
 import ./help { Help }
 import ./timetable { Timetable }
@@ -16,7 +18,7 @@ pub view Menu() {
     <Choice
       label="Surveyor"
       tip="Let the surveyor lay the track"
-      is_on={session.is_surveying}
+      is_on={surveying.is_on}
       on.click={session.toggle_surveyor()}
     >
       <Icon name={icons.drafting_compass}/>
@@ -47,8 +49,8 @@ pub view Menu() {
     <Choice
       label="Heights"
       tip="See the line from the side"
-      is_on={session.shows_heights}
-      on.click={session.toggle_heights()}
+      is_on={readings.shows_heights}
+      on.click={readings.toggle_heights()}
     >
       <Icon name={icons.chart_spline}/>
     </Choice>
