@@ -82,8 +82,12 @@ main > footer { position: fixed; inset: auto 8px 10px; display: grid; justify-it
 .labels { position: fixed; inset: 0; overflow: hidden; pointer-events: none; }
 .pin { position: absolute; display: grid; padding: 2px 8px; border-radius: 7px; font-size: 12px; text-align: center; white-space: nowrap; translate: -50% calc(-100% - 18px); }
 .pin.meeting { font-weight: 600; background: var(--alarm); translate: -50% -50%; }
+
+/* labeling.stet doesn't measure a crossing's label. It takes the gap to be 16px, the width to be at most 300px, and the height to be at most 42px for two lines and 60px for three.
+   So if you change those here, or by .pin's font or padding, change them there and in labeling.tests too. */
 .pin.crossing { translate: 0 16px; }
 .pin.crossing.above { translate: 0 calc(-100% - 16px); }
+
 .cross { position: absolute; display: grid; translate: -50% -50%; color: white; filter: drop-shadow(0 0 1px black) drop-shadow(0 0 1px black); }
 .cross svg { width: 24px; height: 24px; }
 .menu { position: fixed; top: 12px; right: 12px; }

@@ -36,14 +36,15 @@ fn game_with_meeting(heading: Int, angle: Int) -> Game {
 // As wide as "Meets wagon 20,000" is in a broad font.
 const size = vec2(145, 22)
 
-fn label_in(game: Game, camera: Camera, inspected: Crossing? = none) -> Area {
+fn meeting_label_in(game: Game, camera: Camera, inspected: Crossing? = none) -> Area {
   meeting = game.meeting else panic("There should be a meeting.")
-  Area { at: place_label(size, meeting, game, camera, inspected) - size / 2, size }
+  Area { at: place_meeting_label(size, meeting, game, camera, inspected) - size / 2, size }
 }
 
-// Where the style sheet puts a crossing's label, which starts 16 pixels below it or above it.
+// Where the style sheet puts a crossing's label, which starts 16 pixels below it or above it. The
+// numbers are written out, so that a slip in labeling.stet's own shows up.
 fn crossing_label_in(game: Game, camera: Camera, crossing: Crossing, width: F32) -> Area {
-  pin = pin_label(crossing, game, camera)
+  pin = pin_crossing_label(crossing, game, camera)
   height: F32 = if game.is_time_held(crossing) { 60 } else { 42 }
   corner = vec2(-width * pin.share, if pin.is_above { -16 - height } else { 16 })
   Area { at: pin.at + corner, size: vec2(width, height) }
@@ -55,7 +56,7 @@ fn watch_from_ride(take game: Game, screen: Screen) {
   for _ in 0..40 {
     game.run(0.4)
     camera = riding_camera(game, vec2(screen.width, screen.height))
-    (label, sign) = (label_in(game, camera), stop_sign(game, camera))
+    (label, sign) = (meeting_label_in(game, camera), stop_sign(game, camera))
     expect covered_by(label, game, camera) == []
 
     // In a tight spot, the label goes a little further to let the engine by.
@@ -70,7 +71,7 @@ fn watch_from_ride(take game: Game, screen: Screen) {
   // Making way for a crossing's label doesn't put it over anything else.
   close_up = riding_camera(game, vec2(screen.width, screen.height))
   for crossing in game.crossings {
-    expect covered_by(label_in(game, close_up, crossing), game, close_up) == []
+    expect covered_by(meeting_label_in(game, close_up, crossing), game, close_up) == []
   }
 }
 
@@ -104,7 +105,7 @@ test "at any zoom, and with the sign anywhere in the window, the label is in it 
   var camera = Camera { zoom: F32(zoom), window: vec2(screen.width, screen.height) }
   wanted = (camera.window - 2) * vec2(F32(across), F32(down)) / 100 + 1
   camera.center = camera.to_map(stop_sign(game, camera)) - camera.to_map(wanted)
-  label = label_in(game, camera)
+  label = meeting_label_in(game, camera)
   expect label.is_inside(camera.window) and covered_by(label, game, camera) == []
 }
 
@@ -118,7 +119,7 @@ fn make_way_for_three_lines(heading: Int, zoom: Int, across: Int, down: Int, scr
   var camera = Camera { zoom: F32(zoom), window: vec2(screen.width, screen.height) }
   wanted = vec2((camera.window.x - 2) * F32(across) / 100, F32(down)) + 1
   camera.center = camera.to_map(stop_sign(game, camera)) - camera.to_map(wanted)
-  label = label_in(game, camera, crossing)
+  label = meeting_label_in(game, camera, crossing)
 
   // Only from close up does the label dodge vehicles that are still on their way to the meeting.
   covered = covered_by(label, game, camera)
@@ -146,7 +147,7 @@ test "with the whole valley in view, the label is just above the sign" {
   var game = game_with_meeting(each(0, 90, 180, 270), 90)
   game.run(5000.0)
   camera = Camera { window: vec2(950, 600) }
-  (label, sign) = (label_in(game, camera), stop_sign(game, camera))
+  (label, sign) = (meeting_label_in(game, camera), stop_sign(game, camera))
   expect 18 <= sign.y - (label.at.y + size.y) < 30 and label.at.x < sign.x < label.at.x + size.x
 }
 
@@ -173,6 +174,6 @@ test "with a crossing anywhere in any window, its label is in it, and the meetin
   for width in [F32(120), 295] {
     theirs = crossing_label_in(game, camera, crossing, width)
     expect theirs.is_inside(camera.window) and theirs.distance_to(wanted) < 17
-    expect not label_in(game, camera, crossing).overlaps(theirs)
+    expect not meeting_label_in(game, camera, crossing).overlaps(theirs)
   }
 }

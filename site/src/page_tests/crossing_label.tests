@@ -98,7 +98,7 @@ test "a draft's crossing can be waiting for track too, and the meeting's label m
   drag_through(tab, opening_loop[..4] + [vec2(96, -160)])
   expect tab.texts(css(".pin.crossing span"))[1] == "The train is waiting for more track."
 
-  // labeling.tests relies on this height.
+  // labeling.stet relies on this height.
   label = tab.bounding_box(css(".pin.crossing"))
   expect label.height <= 60.0 and not label.overlaps(tab.bounding_box(css(".pin.meeting")))
 }
@@ -149,6 +149,10 @@ test "wherever a crossing is in the window, all of its label is too, beside it a
     for button in ["Crossings", "Show crossing 25"] { tab.press_in(button, "enter") }
     wait(4s)
     expect tab.count(css(".pin.crossing > *")) == if case == :three_lines { 3 } else { 2 }
+
+    // labeling.stet relies on this size, and on the gap of 16 pixels.
+    size = area_of(tab, ".pin.crossing").size
+    expect size.x <= 300 and size.y <= if case == :three_lines { 60 } else { 42 }
 
     window = window_of(tab)
     var crossing = window / 2

@@ -2,7 +2,7 @@
 import browser
 import icons { Icon }
 import shading { Vec2, smoothstep, vec2 }
-import ../labeling { pin_label, place_label }
+import ../labeling { pin_crossing_label, place_meeting_label }
 import ../pointer
 import ../rules/crossing { Crossing }
 import ../rules/railway { Meeting }
@@ -25,7 +25,7 @@ pub view Labels() {
 
 view MeetingLabel(meeting: Meeting) {
   var size = Vec2.zero()
-  live middle = place_label(@size, meeting, session.game, gaze.camera, session.inspected)
+  live middle = place_meeting_label(@size, meeting, session.game, gaze.camera, session.inspected)
 
   // The size depends on the wagon's number and on the browser's font.
   fn measure(label: HTMLElement) {
@@ -44,7 +44,7 @@ view MeetingLabel(meeting: Meeting) {
 }
 
 view CrossingLabel(crossing: Crossing) {
-  live pin = pin_label(crossing, session.game, gaze.camera)
+  live pin = pin_crossing_label(crossing, session.game, gaze.camera)
 
   <p
     class="panel pin crossing"
