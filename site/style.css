@@ -26,7 +26,7 @@ canvas:focus-visible { outline: 2px solid var(--gold); outline-offset: -2px; }
 
 /* The figures */
 
-.tally { position: fixed; top: 12px; left: 12px; width: 290px; padding: 10px 14px; pointer-events: none; }
+.tally { padding: 10px 14px; pointer-events: none; }
 .tally h1 { display: flex; justify-content: space-between; align-items: baseline; margin: 0; font-size: 16px; color: var(--gold); }
 .tally time { font: 12px var(--font-sans); color: #aab2c2; }
 .tally .count { margin: 0; font-size: 13px; }
@@ -49,8 +49,6 @@ canvas:focus-visible { outline: 2px solid var(--gold); outline-offset: -2px; }
 
 /* The advice and the buttons */
 
-main > footer { position: fixed; inset: auto 8px 10px; display: grid; justify-items: center; gap: 6px; pointer-events: none; }
-
 .advice { padding: 5px 14px; font-size: 14px; text-align: center; }
 .advice[data-tone=good] { background: #11694a; }
 .advice[data-tone=warning] { color: #261a00; background: var(--gold); }
@@ -64,6 +62,10 @@ main > footer { position: fixed; inset: auto 8px 10px; display: grid; justify-it
 
 .aim { gap: 1px; place-content: center; justify-items: center; padding: 0 2px; font-size: 11px; font-weight: inherit; white-space: nowrap; color: inherit; }
 .aim input { width: 48px; height: 26px; min-height: 0; padding: 0; font-size: 16px; text-align: center; }
+
+/* An item of New's menu. */
+.valley { display: grid; padding: 5px 0; max-width: 260px; text-align: start; white-space: normal; }
+.valley small { color: var(--muted-foreground); }
 
 /* The side view */
 
@@ -90,54 +92,16 @@ main > footer { position: fixed; inset: auto 8px 10px; display: grid; justify-it
 
 .cross { position: absolute; display: grid; translate: -50% -50%; color: white; filter: drop-shadow(0 0 1px black) drop-shadow(0 0 1px black); }
 .cross svg { width: 24px; height: 24px; }
-.menu { position: fixed; top: 12px; right: 12px; }
-.toasts { --toasts-inset: 76px 12px auto auto; }
-.valley { display: grid; padding: 5px 0; max-width: 260px; text-align: start; white-space: normal; }
-.valley small { color: var(--muted-foreground); }
 
-/* The ending */
+/* The result's card */
 
-/* The card gets the room that the other panels leave, and scrolls in it. If they leave too little, the page scrolls too. */
-main:has(.ending, .heights) {
-  position: fixed;
-  inset: 0;
-  display: grid;
-  grid-template: "tally menu" "ending ending" minmax(80px, 1fr) "footer footer" / minmax(0, 1fr) auto;
-  align-items: start;
-  gap: 6px;
-  padding: 12px 12px 10px;
-  overflow-y: auto;
-
-  > :is(.tally, .menu, .ending, footer) { position: relative; inset: auto; }
-  > .tally { grid-area: tally; }
-  > .menu { grid-area: menu; justify-self: end; }
-  > footer { grid-area: footer; margin-inline: -4px; }
-}
-
-.ending { grid-area: ending; place-self: center; display: grid; gap: 12px; width: min(420px, 100%); max-height: 100%; padding: 20px 24px; overflow-y: auto; }
+.ending { display: grid; gap: 12px; width: min(420px, 100%); max-height: 100%; padding: 20px 24px; overflow-y: auto; }
 .ending h2 { margin: 0; font-size: 24px; color: var(--gold); }
 .ending p { margin: 0; }
 .ending ul { margin: 0; padding: 0; list-style: none; color: #aab2c2; }
 .ending li span { margin-right: 8px; }
 .ending .done { color: #f3f1ea; }
 .ending .done span { color: var(--gold); }
-
-/* On a phone, the card is smaller, and the figures shrink to make room for it. */
-@media (max-width: 559px), (max-height: 480px) {
-  main:has(.ending) :is(.train, .tally dl) { display: none; }
-  .ending { gap: 6px; padding: 10px 16px; }
-  .ending h2 { font-size: 20px; }
-}
-
-@media (max-width: 559px) {
-  main:has(.ending) { grid-template: "tally" "menu" "ending" minmax(80px, 1fr) "footer" / minmax(0, 1fr); }
-}
-
-/* On its side, a phone has the card's buttons beside its words. */
-@media (min-width: 560px) and (max-height: 480px) {
-  .ending { grid-template-columns: 1fr auto; width: min(560px, 100%); }
-  .ending .row { grid-area: 1 / 2 / 4; flex-direction: column; align-items: stretch; justify-content: center; }
-}
 
 /* Dialogs */
 
@@ -147,65 +111,116 @@ dialog.help { width: min(600px, 100vw - 24px); max-width: none; }
 dialog.help h2 { margin: 0; }
 dialog.help dl.shortcuts { display: grid; grid-template-columns: repeat(auto-fill, minmax(150px, 1fr)); gap: 0 24px; font-size: 13px; }
 
-/* On a narrow screen, the menu goes below the figures. */
+/* Where the panels go
+
+   No rule above depends on the window's size. The rules below place the panels in a large window, and then say what's
+   different in each kind of smaller one. A phone gets the rules for a narrow window that fit its width, those for any
+   phone, and those for being upright or on its side. */
+
+/* The panels float over the map's corners. */
+.tally { position: fixed; top: 12px; left: 12px; width: 290px; }
+.menu { position: fixed; top: 12px; right: 12px; }
+.toasts { --toasts-inset: 76px 12px auto auto; }
+main > footer { position: fixed; inset: auto 8px 10px; display: grid; justify-items: center; gap: 6px; pointer-events: none; }
+
+/* With the result's card or the side view, they share a grid, so that none covers another. The card gets the room that
+   the others leave, and scrolls in it. If they leave too little, the page scrolls too.
+
+   Rows are kept apart by margins that face the card's row, so one whose panel is missing takes up no room. The side view
+   is below the advice, whose height changes. */
+main:has(.ending, .heights) {
+  --middle-row: minmax(80px, 1fr);
+
+  position: fixed;
+  inset: 0;
+  display: grid;
+  grid-template:
+    "tally   menu"
+    "ending  ending" var(--middle-row)
+    "advice  advice"
+    "heights heights"
+    "toolbar toolbar" / minmax(0, 1fr) auto;
+  align-items: start;
+  column-gap: 6px;
+  padding: 12px 12px 10px;
+  overflow-y: auto;
+
+  > footer { display: contents; }
+  .tally, .menu, .ending, .advice, .heights, .toolbar { position: relative; inset: auto; }
+  .tally { grid-area: tally; margin-bottom: 6px; }
+  .menu { grid-area: menu; justify-self: end; margin-bottom: 6px; }
+  .ending { grid-area: ending; place-self: center; }
+  .advice { grid-area: advice; justify-self: center; margin-top: 6px; }
+  .heights { grid-area: heights; justify-self: center; margin-top: 6px; }
+  .toolbar { grid-area: toolbar; justify-self: center; margin: 6px -4px 0; }
+}
+
+/* The card is smaller beside the side view. Without that, the advice is as wide as when it floats. */
+main:has(.heights) .ending { gap: 6px; padding: 10px 16px; }
+main:has(.ending):not(:has(.heights)) .advice { margin-inline: -4px; }
+
+/* A narrow window has smaller buttons, so that the menu fits beside the figures or in the window. */
+@media (max-width: 799px) {
+  [role=group].panel > button { min-width: 44px; padding: 0 4px; }
+}
+
+/* Smaller still, they keep the toolbar to one row. */
+@media (min-width: 560px) and (max-width: 719px) {
+  [role=group].panel > button { min-width: 37px; padding: 0 3px; }
+}
+
+/* A floating menu goes below the figures, which take the whole width. */
 @media (max-width: 680px) {
   .tally { right: 12px; width: auto; }
   .menu { top: 116px; }
   .toasts { --toasts-inset: 178px 12px auto auto; }
 }
 
-/* The buttons shrink, so that the menu fits beside the figures or in the window, and the toolbar keeps to one row. */
-@media (max-width: 799px) {
-  [role=group].panel > button { min-width: 44px; padding: 0 4px; }
-}
-
-@media (min-width: 560px) and (max-width: 719px) {
-  [role=group].panel > button { min-width: 37px; padding: 0 3px; }
-}
-
-@media (max-width: 379px) {
-  [role=group].menu > button { min-width: 10vw; padding: 0 3px; }
-}
-
-/* The side view has a row of the card's grid, so it covers nothing. It's below the advice, whose height changes. */
-main:has(.heights) {
-  grid-template: "tally menu" "ending ending" minmax(80px, 1fr) "advice advice" "heights heights" "toolbar toolbar" / minmax(0, 1fr) auto;
-
-  > footer { display: contents; }
-  :is(.advice, .heights, .toolbar) { position: relative; justify-self: center; }
-  .advice { grid-area: advice; }
-  .heights { grid-area: heights; }
-  .toolbar { grid-area: toolbar; margin-inline: -4px; }
-  .ending { gap: 6px; padding: 10px 16px; }
-}
-
-/* On a phone it's above the valley, and the figures shrink. While there's a result, they give way altogether. */
+/* Any phone has a smaller card, and has the side view above the valley. The figures shrink to make room for either of
+   those, and go when there are both. */
 @media (max-width: 559px), (max-height: 480px) {
-  main:has(.heights) {
-    grid-template: "tally menu" "heights heights" "ending ending" minmax(50px, 1fr) "advice advice" "toolbar toolbar" / minmax(0, 1fr) auto;
+  .ending { gap: 6px; padding: 10px 16px; }
+  .ending h2 { font-size: 20px; }
 
+  main:has(.ending) :is(.train, .tally dl) { display: none; }
+
+  main:has(.heights) {
+    .heights { margin-block: 0 6px; }
     .tally { padding-block: 4px; }
     .tally h1, .train, &:has(.ending) .tally { display: none; }
   }
 }
 
-/* On its side, a phone has the far tunnel to the right of the side view. */
-@media (min-width: 560px) and (max-height: 480px) {
-  main:has(.heights) .heights { justify-self: start; width: 75%; height: 84px; }
+/* A phone that's upright has one column, and the side view's key gets a line of its own. */
+@media (max-width: 559px) {
+  main:has(.ending, .heights) {
+    grid-template: "tally" "menu" "heights" "ending" var(--middle-row) "advice" "toolbar" / minmax(0, 1fr);
+  }
 
-  main:has(.heights):has(.ending) {
-    grid-template: "heights menu" "ending ending" minmax(80px, 1fr) "advice advice" "toolbar toolbar" / minmax(0, 1fr) auto;
+  .heights { grid-template: auto auto minmax(0, 1fr) / minmax(0, 1fr); height: 112px; }
+  .heights ul { justify-content: start; }
 
-    .heights { width: 100%; }
+  @media (max-width: 379px) {
+    [role=group].menu > button { min-width: 10vw; padding: 0 3px; }
   }
 }
 
-@media (max-width: 559px) {
-  main:has(.heights) {
-    grid-template: "tally" "menu" "heights" "ending" minmax(80px, 1fr) "advice" "toolbar" / minmax(0, 1fr);
+/* A phone that's on its side has the card's buttons beside its words. The side view leaves the far tunnel in sight to
+   its right, or takes the figures' place when there's a card. */
+@media (width > 559px) and (max-height: 480px) {
+  main:has(.ending, .heights) {
+    grid-template:
+      "tally   menu"
+      "heights heights"
+      "ending  ending" var(--middle-row)
+      "advice  advice"
+      "toolbar toolbar" / minmax(0, 1fr) auto;
 
-    &:has(.ending) { grid-template: "menu" "heights" "ending" minmax(80px, 1fr) "advice" "toolbar" / minmax(0, 1fr); }
-    .heights { grid-template: auto auto minmax(0, 1fr) / minmax(0, 1fr); height: 112px; }
-    .heights ul { justify-content: start; }
+    .heights { justify-self: start; width: 75%; height: 84px; }
+    &:has(.ending) .heights { grid-area: tally; width: 100%; }
+    &:not(:has(.ending)) { --middle-row: minmax(50px, 1fr); }
   }
+
+  .ending { grid-template-columns: 1fr auto; width: min(560px, 100%); }
+  .ending .row { grid-area: 1 / 2 / 4; flex-direction: column; align-items: stretch; justify-content: center; }
 }
