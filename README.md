@@ -1,102 +1,160 @@
 # Longer Than the Railway
 
 A train of 20,000 wagons, 80 km long, pours out of a tunnel into a valley that's less than 2 km
-across. Lay track until all of it is in view, and then lead it into the far tunnel at just that
-tunnel's height. It's written in Stet, and needs a browser that has WebGPU.
+across. You lay track until all of it is in view, and then lead it into the far tunnel at just that
+tunnel's height. The train is so long that it can run into its own wagons, so good lines wind into
+great coils and cross themselves by bridges.
+
+## Running it
+The game is written in Stet, and needs a browser that has WebGPU.
 
     stet run     # serves it at http://127.0.0.1:8080
     stet prove   # proves the rules
-    stet test    # runs the tests, which take a quarter of an hour on a GPU that's drawn in software
+    stet test    # runs the tests, which take some 25 minutes on a GPU that's drawn in software
 
-- **Point** to see a draft of the next piece, and **click or drag** to lay it. *Coil* winds a spiral,
-  and *Flat* draws a line that never ramps over other track. *Bridge* draws one that ramps only where
-  the engine would otherwise meet a wagon, if it has the run-up, so it may cross flat where the tail has
-  cleared. Each can descend, stay level, climb or aim. Each click lays a piece, even in a double click.
-- **A coil that's coming down,** with Descend or an Aim below the railhead, ramps over older track on
-  every turn that needs it, and comes down where it can. If it would have a meeting that Level
-  wouldn't, it stays level.
-- **Aim** (A) rises or falls 16 cm each step until it's at the *Aim height*, and then holds it. The
-  ground, bridges and a coil's last turn lift it, and it comes back at the same rate. The field takes
-  whole meters from 1 to 300, on Enter or on leaving it, and anything else puts the old number back.
-  Coils and lines share it, and each new game starts it at the far tunnel's height. A piece that's
-  bound for the far tunnel ignores its grade.
-- **Heights** (H) opens a side view, which plots height against distance from the first tunnel to the
-  end of any draft. It shows the ground, the laid track, the draft, the train and both roads of each
-  flat crossing, and marks the meeting, the far tunnel's height and, while Aim is chosen, the aim
-  height. However long the line, it loses no peak, dip or mark. It covers no button, advice or result.
-  On a phone, the figures in the corner shrink to make room for it, and go while there's a result too.
-- **Point at the side view,** or touch it, to read the laid place that's nearest along the line: its
-  distance, its height and any vehicle that's on it. The map marks that place. With the focus there,
-  Home and End read the laid line's ends, and left and right move 25 places, from the first tunnel if
-  there's no reading yet. A reading stays until its place is taken up, by Undo, the surveyor or a new
-  game, or until Heights is closed.
-- **Double-click or double-tap the side view** to send the engine to the place that's read, at once,
-  forward or back. Enter does that too while the side view has the focus, if there's a reading. The
-  train is then just as if it had run there from the first tunnel, so **a meeting on the way stops it
-  short.** The last wagon is announced if it comes out, and a result goes until the train has left
-  again. The clock moves a second for each place that the engine really moves, either way. The pace,
-  the reading, a ride and the laid track stay as they were.
-- **The advice** says how far below or above the far tunnel a draft ends, going by the two heights as
-  they're shown, in whole meters. Once there's room for the whole train, it says to click the far
-  tunnel only if that would finish the line with no meeting, using the tool in hand. Look counts as
-  Coil. If the whole way there has too few steps to make up the height, it gives the least track that
-  would. For any other reason, such as rock or a meeting, it says that there's no straight way.
-- **A draft that can't be laid,** because it misses the far tunnel's height, is drawn on the map and the
-  side view, and the advice says why it's refused. It adds no crossing, changes no time and shows no
-  meeting of its own. A meeting on the laid track still shows.
-- A piece that **rock** cuts short stops 25 steps (100 m) before the rock, to leave room to turn. If
-  that leaves nothing to lay, the page says to try another way, or to undo the last piece if there is
-  one. Advice about a meeting or the far tunnel's height comes first.
-- **A dead end is still possible,** and Undo is the way out of it. A piece that fits is laid whole, even
-  if it ends facing rock, and now and then 100 m is too little for one that was cut short.
-- If the engine would **meet its own wagons**, the page marks the place and names the wagon. You can
-  lay the piece anyway. The engine then stops short and waits, until you undo it. The label goes
-  above the stop sign, or wherever nearby it leaves the sign, the crossing, the engine and the ringed
-  wagon in sight, and makes way for a crossing's label. It stays in the window while the sign does.
-  From far away, it only keeps off the places where the engine and the wagon will wait.
-- Point at a crossing, or open **Crossings**, to see how long it will stay occupied. The train moves
-  one wagon's length in each second of the valley's clock, so it takes 5 h 33 min to pass. While the
-  engine waits at the railhead of an unfinished line, a label that gives a time adds "The train is
-  waiting for more track." Pause alone doesn't add that. While the crossing is in the window, so is
-  all of its label, which leans inward near a side and goes above the crossing near the bottom.
-- **Move the map** with Look, the right button or two fingers. Once fingers that moved it are lifted,
-  nothing is pointed at. A tap with Look points, and a mouse points wherever it is.
-- **Ride** with the engine, stay until the lanterns are lit, or let the **Surveyor** build while you
-  watch. If your track has a meeting, the surveyor takes up that piece and all the later ones without
-  asking, and says so. It lays one piece when you turn it on, and then works only while the train runs.
-  In a pause it stays on, but lays nothing more and takes up nothing more.
-- There are three valleys. A game isn't saved, and a reload, *New* and *Next valley* start afresh
-  without asking.
+## Your first game
+The page opens in Long Meadow, with one coil laid and the train pouring into it. Track always goes on
+from the gold ring, which is the *railhead*. The line of advice above the buttons says what to do next.
+
+1. Leave **Coil** chosen, and choose **Aim**. Your coils will now make for the far tunnel's height,
+   which is 110 m.
+2. Point at the middle of the valley to see a draft of a coil, and click to lay it.
+3. Click the center of the first coil, on the left, and then the middle of the valley again. The advice
+   now says "There's room for the whole train. Now click the far tunnel."
+4. Click the green ring at the far tunnel, on the right. That finishes the line.
+5. Choose **700×**, and watch for about a minute as the whole train comes into view and leaves.
+
+A card then gives your result, headed "All twenty thousand". Depending on just where you clicked, it has
+113 to 118 km of track, and at least two of the three stars. To see another way, start afresh with
+**New** and choose **Surveyor**, which builds the line for you.
+
+## The rules
+
+### Laying track
+- Pointing shows a draft of the next piece, for the place under the pointer even when the map moves. A
+  click or a drag lays it. Each click lays a piece, even in a double click.
+- **Coil** winds a spiral, and **Flat** draws a line that never ramps over other track. **Bridge** draws
+  one that ramps only where the engine would otherwise meet a wagon, if it has the run-up. So it may
+  cross flat where the tail has cleared.
+- The track has a *place* for each wagon's length, so a *step* from one place to the next is 4 m. It
+  never rises or falls by more than 1 in 25, which is 16 cm a step.
+- A piece that rock cuts short stops 25 steps (100 m) before the rock, to leave room to turn. A dead end
+  is still possible, since a piece that fits is laid whole even if it ends facing rock, and now and then
+  100 m is too little. **Undo** takes up the last piece, and is the way out.
+- A draft that misses the far tunnel's height is *refused*, and can't be laid. It's still drawn on the
+  map and the side view, but it adds no crossing, changes no time and shows no meeting of its own. A
+  meeting on the laid track still shows.
+
+### Gaining and losing height
+- Each tool can **Descend**, stay **Level**, **Climb** or **Aim** (A). A piece that's bound for the far
+  tunnel ignores that choice.
+- Aim rises or falls 16 cm each step until it's at the *Aim height*, and then holds it. The ground,
+  bridges and a coil's last turn lift it, and it comes back at the same rate.
+- Coils and lines share the Aim height, and each new game starts it at the far tunnel's. Its field
+  takes whole meters from 1 to 300, on Enter or when you leave it. Anything else puts the old number back.
+- A coil that's coming down, with Descend or an Aim below the railhead, ramps over older track on every
+  turn that needs it, and comes down where it can. If it would have a meeting that Level wouldn't, it
+  stays level.
+
+### Meetings
+- A *meeting* is a place where the engine would run into one of its own wagons. The page marks the place
+  and names the wagon. You can lay the piece anyway, and the engine then stops short and waits until you
+  undo it.
+- The meeting's label goes above the stop sign, or wherever nearby it leaves the sign, the crossing, the
+  engine and the ringed wagon in sight. From far away, it only keeps off the places where the engine and
+  the wagon will wait. It makes way for a crossing's label, and stays in the window while the sign does.
+
+### Crossings
+- A crossing's height is the difference between its two roads at the very spot where their center lines
+  cross, with each road rising evenly from one place to the next. Under 5 m, it's a flat crossing. At
+  5 m or more it's a bridge, whose height is shown to the nearest meter. Its label, the Crossings list,
+  its mark and the result all go by this, and its diamond or lamp is centered on that spot.
+- There's one exception, because the train must never be on both roads of a flat crossing. If a loop is
+  exactly as long as the train, the engine can pass the last wagon with 5 m between them, and so with no
+  meeting, on slopes that cross at a little less. That's a bridge, and earns no star.
+- Roads that weave or touch count each time that their center lines cross. Where center lines meet at a
+  joint or share a stretch, the later road is taken to be a hair further east, and far less than that
+  further south. So roads that change sides there cross an odd number of times, nearly always once.
+  Roads that only touch cross an even number, such as twice or not at all.
+- Point at a crossing, or open **Crossings**, to see how long it will stay occupied. Where one step
+  crosses several roads, pointing gives a flat crossing if there is one, and the list can show each.
+- While the engine waits at the railhead of an unfinished line, a label that gives a time adds "The train
+  is waiting for more track." Pause alone doesn't add that.
+- While a crossing is in the window, so is all of its label. The label leans inward near a side, and
+  goes above the crossing near the bottom.
+
+### The advice
+- The advice says how far below or above the far tunnel a draft ends, going by the two heights as
+  they're shown, in whole meters. For a refused draft, it says why.
+- If rock leaves nothing to lay, it says to try another way, or to undo the last piece if there is one.
+  Advice about a meeting or the far tunnel's height comes first.
+- Once there's room for the whole train, it says to click the far tunnel only if that would finish the
+  line with no meeting, using the tool in hand. Look counts as Coil. If the whole way there has too few
+  steps to make up the height, it gives the least track that would. For any other reason, such as rock
+  or a meeting, it says that there's no straight way.
+
+### The clock
+- The train moves one place in each second of the valley's clock, so it takes 5 h 33 min to pass. If
+  you stay until night, the lanterns are lit.
 - **P** pauses, and resumes at the speed that last ran, whether the key or the button paused it.
-- When the last wagon has gone, a card gives the **result**. It covers no button, and scrolls if the
-  window is too small for it. On a phone, the figures in the corner shrink to make room.
-- **The page fits any window from 360 by 640 or 640 by 360 up.** Heights and notices may cover the map,
-  a notice may cover the side view, and Crossings may scroll sideways.
-- With the **keyboard**, Tab to the map. Shift and an arrow points, Space begins a drag, and Enter
-  lays the draft. The arrows move the map, and + and − zoom it. *Help* lists the other keys.
 
-## The rules, and what's proved
-The track is a list of points in whole centimeters, one for each wagon's length.
+### The surveyor
+- The **Surveyor** builds while you watch. It lays one piece when you turn it on, and then works only
+  while the train runs. In a pause it stays on, but lays nothing more and takes up nothing more.
+- If your track has a meeting, it takes up that piece and all the later ones without asking, and says so.
+- Your track can stump it. It then says so, and turns off. Undo turns it off too.
 
-A crossing's **height** is the difference between its two roads at the very spot where their center
-lines cross, with each road rising evenly from one of its points to the next. Under 5 m, it's a flat
-crossing. At 5 m or more it's a bridge, whose height is shown to the nearest meter. The label, the
-Crossings list, the mark on the map, the result's counts and the star all go by this. A flat
-crossing's diamond and a bridge's lamp are centered on that spot.
+### The side view
+- **Heights** (H) opens a side view, which plots height against distance from the first tunnel to the
+  end of any draft. It shows the ground, the laid track, the draft, the train and both roads of each flat
+  crossing. It marks the meeting, the far tunnel's height and, while Aim is chosen, the aim height.
+  However long the line, it loses no peak, dip or mark.
+- Point at it, or touch it, to read the laid place that's nearest along the line. A *reading* gives the
+  place's distance, its height and whichever vehicle is on it now, and the map marks the place. It
+  changes nothing, and stays until Heights is closed, or its place is taken up by Undo, the surveyor or a
+  new game.
+- With the focus on the side view, Home and End read the laid line's ends. Left and right move 25
+  places, from the first tunnel if there's no reading yet.
+- A double click, a double tap or Enter there sends the engine to the reading, if there is one. A single
+  click or a drag doesn't. The engine goes at once, forward or back, and the clock moves a second for each
+  place that it really moves. The pace, the reading, a ride and the laid track stay as they were.
+- A train that's sent is just as if it had run there from the first tunnel. So a meeting on the way stops
+  it short, the last wagon is announced if it comes out, the second star's count is that run's, and a
+  result goes until the train has left again.
 
-Roads that weave or touch count each time that their center lines cross. Where center lines meet at a
-joint or share a stretch, the later road is taken to be a hair further east, and far less than that
-further south. So roads that change sides there cross an odd number of times, nearly always once.
-Roads that only touch cross an even number, such as twice or not at all.
+### The result
+- When the last wagon has gone, a card gives the result. Getting that far earns the first star.
+- The second star is for having the whole train in view at once. It goes by the wagons alone, so the
+  engine may be in the far tunnel by then. Its count starts again with **Run it again**, and Undo cuts it
+  back to the wagons still in view.
+- The third star takes any flat crossing that the tail had cleared.
+- There are three valleys. A game isn't saved, and a reload, **New** and **Next valley** start afresh
+  without asking.
 
-There's one exception, because the train must never be on both roads of a flat crossing. If a loop is
-exactly as long as the train, the engine can pass the last wagon with 5 m between them, and so with no
-meeting, on slopes that cross at a little less. That's a bridge, and earns no star.
+### Looking around
+- **Look**, the right button or two fingers move the map. Once fingers that moved it are lifted, nothing
+  is pointed at. A tap with Look points, and a mouse points wherever it is.
+- **Ride** takes you along with the engine. A rider can't lay track, and choosing a tool ends the ride.
+- To use the keyboard, Tab to the map. Shift and an arrow points, Space begins a drag, and Enter lays the
+  draft. The arrows move the map, and + and − zoom it. **Help** lists the other keys.
 
-The second star, for the **whole train**, goes by the wagons alone, so the engine may be in the far
-tunnel by then. Its count starts again with *Run it again*, and Undo cuts it back to the wagons still
-in view. Sending the engine makes it what a run from the first tunnel to there would give. The third
-star takes any flat crossing that the tail had cleared.
+### The window
+- The page fits any window from 360 by 640 or 640 by 360 up. The side view and the result's card cover
+  no button, and the side view leaves the advice and the card clear too. The card scrolls if the window
+  is too small for it.
+- On a phone, the figures in the corner shrink to make room for the side view or the card, and go while
+  there are both.
+- The side view and notices may cover the map, a notice may cover the side view, and Crossings may scroll
+  sideways.
+
+## Known limits
+- A tunnel's roof is drawn over track and wagons that pass above it.
+- While a keyboard's draft shows, a double click on the side view can send the engine to another place
+  than the one first read.
+- On a phone, the far tunnel's label and the meeting's can overlap.
+
+## What's proved
+In the proofs, the track is a list of points in whole centimeters, one for each place.
 
 These are proved of any track and any length of train, in site/src/rules:
 
@@ -126,11 +184,11 @@ These are proved of any track and any length of train, in site/src/rules:
 - **A reading has its place's true height, and just the vehicle that's on it,** or none if there's
   none. Which place is read, and the words, are only tested.
 
-These are proved of every game, in game.stet, surveyor.stet, outcome.stet, side_view.stet and
-planning/:
+These are proved of every game, in game.stet and its parts, surveyor.stet, outcome.stet, side_view.stet
+and planning/:
 
 - **The crossings and the meeting are never out of date.** They're those of the laid track, and of its
-  draft if that can be laid. A draft that can't be laid changes none of them, and so no time.
+  draft if that can be laid. A refused draft changes none of them, and so no time.
 - **Drafting changes no laid track and moves no wagon,** and what's laid is just what was drafted. A
   stroke that leaves nothing to lay changes no laid track.
 - **A piece is planned to stop just 25 steps before the first rock on its route,** or to go all the
@@ -162,8 +220,8 @@ planning/:
 - **A train that was sent is just like one that ran there from the first tunnel, and earns the same
   stars.** Only the clock may differ, and how far the wagons have slid toward their next step.
 - **The surveyor takes up nothing if the laid line has no meeting,** or if it finds no way on. When it
-  lays a piece, no meeting is left. If there is a meeting, it's only tested that the pieces before that
-  one are spared.
+  lays a piece, no meeting is left, and it counts rightly the pieces that it took up. If there is a
+  meeting, it's only tested that the pieces before that one are spared.
 - **The result comes when the last wagon has gone, and its counts and stars are right.** The most
   wagons in view is the most that there were at once, on a run over the track as it stands. The second
   star takes all 20,000, and the third a flat crossing that the tail had cleared.
@@ -175,49 +233,44 @@ One thing is proved of the whole page, in app.stet and session.stet:
   is only tested.
 
 The proofs leave out three things:
-- **The rest of the page.** They say nothing of what's drawn or written, or of what a click or a key
+- They say nothing of the rest of the page, such as what's drawn or written, or what a click or a key
   sets off.
-- **Movement between steps.** The picture slides the wagons from one step to the next. All that's
-  proved of that is that a waiting train stands on a whole step.
-- **Panics.** They say what's true when an action finishes, and not that it always will finish.
+- The picture slides the wagons from one step to the next. All that's proved of that is that a waiting
+  train stands on a whole step.
+- They say what's true when an action finishes, and not that it always will finish without a panic.
 
-These are only tested:
-- That the count of crossings at a joint is odd or even as above. The tests also compare the crossings
+## What's only tested
+A rule that isn't listed as proved rests on tests alone. They cover these:
+
+- The count of crossings at a joint is odd or even as the rule says. The tests also compare the crossings
   and the meeting with slow searches of a whole track, and a game with a plain model.
-- The words that report heights, times, meetings and advice, and that the result's card shows the
-  stars that were earned.
-- That the advice goes by the tool in hand, suggests the far tunnel whenever the click would work, and
-  picks the right warning when it wouldn't.
-- The Aim height field, and that a reading follows the train, changes nothing, and goes with its place.
-- That a double click, a double tap or Enter sends the engine to the reading, and a single click or a
-  drag doesn't. That the pace, the reading and a ride carry on, the last wagon is announced, and the
-  clock shows the right minute.
-- What the side view shows and marks, and that it leaves the buttons, the advice and the result clear
-  in windows of 360 by 640, 640 by 360, 390 by 800 and 950 by 600.
-- That a label adds its line about waiting just when it has a time that stands still for want of track.
-- That a label is about the crossing that was chosen or pointed at. Where one step crosses several
-  roads, pointing gives a flat crossing if there is one, and the Crossings list can show each of them.
-- That a crossing's mark and label are drawn at its spot, and that the label stays in any window from
-  360 by 640 or 640 by 360 up. That takes a font in which the label is at most 300 pixels wide.
-- That the draft is for the place under the pointer, even when the map moves, and that fingers that
-  moved the map leave none.
-- That fractions of a second add up, so that the train keeps time with the clock.
-- That the picture has each vehicle in the valley and no others, under the decks that have headroom
-  over it, and that the red ring is on the wagon that's named.
-- That routes are smooth and stay above the ground, and that Bridge ramps only where it has to.
-- That the surveyor finishes each valley. It can be stumped by a player's track, and then says so.
-- Where the meeting's label and the result's card go, and the speed that P resumes at.
-- The controls, and the picture: the ground, trees, houses, tunnels, track, drafts, shadows, wagons,
-  engine, smoke, marks and night. It has only been seen on Chromium's software GPU.
+- Routes are smooth and stay above the ground, and Bridge ramps only where it has to. The surveyor
+  finishes each valley.
+- The advice, the labels, the readings and the result say the right things. The advice suggests the far
+  tunnel whenever the click would work, and picks the right warning when it wouldn't.
+- The mouse, fingers, keys, buttons and the Aim height field do what the rules say, and the first game
+  above goes as it's told. Fractions of a second add up, so the train keeps time with the clock.
+- The labels and the panels go where the rules say. The side view is tried in windows of 360 by 640, 640
+  by 360, 390 by 800 and 950 by 600. Keeping a crossing's label in the window takes a font in which it's
+  at most 300 pixels wide.
+- The side view shows and marks what it should. The picture has each vehicle in the valley and no others,
+  under the decks that have headroom over it, and the red ring is on the wagon that's named. Its scenery,
+  track, drafts, shadows, smoke, marks and night have only been seen on Chromium's software GPU.
 
 One thing is checked as the game runs: the track refuses a planned step that's too steep or the wrong
 length, and the planner then panics. That it never plans one is only tested.
 
 ## The code
-It's all in site/src. rules/ has the proved railway, which nothing outside it can break. planning/
-turns a stroke into a route and then into heights, which the track may refuse. game.stet puts those
-together, outcome.stet gives the stars, side_view.stet lays out the side view, session.stet is the
-page's state, picture/ has the shaders and the side view's pen, and panels/ has the buttons.
+It's all in site/src.
+
+- rules/ has the proved railway, which nothing outside it can break.
+- planning/ turns a stroke into a route and then into heights, which the track may refuse.
+- game.stet puts those together, and questions.stet says where things are in a game. outcome.stet gives
+  the stars, side_view.stet lays out the side view, and labeling.stet places the labels.
+- session.stet has the game that's being played, and session/ has the rest of the page's state.
+- picture/ has the shaders and the side view's pen, and panels/ has the buttons.
+- page_tests/ has the tests that open the page, in a file for each subject. Other tests are beside their
+  modules, and test_helpers/ has the steps and the lines that tests share.
 
 The page uses Stet's look, icons, dialogs, menus, toasts, tooltips, shortcuts, data table and
 gestures. It leaves out extra/zoomable, which scales markup, because the GPU has to redraw the map for

@@ -5,11 +5,23 @@ import ../game { Game }
 import ../test_helpers/lines { strokes_for }
 import ../test_helpers/playing { draw, open_world, see_train_out }
 import ../test_helpers/showing {
-  clock_on, figures_on, result_on, rows_for, track_on, wagons_in_view,
+  advice_on, clock_on, figures_on, result_on, rows_for, track_on, wagons_in_view,
 }
 
 // The GPU is drawn in software, so each test sets a long time limit. See playing.tests.
 with test_tabs
+
+test "README.md's first game earns two stars" {
+  set_time_limit(12m)
+  tab = open_world()
+  tab.set_frame_rate(5)
+  tab.click("Aim")
+  for at in [vec2(0, 0), vec2(-470, -30), vec2(0, 0)] { draw(tab, [at]) }
+  expect advice_on(tab) == "There's room for the whole train. Now click the far tunnel."
+  see_train_out(tab)
+  expect tab.is_visible("All twenty thousand") and tab.count(css(".ending .done")) == 2
+  expect result_on(tab) == "117.9 km of track, with 436 bridges and 0 flat crossings."
+}
 
 test "a short line lets the train out, but never has all of it in view" {
   set_time_limit(12m)
