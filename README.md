@@ -46,8 +46,8 @@ A card then gives your result, headed "All twenty thousand". Depending on just w
   meeting on the laid track still shows.
 
 ### Gaining and losing height
-- Each tool can **Descend**, stay **Level**, **Climb** or **Aim** (A). A piece that's bound for the far
-  tunnel ignores that choice.
+- A coil or a line can **Descend**, stay **Level**, **Climb** or **Aim** (A). A piece that's bound for
+  the far tunnel ignores that choice.
 - Aim rises or falls 16 cm each step until it's at the *Aim height*, and then holds it. The ground,
   bridges and a coil's last turn lift it, and it comes back at the same rate.
 - Coils and lines share the Aim height, and each new game starts it at the far tunnel's. Its field
@@ -254,8 +254,9 @@ A rule that isn't listed as proved rests on tests alone. They cover these:
   by 360, 390 by 800 and 950 by 600. Keeping a crossing's label in the window takes a font in which it's
   at most 300 pixels wide.
 - The side view shows and marks what it should. The picture has each vehicle in the valley and no others,
-  under the decks that have headroom over it, and the red ring is on the wagon that's named. Its scenery,
-  track, drafts, shadows, smoke, marks and night have only been seen on Chromium's software GPU.
+  under the decks that have headroom over it, and the red ring is on the wagon that's named. The tests also
+  look at its scenery, track, drafts, shadows, smoke, marks and night. It has only been seen on
+  Chromium's software GPU.
 
 One thing is checked as the game runs: the track refuses a planned step that's too steep or the wrong
 length, and the planner then panics. That it never plans one is only tested.
